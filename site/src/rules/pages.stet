@@ -1,0 +1,80 @@
+// Sets of page numbers. They're kept as runs, which is how a court speaks of them: "1–3, 7".
+import json { Json }
+
+pub type PageCount = Int where 1 <= it <= 9999, "must be from 1 to 9,999"
+
+data Run { first: PageCount, last: PageCount } where first <= last
+
+pub type Pages { runs: List<Run> }
+pub Pages is Json
+
+pub fn Pages.empty() -> Pages { Pages { runs: [] } }
+
+pub fn Pages.all(count: PageCount) -> Pages { Pages { runs: [Run { first: 1, last: count }] } }
+
+// Returns those of the pages from 1 to `count` that pass a test.
+pub fn Pages.matching(count: PageCount, passes: pure fn(Int) -> Bool) -> Pages {
+  claim every page: Int { result.has(page) == (1 <= page <= count and passes(page)) }
+
+  var found = Pages.empty()
+  for next in 1..=count {
+    if passes(next) { found.append(next) }
+  }
+
+  found
+}
+
+fn Pages.append(edit self, page: PageCount) {
+  claim every other: Int { @has(other) == (other == page or old @has(other)) }
+
+  if @runs.last() is some(run) and run.last + 1 == page {
+    @runs[@runs.size - 1].last = page
+  } else {
+    @runs.push(Run { first: page, last: page })
+  }
+}
+
+pub fn Pages.has(self, page: Int) -> Bool { @runs.any(run => run.first <= page <= run.last) }
+
+pub fn Pages.is_empty(self) -> Bool { @runs.is_empty() }
+
+pub fn Pages.count(self) -> Int { @runs.sum(run => run.last - run.first + 1) }
+
+pub fn Pages.fits(self, count: Int) -> Bool { @runs.all(run => run.last <= count) }
+
+// As in "1–3, 7".
+pub fn Pages.numbers(self) -> Text {
+  @runs
+    .map(run => if run.first == run.last { "{run.first}" } else { "{run.first}–{run.last}" })
+    .join(", ")
+}
+
+// As in "p. 2" or "pp. 1–3, 7".
+pub fn Pages.cite(self) -> Text {
+  match @count() {
+    0 => "no pages"
+    1 => "p. {@numbers()}"
+    else => "pp. {@numbers()}"
+  }
+}
+
+// Reads what a clerk types, such as "1-3, 7". It's none unless every page is within `count`.
+pub fn Pages.parse(text: Str, count: PageCount) -> Pages? {
+  var typed = Pages.empty()
+  for part in text.replace("–", "-").split(',') {
+    if not part.is_blank() { typed.runs.push(try parse_run(part)) }
+  }
+
+  if not typed.fits(count) { return none }
+  Pages.matching(count, page => typed.has(page))
+}
+
+fn parse_run(text: Str) -> Run? {
+  (from, to) = text.cut('-')
+  first = try parse_count(from)
+  last = try parse_count(to else from)
+  if first > last { return none }
+  Run { first, last }
+}
+
+pub fn parse_count(text: Str) -> PageCount? { PageCount.of(try text.trim().parse_digits(10)) }

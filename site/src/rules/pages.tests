@@ -1,0 +1,16 @@
+fn cited(text: Str) -> Text? { Pages.parse(text, 12)?.cite() }
+
+expect cited("4") == "p. 4"
+expect cited(" 7, 1 - 3,2, ") == "pp. 1–3, 7"
+expect cited("1-2, 3–12") == "pp. 1–12"
+expect cited("") == "no pages"
+
+test "a slip in a range is refused, and not guessed at" {
+  expect cited(each("0", "13", "1-13", "3-1", "1-", "-2", "1-2-3", "1 2", "two")) is none
+}
+
+test "any set of pages is counted, and reads back as it's written" (chosen: List<u8>) {
+  pages = Pages.matching(256, page => chosen.any(index => Int(index) + 1 == page))
+  expect pages.count() == Set.of(chosen).size
+  expect Pages.parse(pages.numbers(), 256) == pages
+}
