@@ -1,0 +1,59 @@
+// The brief's rules, put as statements about what's in the record. Nothing here runs. The claims
+// hold the code to these, so they must stay apart from it.
+import ./entry { Entry }
+
+pub spec fn admits(entry: Entry, page: Int) -> Bool {
+  not entry.is_void and entry.act is :admitted(_) and entry.pages.has(page)
+}
+
+pub spec fn strikes_or_excludes(entry: Entry, page: Int) -> Bool {
+  not entry.is_void and entry.act is :struck | :excluded and entry.pages.has(page)
+}
+
+pub spec fn is_admitted_and_not_struck(history: [Entry], page: Int) -> Bool {
+  any at in 0..history.size {
+    admits(history[at], page)
+      and every later in at + 1..history.size { not strikes_or_excludes(history[later], page) }
+  }
+}
+
+spec fn clears(entry: Entry, condition: Int) -> Bool {
+  not entry.is_void and entry.act is :found(about, :satisfied | :lifted) and about == condition
+}
+
+spec fn denies(entry: Entry, condition: Int) -> Bool {
+  not entry.is_void and entry.act is :found(about, :unsatisfied) and about == condition
+}
+
+// The judge found the condition satisfied, or lifted it, and hasn't since found otherwise.
+pub spec fn is_satisfied(history: [Entry], condition: Int) -> Bool {
+  any at in 0..history.size {
+    clears(history[at], condition)
+      and every later in at + 1..history.size { not denies(history[later], condition) }
+  }
+}
+
+pub spec fn are_conditions_satisfied(history: [Entry], page: Int) -> Bool {
+  every at in 0..history.size {
+    if admits(history[at], page) and history[at].act is :admitted(some(_)) {
+      is_satisfied(history, at)
+    }
+  }
+}
+
+pub spec fn may_go_to_jury(history: [Entry], page: Int) -> Bool {
+  is_admitted_and_not_struck(history, page) and are_conditions_satisfied(history, page)
+}
+
+spec fn replaces(entry: Entry) -> Bool { not entry.is_void and entry.act is :substituted(_) }
+
+// This is the original and nothing has replaced it, or else it was substituted and nothing has
+// since.
+pub spec fn is_last_ordered(history: [Entry], version: Int) -> Bool {
+  (version == 0 and every entry in history { not replaces(entry) }) or any at in 0..history.size {
+    replaces(history[at])
+      and history[at].act is :substituted(ordered)
+      and ordered == version
+      and every later in at + 1..history.size { not replaces(history[later]) }
+  }
+}

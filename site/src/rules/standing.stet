@@ -1,0 +1,91 @@
+// Where a page stands. That's never stored: it's worked out from the exhibit's history each time.
+import ./entry { Act, Entry, Finding, original }
+import ./law { are_conditions_satisfied, is_admitted_and_not_struck, is_last_ordered, is_satisfied }
+
+pub table Standing | label: Str {
+  unused           | "Not shown"
+  identified       | "Identified"
+  offered          | "Offered"
+  reserved         | "Reserved"
+  conditional      | "Conditional"
+  admitted         | "Admitted"
+  withdrawn        | "Withdrawn"
+  excluded         | "Excluded"
+  struck           | "Struck"
+}
+
+pub fn Standing.awaits_ruling(self) -> Bool { self is :offered | :reserved }
+
+pub fn Standing.is_in_evidence(self) -> Bool { self is :admitted | :conditional }
+
+// An objection moves nothing, and nor does its answer. "Overruled" isn't "admitted".
+table next_stage(stage: Standing, act: Act) -> Standing {
+  _         | :admitted(_) => :admitted
+  _         | :struck      => :struck
+  _         | :excluded    => :excluded
+  :admitted | _            => :admitted
+  _         | :offered(_)  => :offered
+  _         | :reserved    => :reserved
+  _         | :withdrawn   => :withdrawn
+  :unused   | :identified  => :identified
+  _         | _            => stage
+}
+
+pub fn standing_of(history: [Entry], page: Int) -> Standing {
+  stage = stage_of(history, page)
+  if stage == :admitted and is_held(history, page) { :conditional } else { stage }
+}
+
+// Where a page stands, leaving conditions aside.
+fn stage_of(history: [Entry], page: Int) -> Standing {
+  claim (result == :admitted) == is_admitted_and_not_struck(history, page)
+
+  var stage = Standing.unused
+  for entry in history {
+    if entry.covers(page) { stage = next_stage(stage, entry.act) }
+  }
+
+  stage
+}
+
+// A condition holds its pages until the judge speaks to it, even if they're admitted again.
+fn is_held(history: [Entry], page: Int) -> Bool {
+  claim result == not are_conditions_satisfied(history, page)
+
+  for position, entry in history {
+    if entry.covers(page)
+        and entry.act is :admitted(some(_))
+        and not is_cleared(history, position) {
+      return true
+    }
+  }
+
+  false
+}
+
+pub fn is_cleared(history: [Entry], condition: Int) -> Bool {
+  claim result == is_satisfied(history, condition)
+
+  latest_finding(history, condition) is some(:satisfied | :lifted)
+}
+
+pub fn latest_finding(history: [Entry], condition: Int) -> Finding? {
+  for entry in reverse history {
+    if not entry.is_void and entry.act is :found(about, finding) and about == condition {
+      return finding
+    }
+  }
+
+  none
+}
+
+// The version that the judge last ordered. Tendering a copy doesn't put it in the original's place.
+pub fn current_version(history: [Entry]) -> Int {
+  claim is_last_ordered(history, result)
+
+  for entry in reverse history {
+    if not entry.is_void and entry.act is :substituted(version) { return version }
+  }
+
+  original
+}
