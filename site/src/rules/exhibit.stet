@@ -1,0 +1,127 @@
+// One exhibit, and which entries make sense for it now.
+import json { Json }
+import ./entry { Act, Entry, original }
+import ./pages { PageCount, Pages }
+import ./standing { Standing, current_version, latest_finding, standing_of }
+
+pub table Party | letter: Str {
+  plaintiff     | "P"
+  defense       | "D"
+  joint         | "J"
+}
+
+// A number has no hyphen, so no exhibit's mark can be taken for that of a redacted copy.
+pub type Number = Text
+  where 1 <= it.size <= 8 and it.bytes.all(byte => byte is '0'..='9' | 'A'..='Z' | '.')
+
+// What's written on an exhibit's sticker, such as P-12.
+pub data Mark { party: Party, number: Number }
+
+pub fn Mark.text(self) -> Text { "{@party.letter}-{@number}" }
+
+pub fn Mark.of_version(self, version: Int) -> Text {
+  if version == original { @text() } else { "{@text()}-R{version}" }
+}
+
+// Puts P-2 before P-2A and P-10, and lettered exhibits after numbered ones.
+pub fn Mark.sort_key(self) -> (Int, List<(Int, Int, Text)>) {
+  (Int(@party), @number.split('.').list().map(part_key))
+}
+
+const digits = ascii_set("0123456789")
+
+fn part_key(part: Str) -> (Int, Int, Text) {
+  leading = part.first_bytes(part.bytes.skip(0, digits)).to_int() else Int.max_value()
+  (leading, part.size, part)
+}
+
+// A line of counsel's exhibit list.
+pub data Listing { mark: Mark, title: Text, page_count: PageCount }
+
+pub data Exhibit {
+  key id: Int,
+  mark: Mark,
+  title: Text,
+  page_count: PageCount,
+  history: List<Entry> = [],
+}
+
+pub Exhibit is Json
+
+pub fn Exhibit.standing(self, page: Int) -> Standing { standing_of(@history, page) }
+
+pub fn Exhibit.pages_that_are(self, wanted: Standing) -> Pages {
+  Pages.matching(@page_count, page => @standing(page) == wanted)
+}
+
+pub fn Exhibit.version(self) -> Int { current_version(@history) }
+
+pub fn Exhibit.current_mark(self) -> Text { @mark.of_version(@version()) }
+
+pub fn Exhibit.next_version(self) -> Int {
+  var newest = original
+  for entry in @history {
+    if not entry.is_void and entry.act is :tendered(version) { newest = max(newest, version) }
+  }
+
+  newest + 1
+}
+
+// The entry by which a redacted copy was handed up. Its pages are the ones that are blacked out.
+pub fn Exhibit.tender_of(self, version: Int) -> Entry? {
+  @history.last_where(entry => not entry.is_void and entry.act == :tendered(version))
+}
+
+pub fn Exhibit.blacked_out(self) -> Pages { @tender_of(@version())?.pages else Pages.empty() }
+
+pub fn Exhibit.is_unused(self) -> Bool { @history.all(entry => entry.is_void) }
+
+// Whether a later entry answers the objection, condition or tender at this position.
+pub fn Exhibit.is_answered(self, position: Int) -> Bool {
+  raised = @history.get(position) else return false
+  @history.any(
+    entry => not entry.is_void and match entry.act {
+      :answered(about, _) | :found(about, _) => about == position
+      :substituted(version) | :copy_refused(version) => raised.act == :tendered(version)
+      else => false
+    }
+  )
+}
+
+fn Exhibit.act_at(self, position: Int) -> Act? {
+  entry = try @history.get(position)
+  if entry.is_void { none } else { entry.act }
+}
+
+// The judge may admit a page that nobody offered, as on a stipulation.
+pub table applies_to(act: Act, standing: Standing) -> Bool {
+  :offered(_) | _ => not standing.awaits_ruling() and not standing.is_in_evidence()
+  :withdrawn  | _ => standing.awaits_ruling() or standing == :identified
+  :reserved   | _ => standing == :offered
+  :excluded   | _ => not standing.is_in_evidence() and standing != :excluded
+  :struck     | _ => standing.is_in_evidence()
+  _           | _ => true
+}
+
+pub fn Exhibit.accepts(self, act: Act, pages: Pages) -> Bool {
+  if pages.is_empty() or not pages.fits(@page_count) { return false }
+
+  match act {
+    :answered(objection, _) =>
+      @act_at(objection) is some(:objected(_, _)) and not @is_answered(objection)
+    :found(condition, finding) => @act_at(condition) is some(:admitted(some(_)))
+      and latest_finding(@history, condition) != finding
+    :tendered(version) => version == @next_version()
+    :substituted(version) =>
+      version != @version() and (version == original or @is_copy_pending(version))
+    :copy_refused(version) => @is_copy_pending(version)
+    else => Pages
+      .matching(@page_count, page => pages.has(page) and not applies_to(act, @standing(page)))
+      .is_empty()
+  }
+}
+
+fn Exhibit.is_copy_pending(self, version: Int) -> Bool {
+  tender = @history.find_where(entry => not entry.is_void and entry.act == :tendered(version))
+  tender is some(position) and not @is_answered(position)
+}
