@@ -74,8 +74,6 @@ pub fn Exhibit.tender_of(self, version: Int) -> Entry? {
 
 pub fn Exhibit.blacked_out(self) -> Pages { @tender_of(@version())?.pages else Pages.empty() }
 
-pub fn Exhibit.is_unused(self) -> Bool { @history.all(entry => entry.is_void) }
-
 // Whether a later entry answers the objection, condition or tender at this position.
 pub fn Exhibit.is_answered(self, position: Int) -> Bool {
   raised = @history.get(position) else return false

@@ -1,7 +1,8 @@
 import time
 import ./entry { Act, Entry }
-import ./exhibit { Exhibit, Mark, Number, Party }
-import ./pages { Pages }
+import ./exhibit { Exhibit, Listing, Mark, Number, Party }
+import ./pages { PageCount, Pages }
+import ./trial { Caption, Trial }
 
 pub fn noon() -> Moment {
   time.parse("2027-01-08T12:00:00Z") else panic("that's a time")
@@ -26,4 +27,16 @@ pub fn exhibit_with(steps: [(Act, Str)]) -> Exhibit {
     page_count: 6,
     history: history_of(steps),
   }
+}
+
+pub fn listing(party: Party, number: Str, page_count: PageCount = 6) -> Listing {
+  Listing { mark: mark(party, number), title: "Letter {number}", page_count }
+}
+
+// P-1 has the id 1, and D-1 has the id 2. Each has six pages.
+pub fn small_trial() -> Trial {
+  var trial = Trial(Caption { title: "Ames v. Bell" })
+  _ = trial.add(listing(:plaintiff, "1"))
+  _ = trial.add(listing(:defense, "1"))
+  trial
 }

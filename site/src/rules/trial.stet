@@ -1,0 +1,163 @@
+// The record of one trial. Other files can read it, and can change it only by the methods here.
+import json { Json }
+import ./entry { Act, Entry, Side }
+import ./exhibit { Exhibit, Listing }
+import ./pages { Pages }
+import ./proceedings { Proceeding, Step }
+
+pub data Caption {
+  title: Text,
+  docket: Text = "",
+  court: Text = "",
+  judge: Text = "",
+  is_criminal: Bool = false,
+}
+
+pub fn Caption.name_of(self, side: Side) -> Str {
+  match side {
+    :plaintiff => if @is_criminal { "Prosecution" } else { "Plaintiff" }
+    :defense => "Defense"
+  }
+}
+
+pub table Refusal | reason: Str {
+  mark_taken      | "Another exhibit has that number."
+  no_such_exhibit | "That exhibit is no longer on the list."
+  pages_in_use    | "The record already refers to a later page than that."
+  exhibit_in_use  | "An exhibit that's in the minutes can't be removed."
+  out_of_order    | "That no longer fits the record, so it wasn't entered."
+  no_such_entry   | "That entry isn't in the record."
+  entry_answered  | "A later entry answers this one. Void that first."
+}
+
+pub type Trial {
+  pub caption: Caption,
+  pub readonly exhibits: List<Exhibit> = [],
+  pub readonly proceedings: List<Proceeding> = [],
+  // Entries and proceedings share one run of numbers, which gives the minutes their order.
+  pub readonly last_number: Int = 0,
+  last_id: Int = 0,
+}
+  // allow(slow-guard): a trial has hundreds of exhibits, and this is tested only as one is read.
+  claim every later in 0..@exhibits.size {
+    every earlier in 0..later {
+      @exhibits[earlier].mark != @exhibits[later].mark
+        and @exhibits[earlier].id != @exhibits[later].id
+    }
+  }
+  claim every exhibit in @exhibits { exhibit.id <= @last_id }
+
+pub Trial is Json
+
+pub fn Trial.new(caption: Caption) -> Trial { Trial { caption } }
+
+pub fn Trial.exhibit(self, id: Int) -> Exhibit? { @exhibits.first_where(each => each.id == id) }
+
+pub fn Trial.in_order(self) -> List<Exhibit> { @exhibits.sorted_by(each => each.mark.sort_key()) }
+
+pub fn Trial.witness(self) -> Text? { proceedings.witness_on_stand(@proceedings) }
+
+pub fn Trial.has_rested(self, side: Side) -> Bool { proceedings.has_rested(@proceedings, side) }
+
+fn Trial.position_of(self, id: Int) -> Size {
+  @exhibits.find_where(each => each.id == id) else fail Refusal.no_such_exhibit
+}
+
+// Returns the new exhibit's id.
+pub fn Trial.add(edit self, listing: Listing) -> Int {
+  claim if succeeds {
+    @exhibits[..@exhibits.size - 1] == old @exhibits
+      and @exhibits[@exhibits.size - 1].history.is_empty()
+  }
+
+  claim if fails { identical(self, old self) }
+
+  if @exhibits.any(each => each.mark == listing.mark) { fail Refusal.mark_taken }
+  @last_id += 1
+  @exhibits.push(Exhibit {
+    id: @last_id,
+    mark: listing.mark,
+    title: listing.title,
+    page_count: listing.page_count,
+  })
+
+  @last_id
+}
+
+// Rulings name their pages, so a page that's added here isn't covered by any earlier one.
+pub fn Trial.amend(edit self, id: Int, listing: Listing) {
+  claim @exhibits.map(each => each.history) == (old @exhibits).map(each => each.history)
+
+  position = @position_of(id)
+  if @exhibits.any(each => each.id != id and each.mark == listing.mark) { fail Refusal.mark_taken }
+  edit amended = @exhibits[position]
+  if amended.history.any(each => not each.is_void and not each.pages.fits(listing.page_count)) {
+    fail Refusal.pages_in_use
+  }
+
+  amended.mark = listing.mark
+  amended.title = listing.title
+  amended.page_count = listing.page_count
+}
+
+pub fn Trial.remove(edit self, id: Int) {
+  position = @position_of(id)
+  if not @exhibits[position].history.is_empty() { fail Refusal.exhibit_in_use }
+  _ = @exhibits.remove(position)
+}
+
+// This is the only way that an entry gets into a history. It adds what it's given and nothing more.
+pub fn Trial.record(edit self, id: Int, act: Act, pages: Pages, at: Moment, note: Str = "") {
+  claim if fails { identical(self, old self) }
+  claim @exhibits.size == old @exhibits.size
+  claim every index in 0..@exhibits.size {
+    before = (old @exhibits)[index]
+    after = @exhibits[index]
+    if succeeds and before.id == id {
+      after.history.size == before.history.size + 1
+        and after.history[..before.history.size] == before.history
+        and after.history[before.history.size].act == act
+        and after.history[before.history.size].pages == pages
+        and not after.history[before.history.size].is_void
+    } else {
+      after == before
+    }
+  }
+
+  position = @position_of(id)
+  if not @exhibits[position].accepts(act, pages) { fail Refusal.out_of_order }
+  witness = @witness()
+  @last_number += 1
+  @exhibits[position].history.push(Entry { number: @last_number, at, witness, act, pages, note })
+}
+
+pub fn Trial.proceed(edit self, step: Step, at: Moment) {
+  // Nothing is deemed admitted, withdrawn or waived because a witness leaves or a side rests.
+  claim identical(@exhibits, old @exhibits)
+
+  if not proceedings.can_follow(@proceedings, step) { fail Refusal.out_of_order }
+  @last_number += 1
+  @proceedings.push(Proceeding { number: @last_number, at, step })
+}
+
+// Marks a line of the minutes as the clerk's mistake.
+pub fn Trial.void(edit self, number: Int) {
+  if @proceedings.find_where(each => each.number == number) is some(position) {
+    @proceedings[position].is_void = true
+    return
+  }
+
+  (owner, position) = @find_entry(number)
+  if @exhibits[owner].is_answered(position) { fail Refusal.entry_answered }
+  @exhibits[owner].history[position].is_void = true
+}
+
+fn Trial.find_entry(self, number: Int) -> (Size, Size) {
+  for owner, each in @exhibits {
+    if each.history.find_where(made => made.number == number) is some(position) {
+      return (owner, position)
+    }
+  }
+
+  fail Refusal.no_such_entry
+}

@@ -1,0 +1,58 @@
+import ./helpers { listing, noon, pp, small_trial }
+
+test "two exhibits can't share a mark, even in a file that was edited by hand" {
+  var trial = small_trial()
+  expect trial.add(listing(:plaintiff, "1")) fails Refusal.mark_taken
+  expect trial.amend(2, listing(:plaintiff, "1")) fails Refusal.mark_taken
+  saved = json.encode(trial)
+  expect json.try_decode<Trial>(saved) == trial
+  expect json.try_decode<Trial>(saved.replace("defense", "plaintiff")) is none
+}
+
+test "pages that are added to an admitted exhibit aren't admitted" {
+  var trial = small_trial()
+  trial.record(1, :admitted(none), pp("1-6"), noon())
+  expect trial.amend(1, listing(:plaintiff, "1", page_count: 5)) fails Refusal.pages_in_use
+  trial.amend(1, listing(:plaintiff, "1", page_count: 8))
+  expect trial.exhibits[0].pages_that_are(:unused) == pp("7-8")
+}
+
+test "an exhibit can be removed only until it's in the minutes" {
+  var trial = small_trial()
+  trial.record(1, :identified, pp("1"), noon())
+  expect trial.remove(1) fails Refusal.exhibit_in_use
+  trial.remove(2)
+  expect trial.record(2, :identified, pp("1"), noon()) fails Refusal.no_such_exhibit
+}
+
+test "an entry names whoever is on the stand" {
+  var trial = small_trial()
+  trial.proceed(:called("Ada", :plaintiff), noon())
+  trial.record(1, :identified, pp("1"), noon())
+  trial.proceed(each(Step.stepped_down("Ada"), :rested(:plaintiff)), noon())
+  trial.record(1, :offered(:plaintiff), pp("1"), noon())
+  expect trial.exhibits[0].history.map(made => (made.number, made.witness else "nobody"))
+    == [(2, "Ada"), (4, "nobody")]
+}
+
+test "a side rests once, until it reopens" {
+  var trial = small_trial()
+  trial.proceed(:rested(:plaintiff), noon())
+  expect trial.has_rested(:plaintiff) and not trial.has_rested(:defense)
+  expect trial.proceed(:rested(:plaintiff), noon()) fails Refusal.out_of_order
+  trial.proceed(:reopened(:plaintiff), noon())
+  expect not trial.has_rested(:plaintiff)
+  trial.void(2)
+  expect trial.has_rested(:plaintiff)
+}
+
+test "an answer has to be voided before what it answers" {
+  var trial = small_trial()
+  trial.record(1, :tendered(1), pp("2"), noon())
+  trial.record(1, :substituted(1), pp("2"), noon())
+  expect trial.void(1) fails Refusal.entry_answered
+  trial.void(2)
+  trial.void(1)
+  expect trial.exhibits[0].history.map(made => made.is_void) == [true, true]
+  expect trial.void(3) fails Refusal.no_such_entry
+}
