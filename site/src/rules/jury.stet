@@ -1,0 +1,86 @@
+// The list for the jury room.
+import ./exhibit { Exhibit, Mark }
+import ./law
+import ./pages { PageCount, Pages }
+import ./trial { Trial }
+
+// `version` is the one copy of the exhibit from which `pages` are to be taken.
+pub data JuryLine {
+  id: Int,
+  mark: Mark,
+  version: Int,
+  title: Text,
+  pages: Pages,
+  page_count: PageCount,
+}
+
+spec fn is_line_for(line: JuryLine, exhibit: Exhibit) -> Bool {
+  line.mark == exhibit.mark
+    and law.is_last_ordered(exhibit.history, line.version)
+    and every page: Int {
+      line.pages.has(page)
+        == (1 <= page <= exhibit.page_count and law.may_go_to_jury(exhibit.history, page))
+    }
+}
+
+pub fn jury_list(trial: Trial) -> List<JuryLine> {
+  // Each line has exactly the pages of its exhibit that may go, in the version last ordered.
+  claim every line in result {
+    any exhibit in trial.exhibits { is_line_for(line, exhibit) }
+  }
+
+  // No exhibit that has such a page is left out.
+  claim every exhibit in trial.exhibits {
+    every page in 1..=exhibit.page_count {
+      if law.may_go_to_jury(exhibit.history, page) {
+        any line in result { line.mark == exhibit.mark and line.pages.has(page) }
+      }
+    }
+  }
+
+  // No exhibit is listed twice, so a replaced version is never beside its replacement.
+  claim every later in 0..result.size {
+    every earlier in 0..later { result[earlier].mark != result[later].mark }
+  }
+
+  var lines = List<JuryLine>()
+  for exhibit in trial.exhibits {
+    line = line_for(exhibit)
+    if not line.pages.is_empty() { lines.push(line) }
+  }
+
+  lines.sorted_by(line => line.mark.sort_key())
+}
+
+fn line_for(exhibit: Exhibit) -> JuryLine {
+  claim is_line_for(result, exhibit)
+
+  JuryLine {
+    id: exhibit.id,
+    mark: exhibit.mark,
+    version: exhibit.version(),
+    title: exhibit.title,
+    pages: exhibit.pages_that_are(:admitted),
+    page_count: exhibit.page_count,
+  }
+}
+
+// These are the harms, as a party would put them on appeal.
+pub proof fn jury_is_never_tainted(trial: Trial, index: Size, page: Int) {
+  require index < trial.exhibits.size
+
+  spec exhibit = trial.exhibits[index]
+  spec is_sent = any line in jury_list(trial) { line.mark == exhibit.mark and line.pages.has(page) }
+
+  // Whatever else was said or left unsaid, the judge was heard to admit this very page.
+  claim if is_sent {
+    any entry in exhibit.history { law.admits(entry, page) }
+  }
+
+  // A page that was struck or excluded stays out unless the judge admitted it afterward.
+  claim every at in 0..exhibit.history.size {
+    if is_sent and law.strikes_or_excludes(exhibit.history[at], page) {
+      any later in at + 1..exhibit.history.size { law.admits(exhibit.history[later], page) }
+    }
+  }
+}
