@@ -51,6 +51,10 @@ pub Exhibit is Json
 pub fn Exhibit.standing(self, page: Int) -> Standing { standing_of(@history, page) }
 
 pub fn Exhibit.pages_that_are(self, wanted: Standing) -> Pages {
+  claim every page: Int {
+    result.has(page) == (1 <= page <= @page_count and @standing(page) == wanted)
+  }
+
   Pages.matching(@page_count, page => @standing(page) == wanted)
 }
 

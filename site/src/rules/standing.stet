@@ -32,6 +32,11 @@ table next_stage(stage: Standing, act: Act) -> Standing {
 }
 
 pub fn standing_of(history: [Entry], page: Int) -> Standing {
+  claim (result is :admitted | :conditional) == is_admitted_and_not_struck(history, page)
+  claim if result is :admitted | :conditional {
+    (result == :admitted) == are_conditions_satisfied(history, page)
+  }
+
   stage = stage_of(history, page)
   if stage == :admitted and is_held(history, page) { :conditional } else { stage }
 }
@@ -39,6 +44,7 @@ pub fn standing_of(history: [Entry], page: Int) -> Standing {
 // Where a page stands, leaving conditions aside.
 fn stage_of(history: [Entry], page: Int) -> Standing {
   claim (result == :admitted) == is_admitted_and_not_struck(history, page)
+  claim result != :conditional
 
   var stage = Standing.unused
   for entry in history {

@@ -1,0 +1,50 @@
+import ./entry { Act }
+import ./helpers { exhibit_with }
+
+fn left_by(steps: [(Act, Str)]) -> List<(Matter, Text)> {
+  loose_ends_of(exhibit_with(steps)).map(end => (end.matter, end.pages.numbers()))
+}
+
+expect left_by([]) == []
+
+test "a ruling on some pages leaves the others loose" {
+  expect left_by([
+    (:identified, "1-6"), (:offered(:plaintiff), "1-5"), (:admitted(none), "1"), (:excluded, "2"),
+    (:reserved, "3"),
+  ]) == [(:no_ruling, "4–5"), (:reserved, "3"), (:never_offered, "6")]
+}
+
+test "an admission doesn't answer an objection" {
+  steps: List<(Act, Str)> = [(:objected(:defense, "Hearsay"), "2"), (:admitted(none), "1-6")]
+  expect left_by(steps) == [(:objection(0, :defense, "Hearsay"), "2")]
+  expect left_by(steps + [(:answered(0, :overruled), "2")]) == []
+}
+
+test "an objection that's sustained after admission is loose until the judge says more" {
+  steps: List<(Act, Str)> = [
+    (:admitted(none), "1-6"), (:objected(:defense, ""), "2"), (:answered(1, :sustained), "2"),
+  ]
+  expect left_by(steps) == [(:sustained_but_admitted, "2")]
+  expect left_by(steps + [(each(Act.struck, :admitted(none)), "2")]) == []
+}
+
+test "a condition is loose for as long as it holds a page" {
+  steps: List<(Act, Str)> = [(:admitted("a custodian"), "1-3"), (:struck, "1")]
+  expect left_by(steps + [(:found(0, :unsatisfied), "2-3")])
+    == [(:condition(0, "a custodian"), "2–3")]
+  expect left_by(steps + [(each(Act.struck, :found(0, :satisfied), :found(0, :lifted)), "2-3")])
+    == []
+}
+
+test "a redacted copy is loose until it's substituted or refused" {
+  expect left_by([(:tendered(1), "4")]) == [(:pending_copy(1), "4")]
+  expect left_by([(:tendered(1), "4"), (each(Act.substituted(1), :copy_refused(1)), "4")]) == []
+}
+
+test "the other side's exhibit concerns a side once it has offered it or objected" {
+  expect concerns(exhibit_with([]), :plaintiff) and not concerns(exhibit_with([]), :defense)
+  expect concerns(
+    exhibit_with([(each(Act.offered(:defense), :objected(:defense, "")), "1")]),
+    :defense,
+  )
+}
