@@ -13,6 +13,10 @@ pub data Caption {
   is_criminal: Bool = false,
 }
 
+pub fn Caption.details(self) -> Text {
+  [@docket, @court, @judge].filter(part => not part.is_blank()).join(" · ")
+}
+
 pub fn Caption.name_of(self, side: Side) -> Str {
   match side {
     :plaintiff => if @is_criminal { "Prosecution" } else { "Plaintiff" }

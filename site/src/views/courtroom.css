@@ -1,0 +1,11 @@
+.courtroom { display: grid; grid-template-columns: minmax(0, 1fr); }
+article { display: flex; flex-direction: column; gap: 1rem; padding: 1.25rem var(--gutter) 4rem; outline: none; }
+header { display: flex; align-items: center; gap: 1rem; }
+header :global(.sticker) { padding: .45rem .8rem; font-size: 1.3rem; rotate: -2deg; }
+hgroup { flex: 1; min-width: 0; overflow-wrap: anywhere; }
+h2 { font-size: 1.5rem; line-height: 1.15; }
+
+@media screen and (width >= 52rem) {
+  .courtroom { grid-template-columns: clamp(17rem, 27vw, 24rem) minmax(0, 1fr); grid-template-rows: minmax(0, 1fr); height: 100%; }
+  article { position: relative; overflow-y: auto; }
+}

@@ -1,0 +1,29 @@
+// The screen that's used while court sits: the exhibits on one side, and the open one on the other.
+import ../desk
+import ../rules/exhibit { Exhibit }
+import ./exhibit_list { ExhibitList }
+import ./parts { Standings, Sticker }
+
+pub view Courtroom() {
+  <div class="courtroom">
+    <ExhibitList/>
+    if desk.exhibit is some(open) { <OpenExhibit key={open.id} exhibit={open}/> }
+  </div>
+}
+
+view OpenExhibit(exhibit: Exhibit) {
+  live for_jury = exhibit.pages_that_are(:admitted)
+
+  <article id="exhibit" tabindex="-1">
+    <header>
+      <Sticker mark={exhibit.mark} version={exhibit.version()}/>
+      <hgroup>
+        <h2>{exhibit.title}</h2>
+        <p class="for-jury">
+          "{exhibit.page_count.with_noun("page", "pages")} · The jury gets {@for_jury.cite()}"
+        </p>
+      </hgroup>
+    </header>
+    <Standings exhibit={exhibit}/>
+  </article>
+}

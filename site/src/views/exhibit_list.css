@@ -1,0 +1,20 @@
+.exhibit-list { display: flex; flex-direction: column; min-height: 0; background: var(--card); border-inline-end: 1px solid var(--border); }
+.tools { display: flex; gap: .5rem; padding: .75rem; border-bottom: 1px solid var(--border); }
+.tools input { flex: 1; min-width: 0; }
+ul { margin: 0; padding: 0; list-style: none; overflow-y: auto; }
+.none { padding: 1rem; }
+
+.exhibit-row { display: flex; align-items: start; gap: .75rem; width: 100%; padding: .6rem .75rem; border-radius: 0; border-bottom: 1px solid var(--border); text-align: start; outline-offset: -2px; }
+.exhibit-row:hover { background: var(--muted); }
+.exhibit-row[aria-current] { background: var(--wash); box-shadow: inset 4px 0 var(--primary-text); }
+.about { display: grid; flex: 1; gap: .2rem; min-width: 0; }
+.title { overflow: hidden; font-weight: 500; text-overflow: ellipsis; white-space: nowrap; }
+small { color: var(--muted-foreground); }
+
+.meter { display: flex; gap: 2px; height: 5px; }
+.meter span { min-width: 4px; border-radius: 3px; background: var(--tone); }
+.meter .is-unused { opacity: .2; }
+
+@media (width < 52rem) {
+  .exhibit-list { max-height: 16rem; border-bottom: 2px solid var(--border); }
+}

@@ -1,0 +1,69 @@
+import text_search
+import ../court
+import ../desk
+import ../rules/exhibit { Exhibit }
+import ../rules/standing { Standing }
+import ./parts { Sticker }
+
+pub view ExhibitList() {
+  var search = ""
+  live matches = court.exhibits.filter(each => is_match(each, @search.trim()))
+
+  fn open_first() {
+    first = @matches.first() else return
+    desk.open(first.id)
+    @search = ""
+  }
+
+  <section class="exhibit-list" aria-label="Exhibits">
+    <div class="tools">
+      <input
+        id="find"
+        type="search"
+        aria-label="Find an exhibit"
+        placeholder="Find by number or words"
+        value={edit @search}
+        on.keydown.enter={open_first()}
+      />
+    </div>
+    <ul>
+      for each in @matches { <li><Row exhibit={each}/></li> }
+    </ul>
+    if @matches.is_empty() and not @search.is_blank() {
+      <p class="muted none">"No exhibit matches that."</p>
+    }
+  </section>
+}
+
+// "p4" finds P-4, and so does the mark of its redacted copy.
+fn is_match(exhibit: Exhibit, search: Str) -> Bool {
+  mark = exhibit.current_mark()
+  text_search.contains("{mark} {mark.replace("-", "")} {exhibit.title}", search)
+}
+
+view Row(exhibit: Exhibit) {
+  live shares = Standing.all
+    .map(kind => (kind, exhibit.pages_that_are(kind).count()))
+    .filter(share => share.1 > 0)
+
+  <button
+    class="plain exhibit-row"
+    aria-label="Open {exhibit.mark.text()}"
+    aria-describedby="about-{exhibit.id}"
+    aria-current={if desk.exhibit?.id == exhibit.id { "true" }}
+    on.click={desk.open(exhibit.id)}
+  >
+    <Sticker mark={exhibit.mark}/>
+    <span class="about" id="about-{exhibit.id}">
+      <span class="title">{exhibit.title}</span>
+      <span class="meter">
+        for (kind, count) in @shares key kind {
+          <span class="is-{kind.name}" style.flex-grow="{count}"></span>
+        }
+      </span>
+      <small>
+        {@shares.map(((kind, count)) => "{count} {kind.label.lower_ascii()}").join(" · ")}
+      </small>
+    </span>
+  </button>
+}

@@ -1,0 +1,12 @@
+import icons { Icon }
+import ../court
+
+pub view Masthead() {
+  <header class="masthead dark screen-only">
+    <span class="seal"><Icon name={icons.scale}/></span>
+    <hgroup>
+      <h1>{court.caption.title}</h1>
+      <p>{court.caption.details()}</p>
+    </hgroup>
+  </header>
+}
