@@ -1,0 +1,70 @@
+// The clerk's buttons, and which pages each one would be about.
+import ./exhibit { Exhibit, applies_to }
+import ./pages { Pages }
+import ./standing { Standing }
+
+pub table Tap | label: Str     | shortcut: Str | is_ruling: Bool {
+  identify    | "Identified"   | "i"           | false
+  offer       | "Offered"      | "o"           | false
+  object      | "Objection"    | "j"           | false
+  withdraw    | "Withdrawn"    | "w"           | false
+  admit       | "Admitted"     | "a"           | true
+  condition   | "On condition" | "c"           | true
+  reserve     | "Reserved"     | "r"           | true
+  exclude     | "Excluded"     | "e"           | true
+  strike      | "Struck"       | "s"           | true
+}
+
+// A button that reaches no pages is turned off, which is what makes a second tap harmless.
+pub fn reach(tap: Tap, exhibit: Exhibit, chosen: Pages, witness: Text?) -> Pages {
+  claim every page: Int {
+    if result.has(page) and not chosen.is_empty() { chosen.has(page) }
+  }
+
+  // A page that the clerk didn't choose is admitted only if it's on offer.
+  claim every page: Int {
+    if tap is :admit | :condition and result.has(page) {
+      chosen.has(page) or exhibit.standing(page) == :offered
+    }
+  }
+
+  meant = if chosen.is_empty() { usual_pages(tap, exhibit) } else { chosen }
+  if tap == :identify and was_just_shown(exhibit, meant, witness) { return Pages.empty() }
+  Pages.matching(exhibit.page_count, page => meant.has(page) and suits(tap, exhibit.standing(page)))
+}
+
+// What a tap is about when no pages are chosen.
+fn usual_pages(tap: Tap, exhibit: Exhibit) -> Pages {
+  whole = Pages.all(exhibit.page_count)
+  on_offer = exhibit.pages_that_are(:offered)
+  match tap {
+    :identify | :strike => whole
+    :offer if exhibit.pages_that_are(:unused) == whole => whole
+    :offer => exhibit.pages_that_are(:identified)
+    :object if on_offer.is_empty() => whole
+    else => on_offer
+  }
+}
+
+table suits(tap: Tap, standing: Standing) -> Bool {
+  :offer    | _ => applies_to(:offered(:plaintiff), standing)
+  :withdraw | _ => applies_to(:withdrawn, standing)
+  :admit    | _ => not standing.is_in_evidence()
+  :reserve  | _ => applies_to(:reserved, standing)
+  :exclude  | _ => applies_to(:excluded, standing)
+  :strike   | _ => applies_to(:struck, standing)
+  _         | _ => true
+}
+
+fn was_just_shown(exhibit: Exhibit, pages: Pages, witness: Text?) -> Bool {
+  latest = exhibit.history.last_where(entry => not entry.is_void) else return false
+  latest.act == :identified and latest.pages == pages and latest.witness == witness
+}
+
+// Those of `pages` that the judge has kept out, which an admission would overturn.
+pub fn kept_out(exhibit: Exhibit, pages: Pages) -> Pages {
+  Pages.matching(
+    exhibit.page_count,
+    page => pages.has(page) and exhibit.standing(page) is :excluded | :struck,
+  )
+}

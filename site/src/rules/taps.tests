@@ -1,0 +1,27 @@
+import ./entry { Act }
+import ./helpers { exhibit_with, pp }
+
+fn reaches(steps: [(Act, Str)], chosen: Str) -> List<Text> {
+  Tap.all.filter_map(tap => {
+    pages = reach(tap, exhibit_with(steps), pp(chosen), none)
+    if pages.is_empty() { none } else { "{tap.name} {pages.numbers()}" }
+  })
+}
+
+expect reaches([], "") == ["identify 1–6", "offer 1–6", "object 1–6"]
+expect reaches([(:identified, "1-6")], "") == ["offer 1–6", "object 1–6"]
+expect reaches([(:identified, "2")], "") == ["identify 1–6", "offer 2", "object 1–6"]
+
+test "with nothing chosen, a ruling is about the pages on offer" {
+  expect reaches([(:offered(:defense), "1-4"), (:admitted(none), "1"), (:reserved, "4")], "") == [
+    "identify 1–6", "object 2–3", "withdraw 2–3", "admit 2–3", "condition 2–3", "reserve 2–3",
+    "exclude 2–3", "strike 1",
+  ]
+}
+
+test "a tap is about those of the chosen pages that it suits" {
+  expect reaches([(:offered(:defense), "1-2"), (:admitted(none), "1")], "1-3") == [
+    "identify 1–3", "offer 3", "object 1–3", "withdraw 2", "admit 2–3", "condition 1–3",
+    "reserve 2", "exclude 2–3", "strike 1",
+  ]
+}
