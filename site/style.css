@@ -7,22 +7,38 @@
   --radius: 6px;
   --gutter: clamp(1rem, 2.2vw, 2rem);
   --brass: #d2b06a;
-  --desk: light-dark(#f5f2ea, #14161b);
-  --wash: light-dark(#e9eff9, #1f2a3f);
+  --desk: #f5f2ea;
+  --paper: #fff;
+  --wash: #e9eff9;
 }
 
 body { background: var(--desk); }
+h2 { font-family: var(--font-heading); }
+h3, p { margin: 0; }
 
 /* Each standing has one color, wherever it's drawn. It always has a word as well. */
-.is-unused { --tone: light-dark(#6f6a62, #a39e95); }
-.is-identified { --tone: light-dark(#2563a8, #82b4f0); }
-.is-offered { --tone: light-dark(#a15c00, #f0b552); }
-.is-reserved { --tone: light-dark(#7444b5, #c3a2f2); }
-.is-conditional { --tone: light-dark(#0a7182, #5fcfe0); }
-.is-admitted { --tone: light-dark(#23763a, #6fd08a); }
-.is-withdrawn { --tone: light-dark(#55606e, #a9b4c2); }
-.is-excluded { --tone: light-dark(#bb2d24, #f5948c); }
-.is-struck { --tone: light-dark(#8f1a4d, #f08fb9); }
+.is-unused { --tone: #6f6a62; }
+.is-identified { --tone: #2563a8; }
+.is-offered { --tone: #a15c00; }
+.is-reserved { --tone: #7444b5; }
+.is-conditional { --tone: #0a7182; }
+.is-admitted { --tone: #23763a; }
+.is-withdrawn { --tone: #55606e; }
+.is-excluded { --tone: #bb2d24; }
+.is-struck { --tone: #8f1a4d; }
+
+@media screen and (prefers-color-scheme: dark) {
+  :root { --desk: #14161b; --paper: #3a3e47; --wash: #1f2a3f; }
+  .is-unused { --tone: #a39e95; }
+  .is-identified { --tone: #82b4f0; }
+  .is-offered { --tone: #f0b552; }
+  .is-reserved { --tone: #c3a2f2; }
+  .is-conditional { --tone: #5fcfe0; }
+  .is-admitted { --tone: #6fd08a; }
+  .is-withdrawn { --tone: #a9b4c2; }
+  .is-excluded { --tone: #f5948c; }
+  .is-struck { --tone: #f08fb9; }
+}
 
 .standings { display: flex; flex-wrap: wrap; gap: .35rem; margin: 0; padding: 0; list-style: none; }
 .standing { padding: .1rem .55rem; border-radius: .8rem; background: color-mix(in srgb, var(--tone) 11%, var(--card)); color: var(--tone); font-size: .8rem; font-weight: 600; }

@@ -1,3 +1,5 @@
+import widgets/dialog
+import widgets/toasts
 import ./views/courtroom { Courtroom }
 import ./views/masthead { Masthead }
 
@@ -5,5 +7,7 @@ view Page() {
   <div class="app">
     <Masthead/>
     <main><Courtroom/></main>
+    <dialog.ConfirmDialog/>
+    <toasts.ToastList/>
   </div>
 }

@@ -1,11 +1,93 @@
 // What the clerk has in front of them. None of this is part of the record, and none of it is saved.
+import widgets/dialog
 import ./court
+import ./rules/entry { Side }
+import ./rules/exhibit { Exhibit }
+import ./rules/pages { Pages }
+import ./rules/taps { Tap }
 
 var opened_id: Int? = none
+var picked_side: Side? = none
+
+// The choice outlasts a tap. If it didn't, a second tap would fall on the pages that were left out.
+pub var typed_pages = ""
 
 // Until the clerk picks an exhibit, it's the one that was last spoken of.
-pub live exhibit = court.exhibits.max_by(
-  each => (each.id == @opened_id, each.history.last()?.number else 0, -each.id)
-)
+pub live exhibit = court.exhibits.max_by(each => {
+  (each.id == @opened_id, each.history.last()?.number else 0, -each.id)
+})
 
-pub fn open(id: Int) { @opened_id = id }
+// This is none while what's typed can't be read as pages of the open exhibit.
+pub live chosen: Pages? = if @exhibit is some(open) {
+  Pages.parse(@typed_pages, open.page_count)
+} else {
+  none
+}
+
+pub live offering_side = @picked_side else likely_side()
+
+fn likely_side() -> Side {
+  match @exhibit?.mark.party {
+    some(:defense) => :defense
+    some(:joint) if court.record.has_rested(:plaintiff) => :defense
+    else => :plaintiff
+  }
+}
+
+pub fn open(id: Int) {
+  @opened_id = id
+  @typed_pages = ""
+  @picked_side = none
+}
+
+pub fn choose(numbers: Str) {
+  keep_open()
+  @typed_pages = numbers
+}
+
+pub fn pick_side(side: Side) {
+  keep_open()
+  @picked_side = side
+}
+
+// Once the clerk is at work on an exhibit, an entry from another tab mustn't swap it for another.
+fn keep_open() { @opened_id = @exhibit?.id }
+
+pub fn reach(tap: Tap) -> Pages {
+  if @exhibit is some(open) and @chosen is some(pages) {
+    taps.reach(tap, open, pages, court.record.witness())
+  } else {
+    Pages.empty()
+  }
+}
+
+pub action press(tap: Tap) {
+  skip if running
+
+  about = copy (@exhibit else return)
+  pages = reach(tap)
+  if pages.is_empty() { return }
+  keep_open()
+  if tap is :admit | :condition and not await may_overturn(about, pages) { return }
+
+  match tap {
+    :identify => court.enter(about, :identified, pages)
+    :offer => court.enter(about, :offered(@offering_side), pages)
+    :withdraw => court.enter(about, :withdrawn, pages)
+    :admit => court.enter(about, :admitted(none), pages)
+    :reserve => court.enter(about, :reserved, pages)
+    :exclude => court.enter(about, :excluded, pages)
+    :strike => court.enter(about, :struck, pages)
+    :object | :condition => {}
+  }
+}
+
+fn may_overturn(about: Exhibit, pages: Pages) -> Bool {
+  kept_out = taps.kept_out(about, pages)
+  kept_out.is_empty()
+    or await dialog.confirm(
+      "The judge kept out {kept_out.cite()} of {about.mark.text()}",
+      detail: "Go on only if the judge has now changed that ruling.",
+      accept: "Admit {pages.cite()}",
+    )
+}

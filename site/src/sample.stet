@@ -36,7 +36,7 @@ const script: List<Cue> = [
   :entry("P-3", :offered(:plaintiff), "1-9"),
   :entry("P-3", :admitted(none), "1-9"),
   :entry("P-3", :tendered(1), "4, 7"),
-  :entry("P-3", :substituted(1), "4, 7"),
+  :entry("P-3", :substituted(1), "1-9"),
   :entry("P-5", :identified, "1-4"),
   :entry("P-5", :offered(:plaintiff), "1-4"),
   :entry("P-5", :admitted("The home's manager must authenticate it"), "1-4"),
@@ -53,7 +53,7 @@ const script: List<Cue> = [
   :entry("P-6", :identified, "1"),
   :entry("P-4", :identified, "1-12"),
   :entry("P-4", :tendered(1), "2, 5"),
-  :entry("P-4", :substituted(1), "2, 5"),
+  :entry("P-4", :substituted(1), "1-12"),
   :entry("P-4", :offered(:plaintiff), "1-12"),
   :entry("P-4", :admitted(none), "1-6"),
   :entry("P-4", :excluded, "7-8"),

@@ -2,7 +2,10 @@
 import ../desk
 import ../rules/exhibit { Exhibit }
 import ./exhibit_list { ExhibitList }
+import ./history { History }
+import ./page_grid { PageGrid }
 import ./parts { Standings, Sticker }
+import ./tap_pad { TapPad }
 
 pub view Courtroom() {
   <div class="courtroom">
@@ -25,5 +28,10 @@ view OpenExhibit(exhibit: Exhibit) {
       </hgroup>
     </header>
     <Standings exhibit={exhibit}/>
+    <PageGrid exhibit={exhibit}/>
+    <TapPad/>
+    <div class="below">
+      <History exhibit={exhibit}/>
+    </div>
   </article>
 }

@@ -1,0 +1,89 @@
+import test_tabs { css, open_tab, role }
+import ./clerk { history, standings }
+
+with test_tabs
+
+test "an exhibit is identified, offered and admitted in part, and that outlasts a reload" {
+  tab = open_tab("/")
+  tab.click("Open P-8")
+  expect tab.is_disabled("Admitted")
+  for label in ["Identified", "Offered", "Page 1", "Page 3"] { tab.click(label) }
+  expect tab.texts(css("#reach-admit")) == ["pp. 1, 3"]
+  for label in ["Admitted", "Clear", "Excluded"] { tab.click(label) }
+  tab.reload()
+  expect tab.texts(css(".stamp")) == ["Admitted", "Excluded", "Admitted"]
+  expect history(tab) == [
+    "Excluded · p. 2",
+    "Admitted · pp. 1, 3",
+    "Offered by Plaintiff · pp. 1–3",
+    "Identified · pp. 1–3",
+  ]
+}
+
+test "a second tap can't admit the pages that were left out" {
+  tab = open_tab("/")
+  tab.type("Only these pages", "9-10")
+  tab.click("Admitted")
+  expect tab.is_disabled("Admitted")
+  expect tab.texts(css(".for-jury")) == ["12 pages · The jury gets pp. 1–6, 9–10"]
+}
+
+test "nothing can be entered while the pages are mistyped, and a choice stays with its exhibit" {
+  tab = open_tab("/")
+  tab.type("Only these pages", "9-13")
+  expect tab.is_visible("Use pages from 1 to 12, with commas between them.")
+  expect tab.count(css(".tap[disabled]")) == 9
+  tab.click("Open P-10")
+  expect tab.value("Only these pages") == ""
+}
+
+test "admitting pages that were kept out has to be confirmed" {
+  tab = open_tab("/")
+  for label in ["All pages", "Admitted"] { tab.click(label) }
+  expect tab.is_visible("The judge kept out pp. 7–8 of P-4")
+  tab.click("Cancel")
+  expect standings(tab) == ["Offered pp. 9–12", "Admitted pp. 1–6", "Excluded pp. 7–8"]
+  for label in ["Admitted", "Admit pp. 7–12"] { tab.click(label) }
+  expect standings(tab) == ["Admitted pp. 1–12"]
+}
+
+test "an offer is the exhibit's own side's, unless the clerk says otherwise" {
+  tab = open_tab("/")
+  for label in [
+    "Open D-2",
+    "Offered",
+    "Withdrawn",
+    "Plaintiff is offering",
+    "Page 2",
+    "Offered",
+    "Reserved",
+  ] {
+    tab.click(label)
+  }
+
+  expect history(tab) == [
+    "Ruling reserved · p. 2",
+    "Offered by Plaintiff · p. 2",
+    "Withdrawn · pp. 1–7",
+    "Offered by Defense · pp. 1–7",
+  ]
+}
+
+test "Undo voids the latest entry, which stays in the history" {
+  tab = open_tab("/")
+  for label in ["Admitted", "Struck"] { tab.click(label) }
+  expect tab.is_visible("P-4, pp. 1–6, 9–12. Struck")
+  tab.click("Undo")
+  expect standings(tab) == ["Admitted pp. 1–6, 9–12", "Excluded pp. 7–8"]
+  expect tab.texts(css(".void .said")) == ["Struck · pp. 1–6, 9–12"]
+}
+
+test "two tabs keep one record" {
+  (first, second) = (open_tab("/"), open_tab("/"))
+  first.click("Page 9")
+  second.click("Page 10")
+  first.click("Admitted")
+  second.click("Excluded")
+  expect standings(first) == ["Offered pp. 11–12", "Admitted pp. 1–6, 9", "Excluded pp. 7–8, 10"]
+  expect second.is_visible("Undo") and not first.is_visible("Undo")
+}
