@@ -7,6 +7,7 @@
   --radius: 6px;
   --gutter: clamp(1rem, 2.2vw, 2rem);
   --brass: #d2b06a;
+  --loose: #eda83a;
   --desk: #f5f2ea;
   --paper: #fff;
   --wash: #e9eff9;
@@ -49,6 +50,13 @@ h3, p { margin: 0; }
 .party-joint { background: #e6e2d8; }
 
 .eyebrow { color: var(--muted-foreground); font: 700 .72rem var(--font-sans); letter-spacing: .07em; text-transform: uppercase; }
+
+.count { flex: none; min-width: 1.3rem; padding: 0 .35rem; border-radius: 1rem; background: var(--wash); font-size: .75rem; font-weight: 700; line-height: 1.3rem; text-align: center; }
+.count.loose { background: var(--loose); color: #2b1c00; }
+
+.choices { display: flex; flex-flow: row wrap; gap: .4rem; }
+.choices label { margin: 0; padding: .45rem .7rem; border: 1px solid var(--border); border-radius: var(--radius); cursor: pointer; }
+.choices label:has(:checked) { border-color: var(--primary-text); background: var(--wash); }
 
 /* On a wide screen the bars stay put, and what's under them scrolls. */
 @media screen and (width >= 52rem) {

@@ -4,3 +4,9 @@ import test_tabs { BrowserTab, css }
 pub fn standings(tab: BrowserTab) -> List<Text> { tab.texts(css("#exhibit .standing")) }
 
 pub fn history(tab: BrowserTab) -> List<Text> { tab.texts(css(".history li:not(.void) .said")) }
+
+pub fn matters(tab: BrowserTab) -> List<Text> { tab.texts(css(".matter")) }
+
+pub fn click_each(tab: BrowserTab, labels: [Str]) {
+  for label in labels { tab.click(label) }
+}

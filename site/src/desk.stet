@@ -6,6 +6,11 @@ import ./rules/exhibit { Exhibit }
 import ./rules/pages { Pages }
 import ./rules/taps { Tap }
 
+// The dialogs, of which one at most is open.
+pub type Prompt = objection(Exhibit, Pages) | condition(Exhibit, Pages)
+
+pub var prompt: Prompt? = none
+
 var opened_id: Int? = none
 var picked_side: Side? = none
 
@@ -33,6 +38,10 @@ fn likely_side() -> Side {
     else => :plaintiff
   }
 }
+
+pub fn ask(wanted: Prompt) { @prompt = wanted }
+
+pub fn dismiss() { @prompt = none }
 
 pub fn open(id: Int) {
   @opened_id = id
@@ -78,7 +87,8 @@ pub action press(tap: Tap) {
     :reserve => court.enter(about, :reserved, pages)
     :exclude => court.enter(about, :excluded, pages)
     :strike => court.enter(about, :struck, pages)
-    :object | :condition => {}
+    :object => ask(:objection(about, pages))
+    :condition => ask(:condition(about, pages))
   }
 }
 

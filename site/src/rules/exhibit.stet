@@ -1,6 +1,6 @@
 // One exhibit, and which entries make sense for it now.
 import json { Json }
-import ./entry { Act, Entry, original }
+import ./entry { Act, Entry, Side, original }
 import ./pages { PageCount, Pages }
 import ./standing { Standing, current_version, latest_finding, standing_of }
 
@@ -77,6 +77,14 @@ pub fn Exhibit.tender_of(self, version: Int) -> Entry? {
 }
 
 pub fn Exhibit.blacked_out(self) -> Pages { @tender_of(@version())?.pages else Pages.empty() }
+
+pub fn Exhibit.last_offered_by(self) -> Side? {
+  for entry in reverse @history {
+    if not entry.is_void and entry.act is :offered(by) { return by }
+  }
+
+  none
+}
 
 // Whether a later entry answers the objection, condition or tender at this position.
 pub fn Exhibit.is_answered(self, position: Int) -> Bool {

@@ -4,6 +4,7 @@ header { display: flex; align-items: center; gap: 1rem; }
 header :global(.sticker) { padding: .45rem .8rem; font-size: 1.3rem; rotate: -2deg; }
 hgroup { flex: 1; min-width: 0; overflow-wrap: anywhere; }
 h2 { font-size: 1.5rem; line-height: 1.15; }
+h3 { margin-bottom: .5rem; }
 .below { display: grid; grid-template-columns: repeat(auto-fit, minmax(min(22rem, 100%), 1fr)); align-items: start; gap: 1.25rem 2rem; margin-top: .4rem; }
 
 @media screen and (width >= 52rem) {

@@ -1,8 +1,10 @@
 // The screen that's used while court sits: the exhibits on one side, and the open one on the other.
 import ../desk
 import ../rules/exhibit { Exhibit }
+import ../rules/loose_ends { loose_ends_of }
 import ./exhibit_list { ExhibitList }
 import ./history { History }
+import ./loose_end_cards { LooseEndCards }
 import ./page_grid { PageGrid }
 import ./parts { Standings, Sticker }
 import ./tap_pad { TapPad }
@@ -31,6 +33,13 @@ view OpenExhibit(exhibit: Exhibit) {
     <PageGrid exhibit={exhibit}/>
     <TapPad/>
     <div class="below">
+      <section class="open-matters">
+        <h3 class="eyebrow">"Loose ends"</h3>
+        <LooseEndCards exhibit={exhibit}/>
+        if loose_ends_of(exhibit).is_empty() {
+          <p class="muted">"Nothing is left open on this exhibit."</p>
+        }
+      </section>
       <History exhibit={exhibit}/>
     </div>
   </article>

@@ -2,6 +2,7 @@ import text_search
 import ../court
 import ../desk
 import ../rules/exhibit { Exhibit }
+import ../rules/loose_ends { loose_ends_of }
 import ../rules/standing { Standing }
 import ./parts { Sticker }
 
@@ -42,6 +43,7 @@ fn is_match(exhibit: Exhibit, search: Str) -> Bool {
 }
 
 view Row(exhibit: Exhibit) {
+  live loose = loose_ends_of(exhibit).size
   live shares = Standing.all
     .map(kind => (kind, exhibit.pages_that_are(kind).count()))
     .filter(share => share.1 > 0)
@@ -65,5 +67,10 @@ view Row(exhibit: Exhibit) {
         {@shares.map(((kind, count)) => "{count} {kind.label.lower_ascii()}").join(" · ")}
       </small>
     </span>
+    if @loose > 0 {
+      <span class="count loose" data-tip={@loose.with_noun("loose end", "loose ends")}>
+        "{@loose}"
+      </span>
+    }
   </button>
 }

@@ -1,0 +1,71 @@
+// The entries that take more than a tap.
+import ../court
+import ../desk
+import ../rules/exhibit { Exhibit }
+import ../rules/pages { Pages }
+import ./form_dialog { FormDialog, SidePicker }
+
+const usual_grounds: List<Text> = [
+  "Hearsay", "Relevance", "Foundation", "Authenticity", "Unfair prejudice", "Privilege",
+  "Best evidence", "Cumulative", "Not disclosed",
+]
+
+pub view ObjectionForm(exhibit: Exhibit, pages: Pages) {
+  var by = (exhibit.last_offered_by() else desk.offering_side).opponent()
+  var ticked: List<Text> = []
+  var other = ""
+
+  fn save() {
+    grounds = (@ticked + [@other.trim()]).filter(ground => not ground.is_empty())
+    court.enter(exhibit, :objected(@by, grounds.join(", ")), pages)
+    desk.dismiss()
+  }
+
+  <FormDialog
+    title="Objection to {exhibit.mark.text()}, {pages.cite()}"
+    accept="Record objection"
+    on.accept={save()}
+  >
+    <SidePicker label="Made by" side={edit @by}/>
+    <fieldset class="choices">
+      <legend>"Grounds, if any were stated"</legend>
+      for ground in usual_grounds {
+        <label>
+          <input
+            type="checkbox"
+            checked={@ticked.has(ground)}
+            on.change={
+              if checked { @ticked.push(ground) } else { @ticked.retain(each => each != ground) }
+            }
+          />
+          {ground}
+        </label>
+      }
+    </fieldset>
+    <label>"Other grounds" <input value={edit @other}/></label>
+  </FormDialog>
+}
+
+pub view ConditionForm(exhibit: Exhibit, pages: Pages) {
+  var terms = ""
+
+  fn save() {
+    court.enter(exhibit, :admitted(@terms.trim()), pages)
+    desk.dismiss()
+  }
+
+  <FormDialog
+    title="Admit {exhibit.mark.text()}, {pages.cite()}, on a condition"
+    accept="Record ruling"
+    is_ready={not @terms.is_blank()}
+    on.accept={save()}
+  >
+    <label>
+      "The condition"
+      <input autofocus placeholder="The custodian must testify" value={edit @terms}/>
+    </label>
+    <p class="muted">
+      "These pages stay off the jury list until you record that the judge found it satisfied, or lifted it."
+    </p>
+  </FormDialog>
+}

@@ -1,0 +1,81 @@
+// An exhibit's loose ends, each with the entries that would settle it.
+import ../court
+import ../rules/entry { Act }
+import ../rules/exhibit { Exhibit }
+import ../rules/loose_ends { LooseEnd, Matter, loose_ends_of }
+import ../rules/pages { Pages }
+import ../rules/standing { latest_finding }
+import ../rules/wording
+
+pub view LooseEndCards(exhibit: Exhibit) {
+  <ul class="loose-ends" tabindex="-1">
+    for end in loose_ends_of(exhibit) key end.matter {
+      <li>
+        <p class="matter"><b>{heading(end.matter, exhibit)}</b> " · {end.pages.cite()}"</p>
+        <Answers exhibit={exhibit} end={end}/>
+      </li>
+    }
+  </ul>
+}
+
+view Answers(exhibit: Exhibit, end: LooseEnd) {
+  // A copy replaces the whole exhibit, and not just the pages that are blacked out.
+  live pages = if end.matter is :pending_copy(_) {
+    Pages.all(exhibit.page_count)
+  } else {
+    end.pages
+  }
+
+  <div class="answers">
+    for (label, act) in answers_to(end.matter) if exhibit.accepts(act, @pages) key label {
+      <button
+        type="button"
+        class="small"
+        aria-label="{label}: {exhibit.mark.text()}, {end.pages.cite()}"
+        // The next card moves under the pointer, so a double click would rule on that one too.
+        on.click={if event.click_count <= 1 { court.enter(exhibit, act, @pages) }}
+      >
+        {label}
+      </button>
+    }
+  </div>
+}
+
+fn heading(matter: Matter, exhibit: Exhibit) -> Text {
+  match matter {
+    :objection(_, by, grounds) => wording.of_act(:objected(by, grounds), exhibit, court.caption)
+    :condition(position, terms) if latest_finding(exhibit.history, position) is none =>
+      "Condition still open: {terms}"
+    :condition(_, terms) => "Condition failed, but nothing was struck: {terms}"
+    :pending_copy(version) => "Redacted copy {exhibit.mark.of_version(version)} awaits an order"
+    :sustained_but_admitted => "Objection sustained, but still in evidence"
+    :no_ruling => "Offered, with no ruling on the offer"
+    :reserved => "Ruling reserved"
+    :never_offered => "Identified, but never offered"
+  }
+}
+
+fn answers_to(matter: Matter) -> List<(Text, Act)> {
+  match matter {
+    :objection(position, _, _) => [
+      ("Overruled", :answered(position, :overruled)),
+      ("Sustained", :answered(position, :sustained)),
+      ("Objection withdrawn", :answered(position, :withdrawn)),
+    ]
+    :condition(position, _) => [
+      ("Satisfied", :found(position, :satisfied)),
+      ("Not satisfied", :found(position, :unsatisfied)),
+      ("Lifted", :found(position, :lifted)),
+      ("Struck", :struck),
+    ]
+    :pending_copy(version) => [
+      ("Substituted", :substituted(version)),
+      ("Refused", :copy_refused(version)),
+    ]
+    :sustained_but_admitted => [("Struck", :struck), ("Stays admitted", :admitted(none))]
+    :no_ruling | :reserved => [
+      ("Admitted", :admitted(none)), ("Excluded", :excluded), ("Offer withdrawn", :withdrawn),
+    ]
+    :never_offered => [("Withdrawn", :withdrawn)]
+  }
+}

@@ -1,0 +1,53 @@
+import test_tabs { open_tab }
+import ../clerk { click_each, history, matters, standings }
+
+with test_tabs
+
+test "overruling an objection admits nothing, even with a double click" {
+  tab = open_tab("/")
+  expect matters(tab) == [
+    "Objection by Defense: Hearsay · pp. 9–12",
+    "Offered, with no ruling on the offer · pp. 9–12",
+  ]
+  tab.double_click("Overruled: P-4, pp. 9–12")
+  expect matters(tab) == ["Offered, with no ruling on the offer · pp. 9–12"]
+  tab.click("Admitted: P-4, pp. 9–12")
+  expect standings(tab) == ["Admitted pp. 1–6, 9–12", "Excluded pp. 7–8"]
+  expect tab.is_visible("Nothing is left open on this exhibit.")
+}
+
+test "sustaining an objection strikes nothing" {
+  tab = open_tab("/")
+  click_each(tab, ["Open D-1", "Page 2", "Objection", "Hearsay", "Privilege", "Hearsay"])
+  tab.type("Other grounds", " Late ")
+  click_each(tab, ["Record objection", "Sustained: D-1, p. 2"])
+  expect history(tab)[1] == "Objection by Plaintiff: Privilege, Late · p. 2"
+  expect matters(tab) == ["Objection sustained, but still in evidence · p. 2"]
+  tab.click("Struck: D-1, p. 2")
+  expect standings(tab) == ["Admitted p. 1", "Struck p. 2"]
+}
+
+test "a condition holds its pages until the judge clears it" {
+  tab = open_tab("/")
+  click_each(tab, ["Open P-9", "Offered", "On condition"])
+  expect tab.is_disabled("Record ruling")
+  tab.type("The condition", "Sources produced")
+  tab.press("enter")
+  expect matters(tab) == ["Condition still open: Sources produced · pp. 1–2"]
+  tab.click("Not satisfied: P-9, pp. 1–2")
+  expect matters(tab) == ["Condition failed, but nothing was struck: Sources produced · pp. 1–2"]
+  expect standings(tab) == ["Conditional pp. 1–2"]
+  tab.click("{each("Satisfied", "Lifted")}: P-9, pp. 1–2")
+  expect standings(tab) == ["Admitted pp. 1–2"]
+}
+
+test "a form that's left half filled records nothing, and starts afresh" {
+  tab = open_tab("/")
+  before = history(tab)
+  tab.click("On condition")
+  tab.type("The condition", "Sour")
+  tab.press("escape")
+  expect history(tab) == before
+  tab.click("On condition")
+  expect tab.value("The condition") == ""
+}
