@@ -7,7 +7,7 @@ import ./rules/pages { Pages }
 import ./rules/taps { Tap }
 
 // The dialogs, of which one at most is open.
-pub type Prompt = objection(Exhibit, Pages) | condition(Exhibit, Pages)
+pub type Prompt = objection(Exhibit, Pages) | condition(Exhibit, Pages) | redaction(Exhibit)
 
 pub var prompt: Prompt? = none
 

@@ -1,5 +1,8 @@
 // The screen that's used while court sits: the exhibits on one side, and the open one on the other.
+import icons { Icon }
+import widgets/menus
 import ../desk
+import ../rules/entry { original }
 import ../rules/exhibit { Exhibit }
 import ../rules/loose_ends { loose_ends_of }
 import ./exhibit_list { ExhibitList }
@@ -7,6 +10,7 @@ import ./history { History }
 import ./loose_end_cards { LooseEndCards }
 import ./page_grid { PageGrid }
 import ./parts { Standings, Sticker }
+import ./redaction { Replacement, restore_original }
 import ./tap_pad { TapPad }
 
 pub view Courtroom() {
@@ -27,7 +31,9 @@ view OpenExhibit(exhibit: Exhibit) {
         <p class="for-jury">
           "{exhibit.page_count.with_noun("page", "pages")} · The jury gets {@for_jury.cite()}"
         </p>
+        <Replacement exhibit={exhibit}/>
       </hgroup>
+      <ExhibitTools exhibit={exhibit}/>
     </header>
     <Standings exhibit={exhibit}/>
     <PageGrid exhibit={exhibit}/>
@@ -43,4 +49,18 @@ view OpenExhibit(exhibit: Exhibit) {
       <History exhibit={exhibit}/>
     </div>
   </article>
+}
+
+view ExhibitTools(exhibit: Exhibit) {
+  <div class="row">
+    <button on.click={desk.ask(:redaction(exhibit))}>
+      <Icon name={icons.highlighter}/>"Redacted copy"
+    </button>
+    <menus.Menu class="icon" aria-label="More for this exhibit">
+      view label() { <Icon name={icons.ellipsis}/> }
+      <menus.MenuItem disabled={exhibit.version() == original} on.click={restore_original(exhibit)}>
+        "The judge restored the original"
+      </menus.MenuItem>
+    </menus.Menu>
+  </div>
 }

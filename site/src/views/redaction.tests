@@ -1,0 +1,39 @@
+import test_tabs { css, open_tab }
+import ../clerk { click_each, matters, standings }
+
+with test_tabs
+
+const pages_field = "Pages with passages blacked out"
+
+test "a copy takes the original's place only on the judge's order, and keeps its rulings" {
+  tab = open_tab("/")
+  click_each(tab, ["Open P-1", "Page 3", "Redacted copy"])
+  tab.type("What's blacked out", "Addresses")
+  tab.click("Mark as P-1-R1")
+  expect matters(tab) == ["Redacted copy P-1-R1 awaits an order · p. 3"]
+  expect tab.texts(css("#exhibit .sticker")) == ["P-1"] and tab.count(css(".redacted")) == 0
+  tab.click("Substituted: P-1, p. 3")
+  expect tab.texts(css("#exhibit .sticker")) == ["P-1-R1"]
+    and tab.texts(css(".redacted b")) == ["3"]
+  expect tab.texts(css(".replacement"))
+    == ["P-1-R1 replaces the original, with passages blacked out on p. 3: Addresses"]
+  expect standings(tab) == ["Admitted pp. 1–6"]
+}
+
+test "a second copy warns of what it uncovers, and a refusal leaves the first in force" {
+  tab = open_tab("/")
+  tab.click("Redacted copy")
+  expect tab.value(pages_field) == "2, 5"
+  tab.type(pages_field, "13")
+  expect tab.is_disabled("Mark as P-4-R2")
+  tab.type(pages_field, "5-6")
+  expect tab.is_visible("This copy uncovers p. 2, which P-4-R1 blacks out.")
+  click_each(tab, ["Mark as P-4-R2", "Refused: P-4, pp. 5–6"])
+  expect tab.texts(css("#exhibit .sticker")) == ["P-4-R1"]
+}
+
+test "the judge may restore the original" {
+  tab = open_tab("/")
+  click_each(tab, ["More for this exhibit", "The judge restored the original"])
+  expect tab.texts(css("#exhibit .sticker")) == ["P-4"] and tab.count(css(".redacted")) == 0
+}
