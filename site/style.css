@@ -58,8 +58,20 @@ h3, p { margin: 0; }
 .choices label { margin: 0; padding: .45rem .7rem; border: 1px solid var(--border); border-radius: var(--radius); cursor: pointer; }
 .choices label:has(:checked) { border-color: var(--primary-text); background: var(--wash); }
 
+.tab-bar { display: flex; flex-wrap: wrap; align-items: center; justify-content: space-between; gap: 0 1rem; padding: 0 1rem; border-bottom: 1px solid var(--border); background: var(--card); }
+.tab-bar [role="tablist"] { max-width: 100%; margin: 0; border: 0; box-shadow: none; }
+.tab-bar [role="tab"] { min-height: 2.75rem; }
+.screen { margin: 0; padding: 0; }
+.strong { font-weight: 700; }
+
+@media print {
+  body { background: none; }
+  .screen-only, .toasts { display: none !important; }
+}
+
 /* On a wide screen the bars stay put, and what's under them scrolls. */
 @media screen and (width >= 52rem) {
   .app { display: flex; flex-direction: column; height: 100dvh; }
-  .app > main { position: relative; flex: 1; min-height: 0; overflow-y: auto; }
+  .app > main { flex: 1; min-height: 0; }
+  .screen { position: relative; height: 100%; overflow-y: auto; }
 }

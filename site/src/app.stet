@@ -2,14 +2,15 @@ import widgets/dialog
 import widgets/toasts
 import widgets/tooltips
 import ./desk
-import ./views/courtroom { Courtroom }
 import ./views/masthead { Masthead }
 import ./views/prompts { OpenPrompt }
+import ./views/screens { OpenScreen, ScreenTabs }
 
 view Page() {
   <div class="app">
     <Masthead/>
-    <main><Courtroom/></main>
+    <nav class="tab-bar screen-only"><ScreenTabs/></nav>
+    <main><OpenScreen/></main>
     if desk.prompt is some(prompt) { <OpenPrompt prompt={prompt}/> }
     <dialog.ConfirmDialog/>
     <toasts.ToastList/>

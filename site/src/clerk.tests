@@ -10,3 +10,10 @@ pub fn matters(tab: BrowserTab) -> List<Text> { tab.texts(css(".matter")) }
 pub fn click_each(tab: BrowserTab, labels: [Str]) {
   for label in labels { tab.click(label) }
 }
+
+pub fn go_to(tab: BrowserTab, screen: Str) { tab.click(css("[role=tab]", showing: screen)) }
+
+// The rows of a document's tables, which have `width` columns.
+pub fn rows(tab: BrowserTab, width: Int) -> List<Text> {
+  tab.texts(css(".paper tbody tr[aria-rowindex] > *")).chunks(width).map(cells => cells.join(" | "))
+}

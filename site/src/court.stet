@@ -4,6 +4,7 @@ import storage
 import widgets/toasts
 import ./rules/entry { Act }
 import ./rules/exhibit { Exhibit }
+import ./rules/loose_ends { loose_ends_of }
 import ./rules/pages { Pages }
 import ./rules/trial { Refusal, Trial }
 import ./rules/wording
@@ -24,6 +25,7 @@ live store = storage.slot(
 pub live record = @store.value.trial
 pub live caption = @record.caption
 pub live exhibits = @record.in_order()
+pub live loose_count = @exhibits.sum(each => loose_ends_of(each).size)
 
 pub fn enter(about: Exhibit, act: Act, pages: Pages, note: Str = "") {
   now = Clock.now()

@@ -6,9 +6,15 @@ import ./rules/exhibit { Exhibit }
 import ./rules/pages { Pages }
 import ./rules/taps { Tap }
 
+pub table Screen | label: Str {
+  courtroom      | "Courtroom"
+  jury           | "Jury list"
+}
+
 // The dialogs, of which one at most is open.
 pub type Prompt = objection(Exhibit, Pages) | condition(Exhibit, Pages) | redaction(Exhibit)
 
+pub var screen = Screen.courtroom
 pub var prompt: Prompt? = none
 
 var opened_id: Int? = none
@@ -39,11 +45,14 @@ fn likely_side() -> Side {
   }
 }
 
+pub fn show(wanted: Screen) { @screen = wanted }
+
 pub fn ask(wanted: Prompt) { @prompt = wanted }
 
 pub fn dismiss() { @prompt = none }
 
 pub fn open(id: Int) {
+  @screen = :courtroom
   @opened_id = id
   @typed_pages = ""
   @picked_side = none

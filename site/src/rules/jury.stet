@@ -1,18 +1,12 @@
 // The list for the jury room.
+import ./entry { original }
 import ./exhibit { Exhibit, Mark }
 import ./law
-import ./pages { PageCount, Pages }
+import ./pages { Pages }
 import ./trial { Trial }
 
 // `version` is the one copy of the exhibit from which `pages` are to be taken.
-pub data JuryLine {
-  id: Int,
-  mark: Mark,
-  version: Int,
-  title: Text,
-  pages: Pages,
-  page_count: PageCount,
-}
+pub data JuryLine { id: Int, mark: Mark, version: Int, title: Text, pages: Pages }
 
 spec fn is_line_for(line: JuryLine, exhibit: Exhibit) -> Bool {
   line.mark == exhibit.mark
@@ -61,7 +55,6 @@ fn line_for(exhibit: Exhibit) -> JuryLine {
     version: exhibit.version(),
     title: exhibit.title,
     pages: exhibit.pages_that_are(:admitted),
-    page_count: exhibit.page_count,
   }
 }
 
@@ -83,4 +76,19 @@ pub proof fn jury_is_never_tainted(trial: Trial, index: Size, page: Int) {
       any later in at + 1..exhibit.history.size { law.admits(exhibit.history[later], page) }
     }
   }
+}
+
+// The copies that exist but aren't in force: replaced, refused or not yet ruled on.
+pub fn other_versions(exhibit: Exhibit) -> List<Int> {
+  var versions: List<Int> = [original]
+  for entry in exhibit.history {
+    if not entry.is_void and entry.act is :tendered(version) { versions.push(version) }
+  }
+
+  versions.filter(version => version != exhibit.version())
+}
+
+pub fn has_anything_withheld(exhibit: Exhibit) -> Bool {
+  exhibit.pages_that_are(:admitted).count() < exhibit.page_count
+    or not other_versions(exhibit).is_empty()
 }

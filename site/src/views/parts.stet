@@ -8,9 +8,9 @@ pub view Sticker(mark: Mark, version: Int = 0) {
 }
 
 // Which of an exhibit's pages have each standing.
-pub view Standings(exhibit: Exhibit) {
+pub view Standings(exhibit: Exhibit, leaving_out: Standing? = none) {
   <ul class="standings">
-    for kind in Standing.all {
+    for kind in Standing.all if kind != leaving_out {
       pages = exhibit.pages_that_are(kind)
       if pages.is_empty() { continue }
       <li class="standing is-{kind.name}">"{kind.label} {pages.cite()}"</li>

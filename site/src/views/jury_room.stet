@@ -1,0 +1,90 @@
+import fields
+import extra/data_table
+import ../court
+import ../rules/exhibit { Exhibit }
+import ../rules/jury { JuryLine, jury_list }
+import ./paper { Paper, download_csv }
+import ./parts { Standings, Sticker }
+
+data Row { mark: Text, title: Text, pages: Text, count: Int }
+Row is fields.Fields
+
+fn row_for(line: JuryLine) -> Row {
+  Row {
+    mark: line.mark.of_version(line.version),
+    title: line.title,
+    pages: line.pages.cite(),
+    count: line.pages.count(),
+  }
+}
+
+pub view JuryRoom() {
+  live rows = jury_list(court.record).map(row_for)
+  live page_total = @rows.sum(row => row.count).with_noun("page", "pages")
+  live table = data_table.table(
+    @rows,
+    row => row.mark,
+    [
+      data_table.column("mark", "Exhibit", sortable: false, cell_class: "strong"),
+      data_table.column("title", "Description", sortable: false, cell_class: "wrap"),
+      data_table.column("pages", "Pages", sortable: false, cell_class: "wrap"),
+      data_table.column("count", "Count", sortable: false),
+    ],
+    is_paged: false,
+  )
+
+  fn download() {
+    download_csv("jury-list.csv", ["Exhibit", "Description", "Pages", "Count"], @rows.map(row => [
+      row.mark,
+      row.title,
+      row.pages,
+      "{row.count}",
+    ]))
+  }
+
+  <Paper title="Exhibits for the Jury Room" on.download={download()}>
+    view aside() { <ClerksNotes/> }
+    <data_table.Table table={@table} label="Jury list" empty="No page may go to the jury yet."/>
+    <p class="total">"{@page_total} in {@rows.size.with_noun("exhibit", "exhibits")}"</p>
+    <div class="signatures">
+      <span>"Clerk"</span>
+      <span>"For the {court.caption.name_of(:plaintiff)}"</span>
+      <span>"For the Defense"</span>
+      <span>"Date"</span>
+    </div>
+  </Paper>
+}
+
+// The jury mustn't learn what was kept from it, so none of this is on the sheet.
+view ClerksNotes() {
+  live withheld = court.exhibits.filter(jury.has_anything_withheld)
+
+  if court.loose_count > 0 {
+    <p class="alert warning">
+      "{court.loose_count.with_noun("loose end", "loose ends")} could still change this list."
+    </p>
+  }
+  <section class="withheld">
+    <h3>"Keep out of the jury room"</h3>
+    <p class="muted">
+      if @withheld.is_empty() {
+        "There's nothing to hold back."
+      } else {
+        "For you alone. This isn't printed."
+      }
+    </p>
+    for exhibit in @withheld { <Withheld exhibit={exhibit}/> }
+  </section>
+}
+
+view Withheld(exhibit: Exhibit) {
+  <div class="withheld-row">
+    <Sticker mark={exhibit.mark} version={exhibit.version()}/>
+    <div>
+      <Standings exhibit={exhibit} leaving_out={:admitted}/>
+      for version in jury.other_versions(exhibit) {
+        <small>"All of the copy marked {exhibit.mark.of_version(version)}"</small>
+      }
+    </div>
+  </div>
+}

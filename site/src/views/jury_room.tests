@@ -1,0 +1,59 @@
+import test_tabs { css, open_tab }
+import ../clerk { click_each, go_to, rows }
+
+with test_tabs
+
+test "the sample's jury list, and what's kept from it" {
+  tab = open_tab("/")
+  go_to(tab, "Jury list")
+  expect rows(tab, 4) == [
+    "P-1 | Will of Edith Marlowe, 2019 | pp. 1–6 | 6",
+    "P-2 | Disputed codicil, March 2025 | pp. 1–2 | 2",
+    "P-3-R1 | Letters from Edith to her sister Ruth | pp. 1–8 | 8",
+    "P-4-R1 | Text messages, Edith and Julian Voss | pp. 1–6 | 6",
+    "D-1 | Letter from Edith to her doctor | pp. 1–2 | 2",
+    "J-1 | Agreed timeline | pp. 1–3 | 3",
+  ]
+  expect tab.is_visible("27 pages in 6 exhibits") and tab.is_visible("27 pages")
+  expect tab.is_visible("4 loose ends could still change this list.")
+  expect tab.texts(css(".withheld .sticker")).join(" ")
+    == "P-3-R1 P-4-R1 P-5 P-6 P-7 P-8 P-9 P-10 P-11 D-2 D-3"
+  expect tab.texts(css(".withheld .standing"))[..4]
+    == ["Struck p. 9", "Offered pp. 9–12", "Excluded pp. 7–8", "Conditional pp. 1–4"]
+  expect tab.texts(css(".withheld small"))
+    == ["All of the copy marked P-3", "All of the copy marked P-4"]
+}
+
+test "the download follows a strike, a finding and a substitution" {
+  tab = open_tab("/")
+  click_each(tab, ["Page 2", "Struck", "Open P-2", "Struck", "Open P-5", "Satisfied: P-5, pp. 1–4"])
+  click_each(tab, [
+    "Open D-1",
+    "Page 1",
+    "Redacted copy",
+    "Mark as D-1-R1",
+    "Substituted: D-1, p. 1",
+  ])
+  go_to(tab, "Jury list")
+  tab.click("Download CSV")
+  expect tab.downloads()[0].text().lines()[1..] == [
+    `P-1,"Will of Edith Marlowe, 2019",pp. 1–6,6`,
+    `P-3-R1,Letters from Edith to her sister Ruth,pp. 1–8,8`,
+    `P-4-R1,"Text messages, Edith and Julian Voss","pp. 1, 3–6",5`,
+    `P-5,Care home visitors' book,pp. 1–4,4`,
+    `D-1-R1,Letter from Edith to her doctor,pp. 1–2,2`,
+    `J-1,Agreed timeline,pp. 1–3,3`,
+  ]
+  expect tab.is_visible("All of the copy marked D-1")
+}
+
+test "the printed sheet says nothing of what was kept out" {
+  tab = open_tab("/")
+  tab.click("Excluded")
+  go_to(tab, "Jury list")
+  secrets = ["Excluded", "Struck", "P-5", "loose"]
+  expect secrets.all(secret => tab.screen().contains(secret))
+  tab.set_printing(true)
+  expect secrets.filter(secret => tab.screen().contains(secret)) == []
+  expect tab.is_visible("27 pages in 6 exhibits")
+}

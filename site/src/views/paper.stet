@@ -1,0 +1,43 @@
+// What the documents share: a captioned sheet, and buttons to print it or take it away.
+import browser
+import csv
+import icons { Icon }
+import ../court
+
+// `aside` is for the clerk alone, and is never printed.
+pub view Paper(title: Str, on.download, aside: view(), children: view()) {
+  <div class="document">
+    <article class="paper">
+      <header>
+        <p class="eyebrow">{court.caption.court}</p>
+        <p class="case">{court.caption.title}</p>
+        <p class="muted">
+          {[court.caption.docket, court.caption.judge]
+            .filter(part => not part.is_blank())
+            .join(" · ")}
+        </p>
+        <h2>{title}</h2>
+      </header>
+      children()
+      <p class="as-of muted">
+        "As the record stands after {court.record.last_number.with_noun("entry", "entries")}."
+      </p>
+    </article>
+    <aside class="screen-only">
+      <div class="row">
+        <button class="primary" on.click={Window.print()}>
+          <Icon name={icons.printer}/>"Print"
+        </button>
+        <button on.click={on.download()}><Icon name={icons.download}/>"Download CSV"</button>
+      </div>
+      aside()
+    </aside>
+  </div>
+}
+
+pub fn download_csv(name: Str, headings: List<Text>, rows: List<List<Text>>) {
+  var writer = csv.Writer.for_people(',')
+  writer.write_row(headings)
+  for row in rows { writer.write_row(row) }
+  Files.download(File([writer.take_text()], name))
+}

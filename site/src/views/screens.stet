@@ -1,0 +1,34 @@
+import widgets/tabs
+import ../court
+import ../desk { Screen }
+import ../rules/jury { jury_list }
+import ./courtroom { Courtroom }
+import ./jury_room { JuryRoom }
+
+pub view ScreenTabs() {
+  live jury_pages = jury_list(court.record).sum(line => line.pages.count())
+
+  <tabs.Tabs
+    id="screens"
+    aria-label="Screens"
+    items={Screen.all}
+    selected={desk.screen}
+    on.select={desk.show(value)}
+  >
+    view label(screen) {
+      {screen.label}
+      if screen == :jury {
+        " " <span class="count">{@jury_pages.with_noun("page", "pages")}</span>
+      }
+    }
+  </tabs.Tabs>
+}
+
+pub view OpenScreen() {
+  <tabs.Panel id="screens" class="screen" key={desk.screen}>
+    match desk.screen {
+      :courtroom => <Courtroom/>
+      :jury => <JuryRoom/>
+    }
+  </tabs.Panel>
+}
