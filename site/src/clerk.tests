@@ -1,5 +1,5 @@
 // What the page tests share.
-import test_tabs { BrowserTab, css }
+import test_tabs { BrowserTab, css, role }
 
 pub fn standings(tab: BrowserTab) -> List<Text> { tab.texts(css("#exhibit .standing")) }
 
@@ -16,4 +16,10 @@ pub fn go_to(tab: BrowserTab, screen: Str) { tab.click(css("[role=tab]", showing
 // The rows of a document's tables, which have `width` columns.
 pub fn rows(tab: BrowserTab, width: Int) -> List<Text> {
   tab.texts(css(".paper tbody tr[aria-rowindex] > *")).chunks(width).map(cells => cells.join(" | "))
+}
+
+pub fn call_witness(tab: BrowserTab, name: Str, side: Str) {
+  click_each(tab, ["Call a witness", role(:radio, side)])
+  tab.type("Name", name)
+  tab.press("enter")
 }

@@ -6,6 +6,7 @@ import ./rules/entry { Act }
 import ./rules/exhibit { Exhibit }
 import ./rules/loose_ends { loose_ends_of }
 import ./rules/pages { Pages }
+import ./rules/proceedings { Step }
 import ./rules/trial { Refusal, Trial }
 import ./rules/wording
 import ./sample
@@ -37,6 +38,12 @@ pub fn enter(about: Exhibit, act: Act, pages: Pages, note: Str = "") {
     "{about.mark.text()}, {pages.cite()}. {wording.of_act(act, about, @caption)}",
     @record.last_number,
   )
+}
+
+pub fn proceed(step: Step) {
+  now = Clock.now()
+  @store.change(saved => saved.trial.proceed(step, now)) catch refusal { return explain(refusal) }
+  announce(wording.of_step(step, @caption), @record.last_number)
 }
 
 pub fn void(number: Int) {

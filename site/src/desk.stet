@@ -8,11 +8,16 @@ import ./rules/taps { Tap }
 
 pub table Screen | label: Str {
   courtroom      | "Courtroom"
+  index          | "By witness"
   jury           | "Jury list"
 }
 
 // The dialogs, of which one at most is open.
-pub type Prompt = objection(Exhibit, Pages) | condition(Exhibit, Pages) | redaction(Exhibit)
+pub type Prompt =
+  | objection(Exhibit, Pages)
+  | condition(Exhibit, Pages)
+  | redaction(Exhibit)
+  | witness
 
 pub var screen = Screen.courtroom
 pub var prompt: Prompt? = none

@@ -1,5 +1,6 @@
 import icons { Icon }
 import ../court
+import ./witness_stand { WitnessStand }
 
 pub view Masthead() {
   <header class="masthead dark screen-only">
@@ -8,5 +9,6 @@ pub view Masthead() {
       <h1>{court.caption.title}</h1>
       <p>{court.caption.details()}</p>
     </hgroup>
+    <WitnessStand/>
   </header>
 }

@@ -1,9 +1,11 @@
 import ../desk { Prompt }
 import ./entry_forms { ConditionForm, ObjectionForm }
 import ./redaction { RedactionForm }
+import ./witness_stand { WitnessForm }
 
 pub view OpenPrompt(prompt: Prompt) {
   match prompt {
+    :witness => <WitnessForm/>
     :objection(exhibit, pages) => <ObjectionForm key={exhibit.id} exhibit={exhibit} pages={pages}/>
     :redaction(exhibit) => <RedactionForm key={exhibit.id} exhibit={exhibit}/>
     :condition(exhibit, pages) => <ConditionForm exhibit={exhibit} pages={pages}/>

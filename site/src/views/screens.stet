@@ -3,6 +3,7 @@ import ../court
 import ../desk { Screen }
 import ../rules/jury { jury_list }
 import ./courtroom { Courtroom }
+import ./index_by_witness { IndexByWitness }
 import ./jury_room { JuryRoom }
 
 pub view ScreenTabs() {
@@ -28,6 +29,7 @@ pub view OpenScreen() {
   <tabs.Panel id="screens" class="screen" key={desk.screen}>
     match desk.screen {
       :courtroom => <Courtroom/>
+      :index => <IndexByWitness/>
       :jury => <JuryRoom/>
     }
   </tabs.Panel>

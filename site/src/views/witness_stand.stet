@@ -1,0 +1,60 @@
+import icons { Icon }
+import text_search
+import widgets/combobox
+import ../court
+import ../desk
+import ../rules/entry { Side }
+import ../rules/witness_index { known_spelling, witnesses }
+import ./form_dialog { FormDialog, SidePicker }
+
+pub view WitnessStand() {
+  <div class="row stand">
+    <p>
+      <span class="eyebrow">"On the stand"</span>
+      <b class="witness" class.present={court.record.witness() is not none}>
+        {court.record.witness() else "Nobody"}
+      </b>
+    </p>
+    if court.record.witness() is some(name) {
+      <button on.click={court.proceed(:stepped_down(name))}>"Steps down"</button>
+    }
+    <button on.click={desk.ask(:witness)}><Icon name={icons.user_plus}/>"Call a witness"</button>
+  </div>
+}
+
+pub view WitnessForm() {
+  var typed = ""
+  var by: Side = if court.record.has_rested(:plaintiff) { :defense } else { :plaintiff }
+  live name = known_spelling(court.record, @typed)
+  live is_on_stand = court.record.witness() == @name
+  live earlier = witnesses(court.record).filter(known => text_search.contains(known, @typed))
+
+  fn save() {
+    court.proceed(:called(@name, @by))
+    desk.dismiss()
+  }
+
+  <FormDialog
+    title="Call a witness"
+    accept="Takes the stand"
+    is_ready={not @name.is_empty() and not @is_on_stand}
+    on.accept={save()}
+  >
+    <label for="witness-name">"Name"</label>
+    <combobox.Combobox
+      id="witness-name"
+      autofocus
+      text={@typed}
+      options={@earlier}
+      no_options=""
+      on.input={@typed = value}
+      on.pick={@typed = value}
+    >
+      view row(known) { "Recall {known}" }
+    </combobox.Combobox>
+    if @is_on_stand {
+      <small class="muted">"{@name} is already on the stand."</small>
+    }
+    <SidePicker label="Called by" side={edit @by}/>
+  </FormDialog>
+}
