@@ -4,12 +4,13 @@ import widgets/tooltips
 import ./desk
 import ./views/masthead { Masthead }
 import ./views/prompts { OpenPrompt }
+import ./views/resting { RestButtons }
 import ./views/screens { OpenScreen, ScreenTabs }
 
 view Page() {
   <div class="app">
     <Masthead/>
-    <nav class="tab-bar screen-only"><ScreenTabs/></nav>
+    <nav class="tab-bar screen-only"><ScreenTabs/><RestButtons/></nav>
     <main><OpenScreen/></main>
     if desk.prompt is some(prompt) { <OpenPrompt prompt={prompt}/> }
     <dialog.ConfirmDialog/>

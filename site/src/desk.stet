@@ -8,6 +8,7 @@ import ./rules/taps { Tap }
 
 pub table Screen | label: Str {
   courtroom      | "Courtroom"
+  loose_ends     | "Loose ends"
   index          | "By witness"
   jury           | "Jury list"
 }
@@ -18,6 +19,7 @@ pub type Prompt =
   | condition(Exhibit, Pages)
   | redaction(Exhibit)
   | witness
+  | rest(Side)
 
 pub var screen = Screen.courtroom
 pub var prompt: Prompt? = none

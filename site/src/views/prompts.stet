@@ -1,10 +1,12 @@
 import ../desk { Prompt }
 import ./entry_forms { ConditionForm, ObjectionForm }
 import ./redaction { RedactionForm }
+import ./resting { RestCheck }
 import ./witness_stand { WitnessForm }
 
 pub view OpenPrompt(prompt: Prompt) {
   match prompt {
+    :rest(side) => <RestCheck side={side}/>
     :witness => <WitnessForm/>
     :objection(exhibit, pages) => <ObjectionForm key={exhibit.id} exhibit={exhibit} pages={pages}/>
     :redaction(exhibit) => <RedactionForm key={exhibit.id} exhibit={exhibit}/>

@@ -5,6 +5,7 @@ import ../rules/jury { jury_list }
 import ./courtroom { Courtroom }
 import ./index_by_witness { IndexByWitness }
 import ./jury_room { JuryRoom }
+import ./resting { AllLooseEnds }
 
 pub view ScreenTabs() {
   live jury_pages = jury_list(court.record).sum(line => line.pages.count())
@@ -18,6 +19,9 @@ pub view ScreenTabs() {
   >
     view label(screen) {
       {screen.label}
+      if screen == :loose_ends and court.loose_count > 0 {
+        " " <span class="count loose">"{court.loose_count}"</span>
+      }
       if screen == :jury {
         " " <span class="count">{@jury_pages.with_noun("page", "pages")}</span>
       }
@@ -29,6 +33,7 @@ pub view OpenScreen() {
   <tabs.Panel id="screens" class="screen" key={desk.screen}>
     match desk.screen {
       :courtroom => <Courtroom/>
+      :loose_ends => <AllLooseEnds/>
       :index => <IndexByWitness/>
       :jury => <JuryRoom/>
     }

@@ -1,0 +1,46 @@
+import test_tabs { css, open_tab }
+import ../clerk { click_each, go_to, matters }
+
+with test_tabs
+
+const in_sample: List<Text> = [
+  "Objection by Defense: Hearsay · pp. 9–12",
+  "Offered, with no ruling on the offer · pp. 9–12",
+  "Condition still open: The home's manager must authenticate it · pp. 1–4",
+  "Identified, but never offered · p. 1",
+]
+
+test "a side is warned before it rests, and resting settles nothing" {
+  tab = open_tab("/")
+  tab.click("Plaintiff rests…")
+  tab.press("enter")
+  expect tab.texts(css(".verdict")) == ["The Plaintiff has 4 loose ends. Resting settles nothing."]
+  expect tab.texts(css("dialog .matter")) == in_sample
+  expect tab.is_visible("Listed but never used: P-7, P-8, P-9, P-10, P-11.")
+  tab.click("Plaintiff rests anyway")
+  go_to(tab, "Loose ends")
+  expect matters(tab) == in_sample
+  expect tab.texts(css("[role=tab] .count")) == ["4", "27 pages"]
+  expect tab.is_visible("Plaintiff has rested") and tab.texts(css(".witness")) == ["Nobody"]
+  tab.click("Reopen for Plaintiff")
+  expect tab.is_visible("Plaintiff rests…")
+}
+
+test "a side's own objection is among its loose ends, and can be settled from the warning" {
+  tab = open_tab("/")
+  tab.click("Defense rests…")
+  expect tab.texts(css("dialog .matter")) == in_sample[..2]
+  click_each(tab, ["Excluded: P-4, pp. 9–12", "Sustained: P-4, pp. 9–12"])
+  expect tab.texts(css(".verdict")) == ["The Defense has no loose ends."]
+  expect tab.is_visible("Loose ends on the other side's exhibits: 2.")
+  tab.click("Defense rests")
+  expect tab.is_visible("Defense has rested")
+}
+
+test "a loose end leads to its exhibit" {
+  tab = open_tab("/")
+  go_to(tab, "Loose ends")
+  tab.click("Unsigned letter to the bank")
+  expect tab.texts(css("#exhibit .sticker")) == ["P-6"]
+  expect tab.texts(css(".exhibit-row .count")) == ["2", "1", "1"]
+}
