@@ -1,14 +1,15 @@
 // The trial that this browser holds. Every change goes through here, and is saved at once.
 import json { Json }
 import storage
+import widgets/dialog
 import widgets/toasts
 import ./rules/entry { Act }
 import ./rules/exhibit { Exhibit }
 import ./rules/loose_ends { loose_ends_of }
+import ./rules/minutes { minutes_of }
 import ./rules/pages { Pages }
 import ./rules/proceedings { Step }
 import ./rules/trial { Refusal, Trial }
-import ./rules/wording
 import ./sample
 
 data Saved { trial: Trial, is_sample: Bool }
@@ -30,31 +31,51 @@ pub live loose_count = @exhibits.sum(each => loose_ends_of(each).size)
 
 pub fn enter(about: Exhibit, act: Act, pages: Pages, note: Str = "") {
   now = Clock.now()
-  @store.change(saved => saved.trial.record(about.id, act, pages, now, note: note)) catch refusal {
-    return explain(refusal)
+  if attempt(it => it.record(about.id, act, pages, now, note: note)) {
+    announce(@record.last_number)
   }
-
-  announce(
-    "{about.mark.text()}, {pages.cite()}. {wording.of_act(act, about, @caption)}",
-    @record.last_number,
-  )
 }
 
 pub fn proceed(step: Step) {
   now = Clock.now()
-  @store.change(saved => saved.trial.proceed(step, now)) catch refusal { return explain(refusal) }
-  announce(wording.of_step(step, @caption), @record.last_number)
+  if attempt(it => it.proceed(step, now)) { announce(@record.last_number) }
 }
 
-pub fn void(number: Int) {
-  @store.change(saved => saved.trial.void(number)) catch refusal { explain(refusal) }
+pub fn annotate(number: Int, witness: Text?, note: Str) {
+  _ = attempt(it => it.annotate(number, witness, note))
+}
+
+pub action ask_to_void(number: Int) {
+  skip if running
+
+  is_sure = await dialog.confirm(
+    "Void entry {number}?",
+    detail: "“{summary_of(number)}” will count for nothing, as if it had never been said. If the judge changed a ruling, record the new one instead.",
+    accept: "Void it",
+    is_destructive: true,
+  )
+  if is_sure { _ = attempt(it => it.void(number)) }
 }
 
 // Reads a line back to the clerk. Only the latest has Undo, so that it's clear what would go.
-action announce(line: Text, number: Int) {
+action announce(number: Int) {
   restart if running
 
-  if await toasts.show_with_button(line, "Undo") { void(number) }
+  if await toasts.show_with_button(summary_of(number), "Undo") {
+    _ = attempt(it => it.void(number))
+  }
 }
 
-fn explain(refusal: Refusal) { toasts.show(refusal.reason, kind: :error) }
+fn summary_of(number: Int) -> Text {
+  minutes_of(@record).first_where(line => line.number == number)?.summary() else ""
+}
+
+// Changes the newest saved record, or else tells the clerk why not and returns false.
+fn attempt(change: pure fn(edit Trial) fails Refusal) -> Bool {
+  @store.change(saved => change(edit saved.trial)) catch refusal {
+    toasts.show(refusal.reason, kind: :error)
+    return false
+  }
+
+  true
+}

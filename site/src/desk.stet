@@ -1,7 +1,7 @@
 // What the clerk has in front of them. None of this is part of the record, and none of it is saved.
 import widgets/dialog
 import ./court
-import ./rules/entry { Side }
+import ./rules/entry { Entry, Side }
 import ./rules/exhibit { Exhibit }
 import ./rules/pages { Pages }
 import ./rules/taps { Tap }
@@ -11,6 +11,7 @@ pub table Screen | label: Str {
   loose_ends     | "Loose ends"
   index          | "By witness"
   jury           | "Jury list"
+  minutes        | "Minutes"
 }
 
 // The dialogs, of which one at most is open.
@@ -20,6 +21,7 @@ pub type Prompt =
   | redaction(Exhibit)
   | witness
   | rest(Side)
+  | annotation(Entry)
 
 pub var screen = Screen.courtroom
 pub var prompt: Prompt? = none

@@ -156,6 +156,13 @@ pub fn Trial.void(edit self, number: Int) {
   @exhibits[owner].history[position].is_void = true
 }
 
+pub fn Trial.annotate(edit self, number: Int, witness: Text?, note: Str) {
+  (owner, position) = @find_entry(number)
+  edit annotated = @exhibits[owner].history[position]
+  annotated.witness = witness
+  annotated.note = note
+}
+
 fn Trial.find_entry(self, number: Int) -> (Size, Size) {
   for owner, each in @exhibits {
     if each.history.find_where(made => made.number == number) is some(position) {

@@ -1,8 +1,10 @@
 // The entries that take more than a tap.
 import ../court
 import ../desk
+import ../rules/entry { Entry }
 import ../rules/exhibit { Exhibit }
 import ../rules/pages { Pages }
+import ../rules/witness_index { witnesses }
 import ./form_dialog { FormDialog, SidePicker }
 
 const usual_grounds: List<Text> = [
@@ -67,5 +69,28 @@ pub view ConditionForm(exhibit: Exhibit, pages: Pages) {
     <p class="muted">
       "These pages stay off the jury list until you record that the judge found it satisfied, or lifted it."
     </p>
+  </FormDialog>
+}
+
+pub view AnnotationForm(entry: Entry) {
+  var witness = entry.witness else ""
+  var note = entry.note
+
+  fn save() {
+    court.annotate(entry.number, if @witness.is_empty() { none } else { @witness }, @note.trim())
+    desk.dismiss()
+  }
+
+  <FormDialog title="Entry {entry.number}" accept="Save" on.accept={save()}>
+    <label>
+      "Note" <input autofocus placeholder="For notice only. Transcript 214:6" value={edit @note}/>
+    </label>
+    <label>
+      "Witness"
+      <select value={edit @witness}>
+        <option value="">"Nobody"</option>
+        for name in witnesses(court.record) { <option value={name}>{name}</option> }
+      </select>
+    </label>
   </FormDialog>
 }

@@ -5,6 +5,7 @@ import ../rules/jury { jury_list }
 import ./courtroom { Courtroom }
 import ./index_by_witness { IndexByWitness }
 import ./jury_room { JuryRoom }
+import ./minute_book { MinuteBook }
 import ./resting { AllLooseEnds }
 
 pub view ScreenTabs() {
@@ -36,6 +37,7 @@ pub view OpenScreen() {
       :loose_ends => <AllLooseEnds/>
       :index => <IndexByWitness/>
       :jury => <JuryRoom/>
+      :minutes => <MinuteBook/>
     }
   </tabs.Panel>
 }

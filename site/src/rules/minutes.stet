@@ -1,0 +1,43 @@
+// The whole record as one run of lines, in the order that they were written.
+import ./trial { Trial }
+import ./wording
+
+pub data Line {
+  number: Int,
+  at: Moment,
+  mark: Text = "",
+  pages: Text = "",
+  said: Text,
+  witness: Text = "",
+  is_void: Bool,
+}
+
+pub fn Line.summary(self) -> Text {
+  if @mark.is_empty() { @said } else { "{@mark}, {@pages}. {@said}" }
+}
+
+pub fn minutes_of(trial: Trial) -> List<Line> {
+  var lines = trial.proceedings.map(each => Line {
+    number: each.number,
+    at: each.at,
+    said: wording.of_step(each.step, trial.caption),
+    is_void: each.is_void,
+  })
+
+  for exhibit in trial.exhibits {
+    for entry in exhibit.history {
+      said = wording.of_act(entry.act, exhibit, trial.caption)
+      lines.push(Line {
+        number: entry.number,
+        at: entry.at,
+        mark: exhibit.mark.text(),
+        pages: entry.pages.cite(),
+        said: if entry.note.is_empty() { said } else { "{said} ({entry.note})" },
+        witness: entry.witness else "",
+        is_void: entry.is_void,
+      })
+    }
+  }
+
+  lines.sorted_by(line => line.number)
+}

@@ -1,0 +1,83 @@
+import fields
+import icons { Icon }
+import locale
+import extra/data_table
+import ../court
+import ../rules/minutes { Line, minutes_of }
+import ./paper { download_csv }
+
+data Row {
+  number: Int,
+  time: Text,
+  mark: Text,
+  pages: Text,
+  said: Text,
+  witness: Text,
+  is_void: Bool,
+}
+
+Row is fields.Fields
+
+fn row_for(line: Line) -> Row {
+  Row {
+    number: line.number,
+    time: locale.date_time(line.at),
+    mark: line.mark,
+    pages: line.pages,
+    said: if line.is_void { "Void: {line.said}" } else { line.said },
+    witness: line.witness,
+    is_void: line.is_void,
+  }
+}
+
+pub view MinuteBook() {
+  live rows = minutes_of(court.record).map(row_for)
+  live table = data_table.table(
+    @rows,
+    row => "{row.number}",
+    [
+      data_table.column("number", "No."),
+      data_table.column("time", "Time", sortable: false),
+      data_table.column("mark", "Exhibit", filter: true, cell_class: "strong"),
+      data_table.column("pages", "Pages", sortable: false),
+      data_table.column("said", "Entry", sortable: false, cell_class: "wrap"),
+      data_table.column("witness", "Witness", filter: true),
+      data_table.actions_column("Void"),
+    ],
+    default_sort: "-number",
+  )
+
+  fn download() {
+    download_csv(
+      "minutes.csv",
+      ["No.", "Time", "Exhibit", "Pages", "Entry", "Witness"],
+      @rows.map(row => ["{row.number}", row.time, row.mark, row.pages, row.said, row.witness]),
+    )
+  }
+
+  <div class="minute-book">
+    <hgroup>
+      <h2>"Minutes"</h2>
+      <p>"Every entry that was made. One that's void stays here, and counts for nothing."</p>
+    </hgroup>
+    <data_table.DataTable table={@table} label="Minutes" empty="Nothing has been recorded yet.">
+      view buttons() {
+        <button on.click={download()}><Icon name={icons.download}/>"Download all"</button>
+      }
+      view cell(row, field) {
+        if field != "actions" {
+          <span class.void={row.is_void}>{@table.cell_text(row, field)}</span>
+        } else if not row.is_void {
+          <button
+            class="ghost icon small"
+            aria-label="Void entry {row.number}"
+            data-tip="Void as a mistake"
+            on.click={court.ask_to_void(row.number)}
+          >
+            <Icon name={icons.eraser}/>
+          </button>
+        }
+      }
+    </data_table.DataTable>
+  </div>
+}
