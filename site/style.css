@@ -54,6 +54,7 @@ h3, p { margin: 0; }
 .count { flex: none; min-width: 1.3rem; padding: 0 .35rem; border-radius: 1rem; background: var(--wash); font-size: .75rem; font-weight: 700; line-height: 1.3rem; text-align: center; }
 .count.loose { background: var(--loose); color: #2b1c00; }
 
+.fields { display: grid; grid-template-columns: repeat(auto-fit, minmax(7rem, 1fr)); gap: .75rem; }
 .choices { display: flex; flex-flow: row wrap; gap: .4rem; }
 .choices label { margin: 0; padding: .45rem .7rem; border: 1px solid var(--border); border-radius: var(--radius); cursor: pointer; }
 .choices label:has(:checked) { border-color: var(--primary-text); background: var(--wash); }

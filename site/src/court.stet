@@ -4,7 +4,7 @@ import storage
 import widgets/dialog
 import widgets/toasts
 import ./rules/entry { Act }
-import ./rules/exhibit { Exhibit }
+import ./rules/exhibit { Exhibit, Listing }
 import ./rules/loose_ends { loose_ends_of }
 import ./rules/minutes { minutes_of }
 import ./rules/pages { Pages }
@@ -28,6 +28,16 @@ pub live record = @store.value.trial
 pub live caption = @record.caption
 pub live exhibits = @record.in_order()
 pub live loose_count = @exhibits.sum(each => loose_ends_of(each).size)
+
+pub fn add(listings: [Listing]) {
+  _ = attempt(it => {
+    for listing in listings { _ = it.add(listing) }
+  })
+}
+
+pub fn amend(id: Int, listing: Listing) { _ = attempt(it => it.amend(id, listing)) }
+
+pub fn remove(id: Int) { _ = attempt(it => it.remove(id)) }
 
 pub fn enter(about: Exhibit, act: Act, pages: Pages, note: Str = "") {
   now = Clock.now()

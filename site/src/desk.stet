@@ -22,6 +22,8 @@ pub type Prompt =
   | witness
   | rest(Side)
   | annotation(Entry)
+  | listing(Exhibit?)
+  | pasted_list
 
 pub var screen = Screen.courtroom
 pub var prompt: Prompt? = none
@@ -63,6 +65,15 @@ pub fn dismiss() { @prompt = none }
 pub fn open(id: Int) {
   @screen = :courtroom
   @opened_id = id
+  @typed_pages = ""
+  @picked_side = none
+}
+
+// What was chosen for one exhibit mustn't pass to the one that's shown when it's removed.
+task forget_removed_exhibit {
+  run while @opened_id is some(id) and @exhibit?.id != id
+
+  @opened_id = none
   @typed_pages = ""
   @picked_side = none
 }

@@ -78,6 +78,10 @@ pub fn Exhibit.tender_of(self, version: Int) -> Entry? {
 
 pub fn Exhibit.blacked_out(self) -> Pages { @tender_of(@version())?.pages else Pages.empty() }
 
+pub fn Exhibit.can_end_at(self, page: Int) -> Bool {
+  @history.all(entry => entry.is_void or entry.pages.fits(page))
+}
+
 pub fn Exhibit.last_offered_by(self) -> Side? {
   for entry in reverse @history {
     if not entry.is_void and entry.act is :offered(by) { return by }

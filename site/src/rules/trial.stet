@@ -95,9 +95,7 @@ pub fn Trial.amend(edit self, id: Int, listing: Listing) {
   position = @position_of(id)
   if @exhibits.any(each => each.id != id and each.mark == listing.mark) { fail Refusal.mark_taken }
   edit amended = @exhibits[position]
-  if amended.history.any(each => not each.is_void and not each.pages.fits(listing.page_count)) {
-    fail Refusal.pages_in_use
-  }
+  if not amended.can_end_at(listing.page_count) { fail Refusal.pages_in_use }
 
   amended.mark = listing.mark
   amended.title = listing.title

@@ -1,6 +1,7 @@
 // The screen that's used while court sits: the exhibits on one side, and the open one on the other.
 import icons { Icon }
 import widgets/menus
+import ../court
 import ../desk
 import ../rules/entry { original }
 import ../rules/exhibit { Exhibit }
@@ -58,6 +59,10 @@ view ExhibitTools(exhibit: Exhibit) {
     </button>
     <menus.Menu class="icon" aria-label="More for this exhibit">
       view label() { <Icon name={icons.ellipsis}/> }
+      <menus.MenuItem on.click={desk.ask(:listing(exhibit))}>"Edit…"</menus.MenuItem>
+      <menus.MenuItem disabled={not exhibit.history.is_empty()} on.click={court.remove(exhibit.id)}>
+        "Remove from the list"
+      </menus.MenuItem>
       <menus.MenuItem disabled={exhibit.version() == original} on.click={restore_original(exhibit)}>
         "The judge restored the original"
       </menus.MenuItem>

@@ -1,4 +1,6 @@
+import icons { Icon }
 import text_search
+import widgets/menus
 import ../court
 import ../desk
 import ../rules/exhibit { Exhibit }
@@ -26,6 +28,11 @@ pub view ExhibitList() {
         value={edit @search}
         on.keydown.enter={open_first()}
       />
+      <menus.Menu>
+        view label() { <Icon name={icons.plus}/>"Add" }
+        <menus.MenuItem on.click={desk.ask(:listing(none))}>"One exhibit…"</menus.MenuItem>
+        <menus.MenuItem on.click={desk.ask(:pasted_list)}>"Paste a list…"</menus.MenuItem>
+      </menus.Menu>
     </div>
     <ul>
       for each in @matches { <li><Row exhibit={each}/></li> }

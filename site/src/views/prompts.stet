@@ -1,11 +1,14 @@
 import ../desk { Prompt }
 import ./entry_forms { AnnotationForm, ConditionForm, ObjectionForm }
+import ./listing_forms { ExhibitForm, PasteForm }
 import ./redaction { RedactionForm }
 import ./resting { RestCheck }
 import ./witness_stand { WitnessForm }
 
 pub view OpenPrompt(prompt: Prompt) {
   match prompt {
+    :listing(existing) => <ExhibitForm key={existing?.id} existing={existing}/>
+    :pasted_list => <PasteForm/>
     :annotation(entry) => <AnnotationForm key={entry.number} entry={entry}/>
     :rest(side) => <RestCheck side={side}/>
     :witness => <WitnessForm/>

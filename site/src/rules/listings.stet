@@ -1,0 +1,65 @@
+// Reads exhibits as counsel list them.
+import csv
+import unicode
+import ./exhibit { Exhibit, Listing, Mark, Number, Party }
+import ./pages { parse_count }
+
+pub fn parse_number(text: Str) -> Number? { Number.of(text.trim().upper_ascii()) }
+
+// Reads "P-12", "p12" or "D A". A lettered mark needs its gap, so that "Date" isn't read as D-ATE.
+pub fn parse_mark(text: Str) -> Mark? {
+  upper = text.trim().upper_ascii()
+  party = try Party.all.first_where(each => upper.starts_with(each.letter))
+  rest = try upper.strip_prefix(party.letter)
+  if rest.bytes.first() is not some('0'..='9' | '-' | ' ') { return none }
+  Mark { party, number: try parse_number(rest.trim().strip_prefix("-") else rest) }
+}
+
+pub fn next_number(exhibits: [Exhibit], party: Party) -> Int {
+  own = exhibits.filter_map(each => if each.mark.party == party {
+    each.mark.number.to_int()
+  } else {
+    none
+  })
+
+  (own.max() else 0) + 1
+}
+
+pub data Pasted { listings: List<Listing> = [], problems: List<Text> = [] }
+
+// Each line has a mark, a description and a number of pages, with tabs or commas between them.
+pub fn parse_list(text: Str, existing: [Exhibit]) -> Pasted {
+  var pasted = Pasted {}, taken = Set.of(existing.map(each => each.mark))
+  for index, line in text.lines() {
+    if line.is_blank() { continue }
+    match parse_line(line) {
+      none => pasted.problems.push(
+        "Line {index + 1} needs a mark such as P-12, a description and 1 to 9,999 pages."
+      )
+      some(listing) if taken.has(listing.mark) =>
+        pasted.problems.push("Line {index + 1}: {listing.mark.text()} is already listed.")
+      some(listing) => {
+        taken.add(listing.mark)
+        pasted.listings.push(listing)
+      }
+    }
+  }
+
+  pasted
+}
+
+// A description may have commas of its own, so it's all that lies between the first cell and the
+// last.
+fn parse_line(line: Str) -> Listing? {
+  separator: u8 = if line.has('\t') { '\t' } else { ',' }
+  (mark, rest) = line.trim().cut(separator)
+  (middle, count) = (try rest).cut_last(separator)
+  title = unquoted(unicode.trim(middle))
+  if title.is_blank() or title.has('\t') { return none }
+  Listing { mark: try parse_mark(mark), title, page_count: try parse_count(try count) }
+}
+
+fn unquoted(cell: Str) -> Text {
+  rows = csv.rows(cell, ',') catch _ { return cell }
+  if rows is [[only]] { only } else { cell }
+}

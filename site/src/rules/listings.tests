@@ -1,0 +1,29 @@
+import ./helpers { exhibit_with }
+
+expect parse_mark(each("P-12a", " p12A", "P 12A", "P - 12A"))?.text() == "P-12A"
+expect parse_mark(each("", "P", "P-", "X-1", "Date", "P-4-R1", "P-123456789")) is none
+expect next_number([exhibit_with([])], :plaintiff) == 2
+expect next_number([exhibit_with([])], :defense) == 1
+
+test "a list is read from a spreadsheet, from CSV or as typed" {
+  pasted =
+    parse_list("P-2\tLetter, May 3\t4\t\r\n\nD-A,\"Memo, signed\",1\nj1, Map, north lot, 2", [])
+  expect pasted.problems == []
+  expect pasted.listings.map(it => "{it.mark.text()}|{it.title}|{it.page_count}")
+    == ["P-2|Letter, May 3|4", "D-A|Memo, signed|1", "J-1|Map, north lot|2"]
+}
+
+test "every line is either read or reported" {
+  pasted = parse_list(
+    "P-1, Again, 2\nP-2, New, 1\np2, Twice, 1\nP-3, No pages\nP-4\tMemo\t3\t2025",
+    [exhibit_with([])],
+  )
+  expect pasted.listings.size == 1
+  expect pasted.problems.map(problem => Text(problem.first_bytes(6)))
+    == ["Line 1", "Line 3", "Line 4", "Line 5"]
+}
+
+test "no text is too odd to read" (text: Text) {
+  pasted = parse_list("P-1,{text},3", [])
+  expect pasted.listings.size + pasted.problems.size >= 1
+}
