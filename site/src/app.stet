@@ -2,6 +2,7 @@ import widgets/dialog
 import widgets/toasts
 import widgets/tooltips
 import ./desk
+import ./views/case_file { Notices }
 import ./views/masthead { Masthead }
 import ./views/prompts { OpenPrompt }
 import ./views/resting { RestButtons }
@@ -9,6 +10,7 @@ import ./views/screens { OpenScreen, ScreenTabs }
 
 view Page() {
   <div class="app">
+    <Notices/>
     <Masthead/>
     <nav class="tab-bar screen-only"><ScreenTabs/><RestButtons/></nav>
     <main><OpenScreen/></main>

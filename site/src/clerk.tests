@@ -23,3 +23,9 @@ pub fn call_witness(tab: BrowserTab, name: Str, side: Str) {
   tab.type("Name", name)
   tab.press("enter")
 }
+
+pub fn start_case(tab: BrowserTab) {
+  click_each(tab, ["Start your own case", "It's a criminal trial"])
+  tab.type("Case name", "State v. Bell")
+  tab.click("Start")
+}

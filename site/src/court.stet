@@ -1,5 +1,6 @@
 // The trial that this browser holds. Every change goes through here, and is saved at once.
 import json { Json }
+import page
 import storage
 import widgets/dialog
 import widgets/toasts
@@ -9,25 +10,60 @@ import ./rules/loose_ends { loose_ends_of }
 import ./rules/minutes { minutes_of }
 import ./rules/pages { Pages }
 import ./rules/proceedings { Step }
-import ./rules/trial { Refusal, Trial }
+import ./rules/trial { Caption, Refusal, Trial }
 import ./sample
 
-data Saved { trial: Trial, is_sample: Bool }
+const storage_key = "trial"
+
+// `opening` is new each time that a case is opened, which tells that apart from a change to one.
+data Saved { trial: Trial, is_sample: Bool, opening: Text = "" }
 Saved is Json
 
 var opened_at = Clock.now()
 
 live store = storage.slot(
-  "trial",
+  storage_key,
   Saved { trial: sample.trial_until(@opened_at), is_sample: true },
   area: :unsent,
-  on.outside_change: announce.stop(),
+  on.outside_change: withdraw_offers(),
 )
 
 pub live record = @store.value.trial
+pub live is_sample = @store.value.is_sample
+pub live opening = @store.value.opening
+pub live is_unreadable = @store.is_unreadable
+pub live has_save_failed = @store.has_failed
 pub live caption = @record.caption
 pub live exhibits = @record.in_order()
 pub live loose_count = @exhibits.sum(each => loose_ends_of(each).size)
+
+pub fn saved_text() -> Text { Storage.get(:unsent, storage_key) else "" }
+
+pub action switch_to(next: Trial, as_sample: Bool = false) {
+  skip if running
+
+  may_replace = @is_sample
+    or await dialog.confirm(
+      "Replace the record of {@caption.title}?",
+      detail: "This browser holds one case at a time. Without a backup, this one will be gone for good.",
+      accept: "Replace it",
+      decline: "Keep it",
+      is_destructive: true,
+    )
+  if not may_replace { return }
+  withdraw_offers()
+  @store.set(Saved { trial: next, is_sample: as_sample, opening: page.uuid() })
+}
+
+pub fn open_sample() { switch_to(sample.trial_until(Clock.now()), as_sample: true) }
+
+// A sample that has been given another caption may be someone's real case, and is guarded as one.
+pub fn set_caption(edited: Caption) {
+  @store.change(saved => {
+    saved.is_sample = saved.is_sample and saved.trial.caption == edited
+    saved.trial.caption = edited
+  })
+}
 
 pub fn add(listings: [Listing]) {
   _ = attempt(it => {
@@ -74,6 +110,12 @@ action announce(number: Int) {
   if await toasts.show_with_button(summary_of(number), "Undo") {
     _ = attempt(it => it.void(number))
   }
+}
+
+// An offer to void an entry knows it by number, which may mean another once the record has changed.
+fn withdraw_offers() {
+  announce.stop()
+  ask_to_void.stop()
 }
 
 fn summary_of(number: Int) -> Text {

@@ -24,6 +24,9 @@ pub type Prompt =
   | annotation(Entry)
   | listing(Exhibit?)
   | pasted_list
+  | caption
+  | new_case
+  | backup
 
 pub var screen = Screen.courtroom
 pub var prompt: Prompt? = none
@@ -73,6 +76,19 @@ pub fn open(id: Int) {
 task forget_removed_exhibit {
   run while @opened_id is some(id) and @exhibit?.id != id
 
+  put_away()
+}
+
+task clear_for_another_case {
+  restart on court.opening
+
+  put_away()
+  press.stop()
+  @prompt = none
+  @screen = :courtroom
+}
+
+fn put_away() {
   @opened_id = none
   @typed_pages = ""
   @picked_side = none

@@ -17,7 +17,11 @@ import ./tap_pad { TapPad }
 pub view Courtroom() {
   <div class="courtroom">
     <ExhibitList/>
-    if desk.exhibit is some(open) { <OpenExhibit key={open.id} exhibit={open}/> }
+    if desk.exhibit is some(open) {
+      <OpenExhibit key={open.id} exhibit={open}/>
+    } else {
+      <NoExhibits/>
+    }
   </div>
 }
 
@@ -67,5 +71,17 @@ view ExhibitTools(exhibit: Exhibit) {
         "The judge restored the original"
       </menus.MenuItem>
     </menus.Menu>
+  </div>
+}
+
+view NoExhibits() {
+  <div class="empty">
+    <Icon name={icons.files}/>
+    <h2>"No exhibits yet"</h2>
+    <p>"Paste counsel's list before court sits, or add each exhibit as it's marked."</p>
+    <div class="row">
+      <button class="primary" on.click={desk.ask(:pasted_list)}>"Paste a list"</button>
+      <button on.click={desk.ask(:listing(none))}>"Add an exhibit"</button>
+    </div>
   </div>
 }

@@ -1,5 +1,6 @@
 import icons { Icon }
 import ../court
+import ./case_file { CaseMenu }
 import ./witness_stand { WitnessStand }
 
 pub view Masthead() {
@@ -10,5 +11,6 @@ pub view Masthead() {
       <p>{court.caption.details()}</p>
     </hgroup>
     <WitnessStand/>
+    <CaseMenu/>
   </header>
 }

@@ -1,4 +1,5 @@
 import ../desk { Prompt }
+import ./case_file { BackupOpener, CaptionForm }
 import ./entry_forms { AnnotationForm, ConditionForm, ObjectionForm }
 import ./listing_forms { ExhibitForm, PasteForm }
 import ./redaction { RedactionForm }
@@ -7,6 +8,9 @@ import ./witness_stand { WitnessForm }
 
 pub view OpenPrompt(prompt: Prompt) {
   match prompt {
+    :new_case => <CaptionForm is_new={true}/>
+    :caption => <CaptionForm is_new={false}/>
+    :backup => <BackupOpener/>
     :listing(existing) => <ExhibitForm key={existing?.id} existing={existing}/>
     :pasted_list => <PasteForm/>
     :annotation(entry) => <AnnotationForm key={entry.number} entry={entry}/>

@@ -1,0 +1,74 @@
+import test_tabs { css, open_tab }
+import ../clerk { click_each, go_to, standings, start_case }
+
+with test_tabs
+
+test "every screen of a new case says that it's empty" {
+  tab = open_tab("/")
+  start_case(tab)
+  tab.reload()
+  expect tab.is_visible("No exhibits yet") and tab.is_visible("Prosecution rests…")
+  expect not tab.is_visible("Start your own case")
+  for (screen, words) in [
+    ("Loose ends", "Nothing is left open."),
+    ("By witness", "No witness has been called yet."),
+    ("Jury list", "No page may go to the jury yet."),
+    ("Minutes", "Nothing has been recorded yet."),
+  ] {
+    go_to(tab, screen)
+    expect tab.is_visible(words)
+  }
+}
+
+test "a real case isn't replaced without a yes" {
+  tab = open_tab("/")
+  click_each(tab, ["Case", "Edit the caption…"])
+  tab.type("Case name", "Ames v. Bell")
+  click_each(tab, ["Save", "Case", "Open the sample trial", "Keep it"])
+  expect tab.texts(css("h1")) == ["Ames v. Bell"]
+  click_each(tab, ["Case", "Open the sample trial", "Replace it"])
+  expect tab.texts(css("h1")) == ["Marlowe v. Voss"]
+}
+
+test "a backup carries the record to another device, and a damaged one changes nothing" {
+  tab = open_tab("/")
+  click_each(tab, ["Reserved", "Case", "Download a backup"])
+  backup = tab.downloads()[0].body
+  other = open_tab("/", browser: "chambers")
+  other.add_file("cut.json", "application/json", backup[..500])
+  other.add_file("whole.json", "application/json", backup)
+  click_each(other, ["Case", "Open a backup…"])
+  other.drop_files(css(".drop-zone"), ["cut.json"])
+  expect other.has_text(css("dialog"), "Nothing has changed.")
+  other.drop_files(css(".drop-zone"), ["whole.json"])
+  expect standings(other) == ["Reserved pp. 9–12", "Admitted pp. 1–6", "Excluded pp. 7–8"]
+  expect other.count(css("dialog")) == 0
+}
+
+test "what's half done is dropped when another tab opens another case" {
+  (first, second) = (open_tab("/"), open_tab("/"))
+  begun: List<List<Text>> = [
+    ["Objection"],
+    ["All pages", "Admitted"],
+    ["Change entry 31", "Void as a mistake…"],
+  ]
+  for label in begun[each(0..3)] { first.click(label) }
+  expect first.count(css("dialog")) == 1
+  start_case(second)
+  expect first.count(css("dialog")) == 0 and first.is_visible("No exhibits yet")
+}
+
+test "the clerk is told when the record isn't being saved" {
+  tab = open_tab("/")
+  tab.set_storage_full(true)
+  click_each(tab, ["Admitted", "Download a backup now"])
+  expect tab.downloads()[0].name == "exhibit-record-32.json"
+}
+
+test "a saved record that can't be read can still be taken away" {
+  tab = open_tab("/")
+  tab.store(:unsent, "trial", "torn")
+  tab.reload()
+  tab.click("Download what was saved")
+  expect tab.downloads()[0].text() == "torn"
+}
