@@ -1,6 +1,8 @@
 import widgets/dialog
+import widgets/shortcuts
 import widgets/toasts
 import widgets/tooltips
+import ./commands
 import ./desk
 import ./views/case_file { Notices }
 import ./views/masthead { Masthead }
@@ -9,7 +11,12 @@ import ./views/resting { RestButtons }
 import ./views/screens { OpenScreen, ScreenTabs }
 
 view Page() {
-  <div class="app">
+  var listener = shortcuts.Listener()
+
+  <div
+    class="app"
+    on.keydown={if @listener.press(event, commands.available) is some(move) { commands.run(move) }}
+  >
     <Notices/>
     <Masthead/>
     <nav class="tab-bar screen-only"><ScreenTabs/><RestButtons/></nav>

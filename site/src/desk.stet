@@ -27,6 +27,8 @@ pub type Prompt =
   | caption
   | new_case
   | backup
+  | palette
+  | help
 
 pub var screen = Screen.courtroom
 pub var prompt: Prompt? = none
@@ -70,6 +72,7 @@ pub fn open(id: Int) {
   @opened_id = id
   @typed_pages = ""
   @picked_side = none
+  Window.scroll_into_view("about-{id}")
 }
 
 // What was chosen for one exhibit mustn't pass to the one that's shown when it's removed.

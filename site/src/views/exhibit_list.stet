@@ -13,9 +13,11 @@ pub view ExhibitList() {
   live matches = court.exhibits.filter(each => is_match(each, @search.trim()))
 
   fn open_first() {
+    if @search.is_blank() { return }
     first = @matches.first() else return
     desk.open(first.id)
     @search = ""
+    Window.focus("exhibit")
   }
 
   <section class="exhibit-list" aria-label="Exhibits">

@@ -1,5 +1,6 @@
 import icons { Icon }
 import ../court
+import ../desk
 import ./case_file { CaseMenu }
 import ./witness_stand { WitnessStand }
 
@@ -12,5 +13,14 @@ pub view Masthead() {
     </hgroup>
     <WitnessStand/>
     <CaseMenu/>
+    <button
+      class="icon wide-only"
+      aria-label="Keyboard shortcuts"
+      data-tip="Keyboard shortcuts"
+      data-tip-keys="?"
+      on.click={desk.ask(:help)}
+    >
+      <Icon name={icons.keyboard}/>
+    </button>
   </header>
 }

@@ -1,3 +1,6 @@
+import widgets/dialog
+import widgets/shortcuts
+import ../commands
 import ../desk { Prompt }
 import ./case_file { BackupOpener, CaptionForm }
 import ./entry_forms { AnnotationForm, ConditionForm, ObjectionForm }
@@ -8,6 +11,12 @@ import ./witness_stand { WitnessForm }
 
 pub view OpenPrompt(prompt: Prompt) {
   match prompt {
+    :palette => <shortcuts.Palette
+      commands={commands.for_palette}
+      on.run={commands.run(value)}
+      on.close={desk.dismiss()}
+    />
+    :help => <Help/>
     :new_case => <CaptionForm is_new={true}/>
     :caption => <CaptionForm is_new={false}/>
     :backup => <BackupOpener/>
@@ -20,4 +29,12 @@ pub view OpenPrompt(prompt: Prompt) {
     :redaction(exhibit) => <RedactionForm key={exhibit.id} exhibit={exhibit}/>
     :condition(exhibit, pages) => <ConditionForm exhibit={exhibit} pages={pages}/>
   }
+}
+
+view Help() {
+  <dialog.Dialog aria-label="Keyboard shortcuts" on.close={desk.dismiss()}>
+    <h2>"Keyboard shortcuts"</h2>
+    <shortcuts.Sheet commands={commands.for_help}/>
+    <footer><button on.click={desk.dismiss()}>"Close"</button></footer>
+  </dialog.Dialog>
 }

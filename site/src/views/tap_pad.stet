@@ -56,9 +56,11 @@ view TapButton(tap: Tap) {
     class="tap is-{color_of(tap).name}"
     aria-label={tap.label}
     aria-describedby="reach-{tap.name}"
+    aria-keyshortcuts={tap.shortcut}
     disabled={@pages.is_empty()}
     on.click={desk.press(tap)}
   >
+    <span class="key">{tap.shortcut.upper_ascii()}</span>
     <b>{tap.label}</b>
     <small id="reach-{tap.name}">
       if @pages.is_empty() { "—" } else { {@pages.cite()} }
