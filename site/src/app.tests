@@ -23,3 +23,10 @@ test "an exhibit is found by its words or its mark" {
   tab.press("enter")
   expect tab.texts(css("#exhibit h2")) == ["Will of Edith Marlowe, 2019"]
 }
+
+test "Enter opens the exhibit with that number before one that only mentions it" {
+  tab = open_tab("/")
+  tab.type("Find an exhibit", "2")
+  tab.press("enter")
+  expect tab.texts(css("#exhibit .sticker")) == ["P-2"]
+}

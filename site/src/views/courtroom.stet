@@ -6,6 +6,7 @@ import ../desk
 import ../rules/entry { original }
 import ../rules/exhibit { Exhibit }
 import ../rules/loose_ends { loose_ends_of }
+import ../rules/pages { Pages }
 import ./exhibit_list { ExhibitList }
 import ./history { History }
 import ./loose_end_cards { LooseEndCards }
@@ -26,6 +27,12 @@ pub view Courtroom() {
 }
 
 view OpenExhibit(exhibit: Exhibit) {
+  live only: Pages? = if desk.typed_pages.is_blank() {
+    none
+  } else {
+    desk.chosen else Pages.empty()
+  }
+
   live for_jury = exhibit.pages_that_are(:admitted)
 
   <article id="exhibit" tabindex="-1">
@@ -46,7 +53,7 @@ view OpenExhibit(exhibit: Exhibit) {
     <div class="below">
       <section class="open-matters">
         <h3 class="eyebrow">"Loose ends"</h3>
-        <LooseEndCards exhibit={exhibit}/>
+        <LooseEndCards exhibit={exhibit} only={@only}/>
         if loose_ends_of(exhibit).is_empty() {
           <p class="muted">"Nothing is left open on this exhibit."</p>
         }

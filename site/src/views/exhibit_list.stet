@@ -3,7 +3,8 @@ import text_search
 import widgets/menus
 import ../court
 import ../desk
-import ../rules/exhibit { Exhibit }
+import ../rules/exhibit { Exhibit, Mark }
+import ../rules/listings { parse_mark, parse_number }
 import ../rules/loose_ends { loose_ends_of }
 import ../rules/standing { Standing }
 import ./parts { Sticker }
@@ -14,7 +15,7 @@ pub view ExhibitList() {
 
   fn open_first() {
     if @search.is_blank() { return }
-    first = @matches.first() else return
+    first = @matches.min_by(each => not is_named(each.mark, @search)) else return
     desk.open(first.id)
     @search = ""
     Window.focus("exhibit")
@@ -49,6 +50,11 @@ pub view ExhibitList() {
 fn is_match(exhibit: Exhibit, search: Str) -> Bool {
   mark = exhibit.current_mark()
   text_search.contains("{mark} {mark.replace("-", "")} {exhibit.title}", search)
+}
+
+// Enter after "2" opens P-2, though P-1's description may have a 2 in it.
+fn is_named(mark: Mark, search: Str) -> Bool {
+  parse_mark(search) == mark or parse_number(search) == mark.number
 }
 
 view Row(exhibit: Exhibit) {

@@ -7,38 +7,44 @@ import ../rules/pages { Pages }
 import ../rules/standing { latest_finding }
 import ../rules/wording
 
-pub view LooseEndCards(exhibit: Exhibit) {
+// If the clerk has chosen pages, pass them as `only`, and no ruling on pages goes beyond them.
+pub view LooseEndCards(exhibit: Exhibit, only: Pages? = none) {
   <ul class="loose-ends" tabindex="-1">
     for end in loose_ends_of(exhibit) key end.matter {
       <li>
         <p class="matter"><b>{heading(end.matter, exhibit)}</b> " · {end.pages.cite()}"</p>
-        <Answers exhibit={exhibit} end={end}/>
+        <Answers exhibit={exhibit} end={end} only={only}/>
       </li>
     }
   </ul>
 }
 
-view Answers(exhibit: Exhibit, end: LooseEnd) {
-  // A copy replaces the whole exhibit, and not just the pages that are blacked out.
-  live pages = if end.matter is :pending_copy(_) {
-    Pages.all(exhibit.page_count)
-  } else {
-    end.pages
-  }
-
+view Answers(exhibit: Exhibit, end: LooseEnd, only: Pages?) {
   <div class="answers">
-    for (label, act) in answers_to(end.matter) if exhibit.accepts(act, @pages) key label {
+    for (label, act) in answers_to(end.matter) key label {
+      named = pages_named(act, end, exhibit, only)
+      // A copy replaces the whole exhibit, and not just the pages that are blacked out.
+      pages = if end.matter is :pending_copy(_) { Pages.all(exhibit.page_count) } else { named }
+      if not exhibit.accepts(act, pages) { continue }
       <button
         type="button"
         class="small"
-        aria-label="{label}: {exhibit.mark.text()}, {end.pages.cite()}"
+        aria-label="{label}: {exhibit.mark.text()}, {named.cite()}"
         // The next card moves under the pointer, so a double click would rule on that one too.
-        on.click={if event.click_count <= 1 { court.enter(exhibit, act, @pages) }}
+        on.click={if event.click_count <= 1 { court.enter(exhibit, act, pages) }}
       >
         {label}
+        if named != end.pages { " {named.cite()}" }
       </button>
     }
   </div>
+}
+
+// An objection, a condition or a copy is answered as a whole, whatever is chosen.
+fn pages_named(act: Act, end: LooseEnd, exhibit: Exhibit, only: Pages?) -> Pages {
+  chosen = only else return end.pages
+  if act is not :admitted(_) | :excluded | :withdrawn | :struck { return end.pages }
+  Pages.matching(exhibit.page_count, page => end.pages.has(page) and chosen.has(page))
 }
 
 fn heading(matter: Matter, exhibit: Exhibit) -> Text {

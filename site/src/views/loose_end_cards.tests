@@ -51,3 +51,9 @@ test "a form that's left half filled records nothing, and starts afresh" {
   tab.click("On condition")
   expect tab.value("The condition") == ""
 }
+
+test "a card's ruling keeps to the pages that are chosen" {
+  tab = open_tab("/")
+  click_each(tab, ["Page 8", "Page 9", "Admitted: P-4, p. 9"])
+  expect standings(tab) == ["Offered pp. 10–12", "Admitted pp. 1–6, 9", "Excluded pp. 7–8"]
+}
