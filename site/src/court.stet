@@ -91,6 +91,10 @@ pub fn annotate(number: Int, witness: Text?, note: Str) {
   _ = attempt(it => it.annotate(number, witness, note))
 }
 
+pub fn respell_witness(wrong: Str, right: Str) {
+  _ = attempt(it => it.respell_witness(wrong, right))
+}
+
 pub action ask_to_void(number: Int) {
   skip if running
 

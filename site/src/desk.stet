@@ -20,6 +20,7 @@ pub type Prompt =
   | condition(Exhibit, Pages)
   | redaction(Exhibit)
   | witness
+  | spelling
   | rest(Side)
   | annotation(Entry)
   | listing(Exhibit?)

@@ -11,7 +11,7 @@ pub fn Side.opponent(self) -> Side {
 }
 
 // What became of an objection.
-pub type Answer = sustained | overruled | withdrawn
+pub type Answer = sustained | sustained_in_part | overruled | withdrawn
 
 // What the judge said of a condition.
 pub type Finding = satisfied | unsatisfied | lifted

@@ -103,7 +103,8 @@ fn doubted_pages(exhibit: Exhibit) -> Pages {
 
 fn is_sustained_since_admission(history: [Entry], page: Int) -> Bool {
   latest: read Entry? = history.last_where(
-    entry => entry.act is :admitted(_) | :answered(_, :sustained) and entry.covers(page)
+    entry => entry.act is :admitted(_) | :answered(_, :sustained | :sustained_in_part)
+      and entry.covers(page)
   )
   latest?.act is some(:answered(_, _))
 }

@@ -22,7 +22,9 @@ test "an admission doesn't answer an objection" {
 
 test "an objection that's sustained after admission is loose until the judge says more" {
   steps: List<(Act, Str)> = [
-    (:admitted(none), "1-6"), (:objected(:defense, ""), "2"), (:answered(1, :sustained), "2"),
+    (:admitted(none), "1-6"),
+    (:objected(:defense, ""), "2"),
+    (each(Act.answered(1, :sustained), :answered(1, :sustained_in_part)), "2"),
   ]
   expect left_by(steps) == [(:sustained_but_admitted, "2")]
   expect left_by(steps + [(each(Act.struck, :admitted(none)), "2")]) == []

@@ -161,6 +161,21 @@ pub fn Trial.annotate(edit self, number: Int, witness: Text?, note: Str) {
   annotated.note = note
 }
 
+pub fn Trial.respell_witness(edit self, wrong: Str, right: Str) {
+  for edit each in @proceedings {
+    match edit each.step {
+      :called(name, _) | :stepped_down(name) if name == wrong => name = right
+      else => {}
+    }
+  }
+
+  for edit each in @exhibits {
+    for edit made in each.history {
+      if made.witness == wrong { made.witness = right }
+    }
+  }
+}
+
 fn Trial.find_entry(self, number: Int) -> (Size, Size) {
   for owner, each in @exhibits {
     if each.history.find_where(made => made.number == number) is some(position) {

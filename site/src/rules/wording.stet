@@ -34,7 +34,7 @@ pub fn of_step(step: Step, caption: Caption) -> Text {
   }
 }
 
-fn of_answer(answer: Answer) -> Text { "Objection {answer.name}" }
+fn of_answer(answer: Answer) -> Text { "Objection {answer.name.replace("_", " ")}" }
 
 table of_finding(finding: Finding) -> Str {
   :satisfied   => "Condition satisfied"

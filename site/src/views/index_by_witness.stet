@@ -1,6 +1,7 @@
 import fields
 import extra/data_table
 import ../court
+import ../desk
 import ../rules/entry { original }
 import ../rules/exhibit { Exhibit }
 import ../rules/pages { Pages }
@@ -72,7 +73,12 @@ pub view IndexByWitness() {
       <p class="muted">
         "Identified, Offered and Admitted give what happened while that witness was on the stand. The last column gives what the jury gets now, after any strike or condition."
       </p>
-      <p class="alert">"This index names exhibits that were kept out. It isn't for the jury."</p>
+      <p class="alert warning">
+        "This index names exhibits that were kept out. It isn't for the jury."
+      </p>
+      if not witnesses(court.record).is_empty() {
+        <button on.click={desk.ask(:spelling)}>"Correct a witness's name…"</button>
+      }
     }
     if @all.is_empty() { <p class="empty">"No witness has been called yet."</p> }
     for section in @all key section.witness { <Testimony section={section}/> }

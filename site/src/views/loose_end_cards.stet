@@ -66,7 +66,8 @@ fn answers_to(matter: Matter) -> List<(Text, Act)> {
     :objection(position, _, _) => [
       ("Overruled", :answered(position, :overruled)),
       ("Sustained", :answered(position, :sustained)),
-      ("Objection withdrawn", :answered(position, :withdrawn)),
+      ("Sustained in part", :answered(position, :sustained_in_part)),
+      ("Withdrawn", :answered(position, :withdrawn)),
     ]
     :condition(position, _) => [
       ("Satisfied", :found(position, :satisfied)),

@@ -7,7 +7,7 @@ import ./entry_forms { AnnotationForm, ConditionForm, ObjectionForm }
 import ./listing_forms { ExhibitForm, PasteForm }
 import ./redaction { RedactionForm }
 import ./resting { RestCheck }
-import ./witness_stand { WitnessForm }
+import ./witness_stand { SpellingForm, WitnessForm }
 
 pub view OpenPrompt(prompt: Prompt) {
   match prompt {
@@ -25,6 +25,7 @@ pub view OpenPrompt(prompt: Prompt) {
     :annotation(entry) => <AnnotationForm key={entry.number} entry={entry}/>
     :rest(side) => <RestCheck side={side}/>
     :witness => <WitnessForm/>
+    :spelling => <SpellingForm/>
     :objection(exhibit, pages) => <ObjectionForm key={exhibit.id} exhibit={exhibit} pages={pages}/>
     :redaction(exhibit) => <RedactionForm key={exhibit.id} exhibit={exhibit}/>
     :condition(exhibit, pages) => <ConditionForm exhibit={exhibit} pages={pages}/>

@@ -58,3 +58,28 @@ pub view WitnessForm() {
     <SidePicker label="Called by" side={edit @by}/>
   </FormDialog>
 }
+
+pub view SpellingForm() {
+  var wrong = witnesses(court.record).last() else ""
+  var right = ""
+
+  fn save() {
+    court.respell_witness(@wrong, @right.words().list().join(" "))
+    desk.dismiss()
+  }
+
+  <FormDialog
+    title="Correct a witness's name"
+    accept="Correct it everywhere"
+    is_ready={not @right.is_blank()}
+    on.accept={save()}
+  >
+    <label>
+      "Witness"
+      <select value={edit @wrong}>
+        for name in witnesses(court.record) { <option value={name}>{name}</option> }
+      </select>
+    </label>
+    <label>"Should be" <input autofocus value={edit @right}/></label>
+  </FormDialog>
+}
