@@ -1,6 +1,6 @@
 @import "stet/look";
 
-@palette { color: #27477d; gray: warm }
+@palette { color: #27477d; gray: neutral }
 
 :root {
   --font-heading: "Iowan Old Style", "Palatino Linotype", Georgia, "Liberation Serif", serif;
@@ -54,6 +54,9 @@ h3, p { margin: 0; }
 .count { flex: none; min-width: 1.3rem; padding: 0 .35rem; border-radius: 1rem; background: var(--wash); font-size: .75rem; font-weight: 700; line-height: 1.3rem; text-align: center; }
 .count.loose { background: var(--loose); color: #2b1c00; }
 
+dialog:not(.confirm, .palette) h2 { font-size: 1.3rem; }
+dl.shortcuts { display: block; columns: 15rem; column-gap: 2rem; }
+dl.shortcuts > * { break-inside: avoid; }
 .fields { display: grid; grid-template-columns: repeat(auto-fit, minmax(7rem, 1fr)); gap: .75rem; }
 .choices { display: flex; flex-flow: row wrap; gap: .4rem; }
 .choices label { margin: 0; padding: .45rem .7rem; border: 1px solid var(--border); border-radius: var(--radius); cursor: pointer; }
@@ -63,6 +66,8 @@ h3, p { margin: 0; }
 .tab-bar [role="tablist"] { max-width: 100%; margin: 0; border: 0; box-shadow: none; }
 .tab-bar [role="tab"] { min-height: 2.75rem; }
 .screen { margin: 0; padding: 0; }
+.screen tr { --row-background: var(--card); }
+.screen thead th { background: var(--card); }
 .strong { font-weight: 700; }
 
 @media print {
@@ -72,6 +77,7 @@ h3, p { margin: 0; }
 
 /* On a wide screen the bars stay put, and what's under them scrolls. */
 @media screen and (width >= 52rem) {
+  dialog:not(.confirm, .palette) { width: 40rem; max-width: none; }
   .app { display: flex; flex-direction: column; height: 100dvh; }
   .app > main { flex: 1; min-height: 0; }
   .screen { position: relative; height: 100%; overflow-y: auto; }

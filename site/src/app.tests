@@ -1,4 +1,5 @@
 import test_tabs { css, open_tab }
+import ./clerk { go_to }
 
 with test_tabs
 
@@ -29,4 +30,14 @@ test "Enter opens the exhibit with that number before one that only mentions it"
   tab.type("Find an exhibit", "2")
   tab.press("enter")
   expect tab.texts(css("#exhibit .sticker")) == ["P-2"]
+}
+
+test "every screen fits a phone" {
+  set_time_limit(120s)
+  tab = open_tab("/")
+  tab.resize(390, 800)
+  for screen in ["Loose ends", "By witness", "Jury list", "Minutes", "Courtroom"] {
+    go_to(tab, screen)
+    expect not tab.overflows_horizontally(css("html"))
+  }
 }

@@ -11,7 +11,7 @@ import ./exhibit_list { ExhibitList }
 import ./history { History }
 import ./loose_end_cards { LooseEndCards }
 import ./page_grid { PageGrid }
-import ./parts { Standings, Sticker }
+import ./parts { Sticker }
 import ./redaction { Replacement, restore_original }
 import ./tap_pad { TapPad }
 
@@ -47,7 +47,6 @@ view OpenExhibit(exhibit: Exhibit) {
       </hgroup>
       <ExhibitTools exhibit={exhibit}/>
     </header>
-    <Standings exhibit={exhibit}/>
     <PageGrid exhibit={exhibit}/>
     <TapPad/>
     <div class="below">

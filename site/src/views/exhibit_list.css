@@ -15,6 +15,11 @@ small { color: var(--muted-foreground); }
 .meter span { min-width: 4px; border-radius: 3px; background: var(--tone); }
 .meter .is-unused { opacity: .2; }
 
+/* On a phone the list is a strip of stickers, which leaves room for the open exhibit. */
 @media (width < 52rem) {
-  .exhibit-list { max-height: 16rem; border-bottom: 2px solid var(--border); }
+  ul { display: flex; overflow-x: auto; }
+  .exhibit-row { position: relative; flex-direction: column; align-items: stretch; gap: .35rem; height: 100%; }
+  .exhibit-row[aria-current] { box-shadow: inset 0 -3px var(--primary-text); }
+  .title, small { display: none; }
+  .count { position: absolute; inset: .15rem .15rem auto auto; }
 }

@@ -107,7 +107,7 @@ view Testimony(section: Section) {
         "for_jury",
         "Jury gets",
         sortable: false,
-        width: 100,
+        width: 140,
         cell_class: "strong wrap",
       ),
     ],

@@ -25,10 +25,10 @@ pub view JuryRoom() {
     @rows,
     row => row.mark,
     [
-      data_table.column("mark", "Exhibit", sortable: false, cell_class: "strong"),
+      data_table.column("mark", "Exhibit", sortable: false, width: 110, cell_class: "strong wrap"),
       data_table.column("title", "Description", sortable: false, cell_class: "wrap"),
-      data_table.column("pages", "Pages", sortable: false, cell_class: "wrap"),
-      data_table.column("count", "Count", sortable: false),
+      data_table.column("pages", "Pages", sortable: false, width: 170, cell_class: "wrap"),
+      data_table.column("count", "Count", sortable: false, width: 70),
     ],
     is_paged: false,
   )

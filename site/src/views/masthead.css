@@ -5,3 +5,7 @@ h1 { font-size: 1.4rem; line-height: 1.2; overflow-wrap: anywhere; }
 hgroup p { margin: 0; overflow: hidden; color: #b9c3d6; font-size: .8rem; text-overflow: ellipsis; white-space: nowrap; }
 .masthead :global(button:not([role^="menuitem"])) { background: #fff2; color: inherit; }
 .masthead :global(button:not([role^="menuitem"]):hover) { background: #fff4; }
+
+@media (width < 52rem) {
+  .masthead :global(.stand) { flex-basis: 100%; order: 1; }
+}

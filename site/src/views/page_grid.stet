@@ -3,6 +3,7 @@ import ../desk
 import ../rules/exhibit { Exhibit }
 import ../rules/pages { Pages }
 import ../rules/standing { Standing }
+import ./parts { Standings }
 
 const most_large_tiles = 28
 
@@ -40,6 +41,7 @@ pub view PageGrid(exhibit: Exhibit) {
     <button class="ghost small" disabled={desk.typed_pages.is_empty()} on.click={desk.choose("")}>
       "Clear"
     </button>
+    <Standings exhibit={exhibit}/>
     if desk.chosen is none {
       <small class="danger" role="alert">
         "Use pages from 1 to {exhibit.page_count}, with commas between them."

@@ -18,7 +18,9 @@ pub view WitnessStand() {
     if court.record.witness() is some(name) {
       <button on.click={court.proceed(:stepped_down(name))}>"Steps down"</button>
     }
-    <button on.click={desk.ask(:witness)}><Icon name={icons.user_plus}/>"Call a witness"</button>
+    <button aria-label="Call a witness" on.click={desk.ask(:witness)}>
+      <Icon name={icons.user_plus}/><span class="wide-only">"Call a witness"</span>
+    </button>
   </div>
 }
 
