@@ -72,6 +72,10 @@ dl.shortcuts > * { break-inside: avoid; }
 
 @media print {
   body { background: none; }
+  /* The widths that suit a screen would squeeze the descriptions on paper. */
+  .paper table { table-layout: auto !important; min-width: 0 !important; }
+  .paper :is(col, th) { width: auto !important; }
+  .paper td { min-width: 5.5rem; }
   .screen-only, .toasts { display: none !important; }
 }
 

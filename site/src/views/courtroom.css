@@ -11,3 +11,6 @@ h3 { margin-bottom: .5rem; }
   .courtroom { grid-template-columns: clamp(17rem, 27vw, 24rem) minmax(0, 1fr); grid-template-rows: minmax(0, 1fr); height: 100%; }
   article { position: relative; overflow-y: auto; }
 }
+
+.row > :global(button:not(.primary)) { border: 1px solid var(--border); background: var(--card); }
+.empty .row { margin-top: .75rem; }

@@ -24,7 +24,11 @@ view Answers(exhibit: Exhibit, end: LooseEnd, only: Pages?) {
     for (label, act) in answers_to(end.matter) key label {
       named = pages_named(act, end, exhibit, only)
       // A copy replaces the whole exhibit, and not just the pages that are blacked out.
-      pages = if end.matter is :pending_copy(_) { Pages.all(exhibit.page_count) } else { named }
+      pages = if end.matter is :pending_copy(_) {
+        Pages.all(exhibit.page_count)
+      } else {
+        copy named
+      }
       if not exhibit.accepts(act, pages) { continue }
       <button
         type="button"

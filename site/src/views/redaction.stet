@@ -24,8 +24,10 @@ pub view RedactionForm(exhibit: Exhibit) {
     is_ready={not @pages.is_empty()}
     on.accept={save()}
   >
-    <label for="blacked-out">"Pages with passages blacked out"</label>
-    <input id="blacked-out" autofocus autocomplete="off" placeholder="2, 5-6" value={edit @typed}/>
+    <label>
+      "Pages with passages blacked out"
+      <input autofocus autocomplete="off" placeholder="2, 5-6" value={edit @typed}/>
+    </label>
     if @pages.is_empty() {
       <small class="muted">
         "Use pages from 1 to {exhibit.page_count}, numbered as in the original."

@@ -24,7 +24,7 @@ pub view ScreenTabs() {
         " " <span class="count loose">"{court.loose_count}"</span>
       }
       if screen == :jury {
-        " " <span class="count">{@jury_pages.with_noun("page", "pages")}</span>
+        " " <span class="count wide-only">{@jury_pages.with_noun("page", "pages")}</span>
       }
     }
   </tabs.Tabs>
