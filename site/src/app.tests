@@ -41,3 +41,8 @@ test "every screen fits a phone" {
     expect not tab.overflows_horizontally(css("html"))
   }
 }
+
+test "no run of clicks and keys breaks the page" {
+  set_time_limit(180s)
+  open_tab("/").run_random_steps(80)
+}

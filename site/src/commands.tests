@@ -1,4 +1,4 @@
-import test_tabs { css, open_tab }
+import test_tabs { browser_only, css, open_tab }
 import ./clerk { history, standings }
 
 with test_tabs
@@ -29,4 +29,12 @@ test "the palette opens an exhibit from any screen" {
   tab.type(css("dialog input"), "diary")
   tab.press("enter")
   expect tab.texts(css("#exhibit .sticker")) == ["D-2"]
+}
+
+test "the keys still work after a click has turned off the button that had the focus" {
+  browser_only()
+  tab = open_tab("/")
+  for label in ["Open P-8", "Offered"] { tab.click(label) }
+  tab.press("a")
+  expect standings(tab) == ["Admitted pp. 1–3"]
 }

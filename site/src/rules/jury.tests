@@ -1,3 +1,6 @@
+import json
+import random
+import ./entry { Act }
 import ./helpers { listing, noon, pp, small_trial }
 
 fn read_out(trial: Trial) -> List<Text> {
@@ -30,4 +33,65 @@ test "the list is in filing order" {
   for number in ["10", "2"] { _ = trial.add(listing(:plaintiff, number)) }
   for id in 1..=4 { trial.record(id, :admitted(none), pp("1"), noon()) }
   expect read_out(trial) == ["P-1 p. 1", "P-2 p. 1", "P-10 p. 1", "D-1 p. 1"]
+}
+
+// The model is a clerk with a box for the jury room, who moves pages in and out as the judge
+// speaks.
+data JuryBox { admitted: Set<Int> = Set(), holds: Map<Int, Pages> = Map(), version: Int = 0 }
+
+fn JuryBox.hear(edit self, act: Act, pages: Pages, heard: [Pages]) {
+  match act {
+    :admitted(condition) => {
+      for page in 1..=6 {
+        if pages.has(page) { @admitted.add(page) }
+      }
+
+      if condition is not none { @holds[heard.size] = pages }
+    }
+    :struck => for page in 1..=6 {
+      if pages.has(page) { _ = @admitted.swap_remove(page) }
+    }
+    :found(condition, :unsatisfied) => @holds[condition] = heard[condition]
+    :found(condition, _) => _ = @holds.swap_remove(condition)
+    :substituted(version) => @version = version
+    else => {}
+  }
+}
+
+fn JuryBox.read_out(self) -> List<Text> {
+  pages =
+    Pages.matching(6, page => @admitted.has(page) and not @holds.any((_, held) => held.has(page)))
+  suffix = if @version == 0 { "" } else { "-R{@version}" }
+  if pages.is_empty() { [] } else { ["P-1{suffix} {pages.cite()}"] }
+}
+
+fn any_act(edit rng: random.Rng, history_size: Size) -> Act {
+  (position, version) = (rng.below(history_size + 1), rng.below(4))
+  acts: List<Act> = [
+    :identified, :offered(:plaintiff), :withdrawn, :objected(:defense, ""), :excluded, :reserved,
+    :answered(position, :overruled), :answered(position, :sustained), :struck,
+    :admitted(none), :admitted("terms"), :found(position, :satisfied), :found(position, :lifted),
+    :found(position, :unsatisfied), :tendered(version), :substituted(version),
+    :copy_refused(version),
+  ]
+  acts[rng.below(acts.size)]
+}
+
+test "the list agrees with a box, through any hearing and any of the clerk's corrections" (
+  seed: u32,
+) {
+  var trial = small_trial(), box = JuryBox {}, heard = List<Pages>(), rng = random.new(seed)
+  trial.proceed(:called("Ada", :plaintiff), noon())
+  for _ in 0..60 {
+    act = any_act(edit rng, heard.size)
+    pages = pp("{rng.below(6) + 1}, {rng.below(6) + 1}")
+    trial.record(1, act, pages, noon()) catch :out_of_order { continue }
+    if rng.below(8) == 0 { trial.void(trial.last_number) } else { box.hear(act, pages, heard) }
+    heard.push(pages)
+    trial.annotate(trial.last_number, "Adda", "A note")
+    trial.respell_witness("Adda", "Ada")
+    expect read_out(trial) == box.read_out()
+  }
+
+  expect json.try_decode<Trial>(json.encode(trial)) == trial
 }

@@ -111,6 +111,17 @@ pub fn Trial.remove(edit self, id: Int) {
 // This is the only way that an entry gets into a history. It adds what it's given and nothing more.
 pub fn Trial.record(edit self, id: Int, act: Act, pages: Pages, at: Moment, note: Str = "") {
   claim if fails { identical(self, old self) }
+
+  // The judge can admit any of an exhibit's pages, whatever came before.
+  claim every each in old @exhibits {
+    if each.id == id
+        and act is :admitted(_)
+        and not pages.is_empty()
+        and pages.fits(each.page_count) {
+      succeeds
+    }
+  }
+
   claim @exhibits.size == old @exhibits.size
   claim every index in 0..@exhibits.size {
     before = (old @exhibits)[index]
