@@ -1,4 +1,4 @@
-import test_tabs { browser_only, css, open_tab }
+import test_tabs { css, open_tab }
 import ./clerk { history, standings }
 
 with test_tabs
@@ -32,7 +32,6 @@ test "the palette opens an exhibit from any screen" {
 }
 
 test "the keys still work after a click has turned off the button that had the focus" {
-  browser_only()
   tab = open_tab("/")
   for label in ["Open P-8", "Offered"] { tab.click(label) }
   tab.press("a")
