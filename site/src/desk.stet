@@ -1,7 +1,7 @@
 // What the clerk has in front of them. None of this is part of the record, and none of it is saved.
 import widgets/dialog
 import ./court
-import ./rules/entry { Entry, Side }
+import ./rules/entry { Act, Entry, Side }
 import ./rules/exhibit { Exhibit }
 import ./rules/pages { Pages }
 import ./rules/taps { Tap }
@@ -88,6 +88,7 @@ task clear_for_another_case {
 
   put_away()
   press.stop()
+  settle.stop()
   @prompt = none
   @screen = :courtroom
 }
@@ -126,7 +127,7 @@ pub action press(tap: Tap) {
   pages = reach(tap)
   if pages.is_empty() { return }
   keep_open()
-  if tap is :admit | :condition and not await may_overturn(about, pages) { return }
+  if tap is :admit | :condition and not await may_admit(about, pages) { return }
 
   match tap {
     :identify => court.enter(about, :identified, pages)
@@ -141,12 +142,20 @@ pub action press(tap: Tap) {
   }
 }
 
-fn may_overturn(about: Exhibit, pages: Pages) -> Bool {
-  kept_out = taps.kept_out(about, pages)
-  kept_out.is_empty()
+// Makes the entry that a loose end's button stands for.
+pub action settle(about: Exhibit, act: Act, pages: Pages) {
+  skip if running
+
+  if act is :admitted(_) and not await may_admit(about, pages) { return }
+  court.enter(about, act, pages)
+}
+
+fn may_admit(about: Exhibit, pages: Pages) -> Bool {
+  doubtful = taps.ruled_against(about, pages)
+  doubtful.is_empty()
     or await dialog.confirm(
-      "The judge kept out {kept_out.cite()} of {about.mark.text()}",
-      detail: "Go on only if the judge has now changed that ruling.",
+      "The judge ruled against {doubtful.cite()} of {about.mark.text()}",
+      detail: "There was an exclusion, a strike or a sustained objection. Go on only if the judge has now ruled otherwise.",
       accept: "Admit {pages.cite()}",
     )
 }

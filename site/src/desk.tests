@@ -40,7 +40,7 @@ test "nothing can be entered while the pages are mistyped, and a choice stays wi
 test "admitting pages that were kept out has to be confirmed" {
   tab = open_tab("/")
   for label in ["All pages", "Admitted"] { tab.click(label) }
-  expect tab.is_visible("The judge kept out pp. 7–8 of P-4")
+  expect tab.is_visible("The judge ruled against pp. 7–8 of P-4")
   tab.click("Cancel")
   expect standings(tab) == ["Offered pp. 9–12", "Admitted pp. 1–6", "Excluded pp. 7–8"]
   for label in ["Admitted", "Admit pp. 7–12"] { tab.click(label) }

@@ -61,10 +61,16 @@ fn was_just_shown(exhibit: Exhibit, pages: Pages, witness: Text?) -> Bool {
   latest.act == :identified and latest.pages == pages and latest.witness == witness
 }
 
-// Those of `pages` that the judge has kept out, which an admission would overturn.
-pub fn kept_out(exhibit: Exhibit, pages: Pages) -> Pages {
-  Pages.matching(
-    exhibit.page_count,
-    page => pages.has(page) and exhibit.standing(page) is :excluded | :struck,
-  )
+// Those of `pages` that it would be a surprise to hear the judge admit.
+pub fn ruled_against(exhibit: Exhibit, pages: Pages) -> Pages {
+  Pages.matching(exhibit.page_count, page => pages.has(page) and is_ruled_against(exhibit, page))
+}
+
+fn is_ruled_against(exhibit: Exhibit, page: Int) -> Bool {
+  match exhibit.standing(page) {
+    :excluded | :struck => true
+    :admitted | :conditional => false
+    else =>
+      exhibit.history.any(entry => entry.covers(page) and entry.act is :answered(_, :sustained))
+  }
 }

@@ -1,5 +1,6 @@
 // An exhibit's loose ends, each with the entries that would settle it.
 import ../court
+import ../desk
 import ../rules/entry { Act }
 import ../rules/exhibit { Exhibit }
 import ../rules/loose_ends { LooseEnd, Matter, loose_ends_of }
@@ -35,7 +36,7 @@ view Answers(exhibit: Exhibit, end: LooseEnd, only: Pages?) {
         class="small"
         aria-label="{label}: {exhibit.mark.text()}, {named.cite()}"
         // The next card moves under the pointer, so a double click would rule on that one too.
-        on.click={if event.click_count <= 1 { court.enter(exhibit, act, pages) }}
+        on.click={if event.click_count <= 1 { desk.settle(exhibit, act, pages) }}
       >
         {label}
         if named != end.pages { " {named.cite()}" }

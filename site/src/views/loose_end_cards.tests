@@ -57,3 +57,12 @@ test "a card's ruling keeps to the pages that are chosen" {
   click_each(tab, ["Page 8", "Page 9", "Admitted: P-4, p. 9"])
   expect standings(tab) == ["Offered pp. 10–12", "Admitted pp. 1–6, 9", "Excluded pp. 7–8"]
 }
+
+test "admitting the rest of an offer doesn't slip in pages under a sustained objection" {
+  tab = open_tab("/")
+  click_each(tab, ["Open P-8", "Offered", "Page 3", "Objection", "Record objection"])
+  click_each(tab, ["Sustained: P-8, p. 3", "Clear", each("Admitted", "Admitted: P-8, pp. 1–3")])
+  expect tab.is_visible("The judge ruled against p. 3 of P-8")
+  tab.click("Cancel")
+  expect standings(tab) == ["Offered pp. 1–3"]
+}
