@@ -46,3 +46,9 @@ test "no run of clicks and keys breaks the page" {
   set_time_limit(180s)
   open_tab("/").run_random_steps(80)
 }
+
+test "an exhibit's bar is shared out as its pages are" {
+  bars = open_tab("/").bounding_boxes(css(".exhibit-row[aria-current] .meter span"))
+  whole = bars.sum(bar => bar.width)
+  expect bars.map(bar => (12.0 * bar.width / whole).round()) == [4.0, 6.0, 2.0]
+}

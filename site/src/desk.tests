@@ -87,3 +87,13 @@ test "two tabs keep one record" {
   expect standings(first) == ["Offered pp. 11–12", "Admitted pp. 1–6, 9", "Excluded pp. 7–8, 10"]
   expect second.is_visible("Undo") and not first.is_visible("Undo")
 }
+
+test "Shift chooses a run of pages, and another tap drops one" {
+  tab = open_tab("/")
+  tab.click("Page 6")
+  tab.key_down("shift")
+  tab.click("Page 2")
+  tab.key_up("shift")
+  tab.click("Page 4")
+  expect tab.value("Only these pages") == "2–3, 5–6"
+}

@@ -66,3 +66,24 @@ test "admitting the rest of an offer doesn't slip in pages under a sustained obj
   tab.click("Cancel")
   expect standings(tab) == ["Offered pp. 1–3"]
 }
+
+test "each button on a card records what it says" {
+  (label, said) = each(
+    ("Sustained in part", "Objection sustained in part: Hearsay"),
+    ("Withdrawn", "Objection withdrawn: Hearsay"),
+    ("Excluded", "Excluded"),
+    ("Offer withdrawn", "Withdrawn"),
+  )
+  tab = open_tab("/")
+  tab.click("{label}: P-4, pp. 9–12")
+  expect history(tab)[0] == "{said} · pp. 9–12"
+}
+
+test "an objection comes from the side that didn't make the offer, and the pages may stay in" {
+  tab = open_tab("/")
+  click_each(tab, ["Open P-9", "Defense is offering", "Offered", "Admitted", "Open P-9"])
+  click_each(tab, ["Objection", "Record objection"])
+  expect matters(tab) == ["Objection by Plaintiff · pp. 1–2"]
+  click_each(tab, ["Sustained: P-9, pp. 1–2", "Stays admitted: P-9, pp. 1–2"])
+  expect matters(tab) == [] and standings(tab) == ["Admitted pp. 1–2"]
+}
