@@ -42,16 +42,54 @@ h3, p { margin: 0; }
 }
 
 .standings { display: flex; flex-wrap: wrap; gap: .35rem; margin: 0; padding: 0; list-style: none; }
-.standing { padding: .1rem .55rem; border-radius: .8rem; background: color-mix(in srgb, var(--tone) 11%, var(--card)); color: var(--tone); font-size: .8rem; font-weight: 600; }
 
-.sticker { display: inline-block; flex: none; min-width: 3.2rem; padding: .2rem .45rem; border: 1px solid #0003; border-radius: 5px; box-shadow: inset 0 0 0 2px #fff7; color: #1d1b16; font-size: .85rem; font-weight: 700; text-align: center; white-space: nowrap; }
+.standing {
+  padding: .1rem .55rem;
+  border-radius: .8rem;
+  background: color-mix(in srgb, var(--tone) 11%, var(--card));
+  color: var(--tone);
+  font-size: .8rem;
+  font-weight: 600;
+}
+
+.sticker {
+  display: inline-block;
+  flex: none;
+  min-width: 3.2rem;
+  padding: .2rem .45rem;
+  border: 1px solid #0003;
+  border-radius: 5px;
+  box-shadow: inset 0 0 0 2px #fff7;
+  color: #1d1b16;
+  font-size: .85rem;
+  font-weight: 700;
+  text-align: center;
+  white-space: nowrap;
+}
+
 .party-plaintiff { background: #f8dc72; }
 .party-defense { background: #b2d6f7; }
 .party-joint { background: #e6e2d8; }
 
-.eyebrow { color: var(--muted-foreground); font: 700 .72rem var(--font-sans); letter-spacing: .07em; text-transform: uppercase; }
+.eyebrow {
+  color: var(--muted-foreground);
+  font: 700 .72rem var(--font-sans);
+  letter-spacing: .07em;
+  text-transform: uppercase;
+}
 
-.count { flex: none; min-width: 1.3rem; padding: 0 .35rem; border-radius: 1rem; background: var(--wash); font-size: .75rem; font-weight: 700; line-height: 1.3rem; text-align: center; }
+.count {
+  flex: none;
+  min-width: 1.3rem;
+  padding: 0 .35rem;
+  border-radius: 1rem;
+  background: var(--wash);
+  font-size: .75rem;
+  font-weight: 700;
+  line-height: 1.3rem;
+  text-align: center;
+}
+
 .count.loose { background: var(--loose); color: #2b1c00; }
 
 dialog:not(.confirm, .palette) h2 { font-size: 1.3rem; }
@@ -59,10 +97,28 @@ dl.shortcuts { display: block; columns: 15rem; column-gap: 2rem; }
 dl.shortcuts > * { break-inside: avoid; }
 .fields { display: grid; grid-template-columns: repeat(auto-fit, minmax(7rem, 1fr)); gap: .75rem; }
 .choices { display: flex; flex-flow: row wrap; gap: .4rem; }
-.choices label { margin: 0; padding: .45rem .7rem; border: 1px solid var(--border); border-radius: var(--radius); cursor: pointer; }
+
+.choices label {
+  margin: 0;
+  padding: .45rem .7rem;
+  border: 1px solid var(--border);
+  border-radius: var(--radius);
+  cursor: pointer;
+}
+
 .choices label:has(:checked) { border-color: var(--primary-text); background: var(--wash); }
 
-.tab-bar { display: flex; flex-wrap: wrap; align-items: center; justify-content: space-between; gap: 0 1rem; padding: 0 1rem; border-bottom: 1px solid var(--border); background: var(--card); }
+.tab-bar {
+  display: flex;
+  flex-wrap: wrap;
+  align-items: center;
+  justify-content: space-between;
+  gap: 0 1rem;
+  padding: 0 1rem;
+  border-bottom: 1px solid var(--border);
+  background: var(--card);
+}
+
 .tab-bar [role="tablist"] { max-width: 100%; margin: 0; border: 0; box-shadow: none; }
 .tab-bar [role="tab"] { min-height: 2.75rem; }
 .screen { margin: 0; padding: 0; }

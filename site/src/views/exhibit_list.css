@@ -1,10 +1,28 @@
-.exhibit-list { display: flex; flex-direction: column; min-height: 0; background: var(--card); border-inline-end: 1px solid var(--border); }
+.exhibit-list {
+  display: flex;
+  flex-direction: column;
+  min-height: 0;
+  background: var(--card);
+  border-inline-end: 1px solid var(--border);
+}
+
 .tools { display: flex; gap: .5rem; padding: .75rem; border-bottom: 1px solid var(--border); }
 .tools input { flex: 1; min-width: 0; }
 ul { margin: 0; padding: 0; list-style: none; overflow-y: auto; }
 .none { padding: 1rem; }
 
-.exhibit-row { display: flex; align-items: start; gap: .75rem; width: 100%; padding: .6rem .75rem; border-radius: 0; border-bottom: 1px solid var(--border); text-align: start; outline-offset: -2px; }
+.exhibit-row {
+  display: flex;
+  align-items: start;
+  gap: .75rem;
+  width: 100%;
+  padding: .6rem .75rem;
+  border-radius: 0;
+  border-bottom: 1px solid var(--border);
+  text-align: start;
+  outline-offset: -2px;
+}
+
 .exhibit-row:hover { background: var(--muted); }
 .exhibit-row[aria-current] { background: var(--wash); box-shadow: inset 4px 0 var(--primary-text); }
 .about { display: grid; flex: 1; gap: .2rem; min-width: 0; }
@@ -18,7 +36,15 @@ small { color: var(--muted-foreground); }
 /* On a phone the list is a strip of stickers, which leaves room for the open exhibit. */
 @media (width < 52rem) {
   ul { display: flex; overflow-x: auto; }
-  .exhibit-row { position: relative; flex-direction: column; align-items: stretch; gap: .35rem; height: 100%; }
+
+  .exhibit-row {
+    position: relative;
+    flex-direction: column;
+    align-items: stretch;
+    gap: .35rem;
+    height: 100%;
+  }
+
   .exhibit-row[aria-current] { box-shadow: inset 0 -3px var(--primary-text); }
   .title, small { display: none; }
   .count { position: absolute; inset: .15rem .15rem auto auto; }
