@@ -30,7 +30,7 @@ These are proved for every record. [law.stet](site/src/rules/law.stet) states th
 - **The jury list is exact.** A page is on it if and only if an entry admits it, no later entry strikes or excludes it, and the judge's last finding on each of its conditions is "satisfied" or "lifted". Void entries don't count.
 - **A replaced version is never beside its replacement.** Each exhibit is listed at most once, in the version that the judge last ordered.
 - **Nothing is admitted by silence.** Every page on the list has an entry that admits that very page. Recording an entry adds that one and no other. Calling a witness or resting changes no exhibit.
-- **No waiting page goes unmentioned.** A page that stands identified, offered, reserved or conditional is in one of its exhibit's loose ends.
+- **No waiting page goes unmentioned.** A page that stands identified, offered, reserved or conditional is in one of its exhibit's loose ends. Working out the first three of those standings is only tested.
 - **A tap keeps to its pages.** The pages worked out for the nine main buttons never go beyond those chosen. With none chosen, only pages on offer can be admitted.
 
 The rest is only tested:
@@ -44,7 +44,7 @@ The jury list is also compared with a plain model over random hearings. A trial 
 
 ## Other rules that you'd notice
 
-- "Overruled" doesn't admit, and "sustained" doesn't exclude or strike. Each leaves a loose end until the rest is recorded.
+- "Overruled" doesn't admit, and "sustained" doesn't exclude or strike. An offer stays a loose end until it has its own ruling, and so do pages that are still in evidence after a sustained objection.
 - To admit pages that nobody offered, as on a stipulation, choose them first. Reserved pages are ruled on from their card, or by choosing them.
 - Chosen pages stay chosen after a tap, so that a second tap can't fall on the others.
 - Admitting a page that was excluded, struck or under a sustained objection asks first.
