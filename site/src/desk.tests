@@ -1,5 +1,5 @@
 import test_tabs { css, open_tab, role }
-import ./clerk { history, standings }
+import ./clerk { click_each, history, standings }
 
 with test_tabs
 
@@ -45,6 +45,23 @@ test "admitting pages that were kept out has to be confirmed" {
   expect standings(tab) == ["Offered pp. 9–12", "Admitted pp. 1–6", "Excluded pp. 7–8"]
   for label in ["Admitted", "Admit pp. 7–12"] { tab.click(label) }
   expect standings(tab) == ["Admitted pp. 1–12"]
+}
+
+test "admitting a struck page has to be confirmed, with or without a condition" {
+  tab = open_tab("/")
+  click_each(tab, ["Open P-3", "Page 9", each("Admitted", "On condition")])
+  expect tab.is_visible("The judge ruled against p. 9 of P-3")
+  tab.click("Cancel")
+  expect tab.count(css("dialog")) == 0
+  expect standings(tab) == ["Admitted pp. 1–8", "Struck p. 9"]
+}
+
+test "a yes leads on to the condition" {
+  tab = open_tab("/")
+  click_each(tab, ["Open P-3", "Page 9", "On condition", "Admit p. 9"])
+  tab.type("The condition", "Ruth is recalled")
+  tab.click("Record ruling")
+  expect standings(tab) == ["Conditional p. 9", "Admitted pp. 1–8"]
 }
 
 test "an offer is the exhibit's own side's, unless the clerk says otherwise" {

@@ -18,15 +18,11 @@ pub fn mark(party: Party, number: Str) -> Mark {
   Mark { party, number: Number.of(number) else panic("that isn't a number") }
 }
 
-// P-1, which has six pages.
-pub fn exhibit_with(steps: [(Act, Str)]) -> Exhibit {
-  Exhibit {
-    id: 1,
-    mark: mark(:plaintiff, "1"),
-    title: "Letter",
-    page_count: 6,
-    history: history_of(steps),
-  }
+// P-1, which has six pages. `void` has the positions of the entries that were made by mistake.
+pub fn exhibit_with(steps: [(Act, Str)], void: [Int] = []) -> Exhibit {
+  var history = history_of(steps)
+  for position in void { history[position].is_void = true }
+  Exhibit { id: 1, mark: mark(:plaintiff, "1"), title: "Letter", page_count: 6, history }
 }
 
 pub fn listing(party: Party, number: Str, page_count: PageCount = 6) -> Listing {

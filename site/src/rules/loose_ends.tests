@@ -1,8 +1,9 @@
 import ./entry { Act }
-import ./helpers { exhibit_with }
+import ./exhibit { Party }
+import ./helpers { exhibit_with, mark }
 
-fn left_by(steps: [(Act, Str)]) -> List<(Matter, Text)> {
-  loose_ends_of(exhibit_with(steps)).map(end => (end.matter, end.pages.numbers()))
+fn left_by(steps: [(Act, Str)], void: [Int] = []) -> List<(Matter, Text)> {
+  loose_ends_of(exhibit_with(steps, void: void)).map(end => (end.matter, end.pages.numbers()))
 }
 
 expect left_by([]) == []
@@ -49,4 +50,29 @@ test "the other side's exhibit concerns a side once it has offered it or objecte
     exhibit_with([(each(Act.offered(:defense), :objected(:defense, "")), "1")]),
     :defense,
   )
+}
+
+test "a joint exhibit concerns both sides, and a side's own concerns just that side" {
+  sides_for = Party.all.map(party => {
+    exhibit = Exhibit { ..exhibit_with([(:identified, "1")]), mark: mark(party, "1") }
+    Side.all.filter(side => concerns(exhibit, side))
+  })
+
+  expect sides_for == [[:plaintiff], [:defense], [:plaintiff, :defense]]
+}
+
+test "a void offer or objection doesn't make an exhibit a side's concern" {
+  steps: List<(Act, Str)> = [(each(Act.offered(:defense), :objected(:defense, "")), "1")]
+  expect not concerns(exhibit_with(steps, void: [0]), :defense)
+}
+
+test "a void entry neither casts doubt on an admitted page nor lifts it" {
+  steps: List<(Act, Str)> = [
+    (:admitted(none), "1-6"), (:objected(:defense, ""), "2"), (:answered(1, :sustained), "2"),
+    (:admitted(none), "2"),
+  ]
+  expect left_by(steps) == []
+  expect left_by(steps, void: [3]) == [(:sustained_but_admitted, "2")]
+  expect left_by(steps, void: [2, 3]) == [(:objection(1, :defense, ""), "2")]
+  expect left_by(steps, void: [1, 2, 3]) == []
 }

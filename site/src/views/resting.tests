@@ -44,3 +44,11 @@ test "a loose end leads to its exhibit" {
   expect tab.texts(css("#exhibit .sticker")) == ["P-6"]
   expect tab.texts(css(".exhibit-row .count")) == ["2", "1", "1"]
 }
+
+test "both sides are warned of a joint exhibit's loose ends" {
+  tab = open_tab("/")
+  click_each(tab, ["Open J-1", "Change entry 1", "Void as a mistake…", "Void it", "Identified"])
+  tab.click(each("Plaintiff rests…", "Defense rests…"))
+  expect tab.texts(css("dialog .sticker")).last() == "J-1"
+  expect tab.texts(css("dialog .matter")).last() == "Identified, but never offered · pp. 1–3"
+}
