@@ -146,7 +146,12 @@ pub action press(tap: Tap) {
 pub action settle(about: Exhibit, act: Act, pages: Pages) {
   skip if running
 
-  if act is :admitted(_) and not await may_admit(about, pages) { return }
+  // "Stays admitted" brings nothing in, and its card has just said that an objection was sustained.
+  brought_in = Pages.matching(
+    about.page_count,
+    page => pages.has(page) and not about.standing(page).is_in_evidence(),
+  )
+  if act is :admitted(_) and not await may_admit(about, brought_in) { return }
   court.enter(about, act, pages)
 }
 
@@ -155,7 +160,7 @@ fn may_admit(about: Exhibit, pages: Pages) -> Bool {
   doubtful.is_empty()
     or await dialog.confirm(
       "The judge ruled against {doubtful.cite()} of {about.mark.text()}",
-      detail: "There was an exclusion, a strike or a sustained objection. Go on only if the judge has now ruled otherwise.",
+      detail: "There was an exclusion, a strike, or an objection sustained in whole or in part. Go on only if the judge has now ruled otherwise.",
       accept: "Admit {pages.cite()}",
     )
 }

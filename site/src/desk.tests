@@ -1,5 +1,5 @@
 import test_tabs { css, open_tab, role }
-import ./clerk { click_each, history, standings }
+import ./clerk { click_each, history, matters, standings }
 
 with test_tabs
 
@@ -54,6 +54,35 @@ test "admitting a struck page has to be confirmed, with or without a condition" 
   tab.click("Cancel")
   expect tab.count(css("dialog")) == 0
   expect standings(tab) == ["Admitted pp. 1–8", "Struck p. 9"]
+}
+
+test "a new offer doesn't hide an exclusion or a strike" {
+  (mark, doubtful, for_jury) = each(
+    ("P-4", "pp. 7–8", "12 pages · The jury gets pp. 1–6"),
+    ("P-3", "p. 9", "9 pages · The jury gets pp. 1–8"),
+  )
+  tab = open_tab("/")
+  click_each(tab, ["Open {mark}", "All pages", "Offered", each("Admitted", "On condition")])
+  expect tab.is_visible("The judge ruled against {doubtful} of {mark}")
+  tab.click("Cancel")
+  expect tab.texts(css(".for-jury")) == [for_jury]
+}
+
+test "an objection that's sustained in part is asked about too" {
+  tab = open_tab("/")
+  click_each(tab, ["Open P-7", "Offered", "Objection", "Record objection"])
+  tab.click("Sustained in part: P-7, pp. 1–8")
+  tab.click(each("Admitted", "On condition", "Admitted: P-7, pp. 1–8"))
+  expect tab.is_visible("The judge ruled against pp. 1–8 of P-7")
+  tab.click("Cancel")
+  expect matters(tab) == ["Offered, with no ruling on the offer · pp. 1–8"]
+}
+
+test "a condition doesn't quietly settle an objection that was sustained after admission" {
+  tab = open_tab("/")
+  click_each(tab, ["Open P-1", "Page 2", "Objection", "Record objection", "Sustained: P-1, p. 2"])
+  click_each(tab, ["All pages", "On condition"])
+  expect tab.is_visible("The judge ruled against p. 2 of P-1")
 }
 
 test "a yes leads on to the condition" {

@@ -17,6 +17,21 @@ pub spec fn is_admitted_and_not_struck(history: [Entry], page: Int) -> Bool {
   }
 }
 
+// The record doesn't say which part of an objection was sustained, so it may be any of its pages.
+pub spec fn sustains(entry: Entry, page: Int) -> Bool {
+  not entry.is_void
+    and entry.act is :answered(_, :sustained | :sustained_in_part)
+    and entry.pages.has(page)
+}
+
+// The judge excluded it, struck it or sustained an objection to it, and hasn't admitted it since.
+pub spec fn is_ruled_against(history: [Entry], page: Int) -> Bool {
+  any at in 0..history.size {
+    (strikes_or_excludes(history[at], page) or sustains(history[at], page))
+      and every later in at + 1..history.size { not admits(history[later], page) }
+  }
+}
+
 spec fn clears(entry: Entry, condition: Int) -> Bool {
   not entry.is_void and entry.act is :found(about, :satisfied | :lifted) and about == condition
 }

@@ -1,5 +1,6 @@
 // The clerk's buttons, and which pages each one would be about.
 import ./exhibit { Exhibit, applies_to }
+import ./law
 import ./pages { Pages }
 import ./standing { Standing }
 
@@ -63,14 +64,42 @@ fn was_just_shown(exhibit: Exhibit, pages: Pages, witness: Text?) -> Bool {
 
 // Those of `pages` that it would be a surprise to hear the judge admit.
 pub fn ruled_against(exhibit: Exhibit, pages: Pages) -> Pages {
+  claim every page: Int {
+    result.has(page)
+      == (1 <= page <= exhibit.page_count
+        and pages.has(page)
+        and law.is_ruled_against(exhibit.history, page))
+  }
+
+  // No page that was kept out and is still out gets by, whatever counsel has done with it since.
+  claim every page in 1..=exhibit.page_count {
+    every entry in exhibit.history {
+      if pages.has(page) and law.strikes_or_excludes(entry, page) {
+        result.has(page) or law.is_admitted_and_not_struck(exhibit.history, page)
+      }
+    }
+  }
+
   Pages.matching(exhibit.page_count, page => pages.has(page) and is_ruled_against(exhibit, page))
 }
 
+// A page's standing won't tell, since a new offer takes the place of "excluded" or "struck".
 fn is_ruled_against(exhibit: Exhibit, page: Int) -> Bool {
-  match exhibit.standing(page) {
-    :excluded | :struck => true
-    :admitted | :conditional => false
-    else =>
-      exhibit.history.any(entry => entry.covers(page) and entry.act is :answered(_, :sustained))
+  claim result == law.is_ruled_against(exhibit.history, page)
+  claim every entry in exhibit.history {
+    if law.strikes_or_excludes(entry, page) {
+      result or law.is_admitted_and_not_struck(exhibit.history, page)
+    }
   }
+
+  for entry in reverse exhibit.history {
+    if not entry.covers(page) { continue }
+    match entry.act {
+      :admitted(_) => return false
+      :excluded | :struck | :answered(_, :sustained | :sustained_in_part) => return true
+      else => {}
+    }
+  }
+
+  false
 }

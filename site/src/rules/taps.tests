@@ -25,3 +25,24 @@ test "a tap is about those of the chosen pages that it suits" {
     "reserve 2", "exclude 2–3", "strike 1",
   ]
 }
+
+fn doubted(steps: [(Act, Str)], void: [Int] = []) -> Text {
+  ruled_against(exhibit_with(steps, void: void), pp("1-3")).numbers()
+}
+
+test "a ruling against a page stands until the page is admitted, or the ruling is voided" {
+  ruling = each(Act.excluded, :struck, :answered(0, :sustained), :answered(0, :sustained_in_part))
+  steps: List<(Act, Str)> = [
+    (:objected(:defense, ""), "2-4"), (ruling, "2-4"), (:identified, "1-6"),
+    (:offered(:plaintiff), "1-6"), (:reserved, "1-6"), (:withdrawn, "1-6"), (:admitted(none), "3"),
+  ]
+  for heard in 2..=6 { expect doubted(steps[..heard]) == "2–3" }
+  expect doubted(steps) == "2"
+  expect doubted(steps, void: [6]) == "2–3"
+  expect doubted(steps, void: [1]) == ""
+}
+
+test "an objection that wasn't sustained is no ruling against a page" {
+  outcome = each(Act.identified, :answered(0, :overruled), :answered(0, :withdrawn))
+  expect doubted([(:objected(:defense, ""), "2"), (outcome, "2")]) == ""
+}
