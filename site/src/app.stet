@@ -3,12 +3,34 @@ import widgets/shortcuts
 import widgets/toasts
 import widgets/tooltips
 import ./commands
+import ./court
 import ./desk
+import ./rules/exhibit { Exhibit }
+import ./rules/law
+import ./rules/pages { Pages }
 import ./views/case_file { Notices }
 import ./views/masthead { Masthead }
 import ./views/prompts { OpenPrompt }
 import ./views/resting { RestButtons }
 import ./views/screens { OpenScreen, ScreenTabs }
+
+// No handler brings back a page that the judge ruled against until the clerk has said yes.
+claim before court.enter(about, act, pages, _) {
+  if act is :admitted(none) and brings_back(about, pages) { dialog.confirm returned true }
+}
+
+// Nor does "On condition" open its form for such a page.
+claim before desk.ask_for_terms(about, pages) {
+  if brings_back(about, pages) { dialog.confirm returned true }
+}
+
+spec fn brings_back(about: Exhibit, pages: Pages) -> Bool {
+  any page in 1..=about.page_count {
+    pages.has(page)
+      and law.is_ruled_against(about.history, page)
+      and not law.is_admitted_and_not_struck(about.history, page)
+  }
+}
 
 view Page() {
   var listener = shortcuts.Listener()

@@ -10,6 +10,7 @@ import ./rules/loose_ends { loose_ends_of }
 import ./rules/minutes { minutes_of }
 import ./rules/pages { Pages }
 import ./rules/proceedings { Step }
+import ./rules/taps { is_overtaken }
 import ./rules/trial { Caption, Refusal, Trial }
 import ./sample
 
@@ -75,11 +76,20 @@ pub fn amend(id: Int, listing: Listing) { _ = attempt(it => it.amend(id, listing
 
 pub fn remove(id: Int) { _ = attempt(it => it.remove(id)) }
 
+// `about` is the exhibit as the clerk saw it, which may have been before a dialog opened.
 pub fn enter(about: Exhibit, act: Act, pages: Pages, note: Str = "") {
   now = Clock.now()
-  if attempt(it => it.record(about.id, act, pages, now, note: note)) {
-    announce(@record.last_number)
-  }
+  is_entered = attempt(it => {
+    if act is :admitted(_)
+        and it.exhibit(about.id) is some(newest)
+        and is_overtaken(pages, about, newest) {
+      fail Refusal.overtaken
+    }
+
+    it.record(about.id, act, pages, now, note: note)
+  })
+
+  if is_entered { announce(@record.last_number) }
 }
 
 pub fn proceed(step: Step) {

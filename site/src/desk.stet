@@ -138,9 +138,12 @@ pub action press(tap: Tap) {
     :exclude => court.enter(about, :excluded, pages)
     :strike => court.enter(about, :struck, pages)
     :object => ask(:objection(about, pages))
-    :condition => ask(:condition(about, pages))
+    :condition => ask_for_terms(about, pages)
   }
 }
+
+// This form admits its pages, so a claim in app.stet says when it may open.
+fn ask_for_terms(about: Exhibit, pages: Pages) { ask(:condition(about, pages)) }
 
 // Makes the entry that a loose end's button stands for.
 pub action settle(about: Exhibit, act: Act, pages: Pages) {

@@ -134,6 +134,32 @@ test "two tabs keep one record" {
   expect second.is_visible("Undo") and not first.is_visible("Undo")
 }
 
+test "a half-made admission is refused if another tab rules against one of its pages" {
+  (first, second) = (open_tab("/"), open_tab("/"))
+  finish = each("Admit pp. 7–12", "Record ruling")
+  if finish == "Record ruling" {
+    first.click("On condition")
+    first.type("The condition", "A custodian")
+  } else {
+    click_each(first, ["All pages", "Admitted"])
+  }
+
+  click_each(second, ["Page 9", "Excluded"])
+  first.click(finish)
+  expect standings(first) == ["Offered pp. 10–12", "Admitted pp. 1–6", "Excluded pp. 7–9"]
+  expect first.is_visible(
+    "Nothing was admitted: another tab has just recorded a ruling against it."
+  )
+}
+
+test "a half-made admission goes through if another tab rules against other pages" {
+  (first, second) = (open_tab("/"), open_tab("/"))
+  click_each(first, ["Page 7", "Admitted"])
+  click_each(second, ["Page 9", "Excluded"])
+  first.click("Admit p. 7")
+  expect standings(first) == ["Offered pp. 10–12", "Admitted pp. 1–7", "Excluded pp. 8–9"]
+}
+
 test "Shift chooses a run of pages, and another tap drops one" {
   tab = open_tab("/")
   tab.click("Page 6")

@@ -83,6 +83,19 @@ pub fn ruled_against(exhibit: Exhibit, pages: Pages) -> Pages {
   Pages.matching(exhibit.page_count, page => pages.has(page) and is_ruled_against(exhibit, page))
 }
 
+// Whether any of `pages` has been ruled against since the clerk was asked about them.
+pub fn is_overtaken(pages: Pages, seen: Exhibit, newest: Exhibit) -> Bool {
+  claim every page in 1..=newest.page_count {
+    if pages.has(page) and law.is_ruled_against(newest.history, page) {
+      result or law.is_ruled_against(seen.history, page)
+    }
+  }
+
+  unasked =
+    Pages.matching(newest.page_count, page => pages.has(page) and not is_ruled_against(seen, page))
+  not ruled_against(newest, unasked).is_empty()
+}
+
 // A page's standing won't tell, since a new offer takes the place of "excluded" or "struck".
 fn is_ruled_against(exhibit: Exhibit, page: Int) -> Bool {
   claim result == law.is_ruled_against(exhibit.history, page)
