@@ -4,6 +4,7 @@ import ./entry { Act, Entry, Side }
 import ./exhibit { Exhibit, Listing }
 import ./pages { Pages }
 import ./proceedings { Proceeding, Step }
+import ./soundness
 
 pub data Caption {
   title: Text,
@@ -35,6 +36,8 @@ pub table Refusal | reason: Str {
   entry_answered  | "A later entry answers this one. Void that first."
 }
 
+// Each method is proved to keep these claims, and a backup or a saved record that breaks one can't
+// be read.
 pub type Trial {
   pub caption: Caption,
   pub readonly exhibits: List<Exhibit> = [],
@@ -51,6 +54,13 @@ pub type Trial {
     }
   }
   claim every exhibit in @exhibits { exhibit.id <= @last_id }
+  // The minutes are numbered from 1 to `last_number`, with no gap and no repeat.
+  claim @last_number == @proceedings.size + @exhibits.sum(each => each.history.size)
+  claim soundness.are_numbers_within(@exhibits, @proceedings, @last_number)
+  // allow(slow-guard): with the next, this adds half a second to reading 24,000 entries.
+  claim soundness.are_numbers_rising(@exhibits, @proceedings)
+  // allow(slow-guard): as above.
+  claim soundness.is_no_number_shared(@exhibits, @proceedings)
 
 pub Trial is Json
 

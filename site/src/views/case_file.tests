@@ -45,6 +45,35 @@ test "a backup carries the record to another device, and a damaged one changes n
   expect other.count(css("dialog")) == 0
 }
 
+// Each is a piece of the sample's text, and something that the page couldn't have put in its place.
+const forgeries: List<(Text, Text)> = [(`"last_number":31`, `"last_number":22`)]
+
+test "a backup that the page couldn't have written is refused" {
+  (sound, forged) = forgeries[each(0..forgeries.size)]
+  tab = open_tab("/")
+  click_each(tab, ["Case", "Download a backup", "Case", "Open a backup…"])
+  tab.add_file(
+    "forged.json",
+    "application/json",
+    tab.downloads()[0].text().replace(sound, forged).bytes,
+  )
+  tab.drop_files(css(".drop-zone"), ["forged.json"])
+  expect tab.has_text(css("dialog"), "Nothing has changed.")
+  expect tab.stored(:unsent, "trial") is none
+}
+
+test "a saved record that the page couldn't have written is set aside" {
+  (sound, forged) = forgeries[each(0..forgeries.size)]
+  tab = open_tab("/")
+  click_each(tab, ["Case", "Open the sample trial"])
+  saved = tab.stored(:unsent, "trial") else panic("it was just saved")
+  tab.reload()
+  expect not tab.is_visible("Download what was saved")
+  tab.store(:unsent, "trial", saved.replace(sound, forged))
+  tab.reload()
+  expect tab.is_visible("Download what was saved")
+}
+
 test "what's half done is dropped when another tab opens another case" {
   (first, second) = (open_tab("/"), open_tab("/"))
   begun: List<List<Text>> = [
