@@ -63,6 +63,15 @@ pub fn Exhibit.version(self) -> Int { current_version(@history) }
 pub fn Exhibit.current_mark(self) -> Text { @mark.of_version(@version()) }
 
 pub fn Exhibit.next_version(self) -> Int {
+  claim result > original
+  claim every entry in @history {
+    if not entry.is_void and entry.act is :tendered(version) { version < result }
+  }
+
+  claim result == 1 or any entry in @history {
+    not entry.is_void and entry.act is :tendered(version) and version == result - 1
+  }
+
   var newest = original
   for entry in @history {
     if not entry.is_void and entry.act is :tendered(version) { newest = max(newest, version) }
@@ -121,8 +130,9 @@ pub fn Exhibit.accepts(self, act: Act, pages: Pages) -> Bool {
   if pages.is_empty() or not pages.fits(@page_count) { return false }
 
   match act {
-    :answered(objection, _) =>
-      @act_at(objection) is some(:objected(_, _)) and not @is_answered(objection)
+    :answered(objection, _) => @act_at(objection) is some(:objected(_, _))
+      and not @is_answered(objection)
+      and pages == @history[objection].pages
     :found(condition, finding) => @act_at(condition) is some(:admitted(some(_)))
       and latest_finding(@history, condition) != finding
     :tendered(version) => version == @next_version()

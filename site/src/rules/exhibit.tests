@@ -28,6 +28,12 @@ test "an objection is answered once" {
     .accepts(:answered(each(-1, 0, 1), :overruled), pp("1"))
 }
 
+test "an answer is about just the pages that were objected to" {
+  objected = exhibit_with([(:objected(:defense, "Hearsay"), "2-3")])
+  expect ["2", "2-3", "1-3"].filter(pages => objected.accepts(:answered(0, :sustained), pp(pages)))
+    == ["2-3"]
+}
+
 test "a finding needs a condition, and the judge may change it" {
   exhibit = exhibit_with([
     (:admitted(none), "1"), (:admitted("a custodian"), "2"), (:found(1, :satisfied), "2"),

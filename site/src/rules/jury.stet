@@ -78,6 +78,17 @@ pub proof fn jury_is_never_tainted(trial: Trial, index: Size, page: Int) {
   }
 }
 
+// The jury is never sent to a copy that nobody tendered, or that the judge refused.
+pub proof fn jury_gets_a_real_copy(trial: Trial, index: Size, line: JuryLine) {
+  require index < trial.exhibits.size
+  require jury_list(trial).has(line), line.mark == trial.exhibits[index].mark
+  require line.version != original
+
+  spec history = trial.exhibits[index].history
+  claim any entry in history { not entry.is_void and entry.act == :tendered(line.version) }
+  claim every entry in history { entry.is_void or entry.act != :copy_refused(line.version) }
+}
+
 // The copies that exist but aren't in force: replaced, refused or not yet ruled on.
 pub fn other_versions(exhibit: Exhibit) -> List<Int> {
   var versions: List<Int> = [original]

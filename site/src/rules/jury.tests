@@ -84,7 +84,8 @@ test "the list agrees with a box, through any hearing and any of the clerk's cor
   trial.proceed(:called("Ada", :plaintiff), noon())
   for _ in 0..60 {
     act = any_act(edit rng, heard.size)
-    pages = pp("{rng.below(6) + 1}, {rng.below(6) + 1}")
+    var pages = pp("{rng.below(6) + 1}, {rng.below(6) + 1}")
+    if act is :answered(objection, _) and objection < heard.size { pages = heard[objection] }
     trial.record(1, act, pages, noon()) catch :out_of_order { continue }
     if rng.below(8) == 0 { trial.void(trial.last_number) } else { box.hear(act, pages, heard) }
     heard.push(pages)

@@ -72,3 +72,11 @@ pub spec fn is_last_ordered(history: [Entry], version: Int) -> Bool {
       and every later in at + 1..history.size { not replaces(history[later]) }
   }
 }
+
+pub spec fn answers(entry: Entry, objection: Int) -> Bool {
+  not entry.is_void and entry.act is :answered(about, _) and about == objection
+}
+
+pub spec fn rules_on_copy(entry: Entry, version: Int) -> Bool {
+  not entry.is_void and entry.act is :substituted(about) | :copy_refused(about) and about == version
+}

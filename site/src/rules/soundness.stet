@@ -1,5 +1,7 @@
 // What's true of every record that the page writes. These run only as a record is read.
+import ./entry { Entry, original }
 import ./exhibit { Exhibit }
+import ./law { answers, rules_on_copy }
 import ./proceedings { Proceeding }
 
 pub spec fn are_numbers_within(exhibits: [Exhibit], steps: [Proceeding], last_number: Int) -> Bool {
@@ -31,3 +33,57 @@ pub spec fn is_no_number_shared(exhibits: [Exhibit], steps: [Proceeding]) -> Boo
     }
   }
 }
+
+// A void entry may name pages that the exhibit has since lost.
+pub spec fn are_pages_within(exhibit: Exhibit) -> Bool {
+  every entry in exhibit.history {
+    not entry.pages.is_empty() and (entry.is_void or entry.pages.fits(exhibit.page_count))
+  }
+}
+
+// An answer follows its objection, which has just one, and a finding follows its condition.
+pub spec fn are_answers_sound(history: [Entry]) -> Bool {
+  every at in 0..history.size {
+    match history[at].act {
+      :answered(objection, _) => 0 <= objection < at
+        and history[objection].act is :objected(_, _)
+        and history[objection].pages == history[at].pages
+        and can_rest_on(history[at], history[objection])
+        and (history[at].is_void
+          or every earlier in 0..at { not answers(history[earlier], objection) })
+      :found(condition, _) => 0 <= condition < at
+        and history[condition].act is :admitted(some(_))
+        and can_rest_on(history[at], history[condition])
+      else => true
+    }
+  }
+}
+
+// Copies are numbered in turn, and each is tendered before the one order that's made on it.
+pub spec fn are_copies_sound(history: [Entry]) -> Bool {
+  every at in 0..history.size {
+    match history[at].act {
+      :tendered(version) => version > original
+        and (version == 1 or any earlier in 0..at {
+          history[earlier].act is :tendered(prior) and prior == version - 1
+        })
+        and (history[at].is_void or every earlier in 0..at {
+          if not history[earlier].is_void and history[earlier].act is :tendered(prior) {
+            prior < version
+          }
+        })
+      :substituted(version) if version == original => any earlier in 0..at {
+        history[earlier].act is :substituted(prior) and prior != original
+      }
+      :substituted(version) | :copy_refused(version) => (any earlier in 0..at {
+        history[earlier].act == :tendered(version) and can_rest_on(history[at], history[earlier])
+      })
+        and (history[at].is_void
+          or every earlier in 0..at { not rules_on_copy(history[earlier], version) })
+      else => true
+    }
+  }
+}
+
+// An answer has to be voided before what it answers.
+spec fn can_rest_on(answer: Entry, raised: Entry) -> Bool { answer.is_void or not raised.is_void }

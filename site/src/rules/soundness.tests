@@ -53,3 +53,61 @@ test opens_numbered {
   [4, 1], [2, 5], [3, 6], 6 => false
   [1, 4], [2, 5], [6, 3], 6 => false
 }
+
+fn opens_with(steps: [(Act, Str)], void: [Int] = []) -> Bool {
+  var exhibit = exhibit_with(steps, void: void)
+  for position in 0..steps.size { exhibit.history[position].number = position + 1 }
+  opens([exhibit], [], steps.size)
+}
+
+fn opens_on_one_page(acts: [Act], void: [Int]) -> Bool {
+  opens_with(acts.map(act => (act, "1")), void: void)
+}
+
+test "an entry names some of its exhibit's pages, or else once did and is void" {
+  expect opens_with([(:identified, "6")]) and opens_with([(:identified, "7")], void: [0])
+  expect not opens_with([(:identified, each("", "7"))])
+}
+
+test "an answer needs an earlier objection to its pages, which nothing else has answered" {
+  (objection, answer) = (Act.objected(:defense, ""), Act.answered(0, :sustained))
+  expect opens_on_one_page([objection, answer, answer], [1])
+  expect opens_on_one_page([objection, answer], [0, 1])
+  expect not opens_on_one_page([objection, answer, answer], [])
+  expect not opens_on_one_page([objection, answer], [0])
+  expect not opens_on_one_page(
+    [:identified, :answered(each(-1, 0, 1, 2, 3), :sustained), objection],
+    [],
+  )
+  expect not opens_with([(objection, "1"), (answer, "2")])
+}
+
+test "a finding needs an earlier condition" {
+  (condition, finding) = (Act.admitted("a custodian"), Act.found(0, :satisfied))
+  expect opens_on_one_page([condition, finding, :found(0, :unsatisfied)], [])
+  expect not opens_on_one_page([condition, finding], [0])
+  expect not opens_on_one_page(
+    [:admitted(none), :found(each(-1, 0, 1, 2, 3), :lifted), condition],
+    [],
+  )
+}
+
+test opens_on_one_page {
+  [:tendered(1), :tendered(2), :substituted(2), :copy_refused(1), :substituted(0)], [] => true
+  [:tendered(1), :substituted(1), :substituted(0)], [0, 1] => true
+  [:tendered(1), :copy_refused(1), :substituted(1)], [1]   => true
+  [:tendered(1), :tendered(1), :tendered(2)], [0, 1]       => true
+
+  // An order has no copy, or is the second on its copy.
+  [:tendered(1), :substituted(7)], []                      => false
+  [:tendered(1), :copy_refused(7)], []                     => false
+  [:tendered(1), :substituted(0)], []                      => false
+  [:tendered(1), :substituted(1)], [0]                     => false
+  [:substituted(1), :tendered(1)], []                      => false
+  [:tendered(1), :copy_refused(1), :substituted(1)], []    => false
+
+  // A copy is out of turn.
+  [:tendered(0)], []                                       => false
+  [:tendered(7), :substituted(7)], []                      => false
+  [:tendered(1), :tendered(1)], []                         => false
+}

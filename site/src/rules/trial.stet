@@ -61,6 +61,10 @@ pub type Trial {
   claim soundness.are_numbers_rising(@exhibits, @proceedings)
   // allow(slow-guard): as above.
   claim soundness.is_no_number_shared(@exhibits, @proceedings)
+  // allow(slow-guard): these look at one exhibit's entries at a time, and it has few.
+  claim every exhibit in @exhibits { soundness.are_pages_within(exhibit) }
+  claim every exhibit in @exhibits { soundness.are_answers_sound(exhibit.history) }
+  claim every exhibit in @exhibits { soundness.are_copies_sound(exhibit.history) }
 
 pub Trial is Json
 

@@ -46,7 +46,12 @@ test "a backup carries the record to another device, and a damaged one changes n
 }
 
 // Each is a piece of the sample's text, and something that the page couldn't have put in its place.
-const forgeries: List<(Text, Text)> = [(`"last_number":31`, `"last_number":22`)]
+const forgeries: List<(Text, Text)> = [
+  (`"last_number":31`, `"last_number":22`),
+  (`"substituted":1`, `"substituted":7`),
+  (`"substituted":1`, `"substituted":0`),
+  (`"page_count":9`, `"page_count":8`),
+]
 
 test "a backup that the page couldn't have written is refused" {
   (sound, forged) = forgeries[each(0..forgeries.size)]
