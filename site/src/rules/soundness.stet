@@ -1,7 +1,7 @@
 // What's true of every record that the page writes. These run only as a record is read.
 import ./entry { Entry, original }
 import ./exhibit { Exhibit }
-import ./law { answers, rules_on_copy }
+import ./law { admits, answers, rules_on_copy }
 import ./proceedings { Proceeding }
 
 pub spec fn are_numbers_within(exhibits: [Exhibit], steps: [Proceeding], last_number: Int) -> Bool {
@@ -38,6 +38,37 @@ pub spec fn is_no_number_shared(exhibits: [Exhibit], steps: [Proceeding]) -> Boo
 pub spec fn are_pages_within(exhibit: Exhibit) -> Bool {
   every entry in exhibit.history {
     not entry.pages.is_empty() and (entry.is_void or entry.pages.fits(exhibit.page_count))
+  }
+}
+
+// A page is struck only after it's admitted, and until then isn't offered, withdrawn, reserved or
+// excluded again. The admission or the strike may have been voided since.
+pub spec fn does_only_a_strike_remove(exhibit: Exhibit) -> Bool {
+  history = exhibit.history
+  every at in 0..history.size {
+    history[at].is_void or match history[at].act {
+      :struck => every page in 1..=exhibit.page_count {
+        if history[at].pages.has(page) {
+          any earlier in 0..at {
+            history[earlier].act is :admitted(_) and history[earlier].pages.has(page)
+          }
+        }
+      }
+      :offered(_) | :withdrawn | :reserved | :excluded => every page in 1..=exhibit.page_count {
+        if history[at].pages.has(page) { was_out_of_evidence(history, at, page) }
+      }
+      else => true
+    }
+  }
+}
+
+spec fn was_out_of_evidence(history: [Entry], at: Int, page: Int) -> Bool {
+  at <= history.size and every admission in 0..at {
+    if admits(history[admission], page) {
+      any later in admission..at {
+        history[later].act is :struck | :excluded and history[later].pages.has(page)
+      }
+    }
   }
 }
 

@@ -69,6 +69,17 @@ test "an entry names some of its exhibit's pages, or else once did and is void" 
   expect not opens_with([(:identified, each("", "7"))])
 }
 
+test "a page in evidence can only have been struck" {
+  (admission, act) =
+    (Act.admitted(none), each(Act.offered(:defense), :withdrawn, :reserved, :excluded))
+  expect not opens_with([(admission, "1-3"), (:struck, "3"), (act, "2-4")])
+  expect opens_with([(admission, "1-3"), (:struck, "3"), (act, "3-4")])
+  expect not opens_with([(admission, "1-3"), (:struck, "3-4")])
+
+  // The clerk may have voided the admission or the strike afterward.
+  expect opens_on_one_page([admission, :struck, act], [each(0, 1)])
+}
+
 test "an answer needs an earlier objection to its pages, which nothing else has answered" {
   (objection, answer) = (Act.objected(:defense, ""), Act.answered(0, :sustained))
   expect opens_on_one_page([objection, answer, answer], [1])

@@ -65,6 +65,7 @@ pub type Trial {
   claim every exhibit in @exhibits { soundness.are_pages_within(exhibit) }
   claim every exhibit in @exhibits { soundness.are_answers_sound(exhibit.history) }
   claim every exhibit in @exhibits { soundness.are_copies_sound(exhibit.history) }
+  claim every exhibit in @exhibits { soundness.does_only_a_strike_remove(exhibit) }
 
 pub Trial is Json
 

@@ -50,6 +50,7 @@ const forgeries: List<(Text, Text)> = [
   (`"last_number":31`, `"last_number":22`),
   (`"substituted":1`, `"substituted":7`),
   (`"substituted":1`, `"substituted":0`),
+  (`"act":"struck"`, `"act":"withdrawn"`),
   (`"page_count":9`, `"page_count":8`),
 ]
 
