@@ -35,6 +35,15 @@ test "the list is in filing order" {
   expect read_out(trial) == ["P-1 p. 1", "P-2 p. 1", "P-10 p. 1", "D-1 p. 1"]
 }
 
+// The first release wrote this, before a record was checked as it's read. The clerk voided a strike
+// and a tender after later entries had followed them.
+const first_backup: [u8] = embed "first_backup.json"
+
+test "a backup from the first release still opens" {
+  opened = Trial.from_backup(first_backup.utf8_lossy()) else panic("it was refused")
+  expect read_out(opened) == ["P-1-R2 pp. 1–2, 4"]
+}
+
 // The model is a clerk with a box for the jury room, who moves pages in and out as the judge
 // speaks.
 data JuryBox { admitted: Set<Int> = Set(), holds: Map<Int, Pages> = Map(), version: Int = 0 }

@@ -42,6 +42,15 @@ pub fn Pages.count(self) -> Int { @runs.sum(run => run.last - run.first + 1) }
 
 pub fn Pages.fits(self, count: Int) -> Bool { @runs.all(run => run.last <= count) }
 
+// This is true of every set that's made here, but one from a file might cite a page twice.
+pub fn Pages.are_runs_apart(self) -> Bool {
+  for at in 1..@runs.size {
+    if @runs[at].first <= @runs[at - 1].last + 1 { return false }
+  }
+
+  true
+}
+
 // As in "1–3, 7".
 pub fn Pages.numbers(self) -> Text {
   @runs

@@ -13,4 +13,21 @@ test "any set of pages is counted, and reads back as it's written" (chosen: List
   pages = Pages.matching(256, page => chosen.any(index => Int(index) + 1 == page))
   expect pages.count() == Set.of(chosen).size
   expect Pages.parse(pages.numbers(), 256) == pages
+  expect pages.are_runs_apart()
+}
+
+// Every claim about pages is put in terms of `has`, so no proof would see a slip in it.
+test "a set has the pages of its runs, and no others" {
+  pages = Pages { runs: [Run { first: 2, last: 4 }, Run { first: 6, last: 6 }] }
+  expect [0, 1, 2, 3, 4, 5, 6, 7].filter(page => pages.has(page)) == [2, 3, 4, 6]
+  expect pages.fits(6) and not pages.fits(5)
+}
+
+test "runs that overlap, touch or are out of order are noticed" {
+  starts: List<PageCount> = [1, 3, 4, 5]
+  expect starts.filter(
+    first => Pages {
+      runs: [Run { first: 2, last: 3 }, Run { first, last: first }],
+    }.are_runs_apart()
+  ) == [5]
 }

@@ -85,7 +85,7 @@ pub view BackupOpener() {
 
     @problem = ""
     text = await Files.read_text(file)
-    match json.try_decode<Trial>(text else "") {
+    match Trial.from_backup(text else "") {
       some(opened) => court.switch_to(opened)
       none => @problem = "That isn't a backup from this page, or it's damaged. Nothing has changed."
     }

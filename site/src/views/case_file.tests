@@ -55,7 +55,9 @@ const forgeries: List<(Text, Text)> = [
 ]
 
 test "a backup that the page couldn't have written is refused" {
-  (sound, forged) = forgeries[each(0..forgeries.size)]
+  set_time_limit(120s)
+  overlapping: List<(Text, Text)> = [(`{"first":7,"last":7}`, `{"first":4,"last":7}`)]
+  (sound, forged) = (forgeries + overlapping)[each(0..=forgeries.size)]
   tab = open_tab("/")
   click_each(tab, ["Case", "Download a backup", "Case", "Open a backup…"])
   tab.add_file(
