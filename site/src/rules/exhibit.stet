@@ -1,6 +1,7 @@
 // One exhibit, and which entries make sense for it now.
 import json { Json }
 import ./entry { Act, Entry, Side, original }
+import ./law
 import ./pages { PageCount, Pages }
 import ./standing { Standing, current_version, latest_finding, standing_of }
 
@@ -101,6 +102,8 @@ pub fn Exhibit.last_offered_by(self) -> Side? {
 
 // Whether a later entry answers the objection, condition or tender at this position.
 pub fn Exhibit.is_answered(self, position: Int) -> Bool {
+  claim result == law.is_answered(@history, position)
+
   raised = @history.get(position) else return false
   @history.any(
     entry => not entry.is_void and match entry.act {

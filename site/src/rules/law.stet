@@ -80,3 +80,13 @@ pub spec fn answers(entry: Entry, objection: Int) -> Bool {
 pub spec fn rules_on_copy(entry: Entry, version: Int) -> Bool {
   not entry.is_void and entry.act is :substituted(about) | :copy_refused(about) and about == version
 }
+
+// An entry that stands answers the objection, condition or tender at this position.
+pub spec fn is_answered(history: [Entry], position: Int) -> Bool {
+  0 <= position < history.size and any entry in history {
+    answers(entry, position)
+      or clears(entry, position)
+      or denies(entry, position)
+      or (history[position].act is :tendered(version) and rules_on_copy(entry, version))
+  }
+}

@@ -1,7 +1,9 @@
 // The record of one trial. Other files can read it, and can change it only by the methods here.
 import json { Json }
+import ./changes { carries_on, has_same_outline, sends_the_same }
 import ./entry { Act, Entry, Side }
 import ./exhibit { Exhibit, Listing }
+import ./law
 import ./pages { Pages }
 import ./proceedings { Proceeding, Step }
 import ./soundness
@@ -66,6 +68,12 @@ pub type Trial {
   claim every exhibit in @exhibits { soundness.are_answers_sound(exhibit.history) }
   claim every exhibit in @exhibits { soundness.are_copies_sound(exhibit.history) }
   claim every exhibit in @exhibits { soundness.does_only_a_strike_remove(exhibit) }
+  // No change, even one that's added later, erases or rewrites a ruling, or revives a void one.
+  claim every method {
+    every before in old @exhibits {
+      before.history.is_empty() or any after in @exhibits { carries_on(before, after) }
+    }
+  }
 
 pub Trial is Json
 
@@ -127,6 +135,11 @@ pub fn Trial.amend(edit self, id: Int, listing: Listing) {
 }
 
 pub fn Trial.remove(edit self, id: Int) {
+  claim succeeds == any each in old @exhibits { each.id == id and each.history.is_empty() }
+  claim if fails { identical(self, old self) }
+  claim if succeeds { @exhibits == (old @exhibits).filter(each => each.id != id) }
+  claim @proceedings == old @proceedings and @last_id == old @last_id
+
   position = @position_of(id)
   if not @exhibits[position].history.is_empty() { fail Refusal.exhibit_in_use }
   _ = @exhibits.remove(position)
@@ -179,6 +192,35 @@ pub fn Trial.proceed(edit self, step: Step, at: Moment) {
 
 // Marks a line of the minutes as the clerk's mistake.
 pub fn Trial.void(edit self, number: Int) {
+  // Any line can be voided, unless another answers it.
+  claim succeeds
+    == ((any each in old @proceedings { each.number == number }) or any each in old @exhibits {
+      any at in 0..each.history.size {
+        each.history[at].number == number and not law.is_answered(each.history, at)
+      }
+    })
+
+  claim if fails { identical(self, old self) }
+
+  // That line becomes void, and nothing else changes.
+  claim has_same_outline(old self, self)
+  claim if succeeds {
+    every index in 0..@exhibits.size {
+      every at in 0..@exhibits[index].history.size {
+        was = (old @exhibits)[index].history[at]
+        @exhibits[index].history[at]
+          == Entry { ..was, is_void: was.is_void or was.number == number }
+      }
+    }
+  }
+
+  claim if succeeds {
+    every at in 0..@proceedings.size {
+      was = (old @proceedings)[at]
+      @proceedings[at] == Proceeding { ..was, is_void: was.is_void or was.number == number }
+    }
+  }
+
   if @proceedings.find_where(each => each.number == number) is some(position) {
     @proceedings[position].is_void = true
     return
@@ -190,6 +232,22 @@ pub fn Trial.void(edit self, number: Int) {
 }
 
 pub fn Trial.annotate(edit self, number: Int, witness: Text?, note: Str) {
+  claim succeeds == any each in old @exhibits {
+    any made in each.history { made.number == number }
+  }
+
+  // That entry gets the witness and the note, and nothing else changes.
+  claim has_same_outline(old self, self) and @proceedings == old @proceedings
+  claim every index in 0..@exhibits.size {
+    every at in 0..@exhibits[index].history.size {
+      was = (old @exhibits)[index].history[at]
+      @exhibits[index].history[at]
+        == if was.number == number { Entry { ..was, witness, note } } else { was }
+    }
+  }
+
+  claim sends_the_same(old @exhibits, @exhibits)
+
   (owner, position) = @find_entry(number)
   edit annotated = @exhibits[owner].history[position]
   annotated.witness = witness
@@ -197,6 +255,26 @@ pub fn Trial.annotate(edit self, number: Int, witness: Text?, note: Str) {
 }
 
 pub fn Trial.respell_witness(edit self, wrong: Str, right: Str) {
+  // The name is corrected wherever it stands, and nothing else changes.
+  claim has_same_outline(old self, self)
+  claim every index in 0..@exhibits.size {
+    every at in 0..@exhibits[index].history.size {
+      @exhibits[index].history[at]
+        == changes.respelled((old @exhibits)[index].history[at], wrong, right)
+    }
+  }
+
+  claim every at in 0..@proceedings.size {
+    was = (old @proceedings)[at]
+    @proceedings[at] == match was.step {
+      :called(name, by) if name == wrong => Proceeding { ..was, step: :called(right, by) }
+      :stepped_down(name) if name == wrong => Proceeding { ..was, step: :stepped_down(right) }
+      else => was
+    }
+  }
+
+  claim sends_the_same(old @exhibits, @exhibits)
+
   for edit each in @proceedings {
     match edit each.step {
       :called(name, _) | :stepped_down(name) if name == wrong => name = right
@@ -204,10 +282,17 @@ pub fn Trial.respell_witness(edit self, wrong: Str, right: Str) {
     }
   }
 
-  for edit each in @exhibits {
-    for edit made in each.history {
-      if made.witness == wrong { made.witness = right }
-    }
+  for edit each in @exhibits { respell_in(edit each.history, wrong, right) }
+}
+
+fn respell_in(edit history: List<Entry>, wrong: Str, right: Str) {
+  claim history.size == old history.size
+  claim every at in 0..history.size {
+    history[at] == changes.respelled((old history)[at], wrong, right)
+  }
+
+  for edit made in history {
+    if made.witness == wrong { made.witness = right }
   }
 }
 

@@ -1,4 +1,5 @@
 import ./helpers { listing, noon, pp, small_trial }
+import ./minutes { minutes_of }
 
 test "two exhibits can't share a mark, even in a file that was edited by hand" {
   var trial = small_trial()
@@ -55,4 +56,29 @@ test "an answer has to be voided before what it answers" {
   trial.void(1)
   expect trial.exhibits[0].history.map(made => made.is_void) == [true, true]
   expect trial.void(3) fails Refusal.no_such_entry
+}
+
+test "each correction touches only what it names" {
+  var trial = small_trial()
+  for number in ["1", "2"] { _ = trial.add(listing(:joint, number)) }
+  trial.proceed(:called("Ada", :plaintiff), noon())
+  for id in [1, 3] { trial.record(id, :admitted(none), pp("1-6"), noon()) }
+  trial.proceed(:stepped_down("Ada"), noon())
+  trial.proceed(:called("Bo", :defense), noon())
+  for id in [3, 1] { trial.record(id, :struck, pp("2"), noon()) }
+
+  trial.remove(2)
+  trial.void(6)
+  trial.annotate(3, none, "Stipulated")
+  trial.respell_witness("Ada", "Adda")
+  expect trial.exhibits.map(it => it.mark.text()) == ["P-1", "J-1", "J-2"]
+  expect minutes_of(trial).map(line => (line.summary(), line.witness, line.is_void)) == [
+    ("Adda called by Plaintiff", "", false),
+    ("P-1, pp. 1–6. Admitted", "Adda", false),
+    ("J-1, pp. 1–6. Admitted (Stipulated)", "", false),
+    ("Adda stepped down", "", false),
+    ("Bo called by Defense", "", false),
+    ("J-1, p. 2. Struck", "Bo", true),
+    ("P-1, p. 2. Struck", "Bo", false),
+  ]
 }
