@@ -1,6 +1,6 @@
 // Words for comparing the record before and after a change. Nothing here runs.
 import ./entry { Entry }
-import ./exhibit { Exhibit }
+import ./exhibit { Exhibit, Listing }
 import ./law
 import ./trial { Trial }
 
@@ -28,6 +28,10 @@ pub spec fn has_same_outline(before: Trial, after: Trial) -> Bool {
       (was, now) = (before.exhibits[index], after.exhibits[index])
       now == Exhibit { ..was, history: now.history } and now.history.size == was.history.size
     }
+}
+
+pub spec fn is_listed_as(exhibit: Exhibit, listing: Listing) -> Bool {
+  listing == Listing { mark: exhibit.mark, title: exhibit.title, page_count: exhibit.page_count }
 }
 
 pub spec fn respelled(was: Entry, wrong: Str, right: Str) -> Entry {

@@ -106,6 +106,11 @@ pub fn Trial.add(edit self, listing: Listing) -> Int {
       and @exhibits[@exhibits.size - 1].history.is_empty()
   }
 
+  claim succeeds == every each in old @exhibits { each.mark != listing.mark }
+  claim if succeeds {
+    @exhibits.last() is some(added) and added.id == result and changes.is_listed_as(added, listing)
+  }
+
   claim if fails { identical(self, old self) }
 
   if @exhibits.any(each => each.mark == listing.mark) { fail Refusal.mark_taken }
@@ -123,6 +128,14 @@ pub fn Trial.add(edit self, listing: Listing) -> Int {
 // Rulings name their pages, so a page that's added here isn't covered by any earlier one.
 pub fn Trial.amend(edit self, id: Int, listing: Listing) {
   claim @exhibits.map(each => each.history) == (old @exhibits).map(each => each.history)
+  claim every index in 0..@exhibits.size {
+    (before, after) = ((old @exhibits)[index], @exhibits[index])
+    if succeeds and before.id == id {
+      after.id == id and changes.is_listed_as(after, listing)
+    } else {
+      after == before
+    }
+  }
 
   position = @position_of(id)
   if @exhibits.any(each => each.id != id and each.mark == listing.mark) { fail Refusal.mark_taken }
@@ -174,6 +187,17 @@ pub fn Trial.record(edit self, id: Int, act: Act, pages: Pages, at: Moment, note
     }
   }
 
+  // The new entry has the latest number, by which Undo finds it, and names whoever is on the stand.
+  claim @proceedings == old @proceedings
+  claim every index in 0..@exhibits.size {
+    after = @exhibits[index]
+    if succeeds and after.id == id {
+      after == Exhibit { ..(old @exhibits)[index], history: after.history }
+        and after.history.last()
+          == Entry { number: @last_number, at, witness: old @witness(), act, pages, note }
+    }
+  }
+
   position = @position_of(id)
   if not @exhibits[position].accepts(act, pages) { fail Refusal.out_of_order }
   witness = @witness()
@@ -184,6 +208,10 @@ pub fn Trial.record(edit self, id: Int, act: Act, pages: Pages, at: Moment, note
 pub fn Trial.proceed(edit self, step: Step, at: Moment) {
   // Nothing is deemed admitted, withdrawn or waived because a witness leaves or a side rests.
   claim identical(@exhibits, old @exhibits)
+  claim if fails { identical(self, old self) }
+  claim if succeeds {
+    @proceedings == old @proceedings + [Proceeding { number: @last_number, at, step }]
+  }
 
   if not proceedings.can_follow(@proceedings, step) { fail Refusal.out_of_order }
   @last_number += 1
