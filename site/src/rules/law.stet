@@ -32,6 +32,45 @@ pub spec fn is_ruled_against(history: [Entry], page: Int) -> Bool {
   }
 }
 
+// An objection was sustained after the page last came in, but the judge didn't say "struck".
+pub spec fn is_sustained_but_admitted(history: [Entry], page: Int) -> Bool {
+  is_admitted_and_not_struck(history, page) and any at in 0..history.size {
+    sustains(history[at], page)
+      and every later in at + 1..history.size { not admits(history[later], page) }
+  }
+}
+
+// Showing a page doesn't move it, and nor does an objection or its answer.
+pub spec fn moves(entry: Entry, page: Int) -> Bool {
+  not entry.is_void
+    and entry.act is :offered(_) | :withdrawn | :reserved | :admitted(_) | :excluded | :struck
+    and entry.pages.has(page)
+}
+
+spec fn is_last_move(history: [Entry], at: Int, page: Int) -> Bool {
+  0 <= at < history.size
+    and moves(history[at], page)
+    and every later in at + 1..history.size { not moves(history[later], page) }
+}
+
+pub spec fn is_on_offer(history: [Entry], page: Int) -> Bool {
+  not is_admitted_and_not_struck(history, page) and any at in 0..history.size {
+    history[at].act is :offered(_) and is_last_move(history, at, page)
+  }
+}
+
+pub spec fn is_reserved(history: [Entry], page: Int) -> Bool {
+  not is_admitted_and_not_struck(history, page) and any at in 0..history.size {
+    history[at].act is :reserved and is_last_move(history, at, page)
+  }
+}
+
+pub spec fn is_only_identified(history: [Entry], page: Int) -> Bool {
+  (every entry in history { not moves(entry, page) }) and any entry in history {
+    not entry.is_void and entry.act is :identified and entry.pages.has(page)
+  }
+}
+
 spec fn clears(entry: Entry, condition: Int) -> Bool {
   not entry.is_void and entry.act is :found(about, :satisfied | :lifted) and about == condition
 }

@@ -76,3 +76,15 @@ test "a void entry neither casts doubt on an admitted page nor lifts it" {
   expect left_by(steps, void: [2, 3]) == [(:objection(1, :defense, ""), "2")]
   expect left_by(steps, void: [1, 2, 3]) == []
 }
+
+test "each matter on a page is a loose end of its own, until its own answer" {
+  steps: List<(Act, Str)> = [
+    (:offered(:plaintiff), "2"), (:objected(:defense, "Hearsay"), "2"),
+    (:objected(:defense, "Late"), "2"), (:tendered(1), "2"), (:tendered(2), "2"),
+    (:answered(2, :overruled), "2"), (:copy_refused(1), "2"),
+  ]
+  expect left_by(steps)
+    == [(:objection(1, :defense, "Hearsay"), "2"), (:pending_copy(2), "2"), (:no_ruling, "2")]
+  expect left_by(steps, void: [1, 4, 5, 6])
+    == [(:objection(2, :defense, "Late"), "2"), (:pending_copy(1), "2"), (:no_ruling, "2")]
+}

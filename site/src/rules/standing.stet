@@ -32,6 +32,9 @@ table next_stage(stage: Standing, act: Act) -> Standing {
 }
 
 pub fn standing_of(history: [Entry], page: Int) -> Standing {
+  claim (result == :identified) == law.is_only_identified(history, page)
+  claim (result == :offered) == law.is_on_offer(history, page)
+  claim (result == :reserved) == law.is_reserved(history, page)
   claim (result is :admitted | :conditional) == is_admitted_and_not_struck(history, page)
   claim if result is :admitted | :conditional {
     (result == :admitted) == are_conditions_satisfied(history, page)
@@ -43,11 +46,22 @@ pub fn standing_of(history: [Entry], page: Int) -> Standing {
 
 // Where a page stands, leaving conditions aside.
 fn stage_of(history: [Entry], page: Int) -> Standing {
+  claim (result == :identified) == law.is_only_identified(history, page)
+  claim (result == :offered) == law.is_on_offer(history, page)
+  claim (result == :reserved) == law.is_reserved(history, page)
   claim (result == :admitted) == is_admitted_and_not_struck(history, page)
   claim result != :conditional
 
   var stage = Standing.unused
-  for entry in history {
+  for at, entry in history {
+    invariant (stage is :unused | :identified)
+      == every seen in 0..at { not law.moves(history[seen], page) }
+    invariant if stage is :unused | :identified {
+      (stage == :identified) == any seen in 0..at {
+        history[seen].act is :identified and history[seen].covers(page)
+      }
+    }
+
     if entry.covers(page) { stage = next_stage(stage, entry.act) }
   }
 
