@@ -1,5 +1,5 @@
 // The list for the jury room.
-import ./entry { original }
+import ./entry { Entry, original }
 import ./exhibit { Exhibit, Mark }
 import ./law
 import ./pages { Pages }
@@ -89,10 +89,23 @@ pub proof fn jury_gets_a_real_copy(trial: Trial, index: Size, line: JuryLine) {
   claim every entry in history { entry.is_void or entry.act != :copy_refused(line.version) }
 }
 
+spec fn exists(history: [Entry], version: Int) -> Bool {
+  version == original or any entry in history {
+    not entry.is_void and entry.act is :tendered(tendered) and tendered == version
+  }
+}
+
 // The copies that exist but aren't in force: replaced, refused or not yet ruled on.
 pub fn other_versions(exhibit: Exhibit) -> List<Int> {
+  claim every version: Int {
+    result.has(version)
+      == (not law.is_last_ordered(exhibit.history, version) and exists(exhibit.history, version))
+  }
+
   var versions: List<Int> = [original]
-  for entry in exhibit.history {
+  for at, entry in exhibit.history {
+    invariant every known: Int { versions.has(known) == exists(exhibit.history[..at], known) }
+
     if not entry.is_void and entry.act is :tendered(version) { versions.push(version) }
   }
 

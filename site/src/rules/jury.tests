@@ -1,7 +1,7 @@
 import json
 import random
 import ./entry { Act }
-import ./helpers { listing, noon, pp, small_trial }
+import ./helpers { exhibit_with, listing, noon, pp, small_trial }
 
 fn read_out(trial: Trial) -> List<Text> {
   jury_list(trial).map(line => "{line.mark.of_version(line.version)} {line.pages.cite()}")
@@ -33,6 +33,17 @@ test "the list is in filing order" {
   for number in ["10", "2"] { _ = trial.add(listing(:plaintiff, number)) }
   for id in 1..=4 { trial.record(id, :admitted(none), pp("1"), noon()) }
   expect read_out(trial) == ["P-1 p. 1", "P-2 p. 1", "P-10 p. 1", "D-1 p. 1"]
+}
+
+test "every copy but the one in force is kept out, unless its tender was a mistake" {
+  steps: List<(Act, Str)> = [
+    (:admitted(none), "1-6"), (:tendered(1), "1"), (:tendered(2), "1"), (:tendered(3), "1"),
+    (:copy_refused(1), "1-6"), (:substituted(2), "1-6"),
+  ]
+  expect other_versions(exhibit_with(steps)) == [0, 1, 3]
+  expect has_anything_withheld(exhibit_with(steps[..2]))
+  expect not has_anything_withheld(exhibit_with(steps[..2], void: [1]))
+  expect has_anything_withheld(exhibit_with([(:admitted(none), "1-5")]))
 }
 
 // The first release wrote this, before a record was checked as it's read. The clerk voided a strike
@@ -86,6 +97,11 @@ fn any_act(edit rng: random.Rng, history_size: Size) -> Act {
   acts[rng.below(acts.size)]
 }
 
+fn any_pages(edit rng: random.Rng, act: Act, heard: [Pages]) -> Pages {
+  if act is :answered(objection, _) and objection < heard.size { return heard[objection] }
+  pp("{rng.below(6) + 1}, {rng.below(6) + 1}")
+}
+
 test "the list agrees with a box, through any hearing and any of the clerk's corrections" (
   seed: u32,
 ) {
@@ -93,8 +109,7 @@ test "the list agrees with a box, through any hearing and any of the clerk's cor
   trial.proceed(:called("Ada", :plaintiff), noon())
   for _ in 0..60 {
     act = any_act(edit rng, heard.size)
-    var pages = pp("{rng.below(6) + 1}, {rng.below(6) + 1}")
-    if act is :answered(objection, _) and objection < heard.size { pages = heard[objection] }
+    pages = any_pages(edit rng, act, heard)
     trial.record(1, act, pages, noon()) catch :out_of_order { continue }
     if rng.below(8) == 0 { trial.void(trial.last_number) } else { box.hear(act, pages, heard) }
     heard.push(pages)
@@ -104,4 +119,28 @@ test "the list agrees with a box, through any hearing and any of the clerk's cor
   }
 
   expect json.try_decode<Trial>(json.encode(trial)) == trial
+}
+
+test "with entries voided in any order, Undo restores the list and the backup opens" (seed: u32) {
+  var trial = small_trial(), rng = random.new(seed)
+  for _ in 0..100 {
+    index = rng.below(2)
+    heard = trial.exhibits[index].history.map(entry => entry.pages)
+    act = any_act(edit rng, heard.size)
+    before = jury_list(trial)
+    trial.record(index + 1, act, any_pages(edit rng, act, heard), noon()) catch :out_of_order {
+      continue
+    }
+
+    match rng.below(6) {
+      0 => {
+        trial.void(trial.last_number)
+        expect jury_list(trial) == before
+      }
+      1 | 2 => trial.void(rng.below(trial.last_number) + 1) catch :entry_answered { continue }
+      else => {}
+    }
+  }
+
+  expect Trial.from_backup(json.encode(trial)) == trial
 }
