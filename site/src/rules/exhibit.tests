@@ -53,3 +53,9 @@ test "a copy is tendered before it's substituted, and a replaced one doesn't com
     == [0, 3]
   expect exhibit.next_version() == 4
 }
+
+test "a void offer isn't the last one" {
+  offers: List<(Act, Str)> = [(:offered(:plaintiff), "1"), (:offered(:defense), "2")]
+  expect exhibit_with(offers).last_offered_by() == :defense
+  expect exhibit_with(offers, void: [1]).last_offered_by() == :plaintiff
+}

@@ -46,3 +46,10 @@ test "an objection that wasn't sustained is no ruling against a page" {
   outcome = each(Act.identified, :answered(0, :overruled), :answered(0, :withdrawn))
   expect doubted([(:objected(:defense, ""), "2"), (outcome, "2")]) == ""
 }
+
+test "the same pages can be shown to the next witness" {
+  var shown = exhibit_with([(:identified, "1-6")])
+  shown.history[0].witness = "Ada"
+  expect reach(:identify, shown, pp(""), "Ada") == pp("")
+  expect reach(:identify, shown, pp(""), "Bo") == pp("1-6")
+}

@@ -43,6 +43,10 @@ test "a backup carries the record to another device, and a damaged one changes n
   other.drop_files(css(".drop-zone"), ["whole.json"])
   expect standings(other) == ["Reserved pp. 9–12", "Admitted pp. 1–6", "Excluded pp. 7–8"]
   expect other.count(css("dialog")) == 0
+
+  // It's a real case now, which isn't replaced without a yes.
+  click_each(other, ["Case", "Open the sample trial"])
+  expect other.is_visible("Replace the record of Marlowe v. Voss?")
 }
 
 // Each is a piece of the sample's text, and something that the page couldn't have put in its place.

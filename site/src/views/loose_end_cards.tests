@@ -1,4 +1,4 @@
-import test_tabs { open_tab }
+import test_tabs { css, open_tab }
 import ../clerk { click_each, history, matters, standings }
 
 with test_tabs
@@ -58,6 +58,24 @@ test "a card's ruling keeps to the pages that are chosen" {
   expect standings(tab) == ["Offered pp. 10–12", "Admitted pp. 1–6, 9", "Excluded pp. 7–8"]
 }
 
+test "a card's exclusion, withdrawal or strike keeps to the pages that are chosen" {
+  (mark, page, label, said) = each(
+    ("P-4", 9, "Excluded", "Excluded"),
+    ("P-4", 9, "Offer withdrawn", "Withdrawn"),
+    ("P-5", 2, "Struck", "Struck"),
+  )
+  tab = open_tab("/")
+  click_each(tab, ["Open {mark}", "Page {page}", "{label}: {mark}, p. {page}"])
+  expect history(tab)[0] == "{said} · p. {page}"
+}
+
+test "a card rules on no pages while they're mistyped" {
+  tab = open_tab("/")
+  tab.type("Only these pages", "9-13")
+  expect tab.texts(css(".answers button"))
+    == ["Overruled", "Sustained", "Sustained in part", "Withdrawn"]
+}
+
 test "admitting the rest of an offer doesn't slip in pages under a sustained objection" {
   tab = open_tab("/")
   click_each(tab, ["Open P-8", "Offered", "Page 3", "Objection", "Record objection"])
@@ -77,6 +95,17 @@ test "each button on a card records what it says" {
   tab = open_tab("/")
   tab.click("{label}: P-4, pp. 9–12")
   expect history(tab)[0] == "{said} · pp. 9–12"
+}
+
+test "a button for a condition, or for pages that were never offered, records what it says" {
+  (mark, pages, label, said) = each(
+    ("P-5", "pp. 1–4", "Satisfied", "Condition satisfied: The home's manager must authenticate it"),
+    ("P-5", "pp. 1–4", "Lifted", "Condition lifted: The home's manager must authenticate it"),
+    ("P-6", "p. 1", "Withdrawn", "Withdrawn"),
+  )
+  tab = open_tab("/")
+  click_each(tab, ["Open {mark}", "{label}: {mark}, {pages}"])
+  expect history(tab)[0] == "{said} · {pages}"
 }
 
 test "an objection comes from the side that didn't make the offer, and the pages may stay in" {

@@ -50,3 +50,9 @@ test "the judge may go back on a finding" {
   ])
   expect standings(tab) == ["Conditional pp. 1–4"]
 }
+
+test "an entry isn't voided without a yes" {
+  tab = open_tab("/")
+  click_each(tab, ["Open P-3", "Change entry 23", "Void as a mistake…", "Cancel"])
+  expect standings(tab) == ["Admitted pp. 1–8", "Struck p. 9"]
+}
