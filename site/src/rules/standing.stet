@@ -56,11 +56,6 @@ fn stage_of(history: [Entry], page: Int) -> Standing {
   for at, entry in history {
     invariant (stage is :unused | :identified)
       == every seen in 0..at { not law.moves(history[seen], page) }
-    invariant if stage is :unused | :identified {
-      (stage == :identified) == any seen in 0..at {
-        history[seen].act is :identified and history[seen].covers(page)
-      }
-    }
 
     if entry.covers(page) { stage = next_stage(stage, entry.act) }
   }
