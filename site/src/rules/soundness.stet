@@ -24,13 +24,16 @@ pub spec fn are_numbers_rising(exhibits: [Exhibit], steps: [Proceeding]) -> Bool
     }
 }
 
+// Comparing two exhibits at a time keeps their entries in the processor's cache.
 pub spec fn is_no_number_shared(exhibits: [Exhibit], steps: [Proceeding]) -> Bool {
   every later in 0..exhibits.size {
-    every entry in exhibits[later].history {
-      (every step in steps { step.number != entry.number }) and every earlier in 0..later {
-        every other in exhibits[earlier].history { other.number != entry.number }
+    history = exhibits[later].history
+    (every step in steps { history.all(entry => entry.number != step.number) })
+      and every earlier in 0..later {
+        every other in exhibits[earlier].history {
+          history.all(entry => entry.number != other.number)
+        }
       }
-    }
   }
 }
 
