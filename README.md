@@ -11,6 +11,7 @@ The brief leaves these open. Each has the answer that the page gives today.
 1. **Does a redacted copy inherit the original's rulings?** Yes, page for page, once the judge's order substituting it is recorded. Until then the original stays on the jury list, and the copy is a loose end. A copy with different pagination has to be listed as a new exhibit, and the old one struck.
 2. **Does a condition lapse if its pages are admitted again without it?** No. It holds them, even through a strike and a readmission, until the judge finds it satisfied or lifts it.
 3. **May a side rest with loose ends?** Yes, after a warning. The clerk records the trial, and doesn't run it.
+4. **Which pages does "sustained in part" rule against?** The entry doesn't say, so admitting any page of that objection asks first.
 
 ## Using it
 
@@ -25,29 +26,42 @@ The browser holds one case, of up to about 5 MB. Use **Case → Download a backu
 
 ## The rules, and what's proved
 
-These are proved for every record. [law.stet](site/src/rules/law.stet) states the brief's rules, and [jury.stet](site/src/rules/jury.stet) holds the list to them.
+These are proved for every record. [law.stet](site/src/rules/law.stet) states the rules, and claims hold the code to them.
 
 - **The jury list is exact.** A page is on it if and only if an entry admits it, no later entry strikes or excludes it, and the judge's last finding on each of its conditions is "satisfied" or "lifted". Void entries don't count.
-- **A replaced version is never beside its replacement.** Each exhibit is listed at most once, in the version that the judge last ordered.
+- **A replaced version is never beside its replacement.** Each exhibit is listed at most once, in the version that the judge last ordered. That's the original, or a copy that was tendered and not refused. An exhibit's copies to keep out are exactly the others.
 - **Nothing is admitted by silence.** Every page on the list has an entry that admits that very page. Recording an entry adds that one and no other. Calling a witness or resting changes no exhibit.
-- **No waiting page goes unmentioned.** A page that stands identified, offered, reserved or conditional is in one of its exhibit's loose ends. Working out the first three of those standings is only tested.
+- **An exhibit's loose ends are exact.** Each of these is listed with just its own pages, and nothing else is: an unanswered objection, a copy that awaits an order, an open condition, a sustained objection to pages still in evidence, an offer with no ruling, a reserved ruling, and pages that were only identified. Which sides an exhibit concerns is proved too. Gathering them into the warning before a side rests is only tested.
+- **A page that was kept out isn't admitted without a yes.** The pages to ask about are exactly those excluded, struck or under a sustained objection since they were last admitted. If such a page is out of evidence, no handler admits it outright, and "On condition" doesn't open its form, until the clerk confirms. That goes by the exhibit as the clerk saw it. Another tab's ruling in the meantime, the form itself, and asking about pages still in evidence are only tested.
+- **A correction touches only what it names.** Voiding marks the one line with that number, and is refused only if there's none or another entry answers it. Removing takes only that exhibit, and only if it has no entries. A note or a corrected name changes nothing else, so the jury gets the same pages. No change to a case erases or rewrites a ruling, or revives a void one.
 - **A tap keeps to its pages.** The pages worked out for the nine main buttons never go beyond those chosen. With none chosen, only pages on offer can be admitted.
+
+The record also keeps the rules in [soundness.stet](site/src/rules/soundness.stet). They're proved of every change, and **checked at run time** as a backup or the saved record is read. One that breaks them isn't opened.
+
+- The minutes are numbered from 1, in order, with no gap or repeat. No two exhibits share a mark.
+- An entry that isn't void names only pages that its exhibit has.
+- An answer, a finding or an order on a copy follows the objection, condition or tender that it's about. An objection or a copy has one at most, and copies are numbered in turn.
+- A page is struck only after an admission, and isn't offered, withdrawn, reserved or excluded between the two.
+
+That catches damage, and isn't a seal: an edit that keeps those rules is opened. Nothing checks a file's times, the order of its calls and rests, or that an offer came before a reserved ruling or a withdrawal. None of those bears on the jury list.
 
 The rest is only tested:
 
-- that a button records what it says, and that voiding, correcting and removing touch only what they should
-- writing the list on the screen, on paper and in CSV, and reading typed pages and pasted lists
-- the loose ends about objections and redacted copies, each one's wording, and whose they are
-- the index by witness, the minutes, saving, backups and two tabs at once
+- that a button records what it says, and that Undo and Void pass the right entry's number
+- writing the list, the loose ends and what to keep out on the screen, on paper and in CSV
+- reading typed pages and pasted lists, and refusing a backup whose runs of pages overlap
+- which pages a run such as 2–4 has, which the proofs share with the code
+- the index by witness, who's on the stand, the minutes, saving, that a backup reads back as written, and two tabs at once
 
-The jury list is also compared with a plain model over random hearings. A trial of 500 exhibits and 3,000 entries was tried by hand: an entry took up to about a fifth of a second, and every row printed.
+The jury list is also compared with a plain model over random hearings. A trial of 500 exhibits and 3,000 entries was tried by hand: an entry took up to about a fifth of a second, and every row printed. The checks add under a tenth of a second to opening that trial, and half a second at 24,000 entries.
 
 ## Other rules that you'd notice
 
 - "Overruled" doesn't admit, and "sustained" doesn't exclude or strike. An offer stays a loose end until it has its own ruling, and so do pages that are still in evidence after a sustained objection.
 - To admit pages that nobody offered, as on a stipulation, choose them first. Reserved pages are ruled on from their card, or by choosing them.
 - Chosen pages stay chosen after a tap, so that a second tap can't fall on the others.
-- Admitting a page that was excluded, struck or under a sustained objection asks first.
+- Admitting a page that was excluded, struck or under a sustained objection asks first, with or without a condition, and even if it has been offered again. Only "Stays admitted" doesn't, since its card is that question.
+- An admission is refused if, while its dialog is open, another tab records a ruling against a page that it hadn't asked about.
 - Pages in evidence can be struck, but not withdrawn or excluded.
 - An entry that another answers can't be voided until the answer is. Voiding can't be undone, but the entry can be made again.
 - Notes, witnesses' names and an exhibit's details are corrected in place, with no line in the minutes.
