@@ -28,6 +28,15 @@ test "the list follows each ruling" {
   expect read_out(trial) == ["P-1-R1 pp. 1, 3, 5"]
 }
 
+test "a finding doesn't release a page that it doesn't name" {
+  var trial = small_trial()
+  trial.record(1, :admitted("a custodian"), pp("1-4"), noon())
+  trial.record(1, :struck, pp("1"), noon())
+  trial.record(1, :found(0, :satisfied), pp("2-4"), noon())
+  trial.record(1, :admitted(none), pp("1"), noon())
+  expect read_out(trial) == ["P-1 pp. 2–4"]
+}
+
 test "the list is in filing order" {
   var trial = small_trial()
   for number in ["10", "2"] { _ = trial.add(listing(:plaintiff, number)) }

@@ -116,3 +116,10 @@ test "an objection comes from the side that didn't make the offer, and the pages
   click_each(tab, ["Sustained: P-9, pp. 1–2", "Stays admitted: P-9, pp. 1–2"])
   expect matters(tab) == [] and standings(tab) == ["Admitted pp. 1–2"]
 }
+
+test "a condition that's satisfied or lifted for the chosen page still holds the others" {
+  tab = open_tab("/")
+  click_each(tab, ["Open P-5", "Page 2"])
+  tab.click(css(".answers button", showing: each("Satisfied", "Lifted")))
+  expect standings(tab) == ["Conditional pp. 1, 3–4", "Admitted p. 2"]
+}
