@@ -76,6 +76,17 @@ pub proof fn jury_is_never_tainted(trial: Trial, index: Size, page: Int) {
       any later in at + 1..exhibit.history.size { law.admits(exhibit.history[later], page) }
     }
   }
+
+  // The judge was heard to clear each of its conditions, and for this very page.
+  claim every at in 0..exhibit.history.size {
+    if is_sent
+        and exhibit.history[at].covers(page)
+        and exhibit.history[at].act is :admitted(some(_)) {
+      any entry in exhibit.history {
+        entry.covers(page) and entry.act is :found(about, :satisfied | :lifted) and about == at
+      }
+    }
+  }
 }
 
 // The jury is never sent to a copy that nobody tendered, or that the judge refused.

@@ -123,3 +123,21 @@ test "a condition that's satisfied or lifted for the chosen page still holds the
   tab.click(css(".answers button", showing: each("Satisfied", "Lifted")))
   expect standings(tab) == ["Conditional pp. 1, 3–4", "Admitted p. 2"]
 }
+
+test "no button on any card moves a page that isn't chosen" {
+  set_time_limit(120s)
+  tab = open_tab("/")
+
+  // P-5 has a condition already. This gives its other pages a card of each kind that can move them.
+  click_each(tab, ["Open P-5", "Objection", "Record objection", "Sustained: P-5, pp. 1–4"])
+  (mark, page) = each(("P-5", 2), ("P-4", 10), ("P-7", 2), ("P-8", 2))
+  click_each(tab, ["Open P-7", "Identified", "Open P-8", "Offered", "Reserved"])
+  click_each(tab, ["Open {mark}", "Page {page}"])
+
+  var expected = tab.texts(css(".stamp"))
+  button = each(tab.texts(css(".answers button")))
+  tab.click(css(".answers button", text: button))
+  stamps = tab.texts(css(".stamp"))
+  expected[page - 1] = stamps[page - 1]
+  expect stamps == expected
+}
