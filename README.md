@@ -9,7 +9,7 @@ It's written in Stet, whose pages are experimental. It has been tried only in Ch
 The brief leaves these open. Each has the answer that the page gives today.
 
 1. **Does a redacted copy inherit the original's rulings?** Yes, page for page, once the judge's order substituting it is recorded. Until then the original stays on the jury list, and the copy is a loose end. A copy with different pagination has to be listed as a new exhibit, and the old one struck.
-2. **Does a condition lapse if its pages are admitted again without it?** No. It holds them, even through a strike and a readmission, until the judge finds it satisfied or lifts it.
+2. **Does a condition lapse if its pages are admitted again without it?** No. It holds them, even through a strike and a readmission, until the judge finds it satisfied or lifts it. A finding covers just the pages that it names.
 3. **May a side rest with loose ends?** Yes, after a warning. The clerk records the trial, and doesn't run it.
 4. **Which pages does "sustained in part" rule against?** The entry doesn't say, so admitting any page of that objection asks first.
 
@@ -28,7 +28,7 @@ The browser holds one case, of up to about 5 MB. Use **Case → Download a backu
 
 These are proved for every record. [law.stet](site/src/rules/law.stet) states the rules, and claims hold the code to them.
 
-- **The jury list is exact.** A page is on it if and only if an entry admits it, no later entry strikes or excludes it, and the judge's last finding on each of its conditions is "satisfied" or "lifted". Void entries don't count.
+- **The jury list is exact.** A page is on it if and only if an entry admits it, no later entry strikes or excludes it, and the judge's last finding on that page, for each of its conditions, is "satisfied" or "lifted". Void entries don't count.
 - **A replaced version is never beside its replacement.** Each exhibit is listed at most once, in the version that the judge last ordered. That's the original, or a copy that was tendered and not refused. An exhibit's copies to keep out are exactly the others.
 - **Nothing is admitted by silence.** Every page on the list has an entry that admits that very page. Recording an entry adds that one and no other. Calling a witness or resting changes no exhibit.
 - **An exhibit's loose ends are exact.** Each of these is listed with just its own pages, and nothing else is: an unanswered objection, a copy that awaits an order, an open condition, a sustained objection to pages still in evidence, an offer with no ruling, a reserved ruling, and pages that were only identified. Which sides an exhibit concerns is proved too. Gathering them into the warning before a side rests is only tested.

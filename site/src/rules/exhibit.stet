@@ -1,6 +1,6 @@
 // One exhibit, and which entries make sense for it now.
 import json { Json }
-import ./entry { Act, Entry, Side, original }
+import ./entry { Act, Entry, Finding, Side, original }
 import ./law
 import ./pages { PageCount, Pages }
 import ./standing { Standing, current_version, latest_finding, standing_of }
@@ -136,8 +136,8 @@ pub fn Exhibit.accepts(self, act: Act, pages: Pages) -> Bool {
     :answered(objection, _) => @act_at(objection) is some(:objected(_, _))
       and not @is_answered(objection)
       and pages == @history[objection].pages
-    :found(condition, finding) => @act_at(condition) is some(:admitted(some(_)))
-      and latest_finding(@history, condition) != finding
+    :found(condition, finding) =>
+      @act_at(condition) is some(:admitted(some(_))) and @is_new_finding(condition, finding, pages)
     :tendered(version) => version == @next_version()
     :substituted(version) =>
       version != @version() and (version == original or @is_copy_pending(version))
@@ -146,6 +146,17 @@ pub fn Exhibit.accepts(self, act: Act, pages: Pages) -> Bool {
       .matching(@page_count, page => pages.has(page) and not applies_to(act, @standing(page)))
       .is_empty()
   }
+}
+
+// The pages are all under that condition, and the finding isn't already the last on each of them.
+fn Exhibit.is_new_finding(self, condition: Int, finding: Finding, pages: Pages) -> Bool {
+  unbound =
+    Pages.matching(@page_count, page => pages.has(page) and not @history[condition].covers(page))
+  changed = Pages.matching(
+    @page_count,
+    page => pages.has(page) and latest_finding(@history, condition, page) != finding,
+  )
+  unbound.is_empty() and not changed.is_empty()
 }
 
 fn Exhibit.is_copy_pending(self, version: Int) -> Bool {

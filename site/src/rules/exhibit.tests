@@ -42,6 +42,12 @@ test "a finding needs a condition, and the judge may change it" {
   expect not exhibit.accepts(:found(each(0, 1), :satisfied), pp("2"))
 }
 
+test "a finding keeps to its condition's pages, and changes at least one" {
+  exhibit = exhibit_with([(:admitted("a custodian"), "2-3"), (:found(0, :satisfied), "2")])
+  expect ["2", "3", "2-3", "3-4"].filter(pages => exhibit.accepts(:found(0, :satisfied), pp(pages)))
+    == ["3", "2-3"]
+}
+
 test "a copy is tendered before it's substituted, and a replaced one doesn't come back" {
   expect not exhibit_with([]).accepts(:substituted(each(0, 1)), pp("1"))
   exhibit = exhibit_with([

@@ -65,31 +65,29 @@ test "a backup from the first release still opens" {
 }
 
 // The model is a clerk with a box for the jury room, who moves pages in and out as the judge
-// speaks.
-data JuryBox { admitted: Set<Int> = Set(), holds: Map<Int, Pages> = Map(), version: Int = 0 }
+// speaks. Each hold is a condition and a page that it keeps back.
+data JuryBox { admitted: Set<Int> = Set(), holds: Set<(Int, Int)> = Set(), version: Int = 0 }
 
-fn JuryBox.hear(edit self, act: Act, pages: Pages, heard: [Pages]) {
-  match act {
-    :admitted(condition) => {
-      for page in 1..=6 {
-        if pages.has(page) { @admitted.add(page) }
+fn JuryBox.hear(edit self, act: Act, pages: Pages, position: Int) {
+  for page in 1..=6 {
+    if not pages.has(page) { continue }
+    match act {
+      :admitted(condition) => {
+        @admitted.add(page)
+        if condition is not none { @holds.add((position, page)) }
       }
-
-      if condition is not none { @holds[heard.size] = pages }
+      :struck => _ = @admitted.swap_remove(page)
+      :found(condition, :unsatisfied) => @holds.add((condition, page))
+      :found(condition, _) => _ = @holds.swap_remove((condition, page))
+      :substituted(version) => @version = version
+      else => {}
     }
-    :struck => for page in 1..=6 {
-      if pages.has(page) { _ = @admitted.swap_remove(page) }
-    }
-    :found(condition, :unsatisfied) => @holds[condition] = heard[condition]
-    :found(condition, _) => _ = @holds.swap_remove(condition)
-    :substituted(version) => @version = version
-    else => {}
   }
 }
 
 fn JuryBox.read_out(self) -> List<Text> {
   pages =
-    Pages.matching(6, page => @admitted.has(page) and not @holds.any((_, held) => held.has(page)))
+    Pages.matching(6, page => @admitted.has(page) and not @holds.any(((_, held)) => held == page))
   suffix = if @version == 0 { "" } else { "-R{@version}" }
   if pages.is_empty() { [] } else { ["P-1{suffix} {pages.cite()}"] }
 }
@@ -108,6 +106,11 @@ fn any_act(edit rng: random.Rng, history_size: Size) -> Act {
 
 fn any_pages(edit rng: random.Rng, act: Act, heard: [Pages]) -> Pages {
   if act is :answered(objection, _) and objection < heard.size { return heard[objection] }
+  if act is :found(condition, _) and condition < heard.size and rng.below(4) > 0 {
+    skipped = rng.below(6) + 1
+    return Pages.matching(6, page => heard[condition].has(page) and page != skipped)
+  }
+
   pp("{rng.below(6) + 1}, {rng.below(6) + 1}")
 }
 
@@ -120,7 +123,7 @@ test "the list agrees with a box, through any hearing and any of the clerk's cor
     act = any_act(edit rng, heard.size)
     pages = any_pages(edit rng, act, heard)
     trial.record(1, act, pages, noon()) catch :out_of_order { continue }
-    if rng.below(8) == 0 { trial.void(trial.last_number) } else { box.hear(act, pages, heard) }
+    if rng.below(8) == 0 { trial.void(trial.last_number) } else { box.hear(act, pages, heard.size) }
     heard.push(pages)
     trial.annotate(trial.last_number, "Adda", "A note")
     trial.respell_witness("Adda", "Ada")

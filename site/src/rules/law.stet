@@ -71,26 +71,31 @@ pub spec fn is_only_identified(history: [Entry], page: Int) -> Bool {
   }
 }
 
-spec fn clears(entry: Entry, condition: Int) -> Bool {
-  not entry.is_void and entry.act is :found(about, :satisfied | :lifted) and about == condition
+spec fn finds(entry: Entry, condition: Int) -> Bool {
+  not entry.is_void and entry.act is :found(about, _) and about == condition
 }
 
-spec fn denies(entry: Entry, condition: Int) -> Bool {
-  not entry.is_void and entry.act is :found(about, :unsatisfied) and about == condition
+spec fn clears(entry: Entry, condition: Int, page: Int) -> Bool {
+  finds(entry, condition) and entry.act is :found(_, :satisfied | :lifted) and entry.pages.has(page)
 }
 
-// The judge found the condition satisfied, or lifted it, and hasn't since found otherwise.
-pub spec fn is_satisfied(history: [Entry], condition: Int) -> Bool {
+spec fn denies(entry: Entry, condition: Int, page: Int) -> Bool {
+  finds(entry, condition) and entry.act is :found(_, :unsatisfied) and entry.pages.has(page)
+}
+
+// The judge found the condition satisfied for this page, or lifted it, and hasn't since found
+// otherwise.
+pub spec fn is_satisfied(history: [Entry], condition: Int, page: Int) -> Bool {
   any at in 0..history.size {
-    clears(history[at], condition)
-      and every later in at + 1..history.size { not denies(history[later], condition) }
+    clears(history[at], condition, page)
+      and every later in at + 1..history.size { not denies(history[later], condition, page) }
   }
 }
 
 pub spec fn are_conditions_satisfied(history: [Entry], page: Int) -> Bool {
   every at in 0..history.size {
     if admits(history[at], page) and history[at].act is :admitted(some(_)) {
-      is_satisfied(history, at)
+      is_satisfied(history, at, page)
     }
   }
 }
@@ -124,8 +129,7 @@ pub spec fn rules_on_copy(entry: Entry, version: Int) -> Bool {
 pub spec fn is_answered(history: [Entry], position: Int) -> Bool {
   0 <= position < history.size and any entry in history {
     answers(entry, position)
-      or clears(entry, position)
-      or denies(entry, position)
+      or finds(entry, position)
       or (history[position].act is :tendered(version) and rules_on_copy(entry, version))
   }
 }

@@ -44,7 +44,7 @@ spec fn is_left_open_by(history: [Entry], at: Int, matter: Matter, page: Int) ->
       :admitted(some(terms)) => matter is :condition(position, said)
         and position == at
         and said == terms
-        and not law.is_satisfied(history, at)
+        and not law.is_satisfied(history, at, page)
         and law.is_admitted_and_not_struck(history, page)
       else => false
     }
@@ -137,10 +137,12 @@ fn raised_at(exhibit: Exhibit, position: Size) -> LooseEnd? {
       matter: :pending_copy(version),
       pages: entry.pages,
     }
-    :admitted(some(terms)) if not is_cleared(exhibit.history, position) => {
+    :admitted(some(terms)) => {
       held = Pages.matching(
         exhibit.page_count,
-        page => entry.pages.has(page) and exhibit.standing(page) == :conditional,
+        page => entry.pages.has(page)
+          and not is_cleared(exhibit.history, position, page)
+          and exhibit.standing(page) == :conditional,
       )
       LooseEnd { matter: :condition(position, terms), pages: held }
     }

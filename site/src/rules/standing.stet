@@ -70,7 +70,7 @@ fn is_held(history: [Entry], page: Int) -> Bool {
   for position, entry in history {
     if entry.covers(page)
         and entry.act is :admitted(some(_))
-        and not is_cleared(history, position) {
+        and not is_cleared(history, position, page) {
       return true
     }
   }
@@ -78,15 +78,15 @@ fn is_held(history: [Entry], page: Int) -> Bool {
   false
 }
 
-pub fn is_cleared(history: [Entry], condition: Int) -> Bool {
-  claim result == is_satisfied(history, condition)
+pub fn is_cleared(history: [Entry], condition: Int, page: Int) -> Bool {
+  claim result == is_satisfied(history, condition, page)
 
-  latest_finding(history, condition) is some(:satisfied | :lifted)
+  latest_finding(history, condition, page) is some(:satisfied | :lifted)
 }
 
-pub fn latest_finding(history: [Entry], condition: Int) -> Finding? {
+pub fn latest_finding(history: [Entry], condition: Int, page: Int) -> Finding? {
   for entry in reverse history {
-    if not entry.is_void and entry.act is :found(about, finding) and about == condition {
+    if entry.act is :found(about, finding) and about == condition and entry.covers(page) {
       return finding
     }
   }

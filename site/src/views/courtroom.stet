@@ -57,7 +57,7 @@ view OpenExhibit(exhibit: Exhibit) {
           <p class="muted">"Nothing is left open on this exhibit."</p>
         }
       </section>
-      <History exhibit={exhibit}/>
+      <History exhibit={exhibit} only={@only}/>
     </div>
   </article>
 }

@@ -6,10 +6,12 @@ import ../court
 import ../desk
 import ../rules/entry { Entry }
 import ../rules/exhibit { Exhibit }
+import ../rules/pages { Pages }
 import ../rules/standing { is_cleared }
 import ../rules/wording
 
-pub view History(exhibit: Exhibit) {
+// If the clerk has chosen pages, pass them as `only`, and a new finding keeps to them.
+pub view History(exhibit: Exhibit, only: Pages?) {
   <section class="history">
     <h3 class="eyebrow">"History"</h3>
     if exhibit.history.is_empty() { <p class="muted">"This exhibit hasn't come up yet."</p> }
@@ -29,23 +31,34 @@ pub view History(exhibit: Exhibit) {
               if entry.is_void { " · Void" }
             </small>
           </div>
-          if not entry.is_void { <EntryMenu exhibit={exhibit} entry={entry}/> }
+          if not entry.is_void {
+            <EntryMenu exhibit={exhibit} entry={entry} only={only}/>
+          }
         </li>
       }
     </ol>
   </section>
 }
 
-view EntryMenu(exhibit: Exhibit, entry: Entry) {
+view EntryMenu(exhibit: Exhibit, entry: Entry, only: Pages?) {
   <menus.Menu class="ghost icon small" aria-label="Change entry {entry.number}">
     view label() { <Icon name={icons.ellipsis}/> }
     <menus.MenuItem on.click={desk.ask(:annotation(entry))}>
       "Add a note, or correct the witness…"
     </menus.MenuItem>
-    if entry.act is :found(condition, _) and is_cleared(exhibit.history, condition) {
-      <menus.MenuItem on.click={court.enter(exhibit, :found(condition, :unsatisfied), entry.pages)}>
-        "The judge now finds it not satisfied"
-      </menus.MenuItem>
+    if entry.act is :found(condition, _) {
+      cleared = Pages.matching(
+        exhibit.page_count,
+        page => entry.pages.has(page)
+          and (only?.has(page) else true)
+          and is_cleared(exhibit.history, condition, page),
+      )
+      if not cleared.is_empty() {
+        <menus.MenuItem on.click={court.enter(exhibit, :found(condition, :unsatisfied), cleared)}>
+          "The judge now finds it not satisfied"
+          if cleared != entry.pages { " for {cleared.cite()}" }
+        </menus.MenuItem>
+      }
     }
     <menus.MenuItem on.click={court.ask_to_void(entry.number)}>"Void as a mistake…"</menus.MenuItem>
   </menus.Menu>

@@ -13,7 +13,7 @@ pub view LooseEndCards(exhibit: Exhibit, only: Pages? = none) {
   <ul class="loose-ends" tabindex="-1">
     for end in loose_ends_of(exhibit) key end.matter {
       <li>
-        <p class="matter"><b>{heading(end.matter, exhibit)}</b> " · {end.pages.cite()}"</p>
+        <p class="matter"><b>{heading(end, exhibit)}</b> " · {end.pages.cite()}"</p>
         <Answers exhibit={exhibit} end={end} only={only}/>
       </li>
     }
@@ -45,25 +45,33 @@ view Answers(exhibit: Exhibit, end: LooseEnd, only: Pages?) {
   </div>
 }
 
-// An objection, a condition or a copy is answered as a whole, whatever is chosen.
+// An objection or a copy is answered as a whole, whatever is chosen.
 fn pages_named(act: Act, end: LooseEnd, exhibit: Exhibit, only: Pages?) -> Pages {
   chosen = only else return end.pages
-  if act is not :admitted(_) | :excluded | :withdrawn | :struck { return end.pages }
+  if act is :answered(_, _) | :substituted(_) | :copy_refused(_) { return end.pages }
   Pages.matching(exhibit.page_count, page => end.pages.has(page) and chosen.has(page))
 }
 
-fn heading(matter: Matter, exhibit: Exhibit) -> Text {
-  match matter {
+fn heading(end: LooseEnd, exhibit: Exhibit) -> Text {
+  match end.matter {
     :objection(_, by, grounds) => wording.of_act(:objected(by, grounds), exhibit, court.caption)
-    :condition(position, terms) if latest_finding(exhibit.history, position) is none =>
-      "Condition still open: {terms}"
-    :condition(_, terms) => "Condition failed, but nothing was struck: {terms}"
+    :condition(position, terms) => "{state_of_condition(position, end.pages, exhibit)}: {terms}"
     :pending_copy(version) => "Redacted copy {exhibit.mark.of_version(version)} awaits an order"
     :sustained_but_admitted => "Objection sustained, but still in evidence"
     :no_ruling => "Offered, with no ruling on the offer"
     :reserved => "Ruling reserved"
     :never_offered => "Identified, but never offered"
   }
+}
+
+fn state_of_condition(position: Int, held: Pages, exhibit: Exhibit) -> Text {
+  failed = Pages.matching(
+    exhibit.page_count,
+    page => held.has(page) and latest_finding(exhibit.history, position, page) == :unsatisfied,
+  )
+  if failed.is_empty() { return "Condition still open" }
+  if failed == held { return "Condition failed, but nothing was struck" }
+  "Condition failed for {failed.cite()}, and still open for the rest"
 }
 
 fn answers_to(matter: Matter) -> List<(Text, Act)> {

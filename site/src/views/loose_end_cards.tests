@@ -124,19 +124,31 @@ test "a condition that's satisfied or lifted for the chosen page still holds the
   expect standings(tab) == ["Conditional pp. 1, 3–4", "Admitted p. 2"]
 }
 
+test "a condition's card tells the pages that failed it from those that are still open" {
+  tab = open_tab("/")
+  click_each(tab, ["Open P-5", "Page 2", "Not satisfied: P-5, p. 2", "Clear"])
+  terms = "The home's manager must authenticate it"
+  expect matters(tab)
+    == ["Condition failed for p. 2, and still open for the rest: {terms} · pp. 1–4"]
+  click_each(tab, ["Page 1", "Page 3", "Page 4", "Satisfied: P-5, pp. 1, 3–4"])
+  expect matters(tab) == ["Condition failed, but nothing was struck: {terms} · p. 2"]
+}
+
 test "no button on any card moves a page that isn't chosen" {
   set_time_limit(120s)
+  hearings: List<(List<Text>, Int)> = [
+    (["Open P-4"], 10),
+    (["Open P-5", "Objection", "Record objection", "Sustained: P-5, pp. 1–4"], 2),
+    (["Open P-7", "Identified"], 2),
+    (["Open P-8", "Offered", "Reserved"], 2),
+  ]
+  (labels, page) = each(hearings)
   tab = open_tab("/")
-
-  // P-5 has a condition already. This gives its other pages a card of each kind that can move them.
-  click_each(tab, ["Open P-5", "Objection", "Record objection", "Sustained: P-5, pp. 1–4"])
-  (mark, page) = each(("P-5", 2), ("P-4", 10), ("P-7", 2), ("P-8", 2))
-  click_each(tab, ["Open P-7", "Identified", "Open P-8", "Offered", "Reserved"])
-  click_each(tab, ["Open {mark}", "Page {page}"])
+  click_each(tab, labels + ["Page {page}"])
 
   var expected = tab.texts(css(".stamp"))
-  button = each(tab.texts(css(".answers button")))
-  tab.click(css(".answers button", text: button))
+  card = ".loose-ends li:nth-child({each(1..=matters(tab).size)}) button"
+  tab.click(css(card, text: each(tab.texts(css(card)))))
   stamps = tab.texts(css(".stamp"))
   expected[page - 1] = stamps[page - 1]
   expect stamps == expected

@@ -51,6 +51,13 @@ test "the judge may go back on a finding" {
   expect standings(tab) == ["Conditional pp. 1–4"]
 }
 
+test "the judge may go back on a finding for just the chosen page" {
+  tab = open_tab("/")
+  click_each(tab, ["Open P-5", "Satisfied: P-5, pp. 1–4", "Page 3", "Change entry 32"])
+  tab.click("The judge now finds it not satisfied for p. 3")
+  expect standings(tab) == ["Conditional p. 3", "Admitted pp. 1–2, 4"]
+}
+
 test "an entry isn't voided without a yes" {
   tab = open_tab("/")
   click_each(tab, ["Open P-3", "Change entry 23", "Void as a mistake…", "Cancel"])
