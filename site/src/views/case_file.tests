@@ -30,6 +30,18 @@ test "a real case isn't replaced without a yes" {
   expect tab.texts(css("h1")) == ["Marlowe v. Voss"]
 }
 
+test "a yes to replacing one case doesn't erase another that a second tab has opened since" {
+  (first, second) = (open_tab("/"), open_tab("/"))
+  start_case(first)
+  click_each(first, ["Case", "Open the sample trial"])
+  click_each(second, ["Case", "Start a new case…"])
+  second.type("Case name", "Cole v. Dunn")
+  click_each(second, ["Start", "Replace it"])
+  expect first.is_visible("Replace the record of State v. Bell?")
+  first.click("Replace it")
+  expect second.texts(css("h1")) == ["Cole v. Dunn"]
+}
+
 test "a backup carries the record to another device, and a damaged one changes nothing" {
   tab = open_tab("/")
   click_each(tab, ["Reserved", "Case", "Download a backup"])
