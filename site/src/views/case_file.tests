@@ -42,6 +42,30 @@ test "a yes to replacing one case doesn't erase another that a second tab has op
   expect second.texts(css("h1")) == ["Cole v. Dunn"]
 }
 
+test "whatever is saved after the clerk last looked outlasts an order to replace the case" {
+  tab = open_tab("/")
+  click_each(tab, ["Case", "Open the sample trial"])
+  practice = tab.stored(:unsent, "trial") else panic("it was just saved")
+  real = practice.replace(`"is_sample":true`, `"is_sample":false`)
+  (before, after) = each(
+    (`"Marlowe v. Voss"`, `"Cole v. Dunn"`),
+    (`"note":""`, `"note":"Transcript 214:6"`),
+    (`"is_void":false`, `"is_void":true`),
+    (`"page_count":14`, `"page_count":15`),
+  )
+  newer = real.replace(before, after)
+
+  // A real case is asked about first. The sample isn't, so only an unheard change can overtake it.
+  (is_asked, is_heard) = each((true, true), (true, false), (false, false))
+  if is_asked { tab.store(:unsent, "trial", real) }
+  click_each(tab, ["Case", "Start a new case…"])
+  tab.type("Case name", "State v. Bell")
+  if is_asked { tab.click("Start") }
+  tab.store(:unsent, "trial", newer, is_heard: is_heard)
+  tab.click(if is_asked { "Replace it" } else { "Start" })
+  expect tab.stored(:unsent, "trial") == newer
+}
+
 test "a backup carries the record to another device, and a damaged one changes nothing" {
   tab = open_tab("/")
   click_each(tab, ["Reserved", "Case", "Download a backup"])
