@@ -43,6 +43,7 @@ pub fn saved_text() -> Text { Storage.get(:unsent, storage_key) else "" }
 pub action switch_to(next: Trial, as_sample: Bool = false) {
   skip if running
 
+  seen = copy @store.value
   may_replace = @is_sample
     or await dialog.confirm(
       "Replace the record of {@caption.title}?",
@@ -52,8 +53,17 @@ pub action switch_to(next: Trial, as_sample: Bool = false) {
       is_destructive: true,
     )
   if not may_replace { return }
+  opened = Saved { trial: next, is_sample: as_sample, opening: page.uuid() }
+
+  // The yes was about the record as the clerk saw it, and covers nothing that's been saved since.
+  @store.change(saved => {
+    if saved != seen { fail Refusal.changed_meanwhile }
+    saved = copy opened
+  }) catch refusal {
+    return toasts.show(refusal.reason, kind: :error)
+  }
+
   withdraw_offers()
-  @store.set(Saved { trial: next, is_sample: as_sample, opening: page.uuid() })
 }
 
 pub fn open_sample() { switch_to(sample.trial_until(Clock.now()), as_sample: true) }

@@ -40,6 +40,7 @@ test "a yes to replacing one case doesn't erase another that a second tab has op
   expect first.is_visible("Replace the record of State v. Bell?")
   first.click("Replace it")
   expect second.texts(css("h1")) == ["Cole v. Dunn"]
+  expect first.is_visible("Nothing was replaced: another tab has just changed the record.")
 }
 
 test "whatever is saved after the clerk last looked outlasts an order to replace the case" {
