@@ -150,3 +150,24 @@ test "a saved record that can't be read can still be taken away" {
   tab.click("Download what was saved")
   expect tab.downloads()[0].text() == "torn"
 }
+
+test "a stray key doesn't put a record that can't be read out of reach" {
+  tab = open_tab("/")
+  tab.store(:unsent, "trial", "torn")
+  tab.reload()
+  tab.press("i")
+  click_each(tab, ["Case", "Download the record that couldn't be read"])
+  expect tab.downloads()[0].text() == "torn"
+}
+
+test "a record that can't be read doesn't hide that the next one isn't being saved" {
+  tab = open_tab("/")
+  tab.store(:unsent, "trial", "torn")
+  tab.reload()
+  tab.set_storage_full(true)
+  click_each(tab, ["Case", "Start a new case…"])
+  tab.type("Case name", "State v. Bell")
+  tab.click("Start")
+  expect tab.is_visible("Download a backup now") and tab.is_visible("Download what was saved")
+  expect not tab.screen().contains("this is the sample")
+}
