@@ -171,3 +171,20 @@ test "a record that can't be read doesn't hide that the next one isn't being sav
   expect tab.is_visible("Download a backup now") and tab.is_visible("Download what was saved")
   expect not tab.screen().contains("this is the sample")
 }
+
+test "whatever comes next, an unreadable record can be downloaded and a failed save is reported" {
+  set_time_limit(120s)
+  changes: List<List<Text>> = [[], ["Admitted"], ["Steps down"], ["Case", "Open the sample trial"]]
+  (labels, is_full) = (each(changes), each(false, true))
+  tab = open_tab("/")
+  tab.store(:unsent, "trial", "torn")
+  tab.reload()
+  tab.set_storage_full(is_full)
+  click_each(tab, labels)
+  expect tab.is_visible("Download a backup now") == (is_full and not labels.is_empty())
+  for _ in 0..2 {
+    click_each(tab, ["Case", "Download the record that couldn't be read"])
+    expect tab.downloads().last()?.text() == "torn"
+    tab.reload()
+  }
+}
