@@ -22,7 +22,7 @@ The first visit opens a made-up trial to practice on. **Start your own case**, a
 - **By witness** and **Jury list** can be printed, or downloaded as CSV. Beside the jury list, and never printed, is what to keep out of the room.
 - **Minutes** has every entry. A mistake is voided, and stays there crossed out.
 
-The browser holds one case, of up to about 5 MB. Use **Case → Download a backup** each day, since clearing the browser's data erases it.
+The browser holds one case, of up to about 5 MB. Use **Case → Download a backup** each day, since clearing the browser's data erases it. If the saved record ever can't be read, the page says so, and its text can still be downloaded from **Case**.
 
 ## The rules, and what's proved
 

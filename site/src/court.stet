@@ -29,16 +29,28 @@ live store = storage.slot(
   on.outside_change: withdraw_offers(),
 )
 
+// A save moves text that can't be read to this key.
+live set_aside = storage.slot(
+  "{storage_key}.unread",
+  Text(""),
+  from_text: text => Text(text),
+  to_text: text => text,
+  area: :unsent,
+)
+
 pub live record = @store.value.trial
 pub live is_sample = @store.value.is_sample
 pub live opening = @store.value.opening
 pub live is_unreadable = @store.is_unreadable
+pub live has_unread_text = @is_unreadable or @set_aside.found is not none
 pub live has_save_failed = @store.has_failed
 pub live caption = @record.caption
 pub live exhibits = @record.in_order()
 pub live loose_count = @exhibits.sum(each => loose_ends_of(each).size)
 
-pub fn saved_text() -> Text { Storage.get(:unsent, storage_key) else "" }
+pub fn unread_text() -> Text {
+  if @is_unreadable { Storage.get(:unsent, storage_key) else "" } else { @set_aside.value }
+}
 
 pub action switch_to(next: Trial, as_sample: Bool = false) {
   skip if running

@@ -15,6 +15,11 @@ pub view CaseMenu() {
     view label() { "Case" <Icon name={icons.chevron_down}/> }
     <menus.MenuItem on.click={desk.ask(:caption)}>"Edit the caption…"</menus.MenuItem>
     <menus.MenuItem on.click={download_backup()}>"Download a backup"</menus.MenuItem>
+    if court.has_unread_text {
+      <menus.MenuItem on.click={download_unread()}>
+        "Download the record that couldn't be read"
+      </menus.MenuItem>
+    }
     <menus.MenuItem on.click={desk.ask(:backup)}>"Open a backup…"</menus.MenuItem>
     <menus.MenuItem on.click={desk.ask(:new_case)}>"Start a new case…"</menus.MenuItem>
     <menus.MenuItem on.click={court.open_sample()}>"Open the sample trial"</menus.MenuItem>
@@ -24,10 +29,11 @@ pub view CaseMenu() {
 pub view Notices() {
   if court.is_unreadable {
     <p class="notice grave screen-only" role="alert">
-      "The record saved in this browser can't be read, so this is the sample. Keep its text before you go on."
+      "The record saved in this browser can't be read, and isn't the one shown here. Keep its text before you go on."
       <button class="link" on.click={download_unread()}>"Download what was saved"</button>
     </p>
-  } else if court.has_save_failed {
+  }
+  if court.has_save_failed {
     <p class="notice grave screen-only" role="alert">
       "This browser isn't saving. What you enter will be lost when the page closes."
       <button class="link" on.click={download_backup()}>"Download a backup now"</button>
@@ -47,7 +53,7 @@ fn download_backup() {
 }
 
 fn download_unread() {
-  Files.download(File([court.saved_text()], "unreadable-record.txt"))
+  Files.download(File([court.unread_text()], "unreadable-record.txt"))
 }
 
 pub view CaptionForm(is_new: Bool) {
