@@ -27,3 +27,9 @@ test "no text is too odd to read" (text: Text) {
   pasted = parse_list("P-1,{text},3", [])
   expect pasted.listings.size + pasted.problems.size >= 1
 }
+
+test "a year, or the end of a number such as 1,200, isn't taken for a page count" {
+  line = each("P-1, Ledger, 1,200", "P-1, Letter of June 3, 2025", "P-1, Check for $12,500")
+  pasted = parse_list(line, [])
+  expect pasted.listings == [] and pasted.problems.size == 1
+}

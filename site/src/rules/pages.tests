@@ -31,3 +31,5 @@ test "runs that overlap, touch or are out of order are noticed" {
     }.are_runs_apart()
   ) == [5]
 }
+
+test "1-1,200 isn't read as two pages" { expect Pages.parse("1-1,200", 1500) is none }
