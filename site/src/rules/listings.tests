@@ -33,3 +33,26 @@ test "a year, or the end of a number such as 1,200, isn't taken for a page count
   pasted = parse_list(line, [])
   expect pasted.listings == [] and pasted.problems.size == 1
 }
+
+fn read_back(line: Str) -> List<(Text, Int)> {
+  parse_list(line, []).listings.map(it => (it.title, Int(it.page_count)))
+}
+
+test "a line is read as it was meant or else reported, and quotes or tabs always settle it" (
+  count: pages.PageCount,
+  day: u8,
+) {
+  title =
+    each("Ledger", "Invoice {day}", "Letter of June {day}, 2025", "Check for $1,{day.zero_pad(3)}")
+  gap = each(",", ", ")
+  meant: List<(Text, Int)> = [(title, count)]
+  for written in ["{count}", count.with_commas()] {
+    found = read_back("P-1{gap}{title}{gap}{written}")
+    expect found == meant or found == []
+  }
+
+  expect read_back("P-1{gap}{title}") == []
+  expect read_back("P-1{gap}\"{title}\"{gap}{count}") == meant
+  expect read_back("P-1\t{title}\t{count}") == meant
+  if count < 1000 { expect read_back("P-1, {title}, {count}") == meant }
+}

@@ -33,3 +33,14 @@ test "runs that overlap, touch or are out of order are noticed" {
 }
 
 test "1-1,200 isn't read as two pages" { expect Pages.parse("1-1,200", 1500) is none }
+
+test "a run is read as it was meant or else refused, however its thousands are written" (
+  from: PageCount,
+  to: PageCount,
+) {
+  (first, last) = (min(from, to), max(from, to))
+  meant = Pages { runs: [Run { first, last }] }
+  expect Pages.parse("{first}-{last}", 9999) == meant
+  expect (Pages.parse("{first.with_commas()}-{last.with_commas()}", 9999) else meant) == meant
+  expect (Pages.parse(last.with_commas(), 9999)?.cite() else "p. {last}") == "p. {last}"
+}
