@@ -2,7 +2,7 @@
 import csv
 import unicode
 import ./exhibit { Exhibit, Listing, Mark, Number, Party }
-import ./pages { parse_count }
+import ./pages { number_across, parse_count }
 
 pub fn parse_number(text: Str) -> Number? { Number.of(text.trim().upper_ascii()) }
 
@@ -36,6 +36,9 @@ pub fn parse_list(text: Str, existing: [Exhibit]) -> Pasted {
       none => pasted.problems.push(
         "Line {index + 1} needs a mark such as P-12, a description and 1 to 9,999 pages."
       )
+      some(listing) if is_count_in_doubt(line, listing) => pasted.problems.push(
+        "Line {index + 1}: if {listing.page_count} is really its number of pages, put its description in quotes. If not, end the line with that number, written without a comma."
+      )
       some(listing) if taken.has(listing.mark) =>
         pasted.problems.push("Line {index + 1}: {listing.mark.text()} is already listed.")
       some(listing) => {
@@ -57,6 +60,14 @@ fn parse_line(line: Str) -> Listing? {
   title = unquoted(unicode.trim(middle))
   if title.is_blank() or title.has('\t') { return none }
   Listing { mark: try parse_mark(mark), title, page_count: try parse_count(try count) }
+}
+
+// Without quotes or tabs, what follows the last comma may be a year, or the end of "1,200".
+fn is_count_in_doubt(line: Str, listing: Listing) -> Bool {
+  (before, some(count)) = line.cut_last(',') else return false
+  is_quoted = not unicode.trim(before).ends_with(listing.title)
+  if is_quoted or line.has('\t') { return false }
+  1800 <= listing.page_count <= 2099 or number_across(before, count) is not none
 }
 
 fn unquoted(cell: Str) -> Text {

@@ -1,4 +1,5 @@
 import ./helpers { exhibit_with }
+import ./pages { PageCount }
 
 expect parse_mark(each("P-12a", " p12A", "P 12A", "P - 12A"))?.text() == "P-12A"
 expect parse_mark(each("", "P", "P-", "X-1", "Date", "P-4-R1", "P-123456789")) is none
@@ -39,7 +40,7 @@ fn read_back(line: Str) -> List<(Text, Int)> {
 }
 
 test "a line is read as it was meant or else reported, and quotes or tabs always settle it" (
-  count: pages.PageCount,
+  count: PageCount,
   day: u8,
 ) {
   title =

@@ -67,15 +67,28 @@ pub fn Pages.cite(self) -> Text {
   }
 }
 
-// Reads what a clerk types, such as "1-3, 7". It's none unless every page is within `count`.
+// Reads what a clerk types, such as "1-3, 7". It's none unless every page is within `count`, and
+// for "1,200" if that could be one page or two.
 pub fn Pages.parse(text: Str, count: PageCount) -> Pages? {
   var typed = Pages.empty()
-  for part in text.replace("–", "-").split(',') {
+  plain = text.replace("–", "-")
+  parts = plain.split(',').list()
+  for at, part in parts {
+    if at > 0 and number_across(parts[at - 1], part) is some(page) and page <= count { return none }
     if not part.is_blank() { typed.runs.push(try parse_run(part)) }
   }
 
   if not typed.fits(count) { return none }
   Pages.matching(count, page => typed.has(page))
+}
+
+const digits = ascii_set("0123456789")
+
+// The number that a comma between these two texts may be part of, as in 1,200.
+pub fn number_across(before: Str, after: Str) -> Int? {
+  lead = before.bytes.reversed().skip(0, digits)
+  if not 1 <= lead <= 3 or after.bytes.skip(0, digits) != 3 { return none }
+  concat([before.bytes[before.size - lead..], after.bytes[..3]]).utf8()?.to_int()
 }
 
 fn parse_run(text: Str) -> Run? {

@@ -44,3 +44,9 @@ test "a run is read as it was meant or else refused, however its thousands are w
   expect (Pages.parse("{first.with_commas()}-{last.with_commas()}", 9999) else meant) == meant
   expect (Pages.parse(last.with_commas(), 9999)?.cite() else "p. {last}") == "p. {last}"
 }
+
+test "a comma needs a space only where it could be inside a page's number" {
+  expect Pages.parse("1,200", 1199)?.cite() == "pp. 1, 200"
+  expect Pages.parse("1,200", 1200) is none
+  expect Pages.parse("1, 200,300,1000", 1200)?.cite() == "pp. 1, 200, 300, 1000"
+}
