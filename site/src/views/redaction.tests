@@ -37,3 +37,10 @@ test "the judge may restore the original" {
   click_each(tab, ["More for this exhibit", "The judge restored the original"])
   expect tab.texts(css("#exhibit .sticker")) == ["P-4"] and tab.count(css(".redacted")) == 0
 }
+
+test "a copy that was tendered before another came into force says what it would uncover" {
+  tab = open_tab("/")
+  click_each(tab, ["Open P-1", "Page 2", "Redacted copy", "Mark as P-1-R1", "Clear"])
+  click_each(tab, ["Page 5", "Redacted copy", "Mark as P-1-R2", "Substituted: P-1, p. 2"])
+  expect tab.is_visible("This copy uncovers p. 2, which P-1-R1 blacks out.")
+}
