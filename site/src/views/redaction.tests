@@ -44,3 +44,26 @@ test "a copy that was tendered before another came into force says what it would
   click_each(tab, ["Page 5", "Redacted copy", "Mark as P-1-R2", "Substituted: P-1, p. 2"])
   expect tab.is_visible("This copy uncovers p. 2, which P-1-R1 blacks out.")
 }
+
+test "in whatever order copies are substituted, each says first just what it would uncover" {
+  set_time_limit(120s)
+  tab = open_tab("/")
+  copies: List<(Text, Text)> = [("2", "p. 2"), ("2, 5", "pp. 2, 5"), ("5", "p. 5")]
+  tab.click("Open P-1")
+  for at, (typed, _) in copies {
+    tab.click("Redacted copy")
+    tab.type(pages_field, typed)
+    tab.click("Mark as P-1-R{at + 1}")
+  }
+
+  (first, second) = each((0, 1), (0, 2), (1, 0), (1, 2), (2, 0), (2, 1))
+  tab.click("Substituted: P-1, {copies[first].1}")
+  covered = tab.texts(css(".redacted b"))
+  card = ".loose-ends li:nth-child({if second > first { second } else { second + 1 }})"
+  warnings = tab.texts(css("{card} .warning"))
+  tab.click("Substituted: P-1, {copies[second].1}")
+  still_covered = tab.texts(css(".redacted b"))
+  expect warnings == covered
+    .filter(page => not still_covered.has(page))
+    .map(page => "This copy uncovers p. {page}, which P-1-R{first + 1} blacks out.")
+}
