@@ -63,6 +63,7 @@ The jury list is also compared with a plain model over random hearings. A trial 
 - Admitting a page that was excluded, struck or under a sustained objection asks first, with or without a condition, and even if it has been offered again. Only "Stays admitted" doesn't, since its card is that question.
 - An admission is refused if, while its dialog is open, another tab records a ruling against a page that it hadn't asked about.
 - A case isn't replaced if another tab has changed the record since the clerk was asked.
+- A redacted copy warns, on its form and while it awaits an order, of any page that the copy in force blacks out and it doesn't.
 - Pages in evidence can be struck, but not withdrawn or excluded.
 - An entry that another answers can't be voided until the answer is. Voiding can't be undone, but the entry can be made again.
 - Notes, witnesses' names and an exhibit's details are corrected in place, with no line in the minutes.

@@ -7,6 +7,7 @@ import ../rules/loose_ends { LooseEnd, Matter, loose_ends_of }
 import ../rules/pages { Pages }
 import ../rules/standing { latest_finding }
 import ../rules/wording
+import ./redaction { Uncovered }
 
 // If the clerk has chosen pages, pass them as `only`, and no ruling on pages goes beyond them.
 pub view LooseEndCards(exhibit: Exhibit, only: Pages? = none) {
@@ -14,6 +15,7 @@ pub view LooseEndCards(exhibit: Exhibit, only: Pages? = none) {
     for end in loose_ends_of(exhibit) key end.matter {
       <li>
         <p class="matter"><b>{heading(end, exhibit)}</b> " · {end.pages.cite()}"</p>
+        if end.matter is :pending_copy(_) { <Uncovered exhibit={exhibit} blacked_out={end.pages}/> }
         <Answers exhibit={exhibit} end={end} only={only}/>
       </li>
     }

@@ -10,7 +10,6 @@ pub view RedactionForm(exhibit: Exhibit) {
   var typed = likely_pages(exhibit, desk.chosen else Pages.empty()).numbers()
   var note = ""
   live pages = Pages.parse(@typed, exhibit.page_count) else Pages.empty()
-  live uncovered = uncovered_by(@pages, exhibit)
   live copy_mark = exhibit.mark.of_version(exhibit.next_version())
 
   fn save() {
@@ -32,10 +31,8 @@ pub view RedactionForm(exhibit: Exhibit) {
       <small class="muted">
         "Use pages from 1 to {exhibit.page_count}, numbered as in the original."
       </small>
-    } else if not @uncovered.is_empty() {
-      <p class="alert warning" role="status">
-        "This copy uncovers {@uncovered.cite()}, which {exhibit.current_mark()} blacks out."
-      </p>
+    } else {
+      <Uncovered exhibit={exhibit} blacked_out={@pages}/>
     }
     <label>"What's blacked out" <input placeholder="Phone numbers" value={edit @note}/></label>
     <p class="muted">
@@ -49,9 +46,17 @@ fn likely_pages(exhibit: Exhibit, chosen: Pages) -> Pages {
   Pages.matching(exhibit.page_count, page => covered.has(page) or chosen.has(page))
 }
 
-fn uncovered_by(pages: Pages, exhibit: Exhibit) -> Pages {
+// Warns if a copy with these pages blacked out would show what the one in force hides.
+pub view Uncovered(exhibit: Exhibit, blacked_out: Pages) {
   covered = exhibit.blacked_out()
-  Pages.matching(exhibit.page_count, page => covered.has(page) and not pages.has(page))
+  uncovered =
+    Pages.matching(exhibit.page_count, page => covered.has(page) and not blacked_out.has(page))
+
+  if uncovered.is_empty() { return }
+
+  <p class="alert warning" role="status">
+    "This copy uncovers {uncovered.cite()}, which {exhibit.current_mark()} blacks out."
+  </p>
 }
 
 // Says which copy is in force, if it isn't the original.
