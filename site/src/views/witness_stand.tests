@@ -14,3 +14,15 @@ test "a name is corrected on the stand and in the entries made under it" with te
     "With no witness on the stand",
   ]
 }
+
+test "two witnesses aren't made one without a yes, however the name is typed" with test_tabs {
+  tab = open_tab("/")
+  go_to(tab, "By witness")
+  tab.click("Correct a witness's name…")
+  tab.type("Should be", each("Ruth Marlowe", "ruth marlowe"))
+  tab.click("Correct it everywhere")
+  expect tab.is_visible("Are Dr. Imani Okafor and Ruth Marlowe the same witness?")
+  tab.click("Make them one")
+  expect tab.texts(css(".paper h3"))
+    == ["Ruth Marlowe called by Plaintiff", "With no witness on the stand"]
+}
