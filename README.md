@@ -66,7 +66,7 @@ The jury list is also compared with a plain model over random hearings. A trial 
 - A redacted copy warns, on its form and while it awaits an order, of any page that the copy in force blacks out and it doesn't.
 - Pages in evidence can be struck, but not withdrawn or excluded.
 - An entry that another answers can't be voided until the answer is. Voiding can't be undone, but the entry can be made again.
-- Notes, witnesses' names and an exhibit's details are corrected in place, with no line in the minutes.
+- Notes, witnesses' names and an exhibit's details are corrected in place, with no line in the minutes. Giving a witness another's name makes them one for good, and asks first.
 - A side's loose ends are those on its own exhibits, joint ones, and any that it offered or objected to. Resting empties the witness stand.
 - Numbers are typed without commas. "1,200" is refused where it could be one page or two, and so is a pasted line whose count could be a year or the end of such a number, until its description is in quotes.
 - A mark is P, D or J and up to eight digits, letters or dots. Redacted copies add -R1, -R2 and so on. An exhibit has up to 9,999 pages, and can be removed only until it's in the minutes.

@@ -32,10 +32,10 @@ pub fn witnesses(trial: Trial) -> List<Text> {
 }
 
 // A witness who's recalled keeps one heading, however the name is typed the second time.
-pub fn known_spelling(trial: Trial, typed: Str) -> Text {
+pub fn known_spelling(known: [Text], typed: Str) -> Text {
   tidied = unicode.trim(typed).words().list().join(" ")
   wanted = unicode.name_key(tidied)
-  witnesses(trial).first_where(name => unicode.name_key(name) == wanted) else tidied
+  known.first_where(name => unicode.name_key(name) == wanted) else tidied
 }
 
 pub fn called_by(trial: Trial, name: Str) -> List<Side> {

@@ -1,6 +1,7 @@
 import icons { Icon }
 import text_search
 import widgets/combobox
+import widgets/dialog
 import ../court
 import ../desk
 import ../rules/entry { Side }
@@ -27,7 +28,7 @@ pub view WitnessStand() {
 pub view WitnessForm() {
   var typed = ""
   var by: Side = if court.record.has_rested(:plaintiff) { :defense } else { :plaintiff }
-  live name = known_spelling(court.record, @typed)
+  live name = known_spelling(witnesses(court.record), @typed)
   live is_on_stand = court.record.witness() == @name
   live earlier = witnesses(court.record).filter(known => text_search.contains(known, @typed))
 
@@ -64,16 +65,30 @@ pub view WitnessForm() {
 pub view SpellingForm() {
   var wrong = witnesses(court.record).last() else ""
   var right = ""
+  live others = witnesses(court.record).filter(name => name != @wrong)
+  live corrected = known_spelling(@others, @right)
 
-  fn save() {
-    court.respell_witness(@wrong, @right.words().list().join(" "))
+  action save() {
+    skip if running
+
+    (from, to) = (copy @wrong, copy @corrected)
+    is_sure = not @others.has(to)
+      or await dialog.confirm(
+        "Are {from} and {to} the same witness?",
+        detail: "Their calls and entries will all be under {to}. That can't be undone.",
+        accept: "Make them one",
+        decline: "Keep them apart",
+        is_destructive: true,
+      )
+    if not is_sure { return }
+    court.respell_witness(from, to)
     desk.dismiss()
   }
 
   <FormDialog
     title="Correct a witness's name"
     accept="Correct it everywhere"
-    is_ready={not @right.is_blank()}
+    is_ready={not @corrected.is_empty()}
     on.accept={save()}
   >
     <label>
