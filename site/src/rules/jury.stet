@@ -10,6 +10,7 @@ pub data JuryLine { id: Int, mark: Mark, version: Int, title: Text, pages: Pages
 
 spec fn is_line_for(line: JuryLine, exhibit: Exhibit) -> Bool {
   line.mark == exhibit.mark
+    and line.title == exhibit.title
     and law.is_last_ordered(exhibit.history, line.version)
     and every page: Int {
       line.pages.has(page)
@@ -22,6 +23,9 @@ pub fn jury_list(trial: Trial) -> List<JuryLine> {
   claim every line in result {
     any exhibit in trial.exhibits { is_line_for(line, exhibit) }
   }
+
+  // An exhibit that's wholly kept out isn't so much as named.
+  claim every line in result { not line.pages.is_empty() }
 
   // No exhibit that has such a page is left out.
   claim every exhibit in trial.exhibits {

@@ -27,16 +27,16 @@ pub fn Caption.name_of(self, side: Side) -> Str {
   }
 }
 
-pub table Refusal | reason: Str {
-  mark_taken      | "Another exhibit has that number."
-  no_such_exhibit | "That exhibit is no longer on the list."
-  pages_in_use    | "The record already refers to a later page than that."
-  exhibit_in_use  | "An exhibit that's in the minutes can't be removed."
-  out_of_order    | "That no longer fits the record, so it wasn't entered."
-  overtaken       | "Nothing was admitted: another tab has just recorded a ruling against it."
+pub table Refusal   | reason: Str {
+  mark_taken        | "Another exhibit has that number."
+  no_such_exhibit   | "That exhibit is no longer on the list."
+  pages_in_use      | "The record already refers to a later page than that."
+  exhibit_in_use    | "An exhibit that's in the minutes can't be removed."
+  out_of_order      | "That no longer fits the record, so it wasn't entered."
+  overtaken         | "Nothing was admitted: another tab has just recorded a ruling against it."
   changed_meanwhile | "Nothing was replaced: another tab has just changed the record."
-  no_such_entry   | "That entry isn't in the record."
-  entry_answered  | "A later entry answers this one. Void that first."
+  no_such_entry     | "That entry isn't in the record."
+  entry_answered    | "A later entry answers this one. Void that first."
 }
 
 // Each method is proved to keep these claims, and a backup or a saved record that breaks one can't
@@ -169,6 +169,19 @@ pub fn Trial.record(edit self, id: Int, act: Act, pages: Pages, at: Moment, note
         and act is :admitted(_)
         and not pages.is_empty()
         and pages.fits(each.page_count) {
+      succeeds
+    }
+  }
+
+  // And can strike any that are in evidence.
+  claim every each in old @exhibits {
+    if each.id == id
+        and act is :struck
+        and not pages.is_empty()
+        and pages.fits(each.page_count)
+        and (every page in 1..=each.page_count {
+          if pages.has(page) { law.is_admitted_and_not_struck(each.history, page) }
+        }) {
       succeeds
     }
   }

@@ -45,7 +45,9 @@ pub view PageGrid(exhibit: Exhibit) {
     if desk.chosen is none {
       <small class="danger" role="alert">
         "Use pages from 1 to {exhibit.page_count}, with commas between them."
-        if exhibit.page_count >= 1000 { " Put a space after each comma, and no comma inside a number." }
+        if exhibit.page_count >= 1000 {
+          " Put a space after each comma, and no comma inside a number."
+        }
       </small>
     }
   </div>
