@@ -12,12 +12,18 @@ The brief leaves these open. Each has the answer that the page gives today.
 2. **Does a condition lapse if its pages are admitted again without it?** No. It holds them, even through a strike and a readmission, until the judge finds it satisfied or lifts it. A finding covers just the pages that it names.
 3. **May a side rest with loose ends?** Yes, after a warning. The clerk records the trial, and doesn't run it.
 4. **Which pages does "sustained in part" rule against?** The entry doesn't say, so admitting any page of that objection asks first.
+5. **Can an objection be answered for only some of its pages?** No. The answer covers them all, whichever pages are chosen. It moves no page on or off the jury list.
+6. **Should changing an exhibit's mark or description be minuted?** It isn't, even after a ruling. Earlier minutes then show the new mark, and the rulings go with it.
+7. **Should the printed jury list say that loose ends remain?** It doesn't, and nor does its CSV, since the jury may see them. Only the screen warns.
+8. **Should restoring an original ask first?** It doesn't. The replaced copy comes back only if that entry is voided, or it's tendered again under a new number.
+9. **Is work in the sample worth keeping?** No, unless its caption has been edited. Otherwise it's replaced without a question, along with any exhibits that were added.
+10. **Should a backup be sealed?** It isn't. Damage that keeps the rules below goes unnoticed, and can change the jury list: one wrong letter can revive a void admission.
 
 ## Using it
 
 The first visit opens a made-up trial to practice on. **Start your own case**, and paste counsel's exhibit list or add exhibits one by one.
 
-- **Courtroom.** Call a witness, open an exhibit, and tap what happens. To limit an entry to some pages, tap or type them first. Each button says which pages it would cover. Press `?` for the keys.
+- **Courtroom.** Call a witness, open an exhibit, and tap what happens. To limit an entry to some pages, tap or type them first. Each button says which pages it would cover, or else its card does. An answer to an objection, or an order on a copy, isn't limited in that way. Press `?` for the keys.
 - **Loose ends** lists what's unsettled, with a button for each way to settle it. A side's own are shown when it goes to rest.
 - **By witness** and **Jury list** can be printed, or downloaded as CSV. Beside the jury list, and never printed, is what to keep out of the room.
 - **Minutes** has every entry. A mistake is voided, and stays there crossed out.
@@ -28,9 +34,9 @@ The browser holds one case, of up to about 5 MB. Use **Case → Download a backu
 
 These are proved for every record. [law.stet](site/src/rules/law.stet) states the rules, and claims hold the code to them.
 
-- **The jury list is exact.** A page is on it if and only if an entry admits it, no later entry strikes or excludes it, and the judge's last finding on that page, for each of its conditions, is "satisfied" or "lifted". Void entries don't count.
+- **The jury list is exact.** A page is on it if and only if an entry admits it, no later entry strikes or excludes it, and the judge's last finding on that page, for each of its conditions, is "satisfied" or "lifted". Void entries don't count. An exhibit with no such page isn't named.
 - **A replaced version is never beside its replacement.** Each exhibit is listed at most once, in the version that the judge last ordered. That's the original, or a copy that was tendered and not refused. An exhibit's copies to keep out are exactly the others.
-- **Nothing is admitted by silence.** Every page on the list has an entry that admits that very page. Recording an entry adds that one and no other. Calling a witness or resting changes no exhibit.
+- **Nothing is admitted by silence.** Every page on the list has an entry that admits that very page, and one that clears it of each condition. Recording an entry adds that one and no other, and the record takes any admission, or any strike of pages in evidence. Calling a witness or resting changes no exhibit.
 - **An exhibit's loose ends are exact.** Each of these is listed with just its own pages, and nothing else is: an unanswered objection, a copy that awaits an order, an open condition, a sustained objection to pages still in evidence, an offer with no ruling, a reserved ruling, and pages that were only identified. Which sides an exhibit concerns is proved too. Gathering them into the warning before a side rests is only tested.
 - **A page that was kept out isn't admitted without a yes.** The pages to ask about are exactly those excluded, struck or under a sustained objection since they were last admitted. If such a page is out of evidence, no handler admits it outright, and "On condition" doesn't open its form, until the clerk confirms. That goes by the exhibit as the clerk saw it. Another tab's ruling in the meantime, the form itself, and asking about pages still in evidence are only tested.
 - **A correction touches only what it names.** Voiding marks the one line with that number, and is refused only if there's none or another entry answers it. Removing takes only that exhibit, and only if it has no entries. A note or a corrected name changes nothing else, so the jury gets the same pages. No change to a case erases or rewrites a ruling, or revives a void one.
@@ -43,17 +49,18 @@ The record also keeps the rules in [soundness.stet](site/src/rules/soundness.ste
 - An answer, a finding or an order on a copy follows the objection, condition or tender that it's about. An objection or a copy has one at most, and copies are numbered in turn.
 - A page is struck only after an admission, and isn't offered, withdrawn, reserved or excluded between the two.
 
-That catches damage, and isn't a seal: an edit that keeps those rules is opened. Nothing checks a file's times, the order of its calls and rests, or that an offer came before a reserved ruling or a withdrawal. None of those bears on the jury list.
+That catches some damage, and isn't a seal: a file that keeps those rules is opened. Nothing checks a file's times, the order of its calls and rests, or that an offer came before a reserved ruling or a withdrawal. None of those bears on the jury list.
 
 The rest is only tested:
 
+- which other entries the record takes, and that a card's buttons keep to the chosen pages
 - that a button records what it says, and that Undo and Void pass the right entry's number
 - writing the list, the loose ends and what to keep out on the screen, on paper and in CSV
 - reading typed pages and pasted lists, and refusing a backup whose runs of pages overlap
 - which pages a run such as 2–4 has, which the proofs share with the code
 - the index by witness, who's on the stand, the minutes, saving, that a backup reads back as written, and two tabs at once
 
-The jury list is also compared with a plain model over random hearings. A trial of 500 exhibits and 3,000 entries was tried by hand: an entry took up to about a fifth of a second, and every row printed. The checks add under a tenth of a second to opening that trial, and half a second at 24,000 entries.
+The jury list is also compared with a plain model over random hearings. A trial of 500 exhibits and 3,000 entries was tried by hand: an entry took up to about a fifth of a second, and every row printed. The checks add under a tenth of a second to opening that trial, and half a second at 24,000 entries. On one exhibit of 9,999 pages and 300 entries, an entry took up to about three seconds.
 
 ## Other rules that you'd notice
 
@@ -64,11 +71,12 @@ The jury list is also compared with a plain model over random hearings. A trial 
 - An admission is refused if, while its dialog is open, another tab records a ruling against a page that it hadn't asked about.
 - A case isn't replaced if another tab has changed the record since the clerk was asked.
 - A redacted copy warns, on its form and while it awaits an order, of any page that the copy in force blacks out and it doesn't.
+- If two tabs edit the same caption, exhibit or note, the later Save replaces every field of that form.
 - Pages in evidence can be struck, but not withdrawn or excluded.
 - An entry that another answers can't be voided until the answer is. Voiding can't be undone, but the entry can be made again.
 - Notes, witnesses' names and an exhibit's details are corrected in place, with no line in the minutes. Giving a witness another's name makes them one for good, and asks first.
 - A side's loose ends are those on its own exhibits, joint ones, and any that it offered or objected to. Resting empties the witness stand.
-- Numbers are typed without commas. "1,200" is refused where it could be one page or two, and so is a pasted line whose count could be a year or the end of such a number, until its description is in quotes.
+- Numbers are typed without commas. "1,200" is refused where it could be one page or two, and so is a pasted line whose count could be a year or the end of such a number, until its description is in quotes. Any other number after a line's last comma is taken as its count.
 - A mark is P, D or J and up to eight digits, letters or dots. Redacted copies add -R1, -R2 and so on. An exhibit has up to 9,999 pages, and can be removed only until it's in the minutes.
 
 ## The code
