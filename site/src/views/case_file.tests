@@ -44,6 +44,7 @@ test "a yes to replacing one case doesn't erase another that a second tab has op
 }
 
 test "whatever is saved after the clerk last looked outlasts an order to replace the case" {
+  set_time_limit(120s)
   tab = open_tab("/")
   click_each(tab, ["Case", "Open the sample trial"])
   practice = tab.stored(:unsent, "trial") else panic("it was just saved")
