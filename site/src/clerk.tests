@@ -18,6 +18,26 @@ pub fn rows(tab: BrowserTab, width: Int) -> List<Text> {
   tab.texts(css(".paper tbody tr[aria-rowindex] > *")).chunks(width).map(cells => cells.join(" | "))
 }
 
+// What the jury's sheet says of itself: its total, and its count of entries.
+pub fn sheet_totals(tab: BrowserTab) -> (Text, Text) {
+  go_to(tab, "Jury list")
+  as_of = tab.texts(css(".as-of"))[0].replace("As the record stands ", "")
+  (tab.texts(css(".total"))[0], as_of)
+}
+
+pub fn void_entry(tab: BrowserTab, number: Int) {
+  go_to(tab, "Minutes")
+  click_each(tab, ["Void entry {number}", "Void it"])
+}
+
+// Each change is a field's label and what to type in it.
+pub fn edit_exhibit(tab: BrowserTab, mark: Str, changes: [(Str, Str)]) {
+  go_to(tab, "Courtroom")
+  click_each(tab, ["Open {mark}", "More for this exhibit", "Edit…"])
+  for (label, text) in changes { tab.type(label, text) }
+  tab.click("Save")
+}
+
 pub fn call_witness(tab: BrowserTab, name: Str, side: Str) {
   click_each(tab, ["Call a witness", role(:radio, side)])
   tab.type("Name", name)

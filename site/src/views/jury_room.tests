@@ -1,5 +1,5 @@
 import test_tabs { css, open_tab }
-import ../clerk { click_each, go_to, rows }
+import ../clerk { click_each, edit_exhibit, go_to, rows, sheet_totals, void_entry }
 
 with test_tabs
 
@@ -56,4 +56,18 @@ test "the printed sheet says nothing of what was kept out" {
   tab.set_printing(true)
   expect secrets.filter(secret => tab.screen().contains(secret)) == []
   expect tab.is_visible("27 pages in 6 exhibits")
+}
+
+test "a sheet that a void has changed gives another count of entries" {
+  tab = open_tab("/")
+  expect sheet_totals(tab) == ("27 pages in 6 exhibits", "after 31 entries.")
+  void_entry(tab, 23)
+  expect sheet_totals(tab) == ("28 pages in 6 exhibits", "after 32 entries.")
+}
+
+test "a sheet that an edit has changed gives another count of entries" {
+  tab = open_tab("/")
+  edit_exhibit(tab, "P-2", [("Number", "20"), ("Description", "Codicil")])
+  expect sheet_totals(tab) == ("27 pages in 6 exhibits", "after 32 entries.")
+  expect rows(tab, 4)[3] == "P-20 | Codicil | pp. 1–2 | 2"
 }

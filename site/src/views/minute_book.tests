@@ -1,7 +1,26 @@
-import test_tabs { css, open_tab }
-import ../clerk { click_each, go_to, standings }
+import csv
+import test_tabs { BrowserTab, css, open_tab }
+import ../clerk { click_each, edit_exhibit, go_to, standings }
 
 with test_tabs
+
+// The latest lines on the screen, without their times or witnesses.
+fn latest(tab: BrowserTab, count: Size) -> List<Text> {
+  go_to(tab, "Minutes")
+  tab.texts(css("tbody tr span")).chunks(6).map(cells => without_time(cells))[..count]
+}
+
+// The lines of the CSV in the same form, each at its own number.
+fn downloaded(tab: BrowserTab) -> List<Text> {
+  go_to(tab, "Minutes")
+  tab.click("Download all")
+  file = tab.downloads().last() else panic("it was just downloaded")
+  csv.rows(file.text(), ',').map(cells => without_time(cells))
+}
+
+fn without_time(cells: [Text]) -> Text {
+  (cells[..1] + cells[2..5]).filter(cell => not cell.is_empty()).join(" | ")
+}
 
 test "the minutes run latest first, and keep an entry that's voided" {
   tab = open_tab("/")
@@ -62,4 +81,16 @@ test "an entry isn't voided without a yes" {
   tab = open_tab("/")
   click_each(tab, ["Open P-3", "Change entry 23", "Void as a mistake…", "Cancel"])
   expect standings(tab) == ["Admitted pp. 1–8", "Struck p. 9"]
+}
+
+test "earlier lines keep the mark that they were made under" {
+  tab = open_tab("/")
+  edit_exhibit(tab, "P-2", [("Number", "20"), ("Description", "Codicil")])
+  as_made: List<Text> = [
+    "19 | P-2 | pp. 1–2 | Identified",
+    "20 | P-2 | pp. 1–2 | Offered by Plaintiff",
+    "21 | P-2 | pp. 1–2 | Admitted",
+  ]
+  expect downloaded(tab)[19..22] == as_made
+  expect latest(tab, 14)[11..].reversed() == as_made
 }
