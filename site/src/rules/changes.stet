@@ -30,6 +30,22 @@ pub spec fn has_same_outline(before: Trial, after: Trial) -> Bool {
     }
 }
 
+// Either the count of entries has risen, or all that a jury list is drawn from is as it was.
+pub spec fn is_counted(count: Int, before: [Exhibit], new_count: Int, after: [Exhibit]) -> Bool {
+  new_count > count
+    or (new_count == count and are_all_among(before, after) and are_all_among(after, before))
+}
+
+// Each of these that's in the minutes is one of those, with the same details and rulings.
+spec fn are_all_among(these: [Exhibit], those: [Exhibit]) -> Bool {
+  every this in these {
+    this.history.is_empty() or any that in those {
+      that == Exhibit { ..this, history: that.history }
+        and have_same_rulings(this.history, that.history)
+    }
+  }
+}
+
 pub spec fn is_listed_as(exhibit: Exhibit, listing: Listing) -> Bool {
   listing == Listing { mark: exhibit.mark, title: exhibit.title, page_count: exhibit.page_count }
 }

@@ -1,8 +1,10 @@
+import random
 import time
 import ./entry { Act, Entry }
 import ./exhibit { Exhibit, Listing, Mark, Number, Party }
 import ./pages { PageCount, Pages }
-import ./trial { Caption, Trial }
+import ./proceedings { Step }
+import ./trial { Caption, Refusal, Trial }
 
 pub fn noon() -> Moment {
   time.parse("2027-01-08T12:00:00Z") else panic("that's a time")
@@ -36,3 +38,31 @@ pub fn small_trial() -> Trial {
   _ = trial.add(listing(:defense, "1"))
   trial
 }
+
+// Tries one of the things that a clerk can do to a case. With so few choices, they often collide.
+pub fn try_any_change(edit trial: Trial, edit rng: random.Rng) {
+  (id, number) = (rng.below(3) + 1, rng.below(trial.last_number + 1) + 1)
+  listed = Listing {
+    mark: mark(:plaintiff, "{rng.below(4) + 1}"),
+    title: ["Letter 1", "Ruth's \"café\" note"][rng.below(2)],
+    page_count: 5 + rng.below(2),
+  }
+
+  acts: List<Act> = [:admitted(none), :struck, :tendered(1), :substituted(1), :copy_refused(1)]
+  at = noon() + 1m * trial.last_number
+  {
+    match rng.below(12) {
+      0 => _ = trial.add(listed)
+      1 => trial.remove(id)
+      2 => trial.proceed(steps_to_try[rng.below(steps_to_try.size)], at)
+      3 => trial.annotate(number, trial.witness(), "")
+      4 | 5 => trial.amend(id, listed)
+      6 | 7 => trial.void(number)
+      else => trial.record(id, acts[rng.below(acts.size)], pp("{rng.below(6) + 1}"), at)
+    }
+  } catch Refusal(_) {}
+}
+
+const steps_to_try: List<Step> = [
+  :called("Ada", :plaintiff), :stepped_down("Ada"), :rested(:defense),
+]

@@ -1,4 +1,5 @@
 // The list for the jury room.
+import ./changes { have_same_rulings, is_counted, sends_same_pages }
 import ./entry { Entry, original }
 import ./exhibit { Exhibit, Mark }
 import ./law
@@ -102,6 +103,49 @@ pub proof fn jury_gets_a_real_copy(trial: Trial, index: Size, line: JuryLine) {
   spec history = trial.exhibits[index].history
   claim any entry in history { not entry.is_void and entry.act == :tendered(line.version) }
   claim every entry in history { entry.is_void or entry.act != :copy_refused(line.version) }
+}
+
+// Trial claims this of each change to it.
+spec fn leads_to(before: Trial, after: Trial) -> Bool {
+  is_counted(before.last_number, before.exhibits, after.last_number, after.exhibits)
+}
+
+// Counsel can tell which sheet they signed. Either of the two trials may be the earlier.
+pub proof fn one_count_has_one_list(one: Trial, other: Trial, line: JuryLine, page: Int) {
+  require leads_to(one, other) or leads_to(other, one), one.last_number == other.last_number
+  require jury_list(one).has(line), line.pages.has(page)
+
+  claim any twin in jury_list(other) { reads_the_same(line, twin) }
+
+  prove every was in one.exhibits {
+    every now in other.exhibits {
+      if have_same_rulings(was.history, now.history) { sends_same_pages(was.history, now.history) }
+    }
+  }
+
+  prove any was in one.exhibits { is_line_for(line, was) and not was.history.is_empty() }
+  prove any was in one.exhibits {
+    is_line_for(line, was) and any now in other.exhibits {
+      now == Exhibit { ..was, history: now.history } and sends_same_pages(was.history, now.history)
+    }
+  }
+
+  prove any now in other.exhibits { is_line_for(line, now) }
+  prove any twin in jury_list(other) { twin.mark == line.mark }
+}
+
+spec fn reads_the_same(line: JuryLine, twin: JuryLine) -> Bool {
+  twin.mark == line.mark
+    and twin.version == line.version
+    and twin.title == line.title
+    and every page: Int { twin.pages.has(page) == line.pages.has(page) }
+}
+
+// That holds across any number of changes.
+pub proof fn changes_add_up(first: Trial, next: Trial, last: Trial) {
+  require leads_to(first, next), leads_to(next, last)
+
+  claim leads_to(first, last)
 }
 
 spec fn exists(history: [Entry], version: Int) -> Bool {

@@ -1,6 +1,6 @@
 // The record of one trial. Other files can read it, and can change it only by the methods here.
 import json { Json }
-import ./changes { carries_on, has_same_outline, sends_the_same }
+import ./changes { carries_on, has_same_outline, is_counted, sends_the_same }
 import ./entry { Act, Entry, Side }
 import ./exhibit { Exhibit, Listing }
 import ./law
@@ -74,6 +74,10 @@ pub type Trial {
     every before in old @exhibits {
       before.history.is_empty() or any after in @exhibits { carries_on(before, after) }
     }
+  }
+  // The count of entries never falls, and the jury list can't change unless it rises.
+  claim every method {
+    is_counted(old @last_number, old @exhibits, @last_number, @exhibits)
   }
 
 pub Trial is Json
