@@ -136,16 +136,19 @@ pub action ask_to_void(number: Int) {
     accept: "Void it",
     is_destructive: true,
   )
-  if is_sure { _ = attempt(it => it.void(number)) }
+  if is_sure { void(number) }
 }
 
 // Reads a line back to the clerk. Only the latest has Undo, so that it's clear what would go.
 action announce(number: Int) {
   restart if running
 
-  if await toasts.show_with_button(summary_of(number), "Undo") {
-    _ = attempt(it => it.void(number))
-  }
+  if await toasts.show_with_button(summary_of(number), "Undo") { void(number) }
+}
+
+fn void(number: Int) {
+  now = Clock.now()
+  _ = attempt(it => it.void(number, now))
 }
 
 // An offer to void an entry knows it by number, which may mean another once the record has changed.

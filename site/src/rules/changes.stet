@@ -46,6 +46,14 @@ spec fn are_all_among(these: [Exhibit], those: [Exhibit]) -> Bool {
   }
 }
 
+// An entry or a proceeding has this number, and isn't void.
+pub spec fn stands(trial: Trial, number: Int) -> Bool {
+  (any each in trial.proceedings { each.number == number and not each.is_void })
+    or any each in trial.exhibits {
+      any made in each.history { made.number == number and not made.is_void }
+    }
+}
+
 pub spec fn is_listed_as(exhibit: Exhibit, listing: Listing) -> Bool {
   listing == Listing { mark: exhibit.mark, title: exhibit.title, page_count: exhibit.page_count }
 }

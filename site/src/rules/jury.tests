@@ -123,9 +123,10 @@ test "the list agrees with a box, through any hearing and any of the clerk's cor
     act = any_act(edit rng, heard.size)
     pages = any_pages(edit rng, act, heard)
     trial.record(1, act, pages, noon()) catch :out_of_order { continue }
-    if rng.below(8) == 0 { trial.void(trial.last_number) } else { box.hear(act, pages, heard.size) }
+    made = trial.last_number
+    if rng.below(8) == 0 { trial.void(made, noon()) } else { box.hear(act, pages, heard.size) }
     heard.push(pages)
-    trial.annotate(trial.last_number, "Adda", "A note")
+    trial.annotate(made, "Adda", "A note")
     trial.respell_witness("Adda", "Ada")
     expect read_out(trial) == box.read_out()
   }
@@ -146,10 +147,15 @@ test "with entries voided in any order, Undo restores the list and the backup op
 
     match rng.below(6) {
       0 => {
-        trial.void(trial.last_number)
+        trial.void(trial.last_number, noon())
         expect jury_list(trial) == before
       }
-      1 | 2 => trial.void(rng.below(trial.last_number) + 1) catch :entry_answered { continue }
+      1 | 2 => {
+        entries = trial.exhibits.flat_map(it => it.history)
+        trial.void(entries[rng.below(entries.size)].number, noon()) catch :entry_answered {
+          continue
+        }
+      }
       else => {}
     }
   }

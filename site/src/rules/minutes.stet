@@ -10,6 +10,7 @@ pub data Line {
   said: Text,
   witness: Text = "",
   is_void: Bool,
+  can_be_voided: Bool,
 }
 
 pub fn Line.summary(self) -> Text {
@@ -22,7 +23,18 @@ pub fn minutes_of(trial: Trial) -> List<Line> {
     at: each.at,
     said: wording.of_step(each.step, trial.caption),
     is_void: each.is_void,
+    can_be_voided: not each.is_void,
   })
+
+  for each in trial.corrections {
+    lines.push(Line {
+      number: each.number,
+      at: each.at,
+      said: wording.of_change(each.change),
+      is_void: false,
+      can_be_voided: false,
+    })
+  }
 
   for exhibit in trial.exhibits {
     for entry in exhibit.history {
@@ -35,6 +47,7 @@ pub fn minutes_of(trial: Trial) -> List<Line> {
         said: if entry.note.is_empty() { said } else { "{said} ({entry.note})" },
         witness: entry.witness else "",
         is_void: entry.is_void,
+        can_be_voided: not entry.is_void,
       })
     }
   }

@@ -1,4 +1,5 @@
 // What's true of every record that the page writes. These run only as a record is read.
+import ./corrections { Correction }
 import ./entry { Entry, original }
 import ./exhibit { Exhibit }
 import ./law { admits, answers, rules_on_copy }
@@ -35,6 +36,23 @@ pub spec fn is_no_number_shared(exhibits: [Exhibit], steps: [Proceeding]) -> Boo
         }
       }
   }
+}
+
+// The three rules above hold of corrections too.
+pub spec fn are_corrections_numbered(
+  corrections: [Correction],
+  exhibits: [Exhibit],
+  steps: [Proceeding],
+  last_number: Int,
+) -> Bool {
+  (every each in corrections { 1 <= each.number <= last_number })
+    and (every later in 0..corrections.size {
+      every earlier in 0..later { corrections[earlier].number < corrections[later].number }
+    })
+    and (every step in steps { corrections.all(each => each.number != step.number) })
+    and every exhibit in exhibits {
+      every entry in exhibit.history { corrections.all(each => each.number != entry.number) }
+    }
 }
 
 // A void entry may name pages that the exhibit has since lost.

@@ -1,14 +1,22 @@
 import json
+import ./corrections { Correction }
 import ./entry { Act, Entry }
 import ./helpers { exhibit_with, mark, noon }
 import ./trial { Trial }
 
 // Whether a file that has these parts is opened as a trial.
-fn opens(exhibits: List<Exhibit>, steps: List<Proceeding>, last_number: Int) -> Bool {
+fn opens(
+  exhibits: List<Exhibit>,
+  steps: List<Proceeding>,
+  last_number: Int,
+  corrections: List<Correction> = [],
+) -> Bool {
   text = `{"caption":{"title":"Ames v. Bell"},"last_id":2,"exhibits":`
     + json.encode(exhibits)
     + `,"proceedings":`
     + json.encode(steps)
+    + `,"corrections":`
+    + json.encode(corrections)
     + `,"last_number":`
     + "{last_number}"
     + `}`
@@ -52,6 +60,25 @@ test opens_numbered {
   // Two lines have changed places.
   [4, 1], [2, 5], [3, 6], 6 => false
   [1, 4], [2, 5], [6, 3], 6 => false
+}
+
+// Line 1 is an entry, and line 2 is a call.
+fn opens_corrected(numbers: [Int], last_number: Int) -> Bool {
+  call = Proceeding { number: 2, at: noon(), step: :called("Ada", :defense) }
+  corrections = numbers.map(number => Correction { number, at: noon(), change: :voided(1) })
+  opens([shown_in(1, [1])], [call], last_number, corrections: corrections)
+}
+
+test opens_corrected {
+  [3, 4], 4 => true
+  [3], 4    => false
+  [3, 4], 2 => false
+  [0, 4], 4 => false
+  [3, 5], 4 => false
+  [1, 4], 4 => false
+  [2, 4], 4 => false
+  [3, 3], 4 => false
+  [4, 3], 4 => false
 }
 
 fn opens_with(steps: [(Act, Str)], void: [Int] = []) -> Bool {

@@ -1,6 +1,7 @@
 // The record of one trial. Other files can read it, and can change it only by the methods here.
 import json { Json }
 import ./changes { carries_on, has_same_outline, is_counted, sends_the_same }
+import ./corrections { Correction }
 import ./entry { Act, Entry, Side }
 import ./exhibit { Exhibit, Listing }
 import ./law
@@ -45,7 +46,8 @@ pub type Trial {
   pub caption: Caption,
   pub readonly exhibits: List<Exhibit> = [],
   pub readonly proceedings: List<Proceeding> = [],
-  // Entries and proceedings share one run of numbers, which gives the minutes their order.
+  pub readonly corrections: List<Correction> = [],
+  // Entries, proceedings and corrections share one run of numbers, which orders the minutes.
   pub readonly last_number: Int = 0,
   last_id: Int = 0,
 }
@@ -58,12 +60,15 @@ pub type Trial {
   }
   claim every exhibit in @exhibits { exhibit.id <= @last_id }
   // The minutes are numbered from 1 to `last_number`, with no gap and no repeat.
-  claim @last_number == @proceedings.size + @exhibits.sum(each => each.history.size)
+  claim @last_number
+    == @proceedings.size + @corrections.size + @exhibits.sum(each => each.history.size)
   claim soundness.are_numbers_within(@exhibits, @proceedings, @last_number)
   // allow(slow-guard): with the next, this adds half a second to reading 24,000 entries.
   claim soundness.are_numbers_rising(@exhibits, @proceedings)
   // allow(slow-guard): as above.
   claim soundness.is_no_number_shared(@exhibits, @proceedings)
+  // allow(slow-guard): a trial has few corrections.
+  claim soundness.are_corrections_numbered(@corrections, @exhibits, @proceedings, @last_number)
   // allow(slow-guard): these look at one exhibit's entries at a time, and it has few.
   claim every exhibit in @exhibits { soundness.are_pages_within(exhibit) }
   claim every exhibit in @exhibits { soundness.are_answers_sound(exhibit.history) }
@@ -79,6 +84,8 @@ pub type Trial {
   claim every method {
     is_counted(old @last_number, old @exhibits, @last_number, @exhibits)
   }
+  // A correction is never lost or changed.
+  claim every method { @corrections.starts_with(old @corrections) }
 
 pub Trial is Json
 
@@ -236,9 +243,9 @@ pub fn Trial.proceed(edit self, step: Step, at: Moment) {
   @proceedings.push(Proceeding { number: @last_number, at, step })
 }
 
-// Marks a line of the minutes as the clerk's mistake.
-pub fn Trial.void(edit self, number: Int) {
-  // Any line can be voided, unless another answers it.
+// Marks a line of the minutes as the clerk's mistake, and adds a line that says so.
+pub fn Trial.void(edit self, number: Int, now: Moment) {
+  // Any line but a correction can be voided, unless another answers it.
   claim succeeds
     == ((any each in old @proceedings { each.number == number }) or any each in old @exhibits {
       any at in 0..each.history.size {
@@ -248,7 +255,15 @@ pub fn Trial.void(edit self, number: Int) {
 
   claim if fails { identical(self, old self) }
 
-  // That line becomes void, and nothing else changes.
+  // A line is voided just once, so a second try adds nothing.
+  claim if succeeds and changes.stands(old self, number) {
+    @corrections
+      == old @corrections + [Correction { number: @last_number, at: now, change: :voided(number) }]
+  } else {
+    self == old self
+  }
+
+  // That line becomes void, and no other entry or proceeding changes.
   claim has_same_outline(old self, self)
   claim if succeeds {
     every index in 0..@exhibits.size {
@@ -268,13 +283,17 @@ pub fn Trial.void(edit self, number: Int) {
   }
 
   if @proceedings.find_where(each => each.number == number) is some(position) {
+    if @proceedings[position].is_void { return }
     @proceedings[position].is_void = true
-    return
+  } else {
+    (owner, position) = @find_entry(number)
+    if @exhibits[owner].is_answered(position) { fail Refusal.entry_answered }
+    if @exhibits[owner].history[position].is_void { return }
+    @exhibits[owner].history[position].is_void = true
   }
 
-  (owner, position) = @find_entry(number)
-  if @exhibits[owner].is_answered(position) { fail Refusal.entry_answered }
-  @exhibits[owner].history[position].is_void = true
+  @last_number += 1
+  @corrections.push(Correction { number: @last_number, at: now, change: :voided(number) })
 }
 
 pub fn Trial.annotate(edit self, number: Int, witness: Text?, note: Str) {

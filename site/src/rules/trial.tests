@@ -43,7 +43,7 @@ test "a side rests once, until it reopens" {
   expect trial.proceed(:rested(:plaintiff), noon()) fails Refusal.out_of_order
   trial.proceed(:reopened(:plaintiff), noon())
   expect not trial.has_rested(:plaintiff)
-  trial.void(2)
+  trial.void(2, noon())
   expect trial.has_rested(:plaintiff)
 }
 
@@ -51,11 +51,22 @@ test "an answer has to be voided before what it answers" {
   var trial = small_trial()
   trial.record(1, :tendered(1), pp("2"), noon())
   trial.record(1, :substituted(1), pp("2"), noon())
-  expect trial.void(1) fails Refusal.entry_answered
-  trial.void(2)
-  trial.void(1)
+  expect trial.void(1, noon()) fails Refusal.entry_answered
+  trial.void(2, noon())
+  trial.void(1, noon())
   expect trial.exhibits[0].history.map(made => made.is_void) == [true, true]
-  expect trial.void(3) fails Refusal.no_such_entry
+  expect trial.void(5, noon()) fails Refusal.no_such_entry
+}
+
+test "a line is voided once, and the line that says so can't be voided" {
+  var trial = small_trial()
+  trial.proceed(:called("Ada", :plaintiff), noon())
+  trial.record(1, :admitted(none), pp("1"), noon())
+  number = each(1, 2)
+  for minute in 1..=2 { trial.void(number, noon() + 1m * minute) }
+  expect trial.void(3, noon()) fails Refusal.no_such_entry
+  expect minutes_of(trial)[2..].map(line => (line.number, line.at, line.said, line.can_be_voided))
+    == [(3, noon() + 1m, "Entry {number} voided", false)]
 }
 
 test "each correction touches only what it names" {
@@ -68,7 +79,7 @@ test "each correction touches only what it names" {
   for id in [3, 1] { trial.record(id, :struck, pp("2"), noon()) }
 
   trial.remove(2)
-  trial.void(6)
+  trial.void(6, noon())
   trial.annotate(3, none, "Stipulated")
   trial.respell_witness("Ada", "Adda")
   expect trial.exhibits.map(it => it.mark.text()) == ["P-1", "J-1", "J-2"]
@@ -80,5 +91,6 @@ test "each correction touches only what it names" {
     ("Bo called by Defense", "", false),
     ("J-1, p. 2. Struck", "Bo", true),
     ("P-1, p. 2. Struck", "Bo", false),
+    ("Entry 6 voided", "", false),
   ]
 }

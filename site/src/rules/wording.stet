@@ -1,4 +1,5 @@
 // The record in words.
+import ./corrections { Change }
 import ./entry { Act, Answer, Finding, original }
 import ./exhibit { Exhibit }
 import ./proceedings { Step }
@@ -31,6 +32,12 @@ pub fn of_step(step: Step, caption: Caption) -> Text {
     :stepped_down(witness) => "{witness} stepped down"
     :rested(side) => "{caption.name_of(side)} rested"
     :reopened(side) => "{caption.name_of(side)} reopened its case"
+  }
+}
+
+pub fn of_change(change: Change) -> Text {
+  match change {
+    :voided(line) => "Entry {line} voided"
   }
 }
 

@@ -14,6 +14,7 @@ data Row {
   said: Text,
   witness: Text,
   is_void: Bool,
+  can_be_voided: Bool,
 }
 
 Row is fields.Fields
@@ -27,6 +28,7 @@ fn row_for(line: Line) -> Row {
     said: if line.is_void { "Void: {line.said}" } else { line.said },
     witness: line.witness,
     is_void: line.is_void,
+    can_be_voided: line.can_be_voided,
   }
 }
 
@@ -67,7 +69,7 @@ pub view MinuteBook() {
       view cell(row, field) {
         if field != "actions" {
           <span class.void={row.is_void}>{@table.cell_text(row, field)}</span>
-        } else if not row.is_void {
+        } else if row.can_be_voided {
           <button
             class="ghost icon small"
             aria-label="Void entry {row.number}"

@@ -1,6 +1,6 @@
 import csv
 import test_tabs { BrowserTab, css, open_tab }
-import ../clerk { click_each, edit_exhibit, go_to, standings }
+import ../clerk { click_each, edit_exhibit, go_to, sheet_totals, standings, void_entry }
 
 with test_tabs
 
@@ -29,7 +29,8 @@ test "the minutes run latest first, and keep an entry that's voided" {
   tab.click("Void entry 29")
   expect tab.has_text(css("dialog"), "P-4, pp. 1–6. Admitted")
   tab.click("Void it")
-  expect tab.texts(css("tbody .wrap"))[..4] == [
+  expect tab.texts(css("tbody .wrap"))[..5] == [
+    "Entry 29 voided",
     "Dr. Imani Okafor stepped down",
     "Objection by Defense: Hearsay",
     "Excluded",
@@ -38,7 +39,7 @@ test "the minutes run latest first, and keep an entry that's voided" {
   expect tab.is_visible("21 pages")
   tab.click("Download all")
   lines = tab.downloads()[0].text().lines().map(line => Text(line))
-  expect lines.size == 33 and lines[29].ends_with(",P-4,pp. 1–6,Void: Admitted,Dr. Imani Okafor")
+  expect lines.size == 34 and lines[29].ends_with(",P-4,pp. 1–6,Void: Admitted,Dr. Imani Okafor")
 }
 
 test "a copy that's in force can't be voided from under its order" {
@@ -81,6 +82,32 @@ test "an entry isn't voided without a yes" {
   tab = open_tab("/")
   click_each(tab, ["Open P-3", "Change entry 23", "Void as a mistake…", "Cancel"])
   expect standings(tab) == ["Admitted pp. 1–8", "Struck p. 9"]
+}
+
+test "a void has a line of its own, and a refused one has none" {
+  tab = open_tab("/")
+  void_entry(tab, 23)
+  expect latest(tab, 1) == ["32 | Entry 23 voided"]
+  expect tab.is_visible("Void entry 31") and not tab.is_visible("Void entry 32")
+  expect tab.texts(css(".witness")) == ["Dr. Imani Okafor"]
+  void_entry(tab, 9)
+  expect tab.is_visible("A later entry answers this one. Void that first.")
+  expect downloaded(tab)[32..] == ["32 | Entry 23 voided"]
+  expect sheet_totals(tab) == ("28 pages in 6 exhibits", "after 32 entries.")
+}
+
+test "Undo has a line of its own" {
+  tab = open_tab("/")
+  click_each(tab, ["Open P-7", "Offered", "Admitted", "Undo"])
+  expect standings(tab) == ["Offered pp. 1–8"]
+  expect latest(tab, 2) == ["34 | Entry 33 voided", "33 | P-7 | pp. 1–8 | Void: Admitted"]
+  expect sheet_totals(tab) == ("27 pages in 6 exhibits", "after 34 entries.")
+}
+
+test "Undo adds no line for an entry that the clerk has voided meanwhile" {
+  tab = open_tab("/")
+  click_each(tab, ["Admitted", "Change entry 32", "Void as a mistake…", "Void it", "Undo"])
+  expect latest(tab, 1) == ["33 | Entry 32 voided"]
 }
 
 test "earlier lines keep the mark that they were made under" {
