@@ -13,7 +13,6 @@ The brief leaves these open. Each has the answer that the page gives today.
 3. **May a side rest with loose ends?** Yes, after a warning. The clerk records the trial, and doesn't run it.
 4. **Which pages does "sustained in part" rule against?** The entry doesn't say, so admitting any page of that objection asks first.
 5. **Can an objection be answered for only some of its pages?** No. The answer covers them all, whichever pages are chosen. It moves no page on or off the jury list.
-6. **Should changing an exhibit's mark or description be minuted?** It isn't, even after a ruling. Earlier minutes then show the new mark, and the rulings go with it.
 7. **Should the printed jury list say that loose ends remain?** It doesn't, and nor does its CSV, since the jury may see them. Only the screen warns.
 8. **Should restoring an original ask first?** It doesn't. The replaced copy comes back only if that entry is voided, or it's tendered again under a new number.
 9. **Is work in the sample worth keeping?** No, unless its caption has been edited. Otherwise it's replaced without a question, along with any exhibits that were added.
@@ -26,7 +25,7 @@ The first visit opens a made-up trial to practice on. **Start your own case**, a
 - **Courtroom.** Call a witness, open an exhibit, and tap what happens. To limit an entry to some pages, tap or type them first. Each button says which pages it would cover, or else its card does. An answer to an objection, or an order on a copy, isn't limited in that way. Press `?` for the keys.
 - **Loose ends** lists what's unsettled, with a button for each way to settle it. A side's own are shown when it goes to rest.
 - **By witness** and **Jury list** can be printed, or downloaded as CSV. Beside the jury list, and never printed, is what to keep out of the room.
-- **Minutes** has every entry. A mistake is voided, and stays there crossed out.
+- **Minutes** has every entry. A mistake is voided, and stays there crossed out. Each void has a line of its own, and so does each edit to an exhibit that's in the minutes.
 
 The browser holds one case, of up to about 5 MB. Use **Case → Download a backup** each day, since clearing the browser's data erases it. If the saved record ever can't be read, the page says so, and its text can still be downloaded from **Case**.
 
@@ -39,7 +38,9 @@ These are proved for every record. [law.stet](site/src/rules/law.stet) states th
 - **Nothing is admitted by silence.** Every page on the list has an entry that admits that very page, and one that clears it of each condition. Recording an entry adds that one and no other, and the record takes any admission, or any strike of pages in evidence. Calling a witness or resting changes no exhibit.
 - **An exhibit's loose ends are exact.** Each of these is listed with just its own pages, and nothing else is: an unanswered objection, a copy that awaits an order, an open condition, a sustained objection to pages still in evidence, an offer with no ruling, a reserved ruling, and pages that were only identified. Which sides an exhibit concerns is proved too. Gathering them into the warning before a side rests is only tested.
 - **A page that was kept out isn't admitted without a yes.** The pages to ask about are exactly those excluded, struck or under a sustained objection since they were last admitted. If such a page is out of evidence, no handler admits it outright, and "On condition" doesn't open its form, until the clerk confirms. That goes by the exhibit as the clerk saw it. Another tab's ruling in the meantime, the form itself, and asking about pages still in evidence are only tested.
-- **A correction touches only what it names.** Voiding marks the one line with that number, and is refused only if there's none or another entry answers it. Removing takes only that exhibit, and only if it has no entries. A note or a corrected name changes nothing else, so the jury gets the same pages. No change to a case erases or rewrites a ruling, or revives a void one.
+- **A correction touches only what it names.** Voiding marks the one entry with that number, and is refused only if there's none or another entry answers it. An edit changes only that exhibit's details, and puts no page on the jury list and takes none off. Removing takes only that exhibit, and only if it has no entries. A note or a corrected name changes nothing else, so the jury gets the same pages. No change to a case erases or rewrites a ruling, or revives a void one.
+- **One count of entries has one jury list.** No change to a case lowers the count, and while it stands still the list keeps its marks, versions, descriptions and pages. Opening an older backup goes back to that backup's count.
+- **Corrections are minuted.** Voiding an entry adds one line that names it. Changing the mark, description or page count of an exhibit that's in the minutes adds one, with the old and new details. A refused change, a Save that changes nothing, a second void of one entry and an edit to any other exhibit add none. Such a line is never voided, lost or changed, and no change to a case alters the mark that an entry was made under. Putting those into words is only tested.
 - **A tap keeps to its pages.** The pages worked out for the nine main buttons never go beyond those chosen. With none chosen, only pages on offer can be admitted.
 
 The record also keeps the rules in [soundness.stet](site/src/rules/soundness.stet). They're proved of every change, and **checked at run time** as a backup or the saved record is read. One that breaks them isn't opened.
@@ -74,7 +75,9 @@ The jury list is also compared with a plain model over random hearings. A trial 
 - If two tabs edit the same caption, exhibit or note, the later Save replaces every field of that form.
 - Pages in evidence can be struck, but not withdrawn or excluded.
 - An entry that another answers can't be voided until the answer is. Voiding can't be undone, but the entry can be made again.
-- Notes, witnesses' names and an exhibit's details are corrected in place, with no line in the minutes. Giving a witness another's name makes them one for good, and asks first.
+- A correction's line counts in "after N entries", but isn't a ruling, and changes neither who's on the stand nor who has rested. An exhibit is in the minutes once it has an entry, even a void one.
+- The minutes, their CSV and an exhibit's history keep the marks that each entry was made under. Everything else uses the present ones. Voids and edits from before corrections were minuted have no line.
+- Notes, witnesses' names and the caption are corrected in place, with no line in the minutes. Giving a witness another's name makes them one for good, and asks first.
 - A side's loose ends are those on its own exhibits, joint ones, and any that it offered or objected to. Resting empties the witness stand.
 - Numbers are typed without commas. "1,200" is refused where it could be one page or two, and so is a pasted line whose count could be a year or the end of such a number, until its description is in quotes. Any other number after a line's last comma is taken as its count.
 - A mark is P, D or J and up to eight digits, letters or dots. Redacted copies add -R1, -R2 and so on. An exhibit has up to 9,999 pages, and can be removed only until it's in the minutes.

@@ -49,3 +49,9 @@ pub fn start_case(tab: BrowserTab) {
   tab.type("Case name", "State v. Bell")
   tab.click("Start")
 }
+
+pub fn open_backup(tab: BrowserTab, text: Str) {
+  tab.add_file("backup.json", "application/json", text.bytes)
+  click_each(tab, ["Case", "Open a backup…"])
+  tab.drop_files(css(".drop-zone"), ["backup.json"])
+}

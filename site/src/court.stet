@@ -94,7 +94,10 @@ pub fn add(listings: [Listing]) {
   })
 }
 
-pub fn amend(id: Int, listing: Listing) { _ = attempt(it => it.amend(id, listing)) }
+pub fn amend(id: Int, listing: Listing) {
+  now = Clock.now()
+  _ = attempt(it => it.amend(id, listing, now))
+}
 
 pub fn remove(id: Int) { _ = attempt(it => it.remove(id)) }
 

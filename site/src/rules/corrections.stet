@@ -1,7 +1,19 @@
 // What the clerk has put right. Each correction is a line of the minutes, and can't be voided.
 import json { Json }
+import ./exhibit { Exhibit, Listing, Mark }
 
-pub type Change = voided(line: Int)
+pub type Change = voided(line: Int) | amended(id: Int, was: Listing, now: Listing)
 
 pub data Correction { number: Int, at: Moment, change: Change }
 pub Correction is Json
+
+// The mark that the exhibit had when the line with this number was written.
+pub fn mark_at(corrections: [Correction], exhibit: Exhibit, number: Int) -> Mark {
+  for each in corrections {
+    if each.number > number and each.change is :amended(id, was, _) and id == exhibit.id {
+      return was.mark
+    }
+  }
+
+  exhibit.mark
+}

@@ -56,7 +56,7 @@ pub fn try_any_change(edit trial: Trial, edit rng: random.Rng) {
       1 => trial.remove(id)
       2 => trial.proceed(steps_to_try[rng.below(steps_to_try.size)], at)
       3 => trial.annotate(number, trial.witness(), "")
-      4 | 5 => trial.amend(id, listed)
+      4 | 5 => trial.amend(id, listed, at)
       6 | 7 => trial.void(number, at)
       else => trial.record(id, acts[rng.below(acts.size)], pp("{rng.below(6) + 1}"), at)
     }

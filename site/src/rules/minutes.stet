@@ -1,4 +1,5 @@
 // The whole record as one run of lines, in the order that they were written.
+import ./corrections { mark_at }
 import ./trial { Trial }
 import ./wording
 
@@ -14,7 +15,7 @@ pub data Line {
 }
 
 pub fn Line.summary(self) -> Text {
-  if @mark.is_empty() { @said } else { "{@mark}, {@pages}. {@said}" }
+  if @pages.is_empty() { @said } else { "{@mark}, {@pages}. {@said}" }
 }
 
 pub fn minutes_of(trial: Trial) -> List<Line> {
@@ -30,6 +31,7 @@ pub fn minutes_of(trial: Trial) -> List<Line> {
     lines.push(Line {
       number: each.number,
       at: each.at,
+      mark: if each.change is :amended(_, _, now) { now.mark.text() } else { "" },
       said: wording.of_change(each.change),
       is_void: false,
       can_be_voided: false,
@@ -38,11 +40,12 @@ pub fn minutes_of(trial: Trial) -> List<Line> {
 
   for exhibit in trial.exhibits {
     for entry in exhibit.history {
-      said = wording.of_act(entry.act, exhibit, trial.caption)
+      mark = mark_at(trial.corrections, exhibit, entry.number)
+      said = wording.of_act(entry.act, exhibit, mark, trial.caption)
       lines.push(Line {
         number: entry.number,
         at: entry.at,
-        mark: exhibit.mark.text(),
+        mark: mark.text(),
         pages: entry.pages.cite(),
         said: if entry.note.is_empty() { said } else { "{said} ({entry.note})" },
         witness: entry.witness else "",

@@ -1,7 +1,7 @@
 // The record of one trial. Other files can read it, and can change it only by the methods here.
 import json { Json }
 import ./changes { carries_on, has_same_outline, is_counted, sends_the_same }
-import ./corrections { Correction }
+import ./corrections { Correction, mark_at }
 import ./entry { Act, Entry, Side }
 import ./exhibit { Exhibit, Listing }
 import ./law
@@ -86,6 +86,16 @@ pub type Trial {
   }
   // A correction is never lost or changed.
   claim every method { @corrections.starts_with(old @corrections) }
+  // An entry keeps the mark that it was made under.
+  claim every method {
+    every before in old @exhibits {
+      every after in @exhibits {
+        after.id != before.id or every made in before.history {
+          mark_at(@corrections, after, made.number) == mark_at(old @corrections, before, made.number)
+        }
+      }
+    }
+  }
 
 pub Trial is Json
 
@@ -138,7 +148,8 @@ pub fn Trial.add(edit self, listing: Listing) -> Int {
 }
 
 // Rulings name their pages, so a page that's added here isn't covered by any earlier one.
-pub fn Trial.amend(edit self, id: Int, listing: Listing) {
+pub fn Trial.amend(edit self, id: Int, listing: Listing, at: Moment) {
+  claim if fails { identical(self, old self) }
   claim @exhibits.map(each => each.history) == (old @exhibits).map(each => each.history)
   claim every index in 0..@exhibits.size {
     (before, after) = ((old @exhibits)[index], @exhibits[index])
@@ -149,14 +160,41 @@ pub fn Trial.amend(edit self, id: Int, listing: Listing) {
     }
   }
 
+  // A change to an exhibit that's in the minutes adds one line, and nothing else adds any.
+  claim @proceedings == old @proceedings
+  claim every before in old @exhibits {
+    if succeeds and before.id == id {
+      was = Listing { mark: before.mark, title: before.title, page_count: before.page_count }
+      line = Correction { number: @last_number, at, change: :amended(id, was, listing) }
+      if before.history.is_empty() or was == listing {
+        @corrections == old @corrections
+      } else {
+        @corrections == old @corrections + [line]
+      }
+    }
+  }
+
+  // The jury gets no page more or less for it, even if the page count has changed.
+  claim every index in 0..@exhibits.size {
+    every page: Int {
+      @exhibits[index].pages_that_are(:admitted).has(page)
+        == (old @exhibits)[index].pages_that_are(:admitted).has(page)
+    }
+  }
+
   position = @position_of(id)
   if @exhibits.any(each => each.id != id and each.mark == listing.mark) { fail Refusal.mark_taken }
   edit amended = @exhibits[position]
   if not amended.can_end_at(listing.page_count) { fail Refusal.pages_in_use }
 
+  was = Listing { mark: amended.mark, title: amended.title, page_count: amended.page_count }
   amended.mark = listing.mark
   amended.title = listing.title
   amended.page_count = listing.page_count
+  if was == listing or amended.history.is_empty() { return }
+
+  @last_number += 1
+  @corrections.push(Correction { number: @last_number, at, change: :amended(id, was, listing) })
 }
 
 pub fn Trial.remove(edit self, id: Int) {
@@ -213,13 +251,14 @@ pub fn Trial.record(edit self, id: Int, act: Act, pages: Pages, at: Moment, note
   }
 
   // The new entry has the latest number, by which Undo finds it, and names whoever is on the stand.
-  claim @proceedings == old @proceedings
+  claim @proceedings == old @proceedings and @corrections == old @corrections
   claim every index in 0..@exhibits.size {
     after = @exhibits[index]
     if succeeds and after.id == id {
       after == Exhibit { ..(old @exhibits)[index], history: after.history }
         and after.history.last()
           == Entry { number: @last_number, at, witness: old @witness(), act, pages, note }
+        and mark_at(@corrections, after, @last_number) == after.mark
     }
   }
 
@@ -303,6 +342,7 @@ pub fn Trial.annotate(edit self, number: Int, witness: Text?, note: Str) {
 
   // That entry gets the witness and the note, and nothing else changes.
   claim has_same_outline(old self, self) and @proceedings == old @proceedings
+  claim @corrections == old @corrections
   claim every index in 0..@exhibits.size {
     every at in 0..@exhibits[index].history.size {
       was = (old @exhibits)[index].history[at]
@@ -321,7 +361,7 @@ pub fn Trial.annotate(edit self, number: Int, witness: Text?, note: Str) {
 
 pub fn Trial.respell_witness(edit self, wrong: Str, right: Str) {
   // The name is corrected wherever it stands, and nothing else changes.
-  claim has_same_outline(old self, self)
+  claim has_same_outline(old self, self) and @corrections == old @corrections
   claim every index in 0..@exhibits.size {
     every at in 0..@exhibits[index].history.size {
       @exhibits[index].history[at]

@@ -4,7 +4,7 @@ import ./minutes { minutes_of }
 test "two exhibits can't share a mark, even in a file that was edited by hand" {
   var trial = small_trial()
   expect trial.add(listing(:plaintiff, "1")) fails Refusal.mark_taken
-  expect trial.amend(2, listing(:plaintiff, "1")) fails Refusal.mark_taken
+  expect trial.amend(2, listing(:plaintiff, "1"), noon()) fails Refusal.mark_taken
   saved = json.encode(trial)
   expect json.try_decode<Trial>(saved) == trial
   expect json.try_decode<Trial>(saved.replace("defense", "plaintiff")) is none
@@ -13,8 +13,8 @@ test "two exhibits can't share a mark, even in a file that was edited by hand" {
 test "pages that are added to an admitted exhibit aren't admitted" {
   var trial = small_trial()
   trial.record(1, :admitted(none), pp("1-6"), noon())
-  expect trial.amend(1, listing(:plaintiff, "1", page_count: 5)) fails Refusal.pages_in_use
-  trial.amend(1, listing(:plaintiff, "1", page_count: 8))
+  expect trial.amend(1, listing(:plaintiff, "1", page_count: 5), noon()) fails Refusal.pages_in_use
+  trial.amend(1, listing(:plaintiff, "1", page_count: 8), noon())
   expect trial.exhibits[0].pages_that_are(:unused) == pp("7-8")
 }
 

@@ -1,12 +1,12 @@
 // The record in words.
 import ./corrections { Change }
 import ./entry { Act, Answer, Finding, original }
-import ./exhibit { Exhibit }
+import ./exhibit { Exhibit, Listing, Mark }
 import ./proceedings { Step }
 import ./trial { Caption }
 
-pub fn of_act(act: Act, exhibit: Exhibit, caption: Caption) -> Text {
-  mark = exhibit.mark
+// `mark` is the one that the exhibit had at the time.
+pub fn of_act(act: Act, exhibit: Exhibit, mark: Mark, caption: Caption) -> Text {
   match act {
     :identified => "Identified"
     :offered(by) => "Offered by {caption.name_of(by)}"
@@ -38,7 +38,17 @@ pub fn of_step(step: Step, caption: Caption) -> Text {
 pub fn of_change(change: Change) -> Text {
   match change {
     :voided(line) => "Entry {line} voided"
+    :amended(_, was, now) => "Corrected {differences(was, now).join("; ")}"
   }
+}
+
+fn differences(was: Listing, now: Listing) -> List<Text> {
+  details: List<(Text, Text, Text)> = [
+    ("mark", was.mark.text(), now.mark.text()),
+    ("description", "“{was.title}”", "“{now.title}”"),
+    ("page count", "{was.page_count}", "{now.page_count}"),
+  ]
+  details.filter_map(((name, from, to)) => if from == to { none } else { "{name} from {from} to {to}" })
 }
 
 fn of_answer(answer: Answer) -> Text { "Objection {answer.name.replace("_", " ")}" }

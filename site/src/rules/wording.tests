@@ -7,7 +7,7 @@ test "an answer says what it answers, and a criminal trial has a prosecution" {
     (:substituted(0), "1"),
   ])
   caption = Caption { title: "State v. Bell", is_criminal: true }
-  expect exhibit.history.map(entry => of_act(entry.act, exhibit, caption)) == [
+  expect exhibit.history.map(entry => of_act(entry.act, exhibit, exhibit.mark, caption)) == [
     "Objection by Prosecution: Hearsay",
     "Admitted on condition: A custodian",
     "Objection overruled: Hearsay",

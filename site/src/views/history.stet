@@ -4,6 +4,7 @@ import locale
 import widgets/menus
 import ../court
 import ../desk
+import ../rules/corrections { mark_at }
 import ../rules/entry { Entry }
 import ../rules/exhibit { Exhibit }
 import ../rules/pages { Pages }
@@ -17,10 +18,11 @@ pub view History(exhibit: Exhibit, only: Pages?) {
     if exhibit.history.is_empty() { <p class="muted">"This exhibit hasn't come up yet."</p> }
     <ol>
       for entry in exhibit.history.reversed() key entry.number {
+        mark = mark_at(court.record.corrections, exhibit, entry.number)
         <li class.void={entry.is_void}>
           <div>
             <p class="said">
-              {wording.of_act(entry.act, exhibit, court.caption)} <span class="muted">
+              {wording.of_act(entry.act, exhibit, mark, court.caption)} <span class="muted">
                 " · {entry.pages.cite()}"
               </span>
             </p>

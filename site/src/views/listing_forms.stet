@@ -36,7 +36,8 @@ pub view ExhibitForm(existing: Exhibit?) {
   fn save() {
     listing = Listing {
       mark: @mark else return,
-      title: @title.trim(),
+      // A pasted description may have spaces at its ends, and trimming them would be minuted.
+      title: if @title == existing?.title { @title } else { @title.trim() },
       page_count: @page_count else return,
     }
 

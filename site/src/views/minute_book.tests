@@ -1,6 +1,8 @@
 import csv
 import test_tabs { BrowserTab, css, open_tab }
-import ../clerk { click_each, edit_exhibit, go_to, sheet_totals, standings, void_entry }
+import ../clerk {
+  click_each, edit_exhibit, go_to, history, open_backup, rows, sheet_totals, standings, void_entry,
+}
 
 with test_tabs
 
@@ -120,4 +122,57 @@ test "earlier lines keep the mark that they were made under" {
   ]
   expect downloaded(tab)[19..22] == as_made
   expect latest(tab, 14)[11..].reversed() == as_made
+}
+
+test "an edit has one line, which outlasts a reload and goes into a backup" {
+  set_time_limit(120s)
+  tab = open_tab("/")
+  edit_exhibit(tab, "P-2", [("Number", "20"), ("Description", "Codicil")])
+  edit_exhibit(tab, "P-20", [])
+  edit_exhibit(tab, "P-7", [("Description", "Emails")])
+  click_each(tab, ["Case", "Download a backup"])
+  other = open_tab("/", browser: "chambers")
+  open_backup(other, tab.downloads()[0].text())
+  tab.reload()
+
+  line = "32 | P-20 | Corrected mark from P-2 to P-20; description from “Disputed codicil, March 2025” to “Codicil”"
+  for reader in [tab, other] {
+    expect latest(reader, 1) == [line] and not reader.is_visible("Void entry 32")
+    lines = downloaded(reader)
+    expect lines[32..] == [line] and lines[21] == "21 | P-2 | pp. 1–2 | Admitted"
+    expect sheet_totals(reader) == ("27 pages in 6 exhibits", "after 32 entries.")
+    expect rows(reader, 4)[3] == "P-20 | Codicil | pp. 1–2 | 2"
+  }
+
+  expect downloaded(other) == downloaded(tab)
+}
+
+test "an exhibit's history keeps the marks of its copies, and the index has the present mark" {
+  tab = open_tab("/")
+  edit_exhibit(tab, "P-3", [("Number", "30")])
+  expect history(tab)[2..4]
+    == ["Replaced by P-3-R1 · pp. 1–9", "Redacted copy P-3-R1 tendered · pp. 4, 7"]
+  go_to(tab, "By witness")
+  expect tab.is_visible("pp. 1–8 of P-30-R1") and not tab.is_visible("P-3")
+}
+
+test "a Save that changes nothing adds no line, even if a pasted description has stray spaces" {
+  tab = open_tab("/")
+  click_each(tab, ["Add", "Paste a list…"])
+  tab.type("Exhibit list", `D-4, " Receipt ", 1`)
+  click_each(tab, ["Add 1 exhibit", "Identified"])
+  edit_exhibit(tab, "D-4", [])
+  expect latest(tab, 1) == ["32 | D-4 | p. 1 | Identified"]
+}
+
+test "if two tabs edit one exhibit, each line starts from what the record then had" {
+  (first, second) = (open_tab("/"), open_tab("/"))
+  click_each(first, ["Open P-2", "More for this exhibit", "Edit…"])
+  first.type("Page count", "3")
+  edit_exhibit(second, "P-2", [("Number", "20")])
+  first.click("Save")
+  expect latest(second, 2) == [
+    "33 | P-2 | Corrected mark from P-20 to P-2; page count from 2 to 3",
+    "32 | P-20 | Corrected mark from P-2 to P-20",
+  ]
 }
