@@ -1,5 +1,5 @@
 import test_tabs { css, open_tab }
-import ../clerk { click_each, go_to, standings, start_case }
+import ../clerk { click_each, go_to, open_backup, sheet_totals, standings, start_case, void_entry }
 
 with test_tabs
 
@@ -85,6 +85,25 @@ test "a backup carries the record to another device, and a damaged one changes n
   // It's a real case now, which isn't replaced without a yes.
   click_each(other, ["Case", "Open the sample trial"])
   expect other.is_visible("Replace the record of Marlowe v. Voss?")
+}
+
+test "a backup with a wrong page or a misspelt field is refused, and the case stays as it was" {
+  tab = open_tab("/")
+  (sound, damaged) = each(
+    (
+      `"struck","pages":{"runs":[{"first":9,"last":9}]}`,
+      `"struck","pages":{"runs":[{"first":8,"last":8}]}`,
+    ),
+    (`"is_void":true`, `"is_vold":true`),
+  )
+  void_entry(tab, 29)
+  click_each(tab, ["Case", "Download a backup"])
+  saved = tab.stored(:unsent, "trial")
+  open_backup(tab, tab.downloads()[0].text().replace(sound, damaged))
+  expect tab.is_visible("That isn't a backup from this page, or it's damaged. Nothing has changed.")
+  tab.click("Close")
+  expect tab.stored(:unsent, "trial") == saved
+  expect sheet_totals(tab) == ("21 pages in 5 exhibits", "after 32 entries.")
 }
 
 // Each is a piece of the sample's text, and something that the page couldn't have put in its place.
