@@ -1,5 +1,6 @@
 import json
 import random
+import ./backup
 import ./entry { Act }
 import ./helpers { exhibit_with, listing, noon, pp, small_trial }
 
@@ -60,7 +61,7 @@ test "every copy but the one in force is kept out, unless its tender was a mista
 const first_backup: [u8] = embed "first_backup.json"
 
 test "a backup from the first release still opens" {
-  opened = Trial.from_backup(first_backup.utf8_lossy()) else panic("it was refused")
+  opened = backup.open(first_backup.utf8_lossy()) else panic("it was refused")
   expect read_out(opened) == ["P-1-R2 pp. 1–2, 4"]
 }
 
@@ -160,5 +161,5 @@ test "with entries voided in any order, Undo restores the list and the backup op
     }
   }
 
-  expect Trial.from_backup(json.encode(trial)) == trial
+  expect backup.open(backup.write(trial)) == trial
 }

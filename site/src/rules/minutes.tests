@@ -34,7 +34,10 @@ test "an edit's line gives just what changed, and each entry has the mark of its
   trial.amend(1, Listing { ..listing(:joint, "4", page_count: 8), title: "Letter 3" }, noon())
   expect minutes_of(trial).map(line => (line.mark, line.said)) == [
     ("P-2", "Redacted copy P-2-R1 tendered"),
-    ("J-3", "Corrected mark from P-2 to J-3; description from “Letter 2” to “Letter 3”; page count from 6 to 7"),
+    (
+      "J-3",
+      "Corrected mark from P-2 to J-3; description from “Letter 2” to “Letter 3”; page count from 6 to 7",
+    ),
     ("J-3", "Replaced by J-3-R1"),
     ("J-3", "Corrected page count from 7 to 8"),
     ("P-2", "Identified"),

@@ -91,7 +91,8 @@ pub type Trial {
     every before in old @exhibits {
       every after in @exhibits {
         after.id != before.id or every made in before.history {
-          mark_at(@corrections, after, made.number) == mark_at(old @corrections, before, made.number)
+          mark_at(@corrections, after, made.number)
+            == mark_at(old @corrections, before, made.number)
         }
       }
     }
@@ -100,14 +101,6 @@ pub type Trial {
 pub Trial is Json
 
 pub fn Trial.new(caption: Caption) -> Trial { Trial { caption } }
-
-// Decoding tests the claims above. Runs of pages are tested here, since a claim on Pages stops Stet
-// 56 from proving that decoder.
-pub fn Trial.from_backup(text: Str) -> Trial? {
-  opened = try json.try_decode<Trial>(text)
-  is_tidy = opened.exhibits.all(each => each.history.all(made => made.pages.are_runs_apart()))
-  if is_tidy { opened } else { none }
-}
 
 pub fn Trial.exhibit(self, id: Int) -> Exhibit? { @exhibits.first_where(each => each.id == id) }
 

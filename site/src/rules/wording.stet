@@ -48,7 +48,11 @@ fn differences(was: Listing, now: Listing) -> List<Text> {
     ("description", "“{was.title}”", "“{now.title}”"),
     ("page count", "{was.page_count}", "{now.page_count}"),
   ]
-  details.filter_map(((name, from, to)) => if from == to { none } else { "{name} from {from} to {to}" })
+  details.filter_map(((name, from, to)) => if from == to {
+    none
+  } else {
+    "{name} from {from} to {to}"
+  })
 }
 
 fn of_answer(answer: Answer) -> Text { "Objection {answer.name.replace("_", " ")}" }

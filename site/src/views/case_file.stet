@@ -1,12 +1,12 @@
 // Starting a case, and carrying its record to and from a file.
 import browser
 import icons { Icon }
-import json
 import uploads
 import widgets/dialog
 import widgets/menus
 import ../court
 import ../desk
+import ../rules/backup
 import ../rules/trial { Caption, Trial }
 import ./form_dialog { FormDialog }
 
@@ -48,7 +48,7 @@ pub view Notices() {
 
 fn download_backup() {
   Files.download(
-    File([json.encode(court.record)], "exhibit-record-{court.record.last_number}.json")
+    File([backup.write(court.record)], "exhibit-record-{court.record.last_number}.json")
   )
 }
 
@@ -91,7 +91,7 @@ pub view BackupOpener() {
 
     @problem = ""
     text = await Files.read_text(file)
-    match Trial.from_backup(text else "") {
+    match backup.open(text else "") {
       some(opened) => court.switch_to(opened)
       none => @problem = "That isn't a backup from this page, or it's damaged. Nothing has changed."
     }

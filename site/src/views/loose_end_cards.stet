@@ -56,7 +56,8 @@ fn pages_named(act: Act, end: LooseEnd, exhibit: Exhibit, only: Pages?) -> Pages
 
 fn heading(end: LooseEnd, exhibit: Exhibit) -> Text {
   match end.matter {
-    :objection(_, by, grounds) => wording.of_act(:objected(by, grounds), exhibit, exhibit.mark, court.caption)
+    :objection(_, by, grounds) =>
+      wording.of_act(:objected(by, grounds), exhibit, exhibit.mark, court.caption)
     :condition(position, terms) => "{state_of_condition(position, end.pages, exhibit)}: {terms}"
     :pending_copy(version) => "Redacted copy {exhibit.mark.of_version(version)} awaits an order"
     :sustained_but_admitted => "Objection sustained, but still in evidence"
