@@ -16,7 +16,6 @@ The brief leaves these open. Each has the answer that the page gives today.
 7. **Should the printed jury list say that loose ends remain?** It doesn't, and nor does its CSV, since the jury may see them. Only the screen warns.
 8. **Should restoring an original ask first?** It doesn't. The replaced copy comes back only if that entry is voided, or it's tendered again under a new number.
 9. **Is work in the sample worth keeping?** No, unless its caption has been edited. Otherwise it's replaced without a question, along with any exhibits that were added.
-10. **Should a backup be sealed?** It isn't. Damage that keeps the rules below goes unnoticed, and can change the jury list: one wrong letter can revive a void admission.
 
 ## Using it
 
@@ -28,6 +27,13 @@ The first visit opens a made-up trial to practice on. **Start your own case**, a
 - **Minutes** has every entry. A mistake is voided, and stays there crossed out. Each void has a line of its own, and so does each edit to an exhibit that's in the minutes.
 
 The browser holds one case, of up to about 5 MB. Use **Case → Download a backup** each day, since clearing the browser's data erases it. If the saved record ever can't be read, the page says so, and its text can still be downloaded from **Case**.
+
+A backup has a checksum, and is refused as damaged if anything recorded in it has changed. The case in the browser then stays as it was. That has two limits:
+
+- **It catches accidents, and not forgers.** Anyone who edits a backup can work out its new checksum, which is a CRC-32.
+- **It doesn't cover the browser's own saved record.** Damage there goes unnoticed unless it breaks one of the record's rules below.
+
+A backup from before there were checksums opens after a yes to a question that says that it can't be checked. It keeps its jury list and its count of entries.
 
 ## The rules, and what's proved
 
@@ -41,6 +47,7 @@ These are proved for every record. [law.stet](site/src/rules/law.stet) states th
 - **A correction touches only what it names.** Voiding marks the one entry with that number, and is refused only if there's none or another entry answers it. An edit changes only that exhibit's details, and puts no page on the jury list and takes none off. Removing takes only that exhibit, and only if it has no entries. A note or a corrected name changes nothing else, so the jury gets the same pages. No change to a case erases or rewrites a ruling, or revives a void one.
 - **One count of entries has one jury list.** No change to a case lowers the count, and while it stands still the list keeps its marks, versions, descriptions and pages. Opening an older backup goes back to that backup's count.
 - **Corrections are minuted.** Voiding an entry adds one line that names it. Changing the mark, description or page count of an exhibit that's in the minutes adds one, with the old and new details. A refused change, a Save that changes nothing, a second void of one entry and an edit to any other exhibit add none. Such a line is never voided, lost or changed, and no change to a case alters the mark that an entry was made under. Putting those into words is only tested.
+- **An untouched backup opens,** as the very record that was written, so its minutes and jury list are the same. Refusing a changed one is only tested.
 - **A tap keeps to its pages.** The pages worked out for the nine main buttons never go beyond those chosen. With none chosen, only pages on offer can be admitted.
 
 The record also keeps the rules in [soundness.stet](site/src/rules/soundness.stet). They're proved of every change, and **checked at run time** as a backup or the saved record is read. One that breaks them isn't opened.
@@ -50,16 +57,16 @@ The record also keeps the rules in [soundness.stet](site/src/rules/soundness.ste
 - An answer, a finding or an order on a copy follows the objection, condition or tender that it's about. An objection or a copy has one at most, and copies are numbered in turn.
 - A page is struck only after an admission, and isn't offered, withdrawn, reserved or excluded between the two.
 
-That catches some damage, and isn't a seal: a file that keeps those rules is opened. Nothing checks a file's times, the order of its calls and rests, or that an offer came before a reserved ruling or a withdrawal. None of those bears on the jury list.
+For the saved record and an older backup, that's the only check, and damage that keeps those rules can change the jury list. The rules say nothing of times, the order of calls and rests, what a correction's line says, or that an offer came before a reserved ruling or a withdrawal.
 
 The rest is only tested:
 
 - which other entries the record takes, and that a card's buttons keep to the chosen pages
 - that a button records what it says, and that Undo and Void pass the right entry's number
 - writing the list, the loose ends and what to keep out on the screen, on paper and in CSV
-- reading typed pages and pasted lists, and refusing a backup whose runs of pages overlap
+- reading typed pages and pasted lists, and refusing an older backup whose runs of pages overlap
 - which pages a run such as 2–4 has, which the proofs share with the code
-- the index by witness, who's on the stand, the minutes, saving, that a backup reads back as written, and two tabs at once
+- the index by witness, who's on the stand, the minutes, saving, and two tabs at once
 
 The jury list is also compared with a plain model over random hearings. A trial of 500 exhibits and 3,000 entries was tried by hand: an entry took up to about a fifth of a second, and every row printed. The checks add under a tenth of a second to opening that trial, and half a second at 24,000 entries. On one exhibit of 9,999 pages and 300 entries, an entry took up to about three seconds.
 

@@ -1,5 +1,6 @@
 import random
-import ./helpers { small_trial, try_any_change }
+import ./exhibit { Listing }
+import ./helpers { listing, noon, pp, small_trial, try_any_change }
 
 fn any_trial(edit rng: random.Rng) -> Trial {
   var trial = small_trial()
@@ -28,9 +29,39 @@ test "an untouched backup opens, and a damaged one never opens as another record
   var rng = random.new(seed)
   trial = any_trial(edit rng)
   text = write(trial)
-  expect open(text) == trial
+  whole = Opened { record: trial, is_checked: true }
+  expect open(text) == whole
   for _ in 0..50 {
     opened = open(damaged(text, edit rng))
-    expect opened is none or opened == trial
+    expect opened is none or opened == whole
   }
+}
+
+// This has a line of each kind.
+fn corrected_trial() -> Trial {
+  var trial = small_trial()
+  trial.proceed(:called("Zoë", :plaintiff), noon())
+  trial.record(1, :admitted("A custodian"), pp("1-2, 4"), noon())
+  trial.void(2, noon())
+  trial.amend(1, Listing { ..listing(:joint, "2"), title: "“Café” \"note\"" }, noon())
+  trial
+}
+
+test "any one wrong bit is refused, even in the checksum or a field's name" {
+  bytes = write(corrected_trial()).into_bytes()
+  for at in 0..bytes.size {
+    var changed = copy bytes
+    changed[at] ^= 1
+    expect open(changed.utf8_lossy()) is none
+  }
+}
+
+// The first release that had checksums wrote this. It fails if the record is ever written
+// otherwise.
+const checked_backup: [u8] = embed "checked_backup.json"
+
+test "a backup from an earlier day opens, however it's spaced" {
+  text = checked_backup.utf8_lossy()
+  expect open(each(text, json.pretty(text).replace("\n", "\r\n")))
+    == Opened { record: corrected_trial(), is_checked: true }
 }

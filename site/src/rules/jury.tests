@@ -62,7 +62,7 @@ const first_backup: [u8] = embed "first_backup.json"
 
 test "a backup from the first release still opens" {
   opened = backup.open(first_backup.utf8_lossy()) else panic("it was refused")
-  expect read_out(opened) == ["P-1-R2 pp. 1–2, 4"]
+  expect read_out(opened.record) == ["P-1-R2 pp. 1–2, 4"]
 }
 
 // The model is a clerk with a box for the jury room, who moves pages in and out as the judge
@@ -161,5 +161,5 @@ test "with entries voided in any order, Undo restores the list and the backup op
     }
   }
 
-  expect backup.open(backup.write(trial)) == trial
+  expect backup.open(backup.write(trial))?.record == trial
 }

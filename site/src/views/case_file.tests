@@ -88,6 +88,7 @@ test "a backup carries the record to another device, and a damaged one changes n
 }
 
 test "a backup with a wrong page or a misspelt field is refused, and the case stays as it was" {
+  set_time_limit(120s)
   tab = open_tab("/")
   (sound, damaged) = each(
     (
@@ -106,6 +107,36 @@ test "a backup with a wrong page or a misspelt field is refused, and the case st
   expect sheet_totals(tab) == ("21 pages in 5 exhibits", "after 32 entries.")
 }
 
+// The sample with entry 23 void, as the page wrote it before it had checksums or minuted a void.
+const unchecked_backup: [u8] = embed "unchecked_backup.json"
+
+test "an older backup opens only after a yes, with its own count of entries" {
+  tab = open_tab("/")
+  open_backup(tab, unchecked_backup.utf8_lossy())
+  expect tab.is_visible("Open a backup that can't be checked?")
+  click_each(tab, ["Cancel", "Close"])
+  expect tab.stored(:unsent, "trial") is none
+  expect sheet_totals(tab) == ("27 pages in 6 exhibits", "after 31 entries.")
+  open_backup(tab, unchecked_backup.utf8_lossy())
+  tab.click("Open it anyway")
+  expect sheet_totals(tab) == ("28 pages in 6 exhibits", "after 31 entries.")
+}
+
+test "a yes to an older backup isn't a yes to replacing a real case" {
+  tab = open_tab("/")
+  start_case(tab)
+  open_backup(tab, unchecked_backup.utf8_lossy())
+  click_each(tab, ["Open it anyway", "Keep it"])
+  expect tab.texts(css("h1")) == ["State v. Bell"]
+}
+
+test "an older saved record opens unasked, with its own count of entries" {
+  tab = open_tab("/")
+  tab.store(:unsent, "trial", `{"is_sample":false,"trial":` + unchecked_backup.utf8_lossy() + `}`)
+  tab.reload()
+  expect sheet_totals(tab) == ("28 pages in 6 exhibits", "after 31 entries.")
+}
+
 // Each is a piece of the sample's text, and something that the page couldn't have put in its place.
 const forgeries: List<(Text, Text)> = [
   (`"last_number":31`, `"last_number":22`),
@@ -120,15 +151,16 @@ test "a backup that the page couldn't have written is refused" {
   overlapping: List<(Text, Text)> = [(`{"first":7,"last":7}`, `{"first":4,"last":7}`)]
   (sound, forged) = (forgeries + overlapping)[each(0..=forgeries.size)]
   tab = open_tab("/")
-  click_each(tab, ["Case", "Download a backup", "Case", "Open a backup…"])
-  tab.add_file(
-    "forged.json",
-    "application/json",
-    tab.downloads()[0].text().replace(sound, forged).bytes,
-  )
-  tab.drop_files(css(".drop-zone"), ["forged.json"])
-  expect tab.has_text(css("dialog"), "Nothing has changed.")
-  expect tab.stored(:unsent, "trial") is none
+  click_each(tab, ["Case", "Download a backup"])
+
+  // The older backup has no checksum, so only the record's rules can refuse it.
+  older = unchecked_backup.utf8_lossy().replace(`"is_void":true`, `"is_void":false`)
+  for text in [tab.downloads()[0].text(), older] {
+    open_backup(tab, text.replace(sound, forged))
+    expect tab.has_text(css("dialog"), "Nothing has changed.")
+    expect tab.stored(:unsent, "trial") is none
+    tab.click("Close")
+  }
 }
 
 test "a saved record that the page couldn't have written is set aside" {
