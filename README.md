@@ -14,7 +14,6 @@ The brief leaves these open. Each has the answer that the page gives today.
 4. **Which pages does "sustained in part" rule against?** The entry doesn't say, so admitting any page of that objection asks first.
 5. **Can an objection be answered for only some of its pages?** No. The answer covers them all, whichever pages are chosen. It moves no page on or off the jury list.
 7. **Should the printed jury list say that loose ends remain?** It doesn't, and nor does its CSV, since the jury may see them. Only the screen warns.
-8. **Should restoring an original ask first?** It doesn't. The replaced copy comes back only if that entry is voided, or it's tendered again under a new number.
 9. **Is work in the sample worth keeping?** No, unless its caption has been edited. Otherwise it's replaced without a question, along with any exhibits that were added.
 
 ## Using it
@@ -44,6 +43,7 @@ These are proved for every record. [law.stet](site/src/rules/law.stet) states th
 - **Nothing is admitted by silence.** Every page on the list has an entry that admits that very page, and one that clears it of each condition. Recording an entry adds that one and no other, and the record takes any admission, or any strike of pages in evidence. Calling a witness or resting changes no exhibit.
 - **An exhibit's loose ends are exact.** Each of these is listed with just its own pages, and nothing else is: an unanswered objection, a copy that awaits an order, an open condition, a sustained objection to pages still in evidence, an offer with no ruling, a reserved ruling, and pages that were only identified. Which sides an exhibit concerns is proved too. Gathering them into the warning before a side rests is only tested.
 - **A page that was kept out isn't admitted without a yes.** The pages to ask about are exactly those excluded, struck or under a sustained objection since they were last admitted. If such a page is out of evidence, no handler admits it outright, and "On condition" doesn't open its form, until the clerk confirms. That goes by the exhibit as the clerk saw it. Another tab's ruling in the meantime, the form itself, and asking about pages still in evidence are only tested.
+- **An original isn't restored without a yes.** The pages that the question names are only tested.
 - **A correction touches only what it names.** Voiding marks the one entry with that number, and is refused only if there's none or another entry answers it. An edit changes only that exhibit's details, and puts no page on the jury list and takes none off. Removing takes only that exhibit, and only if it has no entries. A note or a corrected name changes nothing else, so the jury gets the same pages. No change to a case erases or rewrites a ruling, or revives a void one.
 - **One count of entries has one jury list.** No change to a case lowers the count, and while it stands still the list keeps its marks, versions, descriptions and pages. Opening an older backup goes back to that backup's count.
 - **Corrections are minuted.** Voiding an entry adds one line that names it. Changing the mark, description or page count of an exhibit that's in the minutes adds one, with the old and new details. A refused change, a Save that changes nothing, a second void of one entry and an edit to any other exhibit add none. Such a line is never voided, lost or changed, and no change to a case alters the mark that an entry was made under. Putting those into words is only tested.
@@ -79,6 +79,7 @@ The jury list is also compared with a plain model over random hearings. A trial 
 - An admission is refused if, while its dialog is open, another tab records a ruling against a page that it hadn't asked about.
 - A case isn't replaced if another tab has changed the record since the clerk was asked.
 - A redacted copy warns, on its form and while it awaits an order, of any page that the copy in force blacks out and it doesn't.
+- Restoring an original asks first, and names the pages that it would uncover. It's refused if another tab has changed those meanwhile. The replaced copy comes back only if that entry is voided, or it's tendered again under a new number.
 - If two tabs edit the same caption, exhibit or note, the later Save replaces every field of that form.
 - Pages in evidence can be struck, but not withdrawn or excluded.
 - An entry that another answers can't be voided until the answer is. Voiding can't be undone, but the entry can be made again.

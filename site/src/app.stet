@@ -5,6 +5,7 @@ import widgets/tooltips
 import ./commands
 import ./court
 import ./desk
+import ./rules/entry { original }
 import ./rules/exhibit { Exhibit }
 import ./rules/law
 import ./rules/pages { Pages }
@@ -22,6 +23,11 @@ claim before court.enter(about, act, pages, _) {
 // Nor does "On condition" open its form for such a page.
 claim before desk.ask_for_terms(about, pages) {
   if brings_back(about, pages) { dialog.confirm returned true }
+}
+
+// Nor does any restore an original, which uncovers what was blacked out.
+claim before court.enter(_, act, _, _) {
+  if act == :substituted(original) { dialog.confirm returned true }
 }
 
 spec fn brings_back(about: Exhibit, pages: Pages) -> Bool {

@@ -4,7 +4,7 @@ import page
 import storage
 import widgets/dialog
 import widgets/toasts
-import ./rules/entry { Act }
+import ./rules/entry { Act, original }
 import ./rules/exhibit { Exhibit, Listing }
 import ./rules/loose_ends { loose_ends_of }
 import ./rules/minutes { minutes_of }
@@ -109,6 +109,11 @@ pub fn enter(about: Exhibit, act: Act, pages: Pages, note: Str = "") {
         and it.exhibit(about.id) is some(newest)
         and is_overtaken(pages, about, newest) {
       fail Refusal.overtaken
+    }
+
+    if act == :substituted(original)
+        and it.exhibit(about.id)?.blacked_out() != about.blacked_out() {
+      fail Refusal.copy_changed
     }
 
     it.record(about.id, act, pages, now, note: note)

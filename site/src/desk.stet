@@ -1,7 +1,7 @@
 // What the clerk has in front of them. None of this is part of the record, and none of it is saved.
 import widgets/dialog
 import ./court
-import ./rules/entry { Act, Entry, Side }
+import ./rules/entry { Act, Entry, Side, original }
 import ./rules/exhibit { Exhibit }
 import ./rules/pages { Pages }
 import ./rules/taps { Tap }
@@ -89,6 +89,7 @@ task clear_for_another_case {
   put_away()
   press.stop()
   settle.stop()
+  restore_original.stop()
   @prompt = none
   @screen = :courtroom
 }
@@ -156,6 +157,20 @@ pub action settle(about: Exhibit, act: Act, pages: Pages) {
   )
   if act is :admitted(_) and not await may_admit(about, brought_in) { return }
   court.enter(about, act, pages)
+}
+
+pub action restore_original(about: Exhibit) {
+  skip if running
+
+  is_sure = await dialog.confirm(
+    "Restore the original of {about.mark.text()}?",
+    detail: "That uncovers {about.blacked_out().cite()}, which {about.current_mark()} blacks out.",
+    accept: "Restore it",
+    is_destructive: true,
+  )
+  if is_sure {
+    court.enter(about, :substituted(original), Pages.all(about.page_count))
+  }
 }
 
 fn may_admit(about: Exhibit, pages: Pages) -> Bool {

@@ -35,6 +35,7 @@ pub table Refusal   | reason: Str {
   exhibit_in_use    | "An exhibit that's in the minutes can't be removed."
   out_of_order      | "That no longer fits the record, so it wasn't entered."
   overtaken         | "Nothing was admitted: another tab has just recorded a ruling against it."
+  copy_changed      | "Nothing was restored: another tab has just changed the copy in force."
   changed_meanwhile | "Nothing was replaced: another tab has just changed the record."
   no_such_entry     | "That entry isn't in the record."
   entry_answered    | "A later entry answers this one. Void that first."

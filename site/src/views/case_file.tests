@@ -181,8 +181,9 @@ test "what's half done is dropped when another tab opens another case" {
     ["Objection"],
     ["All pages", "Admitted"],
     ["Change entry 31", "Void as a mistake…"],
+    ["More for this exhibit", "The judge restored the original"],
   ]
-  for label in begun[each(0..3)] { first.click(label) }
+  for label in begun[each(0..begun.size)] { first.click(label) }
   expect first.count(css("dialog")) == 1
   start_case(second)
   expect first.count(css("dialog")) == 0 and first.is_visible("No exhibits yet")

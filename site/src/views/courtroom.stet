@@ -12,7 +12,7 @@ import ./history { History }
 import ./loose_end_cards { LooseEndCards }
 import ./page_grid { PageGrid }
 import ./parts { Sticker }
-import ./redaction { Replacement, restore_original }
+import ./redaction { Replacement }
 import ./tap_pad { TapPad }
 
 pub view Courtroom() {
@@ -73,7 +73,10 @@ view ExhibitTools(exhibit: Exhibit) {
       <menus.MenuItem disabled={not exhibit.history.is_empty()} on.click={court.remove(exhibit.id)}>
         "Remove from the list"
       </menus.MenuItem>
-      <menus.MenuItem disabled={exhibit.version() == original} on.click={restore_original(exhibit)}>
+      <menus.MenuItem
+        disabled={exhibit.version() == original}
+        on.click={desk.restore_original(exhibit)}
+      >
         "The judge restored the original"
       </menus.MenuItem>
     </menus.Menu>

@@ -1,7 +1,6 @@
 // Copies of an exhibit that have passages blacked out.
 import ../court
 import ../desk
-import ../rules/entry { original }
 import ../rules/exhibit { Exhibit }
 import ../rules/pages { Pages }
 import ./form_dialog { FormDialog }
@@ -67,8 +66,4 @@ pub view Replacement(exhibit: Exhibit) {
     "{exhibit.current_mark()} replaces the original, with passages blacked out on {tender.pages.cite()}"
     if tender.note.is_empty() { "." } else { ": {tender.note}" }
   </p>
-}
-
-pub fn restore_original(exhibit: Exhibit) {
-  court.enter(exhibit, :substituted(original), Pages.all(exhibit.page_count))
 }

@@ -1,5 +1,5 @@
 import test_tabs { css, open_tab }
-import ../clerk { click_each, matters, standings }
+import ../clerk { click_each, matters, rows, sheet_totals, standings }
 
 with test_tabs
 
@@ -34,8 +34,34 @@ test "a second copy warns of what it uncovers, and a refusal leaves the first in
 
 test "the judge may restore the original" {
   tab = open_tab("/")
-  click_each(tab, ["More for this exhibit", "The judge restored the original"])
+  click_each(tab, ["More for this exhibit", "The judge restored the original", "Restore it"])
   expect tab.texts(css("#exhibit .sticker")) == ["P-4"] and tab.count(css(".redacted")) == 0
+}
+
+test "restoring an original asks first, and names the pages that it would uncover" {
+  (answer, line, count) = each(
+    ("Cancel", "P-3-R1 | Letters from Edith to her sister Ruth | pp. 1–8 | 8", "after 31 entries."),
+    (
+      "Restore it",
+      "P-3 | Letters from Edith to her sister Ruth | pp. 1–8 | 8",
+      "after 32 entries.",
+    ),
+  )
+  tab = open_tab("/")
+  click_each(tab, ["Open P-3", "More for this exhibit", "The judge restored the original"])
+  expect tab.is_visible("That uncovers pp. 4, 7, which P-3-R1 blacks out.")
+  tab.click(answer)
+  expect sheet_totals(tab) == ("27 pages in 6 exhibits", count)
+  expect rows(tab, 4).filter(row => row.starts_with("P-3")) == [line]
+}
+
+test "a yes doesn't uncover a page that another tab has had blacked out meanwhile" {
+  (first, second) = (open_tab("/"), open_tab("/"))
+  click_each(first, ["More for this exhibit", "The judge restored the original"])
+  click_each(second, ["Page 3", "Redacted copy", "Mark as P-4-R2", "Substituted: P-4, pp. 2–3, 5"])
+  first.click("Restore it")
+  expect first.is_visible("Nothing was restored: another tab has just changed the copy in force.")
+  expect first.texts(css("#exhibit .sticker")) == ["P-4-R2"]
 }
 
 test "a copy that was tendered before another came into force says what it would uncover" {
