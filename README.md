@@ -13,7 +13,6 @@ The brief leaves these open. Each has the answer that the page gives today.
 3. **May a side rest with loose ends?** Yes, after a warning. The clerk records the trial, and doesn't run it.
 4. **Which pages does "sustained in part" rule against?** The entry doesn't say, so admitting any page of that objection asks first.
 5. **Can an objection be answered for only some of its pages?** No. The answer covers them all, whichever pages are chosen. It moves no page on or off the jury list.
-7. **Should the printed jury list say that loose ends remain?** It doesn't, and nor does its CSV, since the jury may see them. Only the screen warns.
 9. **Is work in the sample worth keeping?** No, unless its caption has been edited. Otherwise it's replaced without a question, along with any exhibits that were added.
 
 ## Using it
@@ -41,7 +40,7 @@ These are proved for every record. [law.stet](site/src/rules/law.stet) states th
 - **The jury list is exact.** A page is on it if and only if an entry admits it, no later entry strikes or excludes it, and the judge's last finding on that page, for each of its conditions, is "satisfied" or "lifted". Void entries don't count. An exhibit with no such page isn't named.
 - **A replaced version is never beside its replacement.** Each exhibit is listed at most once, in the version that the judge last ordered. That's the original, or a copy that was tendered and not refused. An exhibit's copies to keep out are exactly the others.
 - **Nothing is admitted by silence.** Every page on the list has an entry that admits that very page, and one that clears it of each condition. Recording an entry adds that one and no other, and the record takes any admission, or any strike of pages in evidence. Calling a witness or resting changes no exhibit.
-- **An exhibit's loose ends are exact.** Each of these is listed with just its own pages, and nothing else is: an unanswered objection, a copy that awaits an order, an open condition, a sustained objection to pages still in evidence, an offer with no ruling, a reserved ruling, and pages that were only identified. Which sides an exhibit concerns is proved too. Gathering them into the warning before a side rests is only tested.
+- **An exhibit's loose ends are exact.** Each of these is listed with just its own pages, and nothing else is: an unanswered objection, a copy that awaits an order, an open condition, a sustained objection to pages still in evidence, an offer with no ruling, a reserved ruling, and pages that were only identified. Which sides an exhibit concerns is proved too. So is which of them to ask about before the jury list is printed or downloaded. Gathering them into that question, or the warning before a side rests, is only tested.
 - **A page that was kept out isn't admitted without a yes.** The pages to ask about are exactly those excluded, struck or under a sustained objection since they were last admitted. If such a page is out of evidence, no handler admits it outright, and "On condition" doesn't open its form, until the clerk confirms. That goes by the exhibit as the clerk saw it. Another tab's ruling in the meantime, the form itself, and asking about pages still in evidence are only tested.
 - **An original isn't restored without a yes.** The pages that the question names are only tested.
 - **A correction touches only what it names.** Voiding marks the one entry with that number, and is refused only if there's none or another entry answers it. An edit changes only that exhibit's details, and puts no page on the jury list and takes none off. Removing takes only that exhibit, and only if it has no entries. A note or a corrected name changes nothing else, so the jury gets the same pages. No change to a case erases or rewrites a ruling, or revives a void one.
@@ -80,6 +79,7 @@ The jury list is also compared with a plain model over random hearings. A trial 
 - A case isn't replaced if another tab has changed the record since the clerk was asked.
 - A redacted copy warns, on its form and while it awaits an order, of any page that the copy in force blacks out and it doesn't.
 - Restoring an original asks first, and names the pages that it would uncover. It's refused if another tab has changed those meanwhile. The replaced copy comes back only if that entry is voided, or it's tendered again under a new number.
+- The jury's sheet and its CSV say nothing of loose ends, since the jury may see them. Its Print and Download CSV ask first while any remains, other than "Identified, but never offered", and ask again if another tab adds one meanwhile. The question names each with its exhibit and pages, and is never printed. Neither answer records anything. The browser's own Print command doesn't ask.
 - If two tabs edit the same caption, exhibit or note, the later Save replaces every field of that form.
 - Pages in evidence can be struck, but not withdrawn or excluded.
 - An entry that another answers can't be voided until the answer is. Voiding can't be undone, but the entry can be made again.

@@ -93,6 +93,7 @@ h3, p { margin: 0; }
 .count.loose { background: var(--loose); color: #2b1c00; }
 
 dialog:not(.confirm, .palette) h2 { font-size: 1.3rem; }
+dialog.confirm p { white-space: pre-line; }
 dl.shortcuts { display: block; columns: 15rem; column-gap: 2rem; }
 dl.shortcuts > * { break-inside: avoid; }
 .fields { display: grid; grid-template-columns: repeat(auto-fit, minmax(7rem, 1fr)); gap: .75rem; }
@@ -132,7 +133,8 @@ dl.shortcuts > * { break-inside: avoid; }
   .paper table { table-layout: auto !important; min-width: 0 !important; }
   .paper :is(col, th) { width: auto !important; }
   .paper td { min-width: 5.5rem; }
-  .screen-only, .toasts { display: none !important; }
+  /* A question may name what the jury mustn't see, and the look would print it over the sheet. */
+  .screen-only, .toasts, dialog.confirm { display: none !important; }
 }
 
 /* On a wide screen the bars stay put, and what's under them scrolls. */

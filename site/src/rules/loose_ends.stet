@@ -94,6 +94,18 @@ pub fn loose_ends_of(exhibit: Exhibit) -> List<LooseEnd> {
   ends.filter(end => not end.pages.is_empty())
 }
 
+// The loose ends to ask about before the jury list is printed or downloaded.
+pub fn pressing_ends_of(exhibit: Exhibit) -> List<LooseEnd> {
+  claim every matter: Matter {
+    every page in 1..=exhibit.page_count {
+      mentions(result, matter, page)
+        == (matter != :never_offered and is_open(exhibit.history, matter, page))
+    }
+  }
+
+  loose_ends_of(exhibit).filter(end => end.matter != :never_offered)
+}
+
 fn raised_matters(exhibit: Exhibit) -> List<LooseEnd> {
   claim every matter: Matter {
     every page in 1..=exhibit.page_count {

@@ -68,7 +68,7 @@ fn download() {
 pub view IndexByWitness() {
   live all = sections()
 
-  <Paper title="Index of Exhibits by Witness" on.download={download()}>
+  <Paper title="Index of Exhibits by Witness" on.print={Window.print()} on.download={download()}>
     view aside() {
       <p class="muted">
         "Identified, Offered and Admitted give what happened while that witness was on the stand. The last column gives what the jury gets now, after any strike or condition."

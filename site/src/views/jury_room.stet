@@ -1,8 +1,11 @@
 import fields
 import extra/data_table
+import widgets/dialog
 import ../court
 import ../rules/exhibit { Exhibit }
 import ../rules/jury { JuryLine, jury_list }
+import ../rules/loose_ends { pressing_ends_of }
+import ./loose_end_cards { heading }
 import ./paper { Paper, download_csv }
 import ./parts { Standings, Sticker }
 
@@ -33,16 +36,7 @@ pub view JuryRoom() {
     is_paged: false,
   )
 
-  fn download() {
-    download_csv("jury-list.csv", ["Exhibit", "Description", "Pages", "Count"], @rows.map(row => [
-      row.mark,
-      row.title,
-      row.pages,
-      "{row.count}",
-    ]))
-  }
-
-  <Paper title="Exhibits for the Jury Room" on.download={download()}>
+  <Paper title="Exhibits for the Jury Room" on.print={print()} on.download={download()}>
     view aside() { <ClerksNotes/> }
     <data_table.Table table={@table} label="Jury list" empty="No page may go to the jury yet."/>
     <p class="total">"{@page_total} in {@rows.size.with_noun("exhibit", "exhibits")}"</p>
@@ -53,6 +47,55 @@ pub view JuryRoom() {
       <span>"Date"</span>
     </div>
   </Paper>
+}
+
+action print() {
+  skip if running
+
+  // A page test can't see the browser print, so these say when it does.
+  claim before Window.print() { may_go_ahead returned true }
+  claim after may_go_ahead(_) returned true { Window.print called }
+
+  if await may_go_ahead("Print anyway") { Window.print() }
+}
+
+action download() {
+  skip if running
+
+  if not await may_go_ahead("Download anyway") { return }
+  rows = jury_list(court.record).map(row_for)
+  download_csv("jury-list.csv", ["Exhibit", "Description", "Pages", "Count"], rows.map(row => [
+    row.mark,
+    row.title,
+    row.pages,
+    "{row.count}",
+  ]))
+}
+
+task drop_question_for_another_case {
+  restart on court.opening
+
+  print.stop()
+  download.stop()
+}
+
+// Asks again if another tab adds a loose end meanwhile, since the yes wasn't about that one.
+fn may_go_ahead(accept: Str) -> Bool {
+  var named = List<Text>()
+  loop {
+    open = court.exhibits.flat_map(
+      exhibit => pressing_ends_of(exhibit)
+        .map(end => "{exhibit.mark.text()}, {end.pages.cite()}. {heading(end, exhibit)}")
+    )
+    if open.all(line => named.has(line)) { return true }
+    is_sure = await dialog.confirm(
+      "Go ahead with {open.size.with_noun("loose end", "loose ends")}?",
+      detail: open.join("\n"),
+      accept: accept,
+    )
+    if not is_sure { return false }
+    named = open
+  }
 }
 
 // The jury mustn't learn what was kept from it, so none of this is on the sheet.

@@ -1,5 +1,5 @@
-import test_tabs { css, open_tab }
-import ../clerk { click_each, edit_exhibit, go_to, rows, sheet_totals, void_entry }
+import test_tabs { BrowserTab, css, open_tab }
+import ../clerk { click_each, edit_exhibit, go_to, rows, sheet_totals, start_case, void_entry }
 
 with test_tabs
 
@@ -35,7 +35,7 @@ test "the download follows a strike, a finding and a substitution" {
     "Substituted: D-1, p. 1",
   ])
   go_to(tab, "Jury list")
-  tab.click("Download CSV")
+  click_each(tab, ["Download CSV", "Download anyway"])
   expect tab.downloads()[0].text().lines()[1..] == [
     `P-1,"Will of Edith Marlowe, 2019",pp. 1–6,6`,
     `P-3-R1,Letters from Edith to her sister Ruth,pp. 1–8,8`,
@@ -70,4 +70,87 @@ test "a sheet that an edit has changed gives another count of entries" {
   edit_exhibit(tab, "P-2", [("Number", "20"), ("Description", "Codicil")])
   expect sheet_totals(tab) == ("27 pages in 6 exhibits", "after 32 entries.")
   expect rows(tab, 4)[3] == "P-20 | Codicil | pp. 1–2 | 2"
+}
+
+fn question(tab: BrowserTab) -> List<Text> { tab.texts(css("dialog :is(h2, p)")) }
+
+test "Print and Download CSV ask first, and name each loose end but an exhibit that was only shown" {
+  set_time_limit(120s)
+  (button, yes) = each(("Print", "Print anyway"), ("Download CSV", "Download anyway"))
+  tab = open_tab("/")
+  click_each(tab, ["Open P-1", "Page 2", "Redacted copy", "Mark as P-1-R1"])
+  saved = tab.stored(:unsent, "trial")
+  go_to(tab, "Jury list")
+  for answer in ["Cancel", yes] {
+    expect tab.downloads().is_empty()
+    tab.click(button)
+    expect question(tab) == [
+      "Go ahead with 4 loose ends?",
+      [
+        "P-1, p. 2. Redacted copy P-1-R1 awaits an order",
+        "P-4, pp. 9–12. Objection by Defense: Hearsay",
+        "P-4, pp. 9–12. Offered, with no ruling on the offer",
+        "P-5, pp. 1–4. Condition still open: The home's manager must authenticate it",
+      ].join(" "),
+    ]
+    tab.click(answer)
+    expect question(tab) == [] and tab.stored(:unsent, "trial") == saved
+  }
+
+  expect sheet_totals(tab) == ("27 pages in 6 exhibits", "after 32 entries.")
+  expect tab.downloads().map(file => file.text().lines().size)
+    == if button == "Print" { [] } else { [7] }
+}
+
+test "the question isn't printed, even if the browser prints while it's open" {
+  tab = open_tab("/")
+  go_to(tab, "Jury list")
+  tab.click("Print")
+  secrets = ["Hearsay", "P-5", "loose"]
+  expect secrets.all(secret => tab.has_text(css("dialog"), secret))
+  tab.set_printing(true)
+  expect secrets.filter(secret => tab.screen().contains(secret)) == []
+  expect tab.is_visible("27 pages in 6 exhibits")
+}
+
+test "nothing is asked once the only loose end is an exhibit that was never offered" {
+  tab = open_tab("/")
+  click_each(tab, ["Overruled: P-4, pp. 9–12", "Admitted", "Open P-5", "Satisfied: P-5, pp. 1–4"])
+  expect sheet_totals(tab) == ("35 pages in 7 exhibits", "after 34 entries.")
+  expect tab.is_visible("1 loose end could still change this list.")
+  for button in ["Print", "Download CSV"] {
+    tab.click(button)
+    expect question(tab) == []
+  }
+
+  expect tab.downloads().size == 1
+}
+
+test "the index by witness is printed and downloaded unasked" {
+  tab = open_tab("/")
+  go_to(tab, "By witness")
+  for button in ["Print", "Download CSV"] {
+    tab.click(button)
+    expect question(tab) == []
+  }
+}
+
+test "a yes doesn't cover a loose end that another tab has added meanwhile" {
+  (first, second) = (open_tab("/"), open_tab("/"))
+  go_to(first, "Jury list")
+  first.click("Download CSV")
+  click_each(second, ["Open P-7", "Offered"])
+  first.click("Download anyway")
+  expect first.downloads().is_empty() and first.has_text(css("dialog"), "P-7, pp. 1–8. Offered")
+  first.click("Download anyway")
+  expect first.downloads().size == 1
+}
+
+test "the question is dropped when another tab opens another case" {
+  (first, second) = (open_tab("/"), open_tab("/"))
+  go_to(first, "Jury list")
+  first.click(each("Print", "Download CSV"))
+  expect question(first) != []
+  start_case(second)
+  expect question(first) == []
 }

@@ -54,7 +54,7 @@ fn pages_named(act: Act, end: LooseEnd, exhibit: Exhibit, only: Pages?) -> Pages
   Pages.matching(exhibit.page_count, page => end.pages.has(page) and chosen.has(page))
 }
 
-fn heading(end: LooseEnd, exhibit: Exhibit) -> Text {
+pub fn heading(end: LooseEnd, exhibit: Exhibit) -> Text {
   match end.matter {
     :objection(_, by, grounds) =>
       wording.of_act(:objected(by, grounds), exhibit, exhibit.mark, court.caption)

@@ -5,7 +5,7 @@ import icons { Icon }
 import ../court
 
 // `aside` is for the clerk alone, and is never printed.
-pub view Paper(title: Str, on.download, aside: view(), children: view()) {
+pub view Paper(title: Str, on.print, on.download, aside: view(), children: view()) {
   <div class="document">
     <article class="paper">
       <header>
@@ -25,7 +25,7 @@ pub view Paper(title: Str, on.download, aside: view(), children: view()) {
     </article>
     <aside class="screen-only">
       <div class="row">
-        <button class="primary" on.click={Window.print()}>
+        <button class="primary" on.click={on.print()}>
           <Icon name={icons.printer}/>"Print"
         </button>
         <button on.click={on.download()}><Icon name={icons.download}/>"Download CSV"</button>
