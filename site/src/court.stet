@@ -52,10 +52,18 @@ pub fn unread_text() -> Text {
   if @is_unreadable { Storage.get(:unsent, storage_key) else "" } else { @set_aside.value }
 }
 
-pub action switch_to(next: Trial, as_sample: Bool = false) {
+pub action switch_to(next: Trial, as_sample: Bool = false, is_checked: Bool = true) {
   skip if running
 
   seen = copy @store.value
+  may_open = is_checked
+    or await dialog.confirm(
+      "Open a backup that can't be checked?",
+      detail: "It's from an earlier version of this page, so there's no telling whether it has been damaged. If you open it, compare its minutes with the transcript.",
+      accept: "Open it anyway",
+    )
+  if not may_open { return }
+
   may_replace = @is_sample
     or await dialog.confirm(
       "Replace the record of {@caption.title}?",

@@ -91,18 +91,10 @@ pub view BackupOpener() {
 
     @problem = ""
     text = await Files.read_text(file)
-    opened = backup.open(text else "") else {
-      @problem = "That isn't a backup from this page, or it's damaged. Nothing has changed."
-      return
+    match backup.open(text else "") {
+      some(opened) => court.switch_to(opened.record, is_checked: opened.is_checked)
+      none => @problem = "That isn't a backup from this page, or it's damaged. Nothing has changed."
     }
-
-    may_open = opened.is_checked
-      or await dialog.confirm(
-        "Open a backup that can't be checked?",
-        detail: "It's from an earlier version of this page, so there's no telling whether it has been damaged. If you open it, compare its minutes with the transcript.",
-        accept: "Open it anyway",
-      )
-    if may_open { court.switch_to(opened.record) }
   }
 
   <dialog.Dialog aria-label="Open a backup" on.close={desk.dismiss()}>

@@ -130,6 +130,15 @@ test "a yes to an older backup isn't a yes to replacing a real case" {
   expect tab.texts(css("h1")) == ["State v. Bell"]
 }
 
+test "a yes to an older backup doesn't erase what another tab has saved meanwhile" {
+  (first, second) = (open_tab("/"), open_tab("/"))
+  open_backup(first, unchecked_backup.utf8_lossy())
+  second.click("Admitted")
+  first.click("Open it anyway")
+  expect first.is_visible("Nothing was replaced: another tab has just changed the record.")
+  expect sheet_totals(second) == ("31 pages in 6 exhibits", "after 32 entries.")
+}
+
 test "an older saved record opens unasked, with its own count of entries" {
   tab = open_tab("/")
   tab.store(:unsent, "trial", `{"is_sample":false,"trial":` + unchecked_backup.utf8_lossy() + `}`)
