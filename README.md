@@ -4,17 +4,6 @@ A clerk's live record of which exhibits were shown, challenged and admitted, end
 
 It's written in Stet, whose pages are experimental. It has been tried only in Chromium.
 
-## Open questions
-
-The brief leaves these open. Each has the answer that the page gives today.
-
-1. **Does a redacted copy inherit the original's rulings?** Yes, page for page, once the judge's order substituting it is recorded. Until then the original stays on the jury list, and the copy is a loose end. A copy with different pagination has to be listed as a new exhibit, and the old one struck.
-2. **Does a condition lapse if its pages are admitted again without it?** No. It holds them, even through a strike and a readmission, until the judge finds it satisfied or lifts it. A finding covers just the pages that it names.
-3. **May a side rest with loose ends?** Yes, after a warning. The clerk records the trial, and doesn't run it.
-4. **Which pages does "sustained in part" rule against?** The entry doesn't say, so admitting any page of that objection asks first.
-5. **Can an objection be answered for only some of its pages?** No. The answer covers them all, whichever pages are chosen. It moves no page on or off the jury list.
-9. **Is work in the sample worth keeping?** No, unless its caption has been edited. Otherwise it's replaced without a question, along with any exhibits that were added.
-
 ## Using it
 
 The first visit opens a made-up trial to practice on. **Start your own case**, and paste counsel's exhibit list or add exhibits one by one.
@@ -72,11 +61,16 @@ The jury list is also compared with a plain model over random hearings. A trial 
 ## Other rules that you'd notice
 
 - "Overruled" doesn't admit, and "sustained" doesn't exclude or strike. An offer stays a loose end until it has its own ruling, and so do pages that are still in evidence after a sustained objection.
+- "Sustained in part" doesn't say which pages it rules against, so admitting any page of that objection asks first.
+- An answer to an objection covers all of its pages, whichever are chosen. It moves no page on or off the jury list.
+- A condition doesn't lapse if its pages are admitted again without it. It holds them, even through a strike and a readmission, until the judge finds it satisfied or lifts it. A finding covers just the pages that it names.
 - To admit pages that nobody offered, as on a stipulation, choose them first. Reserved pages are ruled on from their card, or by choosing them.
 - Chosen pages stay chosen after a tap, so that a second tap can't fall on the others.
 - Admitting a page that was excluded, struck or under a sustained objection asks first, with or without a condition, and even if it has been offered again. Only "Stays admitted" doesn't, since its card is that question.
 - An admission is refused if, while its dialog is open, another tab records a ruling against a page that it hadn't asked about.
 - A case isn't replaced if another tab has changed the record since the clerk was asked.
+- Work in the sample is replaced without a question, along with any exhibits that were added, unless its caption has been edited.
+- A redacted copy inherits the original's rulings, page for page, once the judge's order substituting it is recorded. Until then the original stays on the jury list, and the copy is a loose end. A copy with different pagination has to be listed as a new exhibit, and the old one struck.
 - A redacted copy warns, on its form and while it awaits an order, of any page that the copy in force blacks out and it doesn't.
 - Restoring an original asks first, and names the pages that it would uncover. It's refused if another tab has changed those meanwhile. The replaced copy comes back only if that entry is voided, or it's tendered again under a new number.
 - The jury's sheet and its CSV say nothing of loose ends, since the jury may see them. Its Print and Download CSV ask first while any remains, other than "Identified, but never offered", and ask again if another tab adds one meanwhile. The question names each with its exhibit and pages, and is never printed. Neither answer records anything. The browser's own Print command doesn't ask.
@@ -86,7 +80,7 @@ The jury list is also compared with a plain model over random hearings. A trial 
 - A correction's line counts in "after N entries", but isn't a ruling, and changes neither who's on the stand nor who has rested. An exhibit is in the minutes once it has an entry, even a void one.
 - The minutes, their CSV and an exhibit's history keep the marks that each entry was made under. Everything else uses the present ones. Voids and edits from before corrections were minuted have no line.
 - Notes, witnesses' names and the caption are corrected in place, with no line in the minutes. Giving a witness another's name makes them one for good, and asks first.
-- A side's loose ends are those on its own exhibits, joint ones, and any that it offered or objected to. Resting empties the witness stand.
+- A side may rest with loose ends, after a warning, since the clerk records the trial and doesn't run it. Its loose ends are those on its own exhibits, joint ones, and any that it offered or objected to. Resting empties the witness stand.
 - Numbers are typed without commas. "1,200" is refused where it could be one page or two, and so is a pasted line whose count could be a year or the end of such a number, until its description is in quotes. Any other number after a line's last comma is taken as its count.
 - A mark is P, D or J and up to eight digits, letters or dots. Redacted copies add -R1, -R2 and so on. An exhibit has up to 9,999 pages, and can be removed only until it's in the minutes.
 
