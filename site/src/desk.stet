@@ -150,6 +150,9 @@ fn ask_for_terms(about: Exhibit, pages: Pages) { ask(:condition(about, pages)) }
 pub action settle(about: Exhibit, act: Act, pages: Pages) {
   skip if running
 
+  // No card restores an original, which has a question of its own.
+  require act != :substituted(original)
+
   // "Stays admitted" brings nothing in, and its card has just said that an objection was sustained.
   brought_in = Pages.matching(
     about.page_count,
