@@ -93,7 +93,7 @@ h3, p { margin: 0; }
 .count.loose { background: var(--loose); color: #2b1c00; }
 
 dialog:not(.confirm, .palette) h2 { font-size: 1.3rem; }
-dialog.confirm p { white-space: pre-line; }
+dialog.confirm p { max-height: 55dvh; overflow-y: auto; white-space: pre-line; }
 dl.shortcuts { display: block; columns: 15rem; column-gap: 2rem; }
 dl.shortcuts > * { break-inside: avoid; }
 .fields { display: grid; grid-template-columns: repeat(auto-fit, minmax(7rem, 1fr)); gap: .75rem; }
