@@ -11,9 +11,12 @@ import ./rules/law
 import ./rules/pages { Pages }
 import ./views/case_file { Notices }
 import ./views/masthead { Masthead }
+import ./views/paper { BrowserPrinter, Printer }
 import ./views/prompts { OpenPrompt }
 import ./views/resting { RestButtons }
 import ./views/screens { OpenScreen, ScreenTabs }
+
+with Printer = BrowserPrinter {}
 
 // No handler brings back a page that the judge ruled against until the clerk has said yes.
 claim before court.enter(about, act, pages, _) {

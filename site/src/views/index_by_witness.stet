@@ -6,7 +6,7 @@ import ../rules/entry { original }
 import ../rules/exhibit { Exhibit }
 import ../rules/pages { Pages }
 import ../rules/witness_index { IndexLine, called_by, lines_for, witnesses }
-import ./paper { Paper, download_csv }
+import ./paper { Paper, Printer, download_csv }
 
 data Row {
   mark: Text,
@@ -68,7 +68,7 @@ fn download() {
 pub view IndexByWitness() {
   live all = sections()
 
-  <Paper title="Index of Exhibits by Witness" on.print={Window.print()} on.download={download()}>
+  <Paper title="Index of Exhibits by Witness" on.print={Printer.print()} on.download={download()}>
     view aside() {
       <p class="muted">
         "Identified, Offered and Admitted give what happened while that witness was on the stand. The last column gives what the jury gets now, after any strike or condition."

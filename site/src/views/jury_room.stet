@@ -6,7 +6,7 @@ import ../rules/exhibit { Exhibit }
 import ../rules/jury { JuryLine, jury_list }
 import ../rules/loose_ends { pressing_ends_of }
 import ./loose_end_cards { heading }
-import ./paper { Paper, download_csv }
+import ./paper { Paper, Printer, download_csv }
 import ./parts { Standings, Sticker }
 
 data Row { mark: Text, title: Text, pages: Text, count: Int }
@@ -52,11 +52,7 @@ pub view JuryRoom() {
 action print() {
   skip if running
 
-  // A page test can't see the browser print, so these say when it does.
-  claim before Window.print() { may_go_ahead returned true }
-  claim after may_go_ahead(_) returned true { Window.print called }
-
-  if await may_go_ahead("Print anyway") { Window.print() }
+  if await may_go_ahead("Print anyway") { Printer.print() }
 }
 
 action download() {

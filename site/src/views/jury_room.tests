@@ -1,7 +1,13 @@
 import test_tabs { BrowserTab, css, open_tab }
 import ../clerk { click_each, edit_exhibit, go_to, rows, sheet_totals, start_case, void_entry }
 
-with test_tabs
+with test_tabs, Printer = FakePrinter {}
+
+data FakePrinter { printouts: Int = 0 }
+
+FakePrinter is Printer {
+  fn print(edit self) { @printouts += 1 }
+}
 
 test "the sample's jury list, and what's kept from it" {
   tab = open_tab("/")
@@ -82,7 +88,7 @@ test "Print and Download CSV ask first, and name each loose end but an exhibit t
   saved = tab.stored(:unsent, "trial")
   go_to(tab, "Jury list")
   for answer in ["Cancel", yes] {
-    expect tab.downloads().is_empty()
+    expect tab.downloads().is_empty() and Printer.printouts == 0
     tab.click(button)
     expect question(tab) == [
       "Go ahead with 4 loose ends?",
@@ -98,6 +104,7 @@ test "Print and Download CSV ask first, and name each loose end but an exhibit t
   }
 
   expect sheet_totals(tab) == ("27 pages in 6 exhibits", "after 32 entries.")
+  expect Printer.printouts == if button == "Print" { 1 } else { 0 }
   expect tab.downloads().map(file => file.text().lines().size)
     == if button == "Print" { [] } else { [7] }
 }
@@ -123,7 +130,7 @@ test "nothing is asked once the only loose end is an exhibit that was never offe
     expect question(tab) == []
   }
 
-  expect tab.downloads().size == 1
+  expect tab.downloads().size == 1 and Printer.printouts == 1
 }
 
 test "the index by witness is printed and downloaded unasked" {
@@ -133,6 +140,8 @@ test "the index by witness is printed and downloaded unasked" {
     tab.click(button)
     expect question(tab) == []
   }
+
+  expect tab.downloads().size == 1 and Printer.printouts == 1
 }
 
 test "a yes doesn't cover a loose end that another tab has added meanwhile" {

@@ -4,6 +4,17 @@ import csv
 import icons { Icon }
 import ../court
 
+// This is a port so that a test can tell whether anything was printed.
+pub port Printer {
+  print()
+}
+
+pub data BrowserPrinter {}
+
+pub BrowserPrinter is Printer {
+  fn print(self) { Window.print() }
+}
+
 // `aside` is for the clerk alone, and is never printed.
 pub view Paper(title: Str, on.print, on.download, aside: view(), children: view()) {
   <div class="document">
