@@ -117,13 +117,6 @@ pub proof fn one_count_has_one_list(one: Trial, other: Trial, line: JuryLine, pa
 
   claim any twin in jury_list(other) { reads_the_same(line, twin) }
 
-  prove every was in one.exhibits {
-    every now in other.exhibits {
-      if have_same_rulings(was.history, now.history) { sends_same_pages(was.history, now.history) }
-    }
-  }
-
-  prove any was in one.exhibits { is_line_for(line, was) and not was.history.is_empty() }
   prove any was in one.exhibits {
     is_line_for(line, was) and any now in other.exhibits {
       now == Exhibit { ..was, history: now.history } and sends_same_pages(was.history, now.history)
