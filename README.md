@@ -29,11 +29,11 @@ These are proved for every record. [law.stet](site/src/rules/law.stet) states th
 - **The jury list is exact.** A page is on it if and only if an entry admits it, no later entry strikes or excludes it, and the judge's last finding on that page, for each of its conditions, is "satisfied" or "lifted". Void entries don't count. An exhibit with no such page isn't named.
 - **A replaced version is never beside its replacement.** Each exhibit is listed at most once, in the version that the judge last ordered. That's the original, or a copy that was tendered and not refused. An exhibit's copies to keep out are exactly the others.
 - **Nothing is admitted by silence.** Every page on the list has an entry that admits that very page, and one that clears it of each condition. Recording an entry adds that one and no other, and the record takes any admission, or any strike of pages in evidence. Calling a witness or resting changes no exhibit.
-- **An exhibit's loose ends are exact.** Each of these is listed with just its own pages, and nothing else is: an unanswered objection, a copy that awaits an order, an open condition, a sustained objection to pages still in evidence, an offer with no ruling, a reserved ruling, and pages that were only identified. Which sides an exhibit concerns is proved too. So is which of them to ask about before the jury list is printed or downloaded. Gathering them into that question, or the warning before a side rests, is only tested.
+- **An exhibit's loose ends are exact.** Each of these is listed with just its own pages, and nothing else is: an unanswered objection, a copy that awaits an order, an open condition, a sustained objection to pages still in evidence, an offer with no ruling, a reserved ruling, and pages that were only identified. Which sides an exhibit concerns is proved too, and so is which loose ends to ask about before the jury list is printed or downloaded. Gathering them into that question, or the warning before a side rests, is only tested.
 - **A page that was kept out isn't admitted without a yes.** The pages to ask about are exactly those excluded, struck or under a sustained objection since they were last admitted. If such a page is out of evidence, no handler admits it outright, and "On condition" doesn't open its form, until the clerk confirms. That goes by the exhibit as the clerk saw it. Another tab's ruling in the meantime, the form itself, and asking about pages still in evidence are only tested.
-- **An original isn't restored without a yes.** The pages that the question names are only tested.
-- **A correction touches only what it names.** Voiding marks the one entry with that number, and is refused only if there's none or another entry answers it. An edit changes only that exhibit's details, and puts no page on the jury list and takes none off. Removing takes only that exhibit, and only if it has no entries. A note or a corrected name changes nothing else, so the jury gets the same pages. No change to a case erases or rewrites a ruling, or revives a void one.
-- **One count of entries has one jury list.** No change to a case lowers the count, and while it stands still the list keeps its marks, versions, descriptions and pages. Opening an older backup goes back to that backup's count.
+- **An order that restores an original isn't recorded without a yes.** The pages that the question names are only tested. Undo on a substitution isn't such an order, and doesn't ask.
+- **A correction touches only what it names.** Voiding marks the one entry with that number, and is refused only if there's none or another entry answers it. An edit is refused only for a mark that's taken, or too few pages for the exhibit's entries. It changes only that exhibit's details, and puts no page on the jury list and takes none off. Removing takes only that exhibit, and only if it has no entries. A note or a corrected name changes nothing else, so the jury gets the same pages. No change to a case erases or rewrites a ruling, or revives a void one.
+- **One count of entries has one jury list.** No change to a case lowers the count, and while it stands still the list keeps its marks, versions, descriptions and pages. That's as one case goes on: opening a backup goes back to its count, and the numbers after it are used again.
 - **Corrections are minuted.** Voiding an entry adds one line that names it. Changing the mark, description or page count of an exhibit that's in the minutes adds one, with the old and new details. A refused change, a Save that changes nothing, a second void of one entry and an edit to any other exhibit add none. Such a line is never voided, lost or changed, and no change to a case alters the mark that an entry was made under. Putting those into words is only tested.
 - **An untouched backup opens,** as the very record that was written, so its minutes and jury list are the same. Refusing a changed one is only tested.
 - **A tap keeps to its pages.** The pages worked out for the nine main buttons never go beyond those chosen. With none chosen, only pages on offer can be admitted.
@@ -49,6 +49,7 @@ For the saved record and an older backup, that's the only check, and damage that
 
 The rest is only tested:
 
+- when Print and Download CSV ask first, and the question about an older backup
 - which other entries the record takes, and that a card's buttons keep to the chosen pages
 - that a button records what it says, and that Undo and Void pass the right entry's number
 - writing the list, the loose ends and what to keep out on the screen, on paper and in CSV

@@ -143,6 +143,10 @@ pub fn Trial.add(edit self, listing: Listing) -> Int {
 
 // Rulings name their pages, so a page that's added here isn't covered by any earlier one.
 pub fn Trial.amend(edit self, id: Int, listing: Listing, at: Moment) {
+  claim succeeds
+    == ((every each in old @exhibits { each.id == id or each.mark != listing.mark })
+      and any each in old @exhibits { each.id == id and each.can_end_at(listing.page_count) })
+
   claim if fails { identical(self, old self) }
   claim @exhibits.map(each => each.history) == (old @exhibits).map(each => each.history)
   claim every index in 0..@exhibits.size {
