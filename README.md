@@ -9,6 +9,7 @@ It's written in Stet, whose pages are experimental. It has been tried only in Ch
 The first visit opens a made-up trial to practice on. **Start your own case**, and paste counsel's exhibit list or add exhibits one by one.
 
 - **Courtroom.** Call a witness, open an exhibit, and tap what happens. To limit an entry to some pages, tap or type them first. Each button says which pages it would cover, or else its card does. An answer to an objection, or an order on a copy, isn't limited in that way. Press `?` for the keys.
+- **A group.** To enter one thing for many exhibits, tick them in the Courtroom, or type marks and ranges such as "P-7 to P-11, D-2 except P-9". The buttons then work on all of them, and each entry is read back before it's recorded.
 - **Loose ends** lists what's unsettled, with a button for each way to settle it. A side's own are shown when it goes to rest.
 - **By witness** and **Jury list** can be printed, or downloaded as CSV. Beside the jury list, and never printed, is what to keep out of the room.
 - **Minutes** has every entry. A mistake is voided, and stays there crossed out. Each void has a line of its own, and so does each edit to an exhibit that's in the minutes.
@@ -84,6 +85,30 @@ The jury list is also compared with a plain model over random hearings. A trial 
 - A side may rest with loose ends, after a warning, since the clerk records the trial and doesn't run it. Its loose ends are those on its own exhibits, joint ones, and any that it offered or objected to. Resting empties the witness stand.
 - Numbers are typed without commas. "1,200" is refused where it could be one page or two, and so is a pasted line whose count could be a year or the end of such a number, until its description is in quotes. Any other number after a line's last comma is taken as its count.
 - A mark is P, D or J and up to eight digits, letters or dots. Redacted copies add -R1, -R2 and so on. An exhibit has up to 9,999 pages, and can be removed only until it's in the minutes.
+
+### Groups
+
+These must always hold:
+
+- A group entry records exactly what was read back: all of it or none, and nothing on any other exhibit.
+- No group entry admits a page that stands ruled against. To admit that page, open its exhibit alone.
+- Voiding a group's lines together voids all that still stand, or none, and no other line.
+
+Choosing:
+
+- A range is written "P-7 to P-11", "P-7 through P-11" or "P7-11". It runs upward between two listed, whole-numbered marks of one party, and takes only whole numbers. The page names any exhibit that it passes over, and any number with no exhibit.
+- All that follows "except" is taken out, and has to have been chosen. While anything typed is wrong, a sentence says what, and nothing can be entered.
+- Ticking rewrites what's typed. So does the button that chooses what was identified with the witness on the stand, which replaces the group.
+- The group stays chosen until it's cleared or one exhibit is opened, but not through a reload. "All pages" is then turned off, as it is by Escape.
+
+Entering:
+
+- In each exhibit, a button covers what it would with no page chosen, or with every page if "All pages" is on. Admitted and On condition leave out the pages that were ruled against. Particular pages and redacted copies are done one exhibit at a time.
+- An offer is by the side of the group's first exhibit, unless the clerk says otherwise.
+- Open objections with the same side and grounds share a card, in whatever order the grounds were ticked. So do open conditions with the same terms. Each gets its own answer, but Struck makes one line for an exhibit, even if two of the card's conditions hold it. Other loose ends have no card for a group.
+- Confirming records nothing if the marks, pages, objections or conditions that it would cover have changed since the read-back. That includes a new exhibit inside a typed range.
+- The lines are numbered in turn, in the list's order, with one time and whoever is on the stand as the clerk confirms. The minutes, their CSV and an exhibit's history show which were entered together. A group entry of one line is an ordinary entry.
+- Undo voids the whole group entry. Later, a line can be voided alone, or with all of its group's lines that still stand. Each gets its own correction. If a later entry answers any of them, none is voided.
 
 ## The code
 
