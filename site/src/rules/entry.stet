@@ -36,6 +36,11 @@ pub type Act =
   | substituted(version: Int)
   | copy_refused(version: Int)
 
+// The numbers of the first and last of some lines that were entered together.
+pub data Group { first: Int, last: Int }
+
+pub fn Group.text(self) -> Text { "{@first} to {@last}" }
+
 // An entry that was made by mistake is marked void. It stays in the minutes, and counts for
 // nothing.
 pub data Entry {
@@ -46,8 +51,14 @@ pub data Entry {
   pages: Pages,
   note: Text = "",
   is_void: Bool = false,
+  // This isn't written while it's none, so an earlier backup keeps its checksum.
+  group: Group? = none,
 }
 
 pub Entry is Json
 
 pub fn Entry.covers(self, page: Int) -> Bool { not @is_void and @pages.has(page) }
+
+pub fn Act.is_about_a_copy(self) -> Bool {
+  self is :tendered(_) | :substituted(_) | :copy_refused(_)
+}

@@ -39,6 +39,9 @@ fn part_key(part: Str) -> (Int, Int, Text) {
 // A line of counsel's exhibit list.
 pub data Listing { mark: Mark, title: Text, page_count: PageCount }
 
+// A line that's about to be entered for the exhibit with this id and mark.
+pub data Draft { id: Int, mark: Mark, act: Act, pages: Pages }
+
 pub data Exhibit {
   key id: Int,
   mark: Mark,

@@ -1,7 +1,7 @@
 import random
 import time
 import ./entry { Act, Entry }
-import ./exhibit { Exhibit, Listing, Mark, Number, Party }
+import ./exhibit { Draft, Exhibit, Listing, Mark, Number, Party }
 import ./pages { PageCount, Pages }
 import ./proceedings { Step }
 import ./trial { Caption, Refusal, Trial }
@@ -39,6 +39,11 @@ pub fn small_trial() -> Trial {
   trial
 }
 
+// The same entry for each of the exhibits with these ids.
+pub fn drafts_for(trial: Trial, ids: [Int], act: Act, pages: Str) -> List<Draft> {
+  ids.filter_map(id => Draft { id, mark: try trial.exhibit(id)?.mark, act, pages: pp(pages) })
+}
+
 // Tries one of the things that a clerk can do to a case. With so few choices, they often collide.
 pub fn try_any_change(edit trial: Trial, edit rng: random.Rng) {
   (id, number) = (rng.below(3) + 1, rng.below(trial.last_number + 1) + 1)
@@ -51,13 +56,17 @@ pub fn try_any_change(edit trial: Trial, edit rng: random.Rng) {
   acts: List<Act> = [:admitted(none), :struck, :tendered(1), :substituted(1), :copy_refused(1)]
   at = noon() + 1m * trial.last_number
   {
-    match rng.below(12) {
+    match rng.below(15) {
       0 => _ = trial.add(listed)
       1 => trial.remove(id)
       2 => trial.proceed(steps_to_try[rng.below(steps_to_try.size)], at)
       3 => trial.annotate(number, trial.witness(), "")
       4 | 5 => trial.amend(id, listed, at)
       6 | 7 => trial.void(number, at)
+      8 | 9 => trial.record_group(drafts_for(trial, [1, 2, 3], acts[rng.below(2)], "2-3"), at)
+      10 => if trial.exhibit(id)?.history.last()?.group is some(group) {
+        trial.void_group(group, at)
+      }
       else => trial.record(id, acts[rng.below(acts.size)], pp("{rng.below(6) + 1}"), at)
     }
   } catch Refusal(_) {}

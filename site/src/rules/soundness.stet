@@ -55,6 +55,13 @@ pub spec fn are_corrections_numbered(
     }
 }
 
+// A line is one of those that it was entered with, so no later group can be taken for its own.
+pub spec fn are_groups_sound(history: [Entry]) -> Bool {
+  every entry in history {
+    if entry.group is some(group) { group.first <= entry.number <= group.last }
+  }
+}
+
 // A void entry may name pages that the exhibit has since lost.
 pub spec fn are_pages_within(exhibit: Exhibit) -> Bool {
   every entry in exhibit.history {

@@ -1,6 +1,6 @@
 import json
 import ./corrections { Correction }
-import ./entry { Act, Entry }
+import ./entry { Act, Entry, Group }
 import ./helpers { exhibit_with, mark, noon }
 import ./trial { Trial }
 
@@ -79,6 +79,19 @@ test opens_corrected {
   [2, 4], 4 => false
   [3, 3], 4 => false
   [4, 3], 4 => false
+}
+
+fn opens_in_group(first: Int, last: Int) -> Bool {
+  var exhibit = shown_in(1, [1, 2, 3])
+  exhibit.history[1].group = Group { first, last }
+  opens([exhibit], [], 3)
+}
+
+test opens_in_group {
+  1, 2 => true
+  2, 3 => true
+  0, 1 => false
+  3, 4 => false
 }
 
 fn opens_with(steps: [(Act, Str)], void: [Int] = []) -> Bool {

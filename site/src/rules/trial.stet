@@ -2,12 +2,13 @@
 import json { Json }
 import ./changes { carries_on, has_same_outline, is_counted, sends_the_same }
 import ./corrections { Correction, mark_at }
-import ./entry { Act, Entry, Side }
-import ./exhibit { Exhibit, Listing }
+import ./entry { Act, Entry, Group, Side }
+import ./exhibit { Draft, Exhibit, Listing }
 import ./law
 import ./pages { Pages }
 import ./proceedings { Proceeding, Step }
 import ./soundness
+import ./taps { ruled_against }
 
 pub data Caption {
   title: Text,
@@ -39,6 +40,8 @@ pub table Refusal   | reason: Str {
   changed_meanwhile | "Nothing was replaced: another tab has just changed the record."
   no_such_entry     | "That entry isn't in the record."
   entry_answered    | "A later entry answers this one. Void that first."
+  only_alone        | "That can be entered only with its exhibit open alone."
+  group_answered    | "Nothing was voided: a later entry answers one of these. Void that first."
 }
 
 // Each method is proved to keep these claims, and a backup or a saved record that breaks one can't
@@ -75,6 +78,7 @@ pub type Trial {
   claim every exhibit in @exhibits { soundness.are_answers_sound(exhibit.history) }
   claim every exhibit in @exhibits { soundness.are_copies_sound(exhibit.history) }
   claim every exhibit in @exhibits { soundness.does_only_a_strike_remove(exhibit) }
+  claim every exhibit in @exhibits { soundness.are_groups_sound(exhibit.history) }
   // No change, even one that's added later, erases or rewrites a ruling, or revives a void one.
   claim every method {
     every before in old @exhibits {
@@ -206,7 +210,7 @@ pub fn Trial.remove(edit self, id: Int) {
   _ = @exhibits.remove(position)
 }
 
-// This is the only way that an entry gets into a history. It adds what it's given and nothing more.
+// This adds what it's given and nothing more.
 pub fn Trial.record(edit self, id: Int, act: Act, pages: Pages, at: Moment, note: Str = "") {
   claim if fails { identical(self, old self) }
 
@@ -260,11 +264,57 @@ pub fn Trial.record(edit self, id: Int, act: Act, pages: Pages, at: Moment, note
     }
   }
 
-  position = @position_of(id)
+  @append(@position_of(id), act, pages, at, note, none)
+}
+
+// Enters all of the drafts in turn, or else none of them.
+pub fn Trial.record_group(edit self, drafts: [Draft], at: Moment) {
+  group: Group? = if drafts.size > 1 {
+    Group { first: @last_number + 1, last: @last_number + drafts.size }
+  } else {
+    none
+  }
+
+  var next = copy self
+  for draft in drafts {
+    position = @position_of(draft.id)
+    if needs_own_entry(draft, @exhibits[position]) { fail Refusal.only_alone }
+    next.append(position, draft.act, draft.pages, at, "", group)
+  }
+
+  self = next
+}
+
+// These are asked about first, one exhibit at a time.
+fn needs_own_entry(draft: Draft, exhibit: Exhibit) -> Bool {
+  draft.act.is_about_a_copy()
+    or (draft.act is :admitted(_) and not ruled_against(exhibit, draft.pages).is_empty())
+}
+
+// This is the only way that an entry gets into a history.
+fn Trial.append(
+  edit self,
+  position: Size,
+  act: Act,
+  pages: Pages,
+  at: Moment,
+  note: Str,
+  group: Group?,
+) {
+  proved require if group is some(lines) { lines.first <= @last_number + 1 <= lines.last }
+
   if not @exhibits[position].accepts(act, pages) { fail Refusal.out_of_order }
   witness = @witness()
   @last_number += 1
-  @exhibits[position].history.push(Entry { number: @last_number, at, witness, act, pages, note })
+  @exhibits[position].history.push(Entry {
+    number: @last_number,
+    at,
+    witness,
+    act,
+    pages,
+    note,
+    group,
+  })
 }
 
 pub fn Trial.proceed(edit self, step: Step, at: Moment) {
@@ -331,6 +381,28 @@ pub fn Trial.void(edit self, number: Int, now: Moment) {
 
   @last_number += 1
   @corrections.push(Correction { number: @last_number, at: now, change: :voided(number) })
+}
+
+// The numbers of a group's lines that aren't void, in order.
+pub fn Trial.standing_in(self, group: Group) -> List<Int> {
+  var numbers = List<Int>()
+  for each in @exhibits {
+    for made in each.history {
+      if made.group == group and not made.is_void { numbers.push(made.number) }
+    }
+  }
+
+  numbers.sorted()
+}
+
+// Voids all of a group's lines that still stand, or else none of them.
+pub fn Trial.void_group(edit self, group: Group, now: Moment) {
+  var next = copy self
+  for number in @standing_in(group) {
+    next.void(number, now) catch _ { fail Refusal.group_answered }
+  }
+
+  self = next
 }
 
 pub fn Trial.annotate(edit self, number: Int, witness: Text?, note: Str) {

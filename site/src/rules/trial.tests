@@ -1,4 +1,4 @@
-import ./helpers { listing, noon, pp, small_trial }
+import ./helpers { drafts_for, listing, noon, pp, small_trial }
 import ./minutes { minutes_of }
 
 test "two exhibits can't share a mark, even in a file that was edited by hand" {
@@ -93,4 +93,53 @@ test "each correction touches only what it names" {
     ("P-1, p. 2. Struck", "Bo", false),
     ("Entry 6 voided", "", false),
   ]
+}
+
+test "a group's lines are numbered in turn, with one time and witness" {
+  var trial = small_trial()
+  trial.proceed(:called("Ada", :plaintiff), noon())
+  trial.record_group(drafts_for(trial, [1, 2], :offered(:defense), "2-3"), noon() + 1m)
+  trial.record_group(drafts_for(trial, [2], :admitted(none), "2"), noon() + 2m)
+  expect minutes_of(trial)[1..].map(line => (line.number, line.at, line.summary(), line.witness))
+    == [
+      (2, noon() + 1m, "P-1, pp. 2–3. Offered by Defense", "Ada"),
+      (3, noon() + 1m, "D-1, pp. 2–3. Offered by Defense", "Ada"),
+      (4, noon() + 2m, "D-1, p. 2. Admitted", "Ada"),
+    ]
+  together = Group { first: 2, last: 3 }
+  expect trial.exhibits.flat_map(it => it.history).map(made => made.group)
+    == [together, together, none]
+}
+
+test "if a group's last line is refused, its first isn't entered" {
+  var trial = small_trial()
+  trial.record(1, :admitted(none), pp("1-6"), noon())
+  trial.record(2, :excluded, pp("3"), noon())
+  before = copy trial
+  expect trial.record_group(
+    drafts_for(trial, [1, 2], :struck, "2-3"),
+    noon(),
+  ) fails Refusal.out_of_order
+  act = each(Act.admitted(none), :admitted("A custodian"), :tendered(1))
+  expect trial.record_group(drafts_for(trial, [1, 2], act, "2-3"), noon()) fails Refusal.only_alone
+  expect trial == before
+}
+
+test "voiding a group takes just its lines that stand, and none while one is answered" {
+  var trial = small_trial()
+  _ = trial.add(listing(:joint, "1"))
+  for _ in 0..2 {
+    trial.record_group(drafts_for(trial, [3, 1, 2], :objected(:defense, ""), "1"), noon())
+  }
+
+  trial.record(2, :answered(0, :sustained), pp("1"), noon())
+  before = copy trial
+  objections = Group { first: 1, last: 3 }
+  expect trial.void_group(objections, noon()) fails Refusal.group_answered
+  expect trial == before
+
+  for number in [7, 2] { trial.void(number, noon()) }
+  for _ in 0..2 { trial.void_group(objections, noon()) }
+  expect minutes_of(trial).filter(line => line.is_void).map(line => line.number) == [1, 2, 3, 7]
+  expect minutes_of(trial)[9..].map(line => line.said) == ["Entry 1 voided", "Entry 3 voided"]
 }
