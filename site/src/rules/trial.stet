@@ -40,6 +40,7 @@ pub table Refusal   | reason: Str {
   changed_meanwhile | "Nothing was replaced: another tab has just changed the record."
   no_such_entry     | "That entry isn't in the record."
   entry_answered    | "A later entry answers this one. Void that first."
+  cover_changed     | "Nothing was recorded: another tab, or Undo, has just changed what it would cover."
   only_alone        | "That can be entered only with its exhibit open alone."
   group_answered    | "Nothing was voided: a later entry answers one of these. Void that first."
 }

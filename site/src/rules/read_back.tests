@@ -1,0 +1,99 @@
+import ../sample
+import ./helpers { listing, noon, pp }
+
+fn tapped(trial: Trial, typed: Str, tap: Tap, is_whole: Bool = false) -> ReadBack {
+  read_back(trial, typed, :tap(tap, is_whole, :plaintiff, "Words"))
+}
+
+fn covered(seen: ReadBack) -> Text {
+  seen.drafts.map(draft => "{draft.mark.text()} {draft.pages.cite()}").join("; ")
+}
+
+fn reasons(seen: ReadBack) -> List<Text> {
+  seen.left_out.map(((mark, why)) => "{mark.text()} {why}")
+}
+
+test "each button covers what it would with no page chosen, or with all of them" {
+  trial = sample.trial_until(noon())
+  (tap, usual, whole) = each(
+    (
+      Tap.identify,
+      "P-3 pp. 1–9; P-4 pp. 1–12; P-7 pp. 1–8",
+      "P-3 pp. 1–9; P-4 pp. 1–12; P-7 pp. 1–8",
+    ),
+    (:offer, "P-6 p. 1; P-7 pp. 1–8", "P-3 p. 9; P-4 pp. 7–8; P-6 p. 1; P-7 pp. 1–8"),
+    (
+      :object,
+      "P-3 pp. 1–9; P-4 pp. 9–12; P-6 p. 1; P-7 pp. 1–8",
+      "P-3 pp. 1–9; P-4 pp. 1–12; P-6 p. 1; P-7 pp. 1–8",
+    ),
+    (:withdraw, "P-4 pp. 9–12", "P-4 pp. 9–12; P-6 p. 1"),
+    (:admit, "P-4 pp. 9–12", "P-4 pp. 9–12; P-6 p. 1; P-7 pp. 1–8"),
+    (:condition, "P-4 pp. 9–12", "P-3 pp. 1–8; P-4 pp. 1–6, 9–12; P-6 p. 1; P-7 pp. 1–8"),
+    (:reserve, "P-4 pp. 9–12", "P-4 pp. 9–12"),
+    (:exclude, "P-4 pp. 9–12", "P-3 p. 9; P-4 pp. 9–12; P-6 p. 1; P-7 pp. 1–8"),
+    (:strike, "P-3 pp. 1–8; P-4 pp. 1–6", "P-3 pp. 1–8; P-4 pp. 1–6"),
+  )
+  expect covered(tapped(trial, "P7, P6, P4, P3", tap)) == usual
+  expect covered(tapped(trial, "P7, P6, P4, P3", tap, is_whole: true)) == whole
+}
+
+test "each button records what it says" {
+  trial = sample.trial_until(noon())
+  expect Tap.all.map(tap => tapped(trial, "P4, P7", tap).said) == [
+    "Identified", "Offered by Plaintiff", "Objection by Plaintiff: Words", "Withdrawn", "Admitted",
+    "Admitted on condition: Words", "Ruling reserved", "Excluded", "Struck",
+  ]
+}
+
+test "an exhibit that's left out has a reason" {
+  var trial = sample.trial_until(noon())
+  confirm(edit trial, tapped(trial, "P4", :reserve), noon())
+  confirm(edit trial, tapped(trial, "P7", :exclude, is_whole: true), noon())
+  expect reasons(tapped(trial, "P3-7", :admit)) == [
+    "P-3 No page is on offer", "P-4 Its ruling is reserved", "P-5 Already in evidence",
+    "P-6 No page is on offer", "P-7 Already excluded",
+  ]
+  expect reasons(tapped(trial, "P3-4", :offer))
+    == ["P-3 No identified page is waiting to be offered", "P-4 Already offered"]
+  expect reasons(tapped(trial, "P5-6", :identify)) == ["P-6 Just identified"]
+  expect reasons(tapped(trial, "P5-6", :strike)) == ["P-6 Not in evidence"]
+}
+
+test "a new offer doesn't let a group admit what was ruled against" {
+  var trial = sample.trial_until(noon())
+  confirm(edit trial, tapped(trial, "P3-4", :offer, is_whole: true), noon())
+  seen = tapped(trial, "P3-4", each(Tap.admit, :condition))
+  expect covered(seen) == "P-4 pp. 9–12"
+  expect reasons(seen) == ["P-3 All that this would admit was ruled against"]
+  expect seen.barred.map(((mark, pages)) => (mark.text(), pages.numbers()))
+    == [("P-3", "9"), ("P-4", "7–8")]
+}
+
+test "a read-back is refused if it would now cover other marks or pages" {
+  var trial = sample.trial_until(noon())
+  _ = trial.add(listing(:plaintiff, "13"))
+  seen = tapped(trial, "P7-13, P4", :admit, is_whole: true)
+  match each(0..=5) {
+    0 => trial.record(8, :excluded, pp("1"), noon())
+    1 => trial.void(30, noon())
+    2 => _ = trial.add(listing(:plaintiff, "12"))
+    3 => trial.remove(7)
+    4 => trial.amend(11, listing(:plaintiff, "12", page_count: 10), noon())
+    else => trial.amend(9, listing(:plaintiff, "9", page_count: 3), noon())
+  }
+
+  before = copy trial
+  expect confirm(edit trial, seen, noon()) fails Refusal.cover_changed
+  expect trial == before
+}
+
+test "a read-back outlasts changes that leave its marks and pages as they were" {
+  var trial = sample.trial_until(noon())
+  seen = tapped(trial, "P1, P7-8", :admit, is_whole: true)
+  trial.record(7, :identified, pp("1"), noon())
+  trial.record(9, :excluded, pp("1"), noon())
+  trial.amend(8, listing(:plaintiff, "8", page_count: 3), noon())
+  confirm(edit trial, seen, noon())
+  expect trial.last_number == 35
+}
