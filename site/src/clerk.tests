@@ -7,6 +7,20 @@ pub fn history(tab: BrowserTab) -> List<Text> { tab.texts(css(".history li:not(.
 
 pub fn matters(tab: BrowserTab) -> List<Text> { tab.texts(css(".matter")) }
 
+// The marks of the chosen group.
+pub fn members(tab: BrowserTab) -> Text { tab.texts(css(".members .sticker")).join(" ") }
+
+pub fn choose_group(tab: BrowserTab, marks: Str) {
+  go_to(tab, "Courtroom")
+  tab.type("Choose a group", marks)
+}
+
+pub fn paste_list(tab: BrowserTab, lines: [Text]) {
+  click_each(tab, ["Add", "Paste a list…"])
+  tab.type("Exhibit list", lines.join("\n"))
+  tab.click("Add {lines.size.with_noun("exhibit", "exhibits")}")
+}
+
 pub fn click_each(tab: BrowserTab, labels: [Str]) {
   for label in labels { tab.click(label) }
 }

@@ -4,6 +4,7 @@ import ./court
 import ./rules/entry { Act, Entry, Side, original }
 import ./rules/exhibit { Exhibit }
 import ./rules/pages { Pages }
+import ./rules/selection
 import ./rules/taps { Tap }
 
 pub table Screen | label: Str {
@@ -52,6 +53,12 @@ pub live chosen: Pages? = if @exhibit is some(open) {
   none
 }
 
+// While anything is typed here, the group takes the open exhibit's place. A tick rewrites it.
+pub var typed_group = ""
+pub live has_group = not @typed_group.is_blank()
+pub live selected = selection.select(@typed_group, court.exhibits)
+pub live group = court.exhibits.filter(each => @selected.ids.has(each.id))
+
 pub live offering_side = @picked_side else likely_side()
 
 fn likely_side() -> Side {
@@ -69,6 +76,7 @@ pub fn ask(wanted: Prompt) { @prompt = wanted }
 pub fn dismiss() { @prompt = none }
 
 pub fn open(id: Int) {
+  choose_group("")
   @screen = :courtroom
   @opened_id = id
   @typed_pages = ""
@@ -87,6 +95,7 @@ task clear_for_another_case {
   restart on court.opening
 
   put_away()
+  choose_group("")
   press.stop()
   settle.stop()
   restore_original.stop()
@@ -104,6 +113,16 @@ pub fn choose(numbers: Str) {
   keep_open()
   @typed_pages = numbers
 }
+
+pub fn choose_group(marks: Str) { @typed_group = marks }
+
+pub fn tick(id: Int, is_ticked: Bool) {
+  var ids = copy @selected.ids
+  if is_ticked { ids.add(id) } else { _ = ids.swap_remove(id) }
+  choose_exhibits(ids)
+}
+
+pub fn choose_exhibits(ids: Set<Int>) { choose_group(selection.write(ids, court.exhibits)) }
 
 pub fn pick_side(side: Side) {
   keep_open()
@@ -124,6 +143,7 @@ pub fn reach(tap: Tap) -> Pages {
 pub action press(tap: Tap) {
   skip if running
 
+  if @has_group { return }
   about = copy (@exhibit else return)
   pages = reach(tap)
   if pages.is_empty() { return }

@@ -44,6 +44,14 @@ pub fn called_by(trial: Trial, name: Str) -> List<Side> {
   )
 }
 
+// The ids of the exhibits that have been identified with this witness, at any time.
+pub fn identified_with(exhibits: [Exhibit], name: Str) -> Set<Int> {
+  shown = exhibits.filter(exhibit => exhibit.history.any(
+    entry => not entry.is_void and entry.act == :identified and entry.witness == name
+  ))
+  Set.of(shown.map(exhibit => exhibit.id))
+}
+
 // With no witness, this gives what was done while the stand was empty.
 pub fn lines_for(exhibits: [Exhibit], witness: Text?) -> List<IndexLine> {
   exhibits.filter_map(exhibit => {

@@ -14,6 +14,10 @@ hgroup { flex: 1 1 14rem; min-width: 0; overflow-wrap: anywhere; }
 h2 { font-size: 1.5rem; line-height: 1.15; }
 h3 { margin-bottom: .5rem; }
 
+.members { display: flex; flex-wrap: wrap; gap: .35rem; }
+.remarks { display: grid; gap: .35rem; overflow-wrap: anywhere; }
+.members, .remarks { flex: none; max-height: 9rem; overflow-y: auto; }
+
 .below {
   display: grid;
   grid-template-columns: repeat(auto-fit, minmax(min(22rem, 100%), 1fr));

@@ -18,7 +18,9 @@ import ./tap_pad { TapPad }
 pub view Courtroom() {
   <div class="courtroom">
     <ExhibitList/>
-    if desk.exhibit is some(open) {
+    if desk.has_group {
+      <OpenGroup/>
+    } else if desk.exhibit is some(open) {
       <OpenExhibit key={open.id} exhibit={open}/>
     } else {
       <NoExhibits/>
@@ -58,6 +60,31 @@ view OpenExhibit(exhibit: Exhibit) {
         }
       </section>
       <History exhibit={exhibit} only={@only}/>
+    </div>
+  </article>
+}
+
+view OpenGroup() {
+  <article id="exhibit" tabindex="-1">
+    <header>
+      <hgroup>
+        <h2>
+          if desk.group.is_empty() {
+            "No exhibit is chosen"
+          } else {
+            "A group of {desk.group.size.with_noun("exhibit", "exhibits")}"
+          }
+        </h2>
+        <p>"Each entry is read back first. For particular pages, open one exhibit."</p>
+      </hgroup>
+      <div class="row"><button on.click={desk.choose_group("")}>"Clear the group"</button></div>
+    </header>
+    <div class="members">
+      for each in desk.group { <Sticker mark={each.mark}/> }
+    </div>
+    <div class="remarks" role="status">
+      if desk.selected.problem is some(problem) { <p class="alert danger">{problem}</p> }
+      for remark in desk.selected.remarks { <p class="alert warning">{remark}</p> }
     </div>
   </article>
 }

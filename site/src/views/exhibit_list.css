@@ -9,6 +9,10 @@
 .tools { display: flex; gap: .5rem; padding: .75rem; border-bottom: 1px solid var(--border); }
 .tools input { flex: 1; min-width: 0; }
 ul { margin: 0; padding: 0; list-style: none; overflow-y: auto; }
+li { display: flex; border-bottom: 1px solid var(--border); }
+li:has(:checked) { background: var(--wash); }
+.tick { display: grid; flex: none; place-content: center; width: 2.5rem; margin: 0; cursor: pointer; }
+.tick input { margin: 0; }
 .none { padding: 1rem; }
 
 .exhibit-row {
@@ -16,9 +20,9 @@ ul { margin: 0; padding: 0; list-style: none; overflow-y: auto; }
   align-items: start;
   gap: .75rem;
   width: 100%;
+  min-width: 0;
   padding: .6rem .75rem;
   border-radius: 0;
-  border-bottom: 1px solid var(--border);
   text-align: start;
   outline-offset: -2px;
 }
@@ -36,13 +40,15 @@ small { color: var(--muted-foreground); }
 /* On a phone the list is a strip of stickers, which leaves room for the open exhibit. */
 @media (width < 52rem) {
   ul { display: flex; overflow-x: auto; }
+  li { flex: none; flex-direction: column; }
+  .tick { order: 1; width: auto; height: 2.25rem; }
 
   .exhibit-row {
     position: relative;
     flex-direction: column;
     align-items: stretch;
     gap: .35rem;
-    height: 100%;
+    flex: 1;
   }
 
   .exhibit-row[aria-current] { box-shadow: inset 0 -3px var(--primary-text); }

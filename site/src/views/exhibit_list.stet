@@ -7,6 +7,7 @@ import ../rules/exhibit { Exhibit, Mark }
 import ../rules/listings { parse_mark, parse_number }
 import ../rules/loose_ends { loose_ends_of }
 import ../rules/standing { Standing }
+import ../rules/witness_index { identified_with }
 import ./parts { Sticker }
 
 pub view ExhibitList() {
@@ -37,13 +38,53 @@ pub view ExhibitList() {
         <menus.MenuItem on.click={desk.ask(:pasted_list)}>"Paste a list…"</menus.MenuItem>
       </menus.Menu>
     </div>
+    if not court.exhibits.is_empty() { <GroupTools/> }
     <ul>
-      for each in @matches { <li><Row exhibit={each}/></li> }
+      for each in @matches { <li><Tick exhibit={each}/><Row exhibit={each}/></li> }
     </ul>
     if @matches.is_empty() and not @search.is_blank() {
       <p class="muted none">"No exhibit matches that."</p>
     }
   </section>
+}
+
+view GroupTools() {
+  live shown = if court.record.witness() is some(name) {
+    identified_with(court.exhibits, name)
+  } else {
+    Set<Int>()
+  }
+
+  <div class="tools">
+    <input
+      aria-label="Choose a group"
+      autocomplete="off"
+      placeholder="Tick, or type P-7 to P-11"
+      aria-invalid={desk.selected.problem is not none}
+      value={desk.typed_group}
+      on.input={desk.choose_group(value)}
+      on.keydown.enter={Window.focus("exhibit")}
+    />
+    <button
+      aria-label="Choose all identified with this witness"
+      data-tip="Choose all identified with this witness"
+      disabled={@shown.is_empty()}
+      on.click={desk.choose_exhibits(@shown)}
+    >
+      "This witness"
+    </button>
+  </div>
+}
+
+view Tick(exhibit: Exhibit) {
+  <label class="tick">
+    <input
+      type="checkbox"
+      aria-label="Choose {exhibit.mark.text()}"
+      checked={desk.selected.ids.has(exhibit.id)}
+      on.change={desk.tick(exhibit.id, checked)}
+    />
+  </label>
 }
 
 // "p4" finds P-4, and so does the mark of its redacted copy.
@@ -67,7 +108,7 @@ view Row(exhibit: Exhibit) {
     class="plain exhibit-row"
     aria-label="Open {exhibit.mark.text()}"
     aria-describedby="about-{exhibit.id}"
-    aria-current={if desk.exhibit?.id == exhibit.id { "true" }}
+    aria-current={if not desk.has_group and desk.exhibit?.id == exhibit.id { "true" }}
     on.click={desk.open(exhibit.id)}
   >
     <Sticker mark={exhibit.mark}/>
