@@ -15,6 +15,15 @@ pub fn choose_group(tab: BrowserTab, marks: Str) {
   tab.type("Choose a group", marks)
 }
 
+// One of the read-back's lists: "covered", "left-out" or "barred".
+pub fn read_back(tab: BrowserTab, list: Str) -> List<Text> {
+  tab.texts(css("dialog .{list} :is(.sticker, b)")).chunks(2).map(parts => parts.join(" "))
+}
+
+pub fn confirm(tab: BrowserTab, lines: Int) {
+  tab.click("Record {lines.with_noun("line", "lines")}")
+}
+
 pub fn paste_list(tab: BrowserTab, lines: [Text]) {
   click_each(tab, ["Add", "Paste a list…"])
   tab.type("Exhibit list", lines.join("\n"))

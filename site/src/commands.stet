@@ -56,7 +56,7 @@ pub fn run(move: Move) {
     :step(offset) => step(offset)
     :find => Window.focus("find")
     :type_pages => Window.focus("pages")
-    :clear_pages => desk.choose("")
+    :clear_pages => desk.clear_pages()
     :ask(prompt) => desk.ask(prompt)
     :show(screen) => desk.show(screen)
     :open(id) => desk.open(id)

@@ -4,12 +4,13 @@ import page
 import storage
 import widgets/dialog
 import widgets/toasts
-import ./rules/entry { Act, original }
+import ./rules/entry { Act, Group, original }
 import ./rules/exhibit { Exhibit, Listing }
 import ./rules/loose_ends { loose_ends_of }
 import ./rules/minutes { minutes_of }
 import ./rules/pages { Pages }
 import ./rules/proceedings { Step }
+import ./rules/read_back { ReadBack }
 import ./rules/taps { is_overtaken }
 import ./rules/trial { Caption, Refusal, Trial }
 import ./sample
@@ -19,6 +20,10 @@ const storage_key = "trial"
 // `opening` is new each time that a case is opened, which tells that apart from a change to one.
 data Saved { trial: Trial, is_sample: Bool, opening: Text = "" }
 Saved is Json
+
+// What Undo or Void is about: one line, or all that still stand of those that were entered
+// together.
+pub type Lines = one(Int) | all(Group)
 
 var opened_at = Clock.now()
 
@@ -127,12 +132,20 @@ pub fn enter(about: Exhibit, act: Act, pages: Pages, note: Str = "") {
     it.record(about.id, act, pages, now, note: note)
   })
 
-  if is_entered { announce(@record.last_number) }
+  if is_entered { announce(:one(@record.last_number)) }
+}
+
+pub fn enter_group(seen: ReadBack) {
+  now = Clock.now()
+  if not attempt(it => read_back.confirm(edit it, seen, now)) { return }
+  last = @record.last_number
+  first = last - seen.drafts.size + 1
+  announce(if first == last { :one(last) } else { :all(Group { first, last }) })
 }
 
 pub fn proceed(step: Step) {
   now = Clock.now()
-  if attempt(it => it.proceed(step, now)) { announce(@record.last_number) }
+  if attempt(it => it.proceed(step, now)) { announce(:one(@record.last_number)) }
 }
 
 pub fn annotate(number: Int, witness: Text?, note: Str) {
@@ -148,23 +161,26 @@ pub action ask_to_void(number: Int) {
 
   is_sure = await dialog.confirm(
     "Void entry {number}?",
-    detail: "“{summary_of(number)}” will count for nothing, as if it had never been said. If the judge changed a ruling, record the new one instead.",
+    detail: "“{summary_of(:one(number))}” will count for nothing, as if it had never been said. If the judge changed a ruling, record the new one instead.",
     accept: "Void it",
     is_destructive: true,
   )
-  if is_sure { void(number) }
+  if is_sure { void(:one(number)) }
 }
 
-// Reads a line back to the clerk. Only the latest has Undo, so that it's clear what would go.
-action announce(number: Int) {
+// Tells the clerk what was entered. Only the latest has Undo, so that it's clear what would go.
+action announce(lines: Lines) {
   restart if running
 
-  if await toasts.show_with_button(summary_of(number), "Undo") { void(number) }
+  if await toasts.show_with_button(summary_of(lines), "Undo") { void(lines) }
 }
 
-fn void(number: Int) {
+fn void(lines: Lines) {
   now = Clock.now()
-  _ = attempt(it => it.void(number, now))
+  _ = attempt(it => match lines {
+    :one(number) => it.void(number, now)
+    :all(group) => it.void_group(group, now)
+  })
 }
 
 // An offer to void an entry knows it by number, which may mean another once the record has changed.
@@ -173,8 +189,12 @@ fn withdraw_offers() {
   ask_to_void.stop()
 }
 
-fn summary_of(number: Int) -> Text {
-  minutes_of(@record).first_where(line => line.number == number)?.summary() else ""
+fn summary_of(lines: Lines) -> Text {
+  minutes = minutes_of(@record)
+  match lines {
+    :one(number) => minutes.first_where(line => line.number == number)?.summary() else ""
+    :all(group) => "Entries {group.text()}. {minutes.first_where(line => line.number == group.last)?.said else ""}"
+  }
 }
 
 // Changes the newest saved record, or else tells the clerk why not and returns false.

@@ -1,11 +1,14 @@
 // What the clerk has in front of them. None of this is part of the record, and none of it is saved.
 import widgets/dialog
+import widgets/toasts
 import ./court
 import ./rules/entry { Act, Entry, Side, original }
-import ./rules/exhibit { Exhibit }
+import ./rules/exhibit { Exhibit, Mark }
 import ./rules/pages { Pages }
+import ./rules/read_back { Motion, ReadBack, cover_of }
 import ./rules/selection
 import ./rules/taps { Tap }
+import ./rules/trial { Refusal }
 
 pub table Screen | label: Str {
   courtroom      | "Courtroom"
@@ -19,6 +22,9 @@ pub table Screen | label: Str {
 pub type Prompt =
   | objection(Exhibit, Pages)
   | condition(Exhibit, Pages)
+  | group_objection
+  | group_condition
+  | read_back(ReadBack)
   | redaction(Exhibit)
   | witness
   | spelling
@@ -55,6 +61,7 @@ pub live chosen: Pages? = if @exhibit is some(open) {
 
 // While anything is typed here, the group takes the open exhibit's place. A tick rewrites it.
 pub var typed_group = ""
+pub var has_all_pages = false
 pub live has_group = not @typed_group.is_blank()
 pub live selected = selection.select(@typed_group, court.exhibits)
 pub live group = court.exhibits.filter(each => @selected.ids.has(each.id))
@@ -62,7 +69,8 @@ pub live group = court.exhibits.filter(each => @selected.ids.has(each.id))
 pub live offering_side = @picked_side else likely_side()
 
 fn likely_side() -> Side {
-  match @exhibit?.mark.party {
+  party = if @has_group { @group.first()?.mark.party } else { @exhibit?.mark.party }
+  match party {
     some(:defense) => :defense
     some(:joint) if court.record.has_rested(:plaintiff) => :defense
     else => :plaintiff
@@ -114,7 +122,18 @@ pub fn choose(numbers: Str) {
   @typed_pages = numbers
 }
 
-pub fn choose_group(marks: Str) { @typed_group = marks }
+pub fn choose_group(marks: Str) {
+  // A side that was picked for an exhibit mustn't pass to a group, nor the other way.
+  if @has_group == marks.is_blank() { @picked_side = none }
+  if marks.is_blank() { @has_all_pages = false }
+  @typed_group = marks
+}
+
+pub fn set_all_pages(is_on: Bool) { @has_all_pages = is_on }
+
+pub fn clear_pages() {
+  if @has_group { set_all_pages(false) } else { choose("") }
+}
 
 pub fn tick(id: Int, is_ticked: Bool) {
   var ids = copy @selected.ids
@@ -140,10 +159,35 @@ pub fn reach(tap: Tap) -> Pages {
   }
 }
 
+// The exhibits of the group that a button would cover, each with its pages.
+pub fn group_reach(tap: Tap) -> List<(Mark, Pages)> {
+  witness = court.record.witness()
+  @group
+    .map(each => (each.mark, cover_of(tap, each, @has_all_pages, witness).pages))
+    .filter(((_, pages)) => not pages.is_empty())
+}
+
+fn press_for_group(tap: Tap) {
+  if group_reach(tap).is_empty() { return }
+  match tap {
+    :object => ask(:group_objection)
+    :condition => ask(:group_condition)
+    else => propose(:tap(tap, @has_all_pages, @offering_side, ""))
+  }
+}
+
+// Reads a group entry back. Another tab may have left it nothing to cover while its form was open.
+pub fn propose(motion: Motion) {
+  seen = read_back.read_back(court.record, @typed_group, motion)
+  if not seen.drafts.is_empty() { return ask(:read_back(seen)) }
+  dismiss()
+  toasts.show(Refusal.cover_changed.reason, kind: :error)
+}
+
 pub action press(tap: Tap) {
   skip if running
 
-  if @has_group { return }
+  if @has_group { return press_for_group(tap) }
   about = copy (@exhibit else return)
   pages = reach(tap)
   if pages.is_empty() { return }

@@ -46,9 +46,11 @@ pub fn called_by(trial: Trial, name: Str) -> List<Side> {
 
 // The ids of the exhibits that have been identified with this witness, at any time.
 pub fn identified_with(exhibits: [Exhibit], name: Str) -> Set<Int> {
-  shown = exhibits.filter(exhibit => exhibit.history.any(
-    entry => not entry.is_void and entry.act == :identified and entry.witness == name
-  ))
+  shown = exhibits.filter(
+    exhibit => exhibit.history.any(
+      entry => not entry.is_void and entry.act == :identified and entry.witness == name
+    )
+  )
   Set.of(shown.map(exhibit => exhibit.id))
 }
 

@@ -77,7 +77,19 @@ view OpenGroup() {
         </h2>
         <p>"Each entry is read back first. For particular pages, open one exhibit."</p>
       </hgroup>
-      <div class="row"><button on.click={desk.choose_group("")}>"Clear the group"</button></div>
+      <div class="row">
+        <label>
+          <input
+            id="pages"
+            type="checkbox"
+            role="switch"
+            checked={desk.has_all_pages}
+            on.change={desk.set_all_pages(checked)}
+          />
+          "All pages"
+        </label>
+        <button on.click={desk.choose_group("")}>"Clear the group"</button>
+      </div>
     </header>
     <div class="members">
       for each in desk.group { <Sticker mark={each.mark}/> }
@@ -86,6 +98,7 @@ view OpenGroup() {
       if desk.selected.problem is some(problem) { <p class="alert danger">{problem}</p> }
       for remark in desk.selected.remarks { <p class="alert warning">{remark}</p> }
     </div>
+    <TapPad/>
   </article>
 }
 

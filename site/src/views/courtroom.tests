@@ -1,5 +1,7 @@
 import test_tabs { css, open_tab }
-import ../clerk { call_witness, choose_group, click_each, go_to, members, paste_list, start_case }
+import ../clerk {
+  call_witness, choose_group, click_each, go_to, members, paste_list, sheet_totals, start_case,
+}
 
 with test_tabs
 
@@ -13,6 +15,28 @@ test "a range takes whole numbers, and the page names what it passes over" {
   choose_group(tab, "P-7 to P-13, P-7A, P-8")
   expect members(tab) == "P-7 P-7A P-8 P-9 P-10 P-11 P-13"
     and tab.is_visible("A group of 7 exhibits")
+}
+
+test "nothing can be entered until a slip is mended" {
+  tab = open_tab("/")
+  paste_list(tab, ["P-7A, Attachment, 1", "P-13, Receipt, 1"])
+  for (typed, sentence) in [
+    ("P-11 to P-7", "P-11 to P-7 doesn't run upward."),
+    ("P-7 to D-2", "P-7 to D-2 isn't within one party's exhibits."),
+    ("P-7 to P-12", "P-12 isn't on the list."),
+    ("P-7A to P-9", "P-7A to P-9 has to begin and end at whole numbers."),
+    ("P-7, P-99", "P-99 isn't on the list."),
+    ("P-7 to P-9 except P-10", "P-10 wasn't chosen, and so can't be taken out."),
+  ] {
+    choose_group(tab, typed)
+    for key in ["enter", "i", "j"] { tab.press(key) }
+    expect tab.is_visible(sentence) and tab.count(css(".tap[disabled]")) == 9
+    expect tab.count(css("dialog")) == 0
+  }
+
+  choose_group(tab, "P-7 to P-9")
+  expect not tab.is_disabled("Identified")
+  expect sheet_totals(tab) == ("27 pages in 6 exhibits", "after 31 entries.")
 }
 
 test "ticks and what's typed are one choice" {

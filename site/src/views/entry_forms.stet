@@ -1,7 +1,7 @@
 // The entries that take more than a tap.
 import ../court
 import ../desk
-import ../rules/entry { Entry }
+import ../rules/entry { Entry, Side }
 import ../rules/exhibit { Exhibit }
 import ../rules/pages { Pages }
 import ../rules/witness_index { witnesses }
@@ -13,21 +13,39 @@ const usual_grounds: List<Text> = [
 ]
 
 pub view ObjectionForm(exhibit: Exhibit, pages: Pages) {
-  var by = (exhibit.last_offered_by() else desk.offering_side).opponent()
+  fn save(by: Side, grounds: Str) {
+    court.enter(exhibit, :objected(by, grounds), pages)
+    desk.dismiss()
+  }
+
+  <GroundsForm
+    title="Objection to {exhibit.mark.text()}, {pages.cite()}"
+    accept="Record objection"
+    offered_by={exhibit.last_offered_by()}
+    on.save={save(value.0, value.1)}
+  />
+}
+
+pub view GroupObjectionForm() {
+  <GroundsForm
+    title="Objection to the group"
+    accept="Read it back"
+    offered_by={desk.group.filter_map(each => each.last_offered_by()).last()}
+    on.save={desk.propose(:tap(:object, desk.has_all_pages, value.0, value.1))}
+  />
+}
+
+view GroundsForm(title: Str, accept: Str, offered_by: Side?, on.save: (Side, Text)) {
+  var by = (offered_by else desk.offering_side).opponent()
   var ticked: List<Text> = []
   var other = ""
 
   fn save() {
     grounds = (@ticked + [@other.trim()]).filter(ground => not ground.is_empty())
-    court.enter(exhibit, :objected(@by, grounds.join(", ")), pages)
-    desk.dismiss()
+    on.save((@by, grounds.join(", ")))
   }
 
-  <FormDialog
-    title="Objection to {exhibit.mark.text()}, {pages.cite()}"
-    accept="Record objection"
-    on.accept={save()}
-  >
+  <FormDialog title={title} accept={accept} on.accept={save()}>
     <SidePicker label="Made by" side={edit @by}/>
     <fieldset class="choices">
       <legend>"Grounds, if any were stated"</legend>
@@ -49,18 +67,34 @@ pub view ObjectionForm(exhibit: Exhibit, pages: Pages) {
 }
 
 pub view ConditionForm(exhibit: Exhibit, pages: Pages) {
-  var terms = ""
-
-  fn save() {
-    court.enter(exhibit, :admitted(@terms.trim()), pages)
+  fn save(terms: Str) {
+    court.enter(exhibit, :admitted(terms), pages)
     desk.dismiss()
   }
 
-  <FormDialog
+  <TermsForm
     title="Admit {exhibit.mark.text()}, {pages.cite()}, on a condition"
     accept="Record ruling"
+    on.save={save(value)}
+  />
+}
+
+pub view GroupConditionForm() {
+  <TermsForm
+    title="Admit the group on a condition"
+    accept="Read it back"
+    on.save={desk.propose(:tap(:condition, desk.has_all_pages, desk.offering_side, value))}
+  />
+}
+
+view TermsForm(title: Str, accept: Str, on.save: Text) {
+  var terms = ""
+
+  <FormDialog
+    title={title}
+    accept={accept}
     is_ready={not @terms.is_blank()}
-    on.accept={save()}
+    on.accept={on.save(@terms.trim())}
   >
     <label>
       "The condition"

@@ -3,8 +3,11 @@ import widgets/shortcuts
 import ../commands
 import ../desk { Prompt }
 import ./case_file { BackupOpener, CaptionForm }
-import ./entry_forms { AnnotationForm, ConditionForm, ObjectionForm }
+import ./entry_forms {
+  AnnotationForm, ConditionForm, GroupConditionForm, GroupObjectionForm, ObjectionForm,
+}
 import ./listing_forms { ExhibitForm, PasteForm }
+import ./read_back_dialog { ReadBackDialog }
 import ./redaction { RedactionForm }
 import ./resting { RestCheck }
 import ./witness_stand { SpellingForm, WitnessForm }
@@ -29,6 +32,9 @@ pub view OpenPrompt(prompt: Prompt) {
     :objection(exhibit, pages) => <ObjectionForm key={exhibit.id} exhibit={exhibit} pages={pages}/>
     :redaction(exhibit) => <RedactionForm key={exhibit.id} exhibit={exhibit}/>
     :condition(exhibit, pages) => <ConditionForm exhibit={exhibit} pages={pages}/>
+    :group_objection => <GroupObjectionForm/>
+    :group_condition => <GroupConditionForm/>
+    :read_back(seen) => <ReadBackDialog seen={seen}/>
   }
 }
 

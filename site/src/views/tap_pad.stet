@@ -49,21 +49,33 @@ table color_of(tap: Tap) -> Standing {
   :strike           => :struck
 }
 
+// This is none if the button would cover nothing.
+fn reach_in_words(tap: Tap) -> Text? {
+  if not desk.has_group {
+    pages = desk.reach(tap)
+    return if pages.is_empty() { none } else { pages.cite() }
+  }
+
+  match desk.group_reach(tap) {
+    [] => none
+    [(mark, pages)] => "{mark.text()} {pages.cite()}"
+    covered => "{covered.size} exhibits"
+  }
+}
+
 view TapButton(tap: Tap) {
-  live pages = desk.reach(tap)
+  live reach = reach_in_words(tap)
 
   <button
     class="tap is-{color_of(tap).name}"
     aria-label={tap.label}
     aria-describedby="reach-{tap.name}"
     aria-keyshortcuts={tap.shortcut}
-    disabled={@pages.is_empty()}
+    disabled={@reach is none}
     on.click={desk.press(tap)}
   >
     <span class="key">{tap.shortcut.upper_ascii()}</span>
     <b>{tap.label}</b>
-    <small id="reach-{tap.name}">
-      if @pages.is_empty() { "—" } else { {@pages.cite()} }
-    </small>
+    <small id="reach-{tap.name}">{@reach else "—"}</small>
   </button>
 }
