@@ -178,7 +178,7 @@ fn press_for_group(tap: Tap) {
 
 // Reads a group entry back. Another tab may have left it nothing to cover while its form was open.
 pub fn propose(motion: Motion) {
-  seen = read_back.read_back(court.record, @typed_group, motion)
+  seen = read_back.prepare(court.record, @typed_group, motion)
   if not seen.drafts.is_empty() { return ask(:read_back(seen)) }
   dismiss()
   toasts.show(Refusal.cover_changed.reason, kind: :error)

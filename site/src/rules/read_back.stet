@@ -1,21 +1,27 @@
 // What one entry would record for a group of exhibits, which the clerk reads before confirming it.
 import ./entry { Act, Side }
 import ./exhibit { Draft, Exhibit, Mark }
+import ./loose_ends { LooseEnd, Matter, loose_ends_of }
 import ./pages { Pages }
 import ./selection { select }
 import ./taps { Tap, reach, ruled_against }
 import ./trial { Refusal, Trial }
 import ./wording
 
-// `words` are an objection's grounds, or a condition's terms.
-pub type Motion = tap(tap: Tap, is_whole: Bool, by: Side, words: Text)
+pub type Motion =
+  // `words` are an objection's grounds, or a condition's terms.
+  | tap(tap: Tap, is_whole: Bool, by: Side, words: Text)
+  // The act answers this matter, and is repeated for each that's like it.
+  | card(matter: Matter, act: Act)
 
+// `settled` has the objections or conditions that a card answers, each with its exhibit's id.
 // `barred` has the pages that an admission leaves out, since they stand ruled against.
 pub data ReadBack {
   typed: Text,
   motion: Motion,
   said: Text = "",
   drafts: List<Draft> = [],
+  settled: List<(Int, LooseEnd)> = [],
   left_out: List<(Mark, Text)> = [],
   barred: List<(Mark, Pages)> = [],
 }
@@ -32,7 +38,7 @@ pub fn cover_of(tap: Tap, exhibit: Exhibit, is_whole: Bool, witness: Text?) -> C
   Cover { pages, barred }
 }
 
-pub fn read_back(trial: Trial, typed: Str, motion: Motion) -> ReadBack {
+pub fn prepare(trial: Trial, typed: Str, motion: Motion) -> ReadBack {
   listed = trial.in_order()
   ids = select(typed, listed).ids
   var found = ReadBack { typed, motion }
@@ -45,6 +51,7 @@ pub fn read_back(trial: Trial, typed: Str, motion: Motion) -> ReadBack {
         act_of(tap, by, words),
         cover_of(tap, exhibit, is_whole, trial.witness()),
       )
+      :card(matter, act) => found.add_answers(exhibit, matter, act)
     }
   }
 
@@ -57,8 +64,8 @@ pub fn read_back(trial: Trial, typed: Str, motion: Motion) -> ReadBack {
 
 // Records what was read back, unless the same request would now cover anything else.
 pub fn confirm(edit trial: Trial, seen: ReadBack, at: Moment) {
-  newest = read_back(trial, seen.typed, seen.motion)
-  if newest.drafts != seen.drafts { fail Refusal.cover_changed }
+  newest = prepare(trial, seen.typed, seen.motion)
+  if newest.drafts != seen.drafts or newest.settled != seen.settled { fail Refusal.cover_changed }
   trial.record_group(seen.drafts, at)
 }
 
@@ -70,6 +77,82 @@ fn ReadBack.add_tap(edit self, exhibit: Exhibit, tap: Tap, act: Act, cover: Cove
     @left_out.push((exhibit.mark, "All that this would admit was ruled against"))
   } else {
     @left_out.push((exhibit.mark, why_not_reached(tap, exhibit)))
+  }
+}
+
+fn ReadBack.add_answers(edit self, exhibit: Exhibit, matter: Matter, act: Act) {
+  topic = topic_of(matter) else return
+  alike = loose_ends_of(exhibit).filter(end => topic_of(end.matter) == topic)
+  ends = alike.filter(end => takes(exhibit, end, act))
+  if ends.is_empty() {
+    why = if alike.is_empty() {
+      "No such {matter.name} is open"
+    } else {
+      "Already found not satisfied"
+    }
+
+    return @left_out.push((exhibit.mark, why))
+  }
+
+  for end in ends { @settled.push((exhibit.id, end)) }
+
+  // Two conditions may hold one page, and it can be struck only once.
+  if act == :struck {
+    pages = Pages.matching(exhibit.page_count, page => ends.any(end => end.pages.has(page)))
+    return @drafts.push(Draft { id: exhibit.id, mark: exhibit.mark, act, pages })
+  }
+
+  for end in ends {
+    @drafts.push(Draft {
+      id: exhibit.id,
+      mark: exhibit.mark,
+      act: turned_to(end.matter, act),
+      pages: end.pages,
+    })
+  }
+}
+
+// The same answer or finding, about this matter.
+fn turned_to(matter: Matter, act: Act) -> Act {
+  match (matter, act) {
+    (:objection(position, _, _), :answered(_, answer)) => :answered(position, answer)
+    (:condition(position, _), :found(_, finding)) => :found(position, finding)
+    else => act
+  }
+}
+
+// Open objections or conditions that are alike. `matter` is the first of them.
+pub data Card { matter: Matter, members: List<(Exhibit, LooseEnd)> }
+
+pub fn Card.can_take(self, act: Act) -> Bool {
+  @members.any(((exhibit, end)) => takes(exhibit, end, act))
+}
+
+pub fn cards_of(group: [Exhibit]) -> List<Card> {
+  var cards = Map<Matter, Card>()
+  for exhibit in group {
+    for end in loose_ends_of(exhibit) {
+      topic = topic_of(end.matter) else continue
+      cards.get_or_insert(topic, Card { matter: end.matter, members: [] }).members
+        .push((exhibit, end))
+    }
+  }
+
+  cards.values()
+}
+
+fn takes(exhibit: Exhibit, end: LooseEnd, act: Act) -> Bool {
+  exhibit.accepts(turned_to(end.matter, act), end.pages)
+}
+
+// What matters that are alike have in common. Grounds are written in the order that they were
+// ticked, which means nothing.
+fn topic_of(matter: Matter) -> Matter? {
+  match matter {
+    :objection(_, by, grounds) =>
+      :objection(0, by, grounds.split_text(", ").list().sorted().join(", "))
+    :condition(_, terms) => :condition(0, terms)
+    else => none
   }
 }
 

@@ -2,7 +2,7 @@ import ../sample
 import ./helpers { listing, noon, pp }
 
 fn tapped(trial: Trial, typed: Str, tap: Tap, is_whole: Bool = false) -> ReadBack {
-  read_back(trial, typed, :tap(tap, is_whole, :plaintiff, "Words"))
+  prepare(trial, typed, :tap(tap, is_whole, :plaintiff, "Words"))
 }
 
 fn covered(seen: ReadBack) -> Text {
@@ -96,4 +96,59 @@ test "a read-back outlasts changes that leave its marks and pages as they were" 
   trial.amend(8, listing(:plaintiff, "8", page_count: 3), noon())
   confirm(edit trial, seen, noon())
   expect trial.last_number == 35
+}
+
+// Exhibit n of the sample is P-n, and P-7 to P-11 have no entries.
+fn sample_with(entries: [(Int, Act, Str)]) -> Trial {
+  var trial = sample.trial_until(noon())
+  for (id, act, pages) in entries { trial.record(id, act, pp(pages), noon()) }
+  trial
+}
+
+fn cards(trial: Trial) -> List<Matter> { cards_of(trial.exhibits[6..11]).map(card => card.matter) }
+
+test "objections share a card if they have one side and the same grounds, in any order" {
+  var trial = sample_with([
+    (7, :objected(:defense, "Hearsay, Relevance"), "1"),
+    (7, :objected(:defense, "Hearsay"), "1"),
+    (7, :objected(:defense, "Hearsay, Relevance"), "2-3"),
+    (8, :objected(:plaintiff, "Hearsay, Relevance"), "1"),
+    (9, :offered(:plaintiff), "2"),
+    (9, :objected(:defense, "Relevance, Hearsay"), "2"),
+  ])
+  expect cards(trial).size == 3
+  seen = prepare(trial, "P7-9", :card(cards(trial)[0], :answered(0, :sustained)))
+  expect covered(seen) == "P-7 p. 1; P-7 pp. 2–3; P-9 p. 2"
+  expect reasons(seen) == ["P-8 No such objection is open"]
+  confirm(edit trial, seen, noon())
+  expect cards(trial)
+    == [:objection(1, :defense, "Hearsay"), :objection(0, :plaintiff, "Hearsay, Relevance")]
+}
+
+fn held_twice() -> Trial {
+  sample_with([
+    (7, :admitted("A custodian"), "1-3"), (7, :admitted("A custodian"), "3-4"),
+    (7, :admitted(none), "5"), (8, :admitted("A custodian"), "2"),
+    (8, :found(0, :unsatisfied), "2"),
+  ])
+}
+
+test "each condition gets its own finding, but a page that two of them hold is struck once" {
+  var trial = held_twice()
+  (act, lines, left_out) = each(
+    (Act.found(0, :lifted), "P-7 pp. 1–3; P-7 pp. 3–4; P-8 p. 2", ""),
+    (:found(0, :unsatisfied), "P-7 pp. 1–3; P-7 pp. 3–4", "P-8 Already found not satisfied"),
+    (:struck, "P-7 pp. 1–4; P-8 p. 2", ""),
+  )
+  seen = prepare(trial, "P7-8", :card(cards(trial)[0], act))
+  expect covered(seen) == lines and reasons(seen).join("") == left_out
+  confirm(edit trial, seen, noon())
+  expect cards(trial).is_empty() == left_out.is_empty()
+}
+
+test "a card's read-back is refused once its conditions change, even on the same pages" {
+  var trial = held_twice()
+  seen = prepare(trial, "P7-8", :card(cards(trial)[0], each(Act.struck, :found(0, :satisfied))))
+  trial.record(7, :admitted("A custodian"), pp("2"), noon())
+  expect confirm(edit trial, seen, noon()) fails Refusal.cover_changed
 }

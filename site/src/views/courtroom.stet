@@ -9,7 +9,7 @@ import ../rules/loose_ends { loose_ends_of }
 import ../rules/pages { Pages }
 import ./exhibit_list { ExhibitList }
 import ./history { History }
-import ./loose_end_cards { LooseEndCards }
+import ./loose_end_cards { GroupCards, LooseEndCards }
 import ./page_grid { PageGrid }
 import ./parts { Sticker }
 import ./redaction { Replacement }
@@ -99,6 +99,10 @@ view OpenGroup() {
       for remark in desk.selected.remarks { <p class="alert warning">{remark}</p> }
     </div>
     <TapPad/>
+    <section class="open-matters">
+      <h3 class="eyebrow">"Objections and conditions"</h3>
+      <GroupCards/>
+    </section>
   </article>
 }
 

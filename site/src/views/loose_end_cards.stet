@@ -5,6 +5,8 @@ import ../rules/entry { Act }
 import ../rules/exhibit { Exhibit }
 import ../rules/loose_ends { LooseEnd, Matter, loose_ends_of }
 import ../rules/pages { Pages }
+import ../rules/read_back { Card, cards_of }
+import ../rules/selection
 import ../rules/standing { latest_finding }
 import ../rules/wording
 import ./redaction { Uncovered }
@@ -45,6 +47,50 @@ view Answers(exhibit: Exhibit, end: LooseEnd, only: Pages?) {
       </button>
     }
   </div>
+}
+
+// The chosen group's objections and conditions, with one card for all that are alike.
+pub view GroupCards() {
+  live cards = cards_of(desk.group)
+
+  <ul class="loose-ends" tabindex="-1">
+    for card in @cards key card.matter { <GroupCard card={card}/> }
+  </ul>
+  if @cards.is_empty() {
+    <p class="muted">"No objection or condition is open in this group."</p>
+  }
+}
+
+view GroupCard(card: Card) {
+  live marks =
+    selection.write(Set.of(card.members.map(((exhibit, _)) => exhibit.id)), court.exhibits)
+  live headings = card.members.map(((exhibit, end)) => heading(end, exhibit))
+
+  <li>
+    <p class="matter">
+      <b>
+        if card.matter is :condition(_, terms) and Set.of(@headings).size > 1 {
+          "Condition failed for some pages, and still open for the rest: {terms}"
+        } else {
+          {@headings.first() else ""}
+        }
+      </b>
+      " · {@marks}"
+    </p>
+    <div class="answers">
+      for (label, act) in answers_to(card.matter) key label {
+        <button
+          type="button"
+          class="small"
+          aria-label="{label}: {@marks}"
+          disabled={not card.can_take(act)}
+          on.click={desk.propose(:card(card.matter, act))}
+        >
+          {label}
+        </button>
+      }
+    </div>
+  </li>
 }
 
 // An objection or a copy is answered as a whole, whatever is chosen.

@@ -1,5 +1,8 @@
 import test_tabs { css, open_tab }
-import ../clerk { click_each, history, matters, standings }
+import ../clerk {
+  choose_group, click_each, confirm, go_to, history, matters, members, read_back, sheet_totals,
+  standings,
+}
 
 with test_tabs
 
@@ -152,4 +155,76 @@ test "no button on any card moves a page that isn't chosen" {
   stamps = tab.texts(css(".stamp"))
   expected[page - 1] = stamps[page - 1]
   expect stamps == expected
+}
+
+test "a group is offered, objected to and admitted, with one card for its objection" {
+  set_time_limit(120s)
+  tab = open_tab("/")
+  choose_group(tab, "P-7 to P-11 except P-9")
+  tab.click("Offered")
+  expect read_back(tab, "covered")
+    == ["P-7 pp. 1–8", "P-8 pp. 1–3", "P-10 pp. 1–14", "P-11 pp. 1–10"]
+  tab.click("Cancel")
+  expect tab.stored(:unsent, "trial") is none
+  click_each(tab, ["Offered", "Record 4 lines"])
+  expect tab.is_visible("Entries 32 to 35. Offered by Plaintiff")
+  click_each(tab, ["Objection", "Hearsay", "Read it back", "Record 4 lines"])
+  expect tab.is_visible("Entries 36 to 39. Objection by Defense: Hearsay")
+  expect matters(tab) == ["Objection by Defense: Hearsay · P-7, P-8, P-10, P-11"]
+  click_each(tab, ["Overruled: P-7, P-8, P-10, P-11", "Record 4 lines"])
+  expect tab.is_visible("Entries 40 to 43. Objection overruled: Hearsay")
+    and tab.is_visible("27 pages")
+  click_each(tab, ["Admitted", "Record 4 lines"])
+  expect sheet_totals(tab) == ("62 pages in 10 exhibits", "after 47 entries.")
+
+  go_to(tab, "Minutes")
+  expect tab.count(css("tbody tr:nth-child(-n+16) span", text: "Dr. Imani Okafor")) == 16
+  go_to(tab, "Courtroom")
+  tab.click("Open P-9")
+  expect standings(tab) == ["Not shown pp. 1–2"]
+  tab.click("Open P-4")
+  expect matters(tab)[0] == "Objection by Defense: Hearsay · pp. 9–12"
+}
+
+test "a group's card for a condition answers those on the same terms, and only in the group" {
+  set_time_limit(120s)
+  tab = open_tab("/")
+  click_each(tab, ["Choose P-7", "Choose P-8", "Identified", "Record 2 lines"])
+  expect tab.is_visible("Entries 32 to 33. Identified")
+  click_each(tab, ["Choose all identified with this witness", "Offered"])
+  expect members(tab) == "P-2 P-3 P-4 P-6 P-7 P-8"
+  expect read_back(tab, "covered") == ["P-6 p. 1", "P-7 pp. 1–8", "P-8 pp. 1–3"]
+  click_each(tab, ["Record 3 lines", "On condition"])
+  tab.type("The condition", "Subject to connection")
+  tab.click("Read it back")
+  expect read_back(tab, "covered") == ["P-4 pp. 9–12", "P-6 p. 1", "P-7 pp. 1–8", "P-8 pp. 1–3"]
+  confirm(tab, 4)
+  expect tab.is_visible("Entries 37 to 40. Admitted on condition: Subject to connection")
+
+  choose_group(tab, "P-5 to P-8 except P-7")
+  (manager, connection) = (
+    "Condition still open: The home's manager must authenticate it",
+    "Condition still open: Subject to connection",
+  )
+  expect matters(tab) == ["{manager} · P-5", "{connection} · P-6, P-8"]
+  tab.click("Satisfied: P-6, P-8")
+  expect read_back(tab, "left-out") == ["P-5 No such condition is open"]
+  confirm(tab, 2)
+  expect sheet_totals(tab) == ("31 pages in 8 exhibits", "after 42 entries.")
+  go_to(tab, "Loose ends")
+  expect matters(tab).filter(matter => matter.starts_with("Condition"))
+    == ["{connection} · pp. 9–12", "{manager} · pp. 1–4", "{connection} · pp. 1–8"]
+}
+
+test "a group's card says if its condition failed, and can't find that twice" {
+  tab = open_tab("/")
+  terms = "The home's manager must authenticate it"
+  click_each(tab, ["Choose P-5", "Not satisfied: P-5", "Record 1 line"])
+  expect matters(tab) == ["Condition failed, but nothing was struck: {terms} · P-5"]
+  expect tab.is_disabled("Not satisfied: P-5")
+  click_each(tab, ["Choose P-7", "All pages", "On condition"])
+  tab.type("The condition", terms)
+  click_each(tab, ["Read it back", "Record 2 lines"])
+  expect matters(tab)
+    == ["Condition failed for some pages, and still open for the rest: {terms} · P-5, P-7"]
 }
