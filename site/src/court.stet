@@ -23,7 +23,7 @@ Saved is Json
 
 // What Undo or Void is about: one line, or all that still stand of those that were entered
 // together.
-pub type Lines = one(Int) | all(Group)
+type Lines = one(Int) | all(Group)
 
 var opened_at = Clock.now()
 
@@ -168,6 +168,20 @@ pub action ask_to_void(number: Int) {
   if is_sure { void(:one(number)) }
 }
 
+pub action ask_to_void_group(group: Group) {
+  skip if running
+
+  standing = minutes_of(@record).filter(line => line.group == group and not line.is_void)
+  is_sure = await dialog.confirm(
+    "Void all that stand of entries {group.text()}?",
+    detail: "These will count for nothing, as if they had never been said. If the judge changed a ruling, record the new one instead.\n\n"
+      + standing.map(line => "{line.number}. {line.summary()}").join("\n"),
+    accept: "Void {standing.size.with_noun("line", "lines")}",
+    is_destructive: true,
+  )
+  if is_sure { void(:all(group)) }
+}
+
 // Tells the clerk what was entered. Only the latest has Undo, so that it's clear what would go.
 action announce(lines: Lines) {
   restart if running
@@ -187,6 +201,7 @@ fn void(lines: Lines) {
 fn withdraw_offers() {
   announce.stop()
   ask_to_void.stop()
+  ask_to_void_group.stop()
 }
 
 fn summary_of(lines: Lines) -> Text {

@@ -1,5 +1,6 @@
 // The whole record as one run of lines, in the order that they were written.
 import ./corrections { mark_at }
+import ./entry { Group }
 import ./trial { Trial }
 import ./wording
 
@@ -10,6 +11,7 @@ pub data Line {
   pages: Text = "",
   said: Text,
   witness: Text = "",
+  group: Group? = none,
   is_void: Bool,
   can_be_voided: Bool,
 }
@@ -49,6 +51,7 @@ pub fn minutes_of(trial: Trial) -> List<Line> {
         pages: entry.pages.cite(),
         said: if entry.note.is_empty() { said } else { "{said} ({entry.note})" },
         witness: entry.witness else "",
+        group: entry.group,
         is_void: entry.is_void,
         can_be_voided: not entry.is_void,
       })

@@ -30,6 +30,7 @@ pub view History(exhibit: Exhibit, only: Pages?) {
             <small class="muted">
               {locale.date_time(entry.at)}
               if entry.witness is some(name) { " · {name}" }
+              if entry.group is some(group) { " · One of entries {group.text()}" }
               if entry.is_void { " · Void" }
             </small>
           </div>
@@ -63,5 +64,10 @@ view EntryMenu(exhibit: Exhibit, entry: Entry, only: Pages?) {
       }
     }
     <menus.MenuItem on.click={court.ask_to_void(entry.number)}>"Void as a mistake…"</menus.MenuItem>
+    if entry.group is some(group) {
+      <menus.MenuItem on.click={court.ask_to_void_group(group)}>
+        "Void all that were entered with it…"
+      </menus.MenuItem>
+    }
   </menus.Menu>
 }

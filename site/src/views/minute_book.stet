@@ -13,6 +13,7 @@ data Row {
   pages: Text,
   said: Text,
   witness: Text,
+  together: Text,
   is_void: Bool,
   can_be_voided: Bool,
 }
@@ -27,13 +28,15 @@ fn row_for(line: Line) -> Row {
     pages: line.pages,
     said: if line.is_void { "Void: {line.said}" } else { line.said },
     witness: line.witness,
+    together: line.group?.text() else "",
     is_void: line.is_void,
     can_be_voided: line.can_be_voided,
   }
 }
 
 pub view MinuteBook() {
-  live rows = minutes_of(court.record).map(row_for)
+  live lines = minutes_of(court.record)
+  live rows = @lines.map(row_for)
   live table = data_table.table(
     @rows,
     row => "{row.number}",
@@ -44,6 +47,7 @@ pub view MinuteBook() {
       data_table.column("pages", "Pages", sortable: false),
       data_table.column("said", "Entry", sortable: false, cell_class: "wrap"),
       data_table.column("witness", "Witness", filter: true),
+      data_table.column("together", "Entered together", sortable: false),
       data_table.actions_column("Void"),
     ],
     default_sort: "-number",
@@ -52,8 +56,16 @@ pub view MinuteBook() {
   fn download() {
     download_csv(
       "minutes.csv",
-      ["No.", "Time", "Exhibit", "Pages", "Entry", "Witness"],
-      @rows.map(row => ["{row.number}", row.time, row.mark, row.pages, row.said, row.witness]),
+      ["No.", "Time", "Exhibit", "Pages", "Entry", "Witness", "Entered together"],
+      @rows.map(row => [
+        "{row.number}",
+        row.time,
+        row.mark,
+        row.pages,
+        row.said,
+        row.witness,
+        row.together,
+      ]),
     )
   }
 
@@ -78,6 +90,17 @@ pub view MinuteBook() {
           >
             <Icon name={icons.eraser}/>
           </button>
+          // The minutes are numbered from 1, with no gap.
+          if @lines.get(row.number - 1)?.group is some(group) {
+            <button
+              class="ghost icon small"
+              aria-label="Void entry {row.number} and its group"
+              data-tip="Void all that were entered together"
+              on.click={court.ask_to_void_group(group)}
+            >
+              <Icon name={icons.layers}/>
+            </button>
+          }
         }
       }
     </data_table.DataTable>

@@ -1,7 +1,8 @@
 import csv
 import test_tabs { BrowserTab, css, open_tab }
 import ../clerk {
-  click_each, edit_exhibit, go_to, history, open_backup, rows, sheet_totals, standings, void_entry,
+  choose_group, click_each, edit_exhibit, go_to, history, open_backup, read_back, rows,
+  sheet_totals, standings, void_entry,
 }
 
 with test_tabs
@@ -9,7 +10,7 @@ with test_tabs
 // The latest lines on the screen, without their times or witnesses.
 fn latest(tab: BrowserTab, count: Size) -> List<Text> {
   go_to(tab, "Minutes")
-  tab.texts(css("tbody tr span")).chunks(6).map(cells => without_time(cells))[..count]
+  tab.texts(css("tbody tr span")).chunks(7).map(cells => without_time(cells))[..count]
 }
 
 // The lines of the CSV in the same form, each at its own number.
@@ -41,7 +42,7 @@ test "the minutes run latest first, and keep an entry that's voided" {
   expect tab.is_visible("21 pages")
   tab.click("Download all")
   lines = tab.downloads()[0].text().lines().map(line => Text(line))
-  expect lines.size == 34 and lines[29].ends_with(",P-4,pp. 1–6,Void: Admitted,Dr. Imani Okafor")
+  expect lines.size == 34 and lines[29].ends_with(",P-4,pp. 1–6,Void: Admitted,Dr. Imani Okafor,")
 }
 
 test "a copy that's in force can't be voided from under its order" {
@@ -175,4 +176,79 @@ test "if two tabs edit one exhibit, each line starts from what the record then h
     "33 | P-2 | Corrected mark from P-20 to P-2; page count from 2 to 3",
     "32 | P-20 | Corrected mark from P-2 to P-20",
   ]
+}
+
+// The last column of the latest lines, which is the same on the screen and in the CSV.
+fn entered_together(tab: BrowserTab, count: Size) -> List<Text> {
+  go_to(tab, "Minutes")
+  shown = tab.texts(css("tbody tr span")).chunks(7).map(cells => cells[6])[..count].reversed()
+  tab.click("Download all")
+  file = tab.downloads().last() else panic("it was just downloaded")
+  written = csv.rows(file.text(), ',').map(cells => cells[6])
+  expect written[0] == "Entered together" and written[written.size - count..] == shown
+  shown
+}
+
+test "a group's lines are undone together, or voided alone or together, even from a backup" {
+  set_time_limit(120s)
+  tab = open_tab("/")
+  choose_group(tab, "P-7 to P-9")
+  click_each(tab, ["All pages", "Admitted", "Record 3 lines"])
+  expect sheet_totals(tab) == ("40 pages in 9 exhibits", "after 34 entries.")
+  tab.click("Undo")
+  expect latest(tab, 3) == ["37 | Entry 34 voided", "36 | Entry 33 voided", "35 | Entry 32 voided"]
+  expect sheet_totals(tab) == ("27 pages in 6 exhibits", "after 37 entries.")
+
+  go_to(tab, "Courtroom")
+  click_each(tab, ["Admitted", "Record 3 lines"])
+  void_entry(tab, 39)
+  expect sheet_totals(tab) == ("37 pages in 8 exhibits", "after 41 entries.")
+  click_each(tab, ["Case", "Download a backup"])
+  other = open_tab("/", browser: "chambers")
+  open_backup(other, tab.downloads()[0].text())
+  tab.reload()
+
+  (undone, again) = (List.filled(3, Text("32 to 34")), List.filled(3, Text("38 to 40")))
+  for reader in [tab, other] {
+    expect entered_together(reader, 11) == [""] + undone + ["", "", ""] + again + [""]
+    reader.click("Void entry 40 and its group")
+    expect reader.texts(css("dialog p"))[0]
+      .ends_with("instead. 38. P-7, pp. 1–8. Admitted 40. P-9, pp. 1–2. Admitted")
+    reader.click("Void 2 lines")
+    expect latest(reader, 2) == ["43 | Entry 40 voided", "42 | Entry 38 voided"]
+    expect sheet_totals(reader) == ("27 pages in 6 exhibits", "after 43 entries.")
+  }
+}
+
+test "a group's lines aren't voided together while a later entry answers one" {
+  tab = open_tab("/")
+  choose_group(tab, "P-7 to P-9")
+  click_each(tab, ["Offered", "Record 3 lines", "Objection", "Read it back", "Record 3 lines"])
+  click_each(tab, ["Open P-8", "Sustained: P-8, pp. 1–3"])
+  expect tab.has_text(css(".history"), "One of entries 35 to 37")
+  click_each(tab, ["Change entry 36", "Void all that were entered with it…", "Void 3 lines"])
+  expect tab.is_visible("Nothing was voided: a later entry answers one of these. Void that first.")
+  expect latest(tab, 4) == [
+    "38 | P-8 | pp. 1–3 | Objection sustained",
+    "37 | P-9 | pp. 1–2 | Objection by Defense",
+    "36 | P-8 | pp. 1–3 | Objection by Defense",
+    "35 | P-7 | pp. 1–8 | Objection by Defense",
+  ]
+
+  choose_group(tab, "P-7 to P-9")
+  tab.click("Admitted")
+  expect read_back(tab, "covered") == ["P-7 pp. 1–8", "P-9 pp. 1–2"]
+  expect read_back(tab, "barred") == ["P-8 pp. 1–3"]
+  tab.click("Record 2 lines")
+  expect sheet_totals(tab) == ("37 pages in 8 exhibits", "after 40 entries.")
+}
+
+test "a group isn't voided without a yes, and the question goes if another tab changes the record" {
+  (first, second) = (open_tab("/"), open_tab("/"))
+  click_each(first, ["Choose P-7", "Choose P-8", "Offered", "Record 2 lines"])
+  go_to(first, "Minutes")
+  first.click("Void entry 32 and its group")
+  expect first.is_visible("Void all that stand of entries 32 to 33?")
+  if each(true, false) { first.click("Cancel") } else { second.click("Steps down") }
+  expect first.count(css("dialog")) == 0 and first.count(css(".void")) == 0
 }
