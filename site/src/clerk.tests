@@ -26,7 +26,7 @@ pub fn confirm(tab: BrowserTab, lines: Int) {
 
 pub fn paste_list(tab: BrowserTab, lines: [Text]) {
   click_each(tab, ["Add", "Paste a list…"])
-  tab.type("Exhibit list", lines.join("\n"))
+  tab.paste("Exhibit list", lines.join("\n"))
   tab.click("Add {lines.size.with_noun("exhibit", "exhibits")}")
 }
 

@@ -11,7 +11,17 @@
 ul { margin: 0; padding: 0; list-style: none; overflow-y: auto; }
 li { display: flex; border-bottom: 1px solid var(--border); }
 li:has(:checked) { background: var(--wash); }
-.tick { display: grid; flex: none; place-content: center; width: 2.5rem; margin: 0; cursor: pointer; }
+
+.tick {
+  display: flex;
+  flex: none;
+  align-items: center;
+  justify-content: center;
+  width: 2.5rem;
+  margin: 0;
+  cursor: pointer;
+}
+
 .tick input { margin: 0; }
 .none { padding: 1rem; }
 
@@ -19,7 +29,7 @@ li:has(:checked) { background: var(--wash); }
   display: flex;
   align-items: start;
   gap: .75rem;
-  width: 100%;
+  flex: 1;
   min-width: 0;
   padding: .6rem .75rem;
   border-radius: 0;
@@ -48,7 +58,6 @@ small { color: var(--muted-foreground); }
     flex-direction: column;
     align-items: stretch;
     gap: .35rem;
-    flex: 1;
   }
 
   .exhibit-row[aria-current] { box-shadow: inset 0 -3px var(--primary-text); }

@@ -11,3 +11,4 @@
 
 h2 { font-size: 1.7rem; }
 .void { color: var(--muted-foreground); text-decoration: line-through; }
+.together { margin-inline-start: .6rem; }

@@ -81,6 +81,18 @@ pub view MinuteBook() {
       view cell(row, field) {
         if field != "actions" {
           <span class.void={row.is_void}>{@table.cell_text(row, field)}</span>
+          // The minutes are numbered from 1, with no gap.
+          if field == "together"
+              and row.can_be_voided
+              and @lines.get(row.number - 1)?.group is some(group) {
+            <button
+              class="small together"
+              aria-label="Void all that were entered with entry {row.number}"
+              on.click={court.ask_to_void_group(group)}
+            >
+              "Void all"
+            </button>
+          }
         } else if row.can_be_voided {
           <button
             class="ghost icon small"
@@ -90,17 +102,6 @@ pub view MinuteBook() {
           >
             <Icon name={icons.eraser}/>
           </button>
-          // The minutes are numbered from 1, with no gap.
-          if @lines.get(row.number - 1)?.group is some(group) {
-            <button
-              class="ghost icon small"
-              aria-label="Void entry {row.number} and its group"
-              data-tip="Void all that were entered together"
-              on.click={court.ask_to_void_group(group)}
-            >
-              <Icon name={icons.layers}/>
-            </button>
-          }
         }
       }
     </data_table.DataTable>

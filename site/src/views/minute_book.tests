@@ -211,7 +211,7 @@ test "a group's lines are undone together, or voided alone or together, even fro
   (undone, again) = (List.filled(3, Text("32 to 34")), List.filled(3, Text("38 to 40")))
   for reader in [tab, other] {
     expect entered_together(reader, 11) == [""] + undone + ["", "", ""] + again + [""]
-    reader.click("Void entry 40 and its group")
+    reader.click("Void all that were entered with entry 40")
     expect reader.texts(css("dialog p"))[0]
       .ends_with("instead. 38. P-7, pp. 1–8. Admitted 40. P-9, pp. 1–2. Admitted")
     reader.click("Void 2 lines")
@@ -247,7 +247,7 @@ test "a group isn't voided without a yes, and the question goes if another tab c
   (first, second) = (open_tab("/"), open_tab("/"))
   click_each(first, ["Choose P-7", "Choose P-8", "Offered", "Record 2 lines"])
   go_to(first, "Minutes")
-  first.click("Void entry 32 and its group")
+  first.click("Void all that were entered with entry 32")
   expect first.is_visible("Void all that stand of entries 32 to 33?")
   if each(true, false) { first.click("Cancel") } else { second.click("Steps down") }
   expect first.count(css("dialog")) == 0 and first.count(css(".void")) == 0

@@ -6,7 +6,7 @@ li { display: flex; align-items: baseline; gap: .6rem; }
 li b { font-weight: 600; }
 li .muted { flex: 1 1 0; min-width: 5rem; }
 
-/* However long it is, the buttons stay in sight. */
+/* However long it is, the buttons stay in sight, and clear of the last entry's Undo. */
 @media screen {
-  .read-back { max-height: max(4rem, 100dvh - 16rem); overflow-y: auto; }
+  .read-back { max-height: max(7rem, 100dvh - 20rem); overflow-y: auto; }
 }

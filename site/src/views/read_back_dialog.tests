@@ -1,7 +1,7 @@
-import test_tabs { css, open_tab }
+import test_tabs { BrowserTab, css, open_tab }
 import ../clerk {
-  choose_group, click_each, confirm, go_to, history, matters, members, read_back, sheet_totals,
-  start_case,
+  choose_group, click_each, confirm, go_to, history, matters, members, open_backup, paste_list,
+  read_back, sheet_totals, start_case,
 }
 
 with test_tabs
@@ -54,6 +54,16 @@ test "each key reads its entry back, and neither Enter nor Escape records it" {
   }
 
   expect tab.stored(:unsent, "trial") is none and members(tab) == "P-4 P-7"
+}
+
+test "the keys work straight after a tick, or a tap on All pages" {
+  tab = open_tab("/")
+  tab.click("Choose P-7")
+  tab.press("o")
+  confirm(tab, 1)
+  click_each(tab, ["Choose P-8", "All pages"])
+  tab.press("a")
+  expect read_back(tab, "covered") == ["P-7 pp. 1–8", "P-8 pp. 1–3"]
 }
 
 test "a side, or All pages, doesn't pass between a group and an exhibit" {
@@ -137,4 +147,44 @@ test "a read-back is dropped when another tab opens another case" {
   expect first.count(css("dialog")) == 1
   start_case(second)
   expect first.count(css("dialog")) == 0
+}
+
+// The page wrote this before it had groups.
+const checked_backup: [u8] = embed "../rules/checked_backup.json"
+
+test "300 exhibits are read back whole, admitted and undone, on a laptop or a phone" {
+  set_time_limit(300s)
+  (width, height) = each((1366, 768), (360, 640))
+  tab = open_tab("/")
+  tab.resize(width, height)
+  start_case(tab)
+  paste_list(tab, List.filled_by(300, index => "P-{index + 1}, Letter {index + 1}, 2"))
+  choose_group(tab, "P1-300")
+  click_each(tab, ["All pages", "Admitted"])
+  expect read_back(tab, "covered") == List.filled_by(300, index => "P-{index + 1} pp. 1–2")
+
+  expect is_within(tab, ".covered li:first-child", ".read-back")
+  tab.scroll_by(css(".read-back"), 0.0, 100000.0)
+  expect is_within(tab, ".covered li:last-child", ".read-back")
+  for part in [".read-back", "dialog footer"] { expect is_within(tab, part, "dialog") }
+  frame = tab.bounding_box(css("dialog"))
+  expect frame.y >= 0.0 and frame.y + frame.height <= F64(height)
+  expect not tab.overflows_horizontally(css(".read-back"))
+    and not tab.overflows_horizontally(css("html"))
+
+  confirm(tab, 300)
+  expect sheet_totals(tab) == ("600 pages in 300 exhibits", "after 300 entries.")
+  tab.click("Undo")
+  expect sheet_totals(tab) == ("0 pages in 0 exhibits", "after 600 entries.")
+
+  open_backup(tab, checked_backup.utf8_lossy())
+  expect tab.texts(css("dialog.confirm h2")) == ["Replace the record of State v. Bell?"]
+  tab.click("Replace it")
+  expect tab.texts(css("h1")) == ["Ames v. Bell"]
+}
+
+// Whether one element is wholly between the top and the bottom of another, to the nearest pixel.
+fn is_within(tab: BrowserTab, inner: Str, outer: Str) -> Bool {
+  (part, whole) = (tab.bounding_box(css(inner)), tab.bounding_box(css(outer)))
+  part.y > whole.y - 1.0 and part.y + part.height < whole.y + whole.height + 1.0
 }
