@@ -9,6 +9,8 @@ import ./rules/entry { original }
 import ./rules/exhibit { Exhibit }
 import ./rules/law
 import ./rules/pages { Pages }
+import ./rules/read_back
+import ./rules/trial { Trial }
 import ./views/case_file { Notices }
 import ./views/masthead { Masthead }
 import ./views/paper { BrowserPrinter, Printer }
@@ -32,6 +34,9 @@ claim before desk.ask_for_terms(about, pages) {
 claim before court.enter(_, act, _, _) {
   if act == :substituted(original) { dialog.confirm returned true }
 }
+
+// A group is recorded only from a read-back that's checked against the newest record.
+claim never uses Trial.record_group except [read_back.confirm]
 
 spec fn brings_back(about: Exhibit, pages: Pages) -> Bool {
   any page in 1..=about.page_count {

@@ -1,6 +1,7 @@
 // Words for comparing the record before and after a change. Nothing here runs.
-import ./entry { Entry }
-import ./exhibit { Exhibit, Listing }
+import ./corrections { Correction }
+import ./entry { Entry, Group }
+import ./exhibit { Draft, Exhibit, Listing }
 import ./law
 import ./trial { Trial }
 
@@ -28,6 +29,102 @@ pub spec fn has_same_outline(before: Trial, after: Trial) -> Bool {
       (was, now) = (before.exhibits[index], after.exhibits[index])
       now == Exhibit { ..was, history: now.history } and now.history.size == was.history.size
     }
+}
+
+// The first `count` drafts are the next lines of the minutes, and nothing else has changed.
+pub spec fn has_entered(
+  before: Trial,
+  after: Trial,
+  drafts: [Draft],
+  count: Int,
+  at: Moment,
+) -> Bool {
+  after.caption == before.caption
+    and after.proceedings == before.proceedings
+    and after.corrections == before.corrections
+    and after.last_number == before.last_number + count
+    and after.exhibits.size == before.exhibits.size
+    and every index in 0..before.exhibits.size {
+      (was, now) = (before.exhibits[index], after.exhibits[index])
+      now == Exhibit { ..was, history: now.history }
+        and now.history.size >= was.history.size
+        and (every position in 0..was.history.size {
+          now.history[position] == was.history[position]
+        })
+        and (every position in was.history.size..now.history.size {
+          is_drafted(now.history[position], was, before, drafts, at)
+        })
+        and every turn in 0..count {
+          if drafts.get(turn)?.id == was.id {
+            any made in now.history { made.number == before.last_number + 1 + turn }
+          }
+        }
+    }
+}
+
+// The entry is the draft whose turn its number gives, and names its group if there are several.
+spec fn is_drafted(
+  made: Entry,
+  exhibit: Exhibit,
+  before: Trial,
+  drafts: [Draft],
+  at: Moment,
+) -> Bool {
+  turn = made.number - before.last_number - 1
+  0 <= turn < drafts.size
+    and drafts[turn].id == exhibit.id
+    and drafts[turn].mark == exhibit.mark
+    and made == Entry {
+      number: made.number,
+      at,
+      witness: before.witness(),
+      act: drafts[turn].act,
+      pages: drafts[turn].pages,
+      group: made.group,
+    }
+    and match made.group {
+      some(group) => drafts.size > 1
+        and group.first == before.last_number + 1
+        and group.last == before.last_number + drafts.size
+      none => drafts.size == 1
+    }
+}
+
+// No new entry admits a page that stood ruled against, or has to do with a redacted copy.
+pub spec fn springs_no_surprise(before: [Exhibit], after: [Exhibit]) -> Bool {
+  after.size == before.size and every index in 0..before.size {
+    (was, now) = (before[index].history, after[index].history)
+    every position in was.size..now.size {
+      now[position].act is not :tendered(_) | :substituted(_) | :copy_refused(_)
+        and every page in 1..=before[index].page_count {
+          not (law.admits(now[position], page) and law.is_ruled_against(was, page))
+        }
+    }
+  }
+}
+
+pub spec fn is_plain_admission(draft: Draft, exhibit: Exhibit) -> Bool {
+  draft.id == exhibit.id
+    and draft.mark == exhibit.mark
+    and draft.act is :admitted(_)
+    and not draft.pages.is_empty()
+    and draft.pages.fits(exhibit.page_count)
+    and every page: Int {
+      not (draft.pages.has(page) and law.is_ruled_against(exhibit.history, page))
+    }
+}
+
+// A line of this group isn't void, and has this number.
+pub spec fn stands_in(exhibits: [Exhibit], group: Group, number: Int) -> Bool {
+  any each in exhibits {
+    any made in each.history {
+      made.number == number and made.group == group and not made.is_void
+    }
+  }
+}
+
+pub spec fn times_voided(corrections: [Correction], line: Int) -> Int {
+  corrections.count(each => each.change == :voided(line))
 }
 
 // Either the count of entries has risen, or all that a jury list is drawn from is as it was.

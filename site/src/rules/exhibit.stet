@@ -133,6 +133,8 @@ pub table applies_to(act: Act, standing: Standing) -> Bool {
 }
 
 pub fn Exhibit.accepts(self, act: Act, pages: Pages) -> Bool {
+  claim if act is :admitted(_) { result == (not pages.is_empty() and pages.fits(@page_count)) }
+
   if pages.is_empty() or not pages.fits(@page_count) { return false }
 
   match act {

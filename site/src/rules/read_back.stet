@@ -1,6 +1,8 @@
 // What one entry would record for a group of exhibits, which the clerk reads before confirming it.
+import ./changes
 import ./entry { Act, Side }
 import ./exhibit { Draft, Exhibit, Mark }
+import ./law
 import ./loose_ends { LooseEnd, Matter, loose_ends_of }
 import ./pages { Pages }
 import ./selection { select }
@@ -30,6 +32,19 @@ pub data Cover { pages: Pages, barred: Pages }
 
 // With `is_whole`, it's as if every page were chosen.
 pub fn cover_of(tap: Tap, exhibit: Exhibit, is_whole: Bool, witness: Text?) -> Cover {
+  // The pages that the button would reach in this exhibit alone are each covered or else barred.
+  spec alone = reach(
+    tap,
+    exhibit,
+    if is_whole { Pages.all(exhibit.page_count) } else { Pages.empty() },
+    witness,
+  )
+  claim every page in 1..=exhibit.page_count {
+    is_barred = tap is :admit | :condition and law.is_ruled_against(exhibit.history, page)
+    result.pages.has(page) == (alone.has(page) and not is_barred)
+      and result.barred.has(page) == (alone.has(page) and is_barred)
+  }
+
   chosen = if is_whole { Pages.all(exhibit.page_count) } else { Pages.empty() }
   reached = reach(tap, exhibit, chosen, witness)
   if tap is not :admit | :condition { return Cover { pages: reached, barred: Pages.empty() } }
@@ -64,6 +79,13 @@ pub fn prepare(trial: Trial, typed: Str, motion: Motion) -> ReadBack {
 
 // Records what was read back, unless the same request would now cover anything else.
 pub fn confirm(edit trial: Trial, seen: ReadBack, at: Moment) {
+  claim if fails { identical(trial, old trial) }
+  claim if succeeds {
+    changes.has_entered(old trial, trial, seen.drafts, seen.drafts.size, at)
+  }
+
+  claim changes.springs_no_surprise((old trial).exhibits, trial.exhibits)
+
   newest = prepare(trial, seen.typed, seen.motion)
   if newest.drafts != seen.drafts or newest.settled != seen.settled { fail Refusal.cover_changed }
   trial.record_group(seen.drafts, at)

@@ -270,6 +270,23 @@ pub fn Trial.record(edit self, id: Int, act: Act, pages: Pages, at: Moment, note
 
 // Enters all of the drafts in turn, or else none of them.
 pub fn Trial.record_group(edit self, drafts: [Draft], at: Moment) {
+  claim if fails { identical(self, old self) }
+  claim if succeeds { changes.has_entered(old self, self, drafts, drafts.size, at) }
+  claim if succeeds {
+    every draft in drafts {
+      any each in old @exhibits { each.id == draft.id }
+    }
+  }
+
+  claim changes.springs_no_surprise(old @exhibits, @exhibits)
+
+  // The judge can admit any pages at once, unless one stands ruled against.
+  spec are_plain = every draft in drafts {
+    any each in old @exhibits { changes.is_plain_admission(draft, each) }
+  }
+
+  claim if are_plain { succeeds }
+
   group: Group? = if drafts.size > 1 {
     Group { first: @last_number + 1, last: @last_number + drafts.size }
   } else {
@@ -277,8 +294,12 @@ pub fn Trial.record_group(edit self, drafts: [Draft], at: Moment) {
   }
 
   var next = copy self
-  for draft in drafts {
+  for turn, draft in drafts {
+    invariant changes.has_entered(self, next, drafts, turn, at)
+
     position = @position_of(draft.id)
+    prove if are_plain { changes.is_plain_admission(draft, @exhibits[position]) }
+    if @exhibits[position].mark != draft.mark { fail Refusal.cover_changed }
     if needs_own_entry(draft, @exhibits[position]) { fail Refusal.only_alone }
     next.append(position, draft.act, draft.pages, at, "", group)
   }
@@ -288,6 +309,8 @@ pub fn Trial.record_group(edit self, drafts: [Draft], at: Moment) {
 
 // These are asked about first, one exhibit at a time.
 fn needs_own_entry(draft: Draft, exhibit: Exhibit) -> Bool {
+  claim not (result and changes.is_plain_admission(draft, exhibit))
+
   draft.act.is_about_a_copy()
     or (draft.act is :admitted(_) and not ruled_against(exhibit, draft.pages).is_empty())
 }
@@ -385,25 +408,75 @@ pub fn Trial.void(edit self, number: Int, now: Moment) {
 }
 
 // The numbers of a group's lines that aren't void, in order.
-pub fn Trial.standing_in(self, group: Group) -> List<Int> {
-  var numbers = List<Int>()
-  for each in @exhibits {
-    for made in each.history {
-      if made.group == group and not made.is_void { numbers.push(made.number) }
-    }
+fn Trial.standing_in(self, group: Group) -> List<Int> {
+  claim every number: Int {
+    result.has(number) == changes.stands_in(@exhibits, group, number)
   }
 
-  numbers.sorted()
+  @exhibits
+    .flat_map(each => each.history.filter(made => made.group == group and not made.is_void))
+    .map(made => made.number)
+    .sorted()
 }
 
 // Voids all of a group's lines that still stand, or else none of them.
 pub fn Trial.void_group(edit self, group: Group, now: Moment) {
-  var next = copy self
-  for number in @standing_in(group) {
-    next.void(number, now) catch _ { fail Refusal.group_answered }
+  claim fails == any each in old @exhibits {
+    any at in 0..each.history.size {
+      each.history[at].group == group
+        and not each.history[at].is_void
+        and law.is_answered(each.history, at)
+    }
   }
 
-  self = next
+  claim if fails { identical(self, old self) }
+
+  // Those lines become void, and no other entry or proceeding changes.
+  claim has_same_outline(old self, self) and @proceedings == old @proceedings
+  claim if succeeds {
+    every index in 0..@exhibits.size {
+      every at in 0..@exhibits[index].history.size {
+        was = (old @exhibits)[index].history[at]
+        @exhibits[index].history[at] == Entry { ..was, is_void: was.is_void or was.group == group }
+      }
+    }
+  }
+
+  // Each gets one correction, and nothing else does.
+  claim if succeeds {
+    every line: Int {
+      changes.times_voided(@corrections, line) - changes.times_voided(old @corrections, line)
+        == if changes.stands_in(old @exhibits, group, line) { 1 } else { 0 }
+    }
+  }
+
+  for each in @exhibits {
+    for position, made in each.history {
+      if made.group == group and not made.is_void and each.is_answered(position) {
+        fail Refusal.group_answered
+      }
+    }
+  }
+
+  numbers = @standing_in(group)
+  for done, number in numbers {
+    invariant has_same_outline(old self, self) and @proceedings == old @proceedings
+    invariant every index in 0..@exhibits.size {
+      every at in 0..@exhibits[index].history.size {
+        was = (old @exhibits)[index].history[at]
+        @exhibits[index].history[at]
+          == Entry { ..was, is_void: was.is_void or numbers[..done].has(was.number) }
+      }
+    }
+
+    invariant every line: Int {
+      changes.times_voided(@corrections, line) - changes.times_voided(old @corrections, line)
+        == if numbers[..done].has(line) { 1 } else { 0 }
+    }
+
+    prove changes.stands(self, number) == not numbers[..done].has(number)
+    @void(number, now)
+  }
 }
 
 pub fn Trial.annotate(edit self, number: Int, witness: Text?, note: Str) {
