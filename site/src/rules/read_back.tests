@@ -1,5 +1,10 @@
+import random
 import ../sample
-import ./helpers { listing, noon, pp }
+import ./backup
+import ./entry { Group }
+import ./helpers { listing, noon, pp, small_trial }
+import ./jury { JuryLine, jury_list }
+import ./witness_index { lines_for }
 
 fn tapped(trial: Trial, typed: Str, tap: Tap, is_whole: Bool = false) -> ReadBack {
   prepare(trial, typed, :tap(tap, is_whole, :plaintiff, "Words"))
@@ -151,4 +156,65 @@ test "a card's read-back is refused once its conditions change, even on the same
   seen = prepare(trial, "P7-8", :card(cards(trial)[0], each(Act.struck, :found(0, :satisfied))))
   trial.record(7, :admitted("A custodian"), pp("2"), noon())
   expect confirm(edit trial, seen, noon()) fails Refusal.cover_changed
+}
+
+// All that the jury list, the loose ends and the index say.
+fn documents(trial: Trial) -> (List<JuryLine>, List<List<LooseEnd>>, List<List<Pages>>) {
+  index: List<List<Pages>> =
+    lines_for(trial.exhibits, "Ada").map(line => [line.identified, line.offered, line.admitted])
+  (jury_list(trial), trial.exhibits.map(loose_ends_of), index)
+}
+
+fn any_motion(edit rng: random.Rng, trial: Trial) -> Motion {
+  open = cards_of(trial.exhibits)
+  if open.is_empty() or rng.below(3) > 0 {
+    return :tap(Tap.all[rng.below(9)], rng.below(2) == 0, Side.all[rng.below(2)], "{rng.below(2)}")
+  }
+
+  matter = open[rng.below(open.size)].matter
+  acts: List<Act> = if matter is :objection(_, _, _) {
+    [:answered(0, :overruled), :answered(0, :sustained), :answered(0, :sustained_in_part)]
+  } else {
+    [:found(0, :satisfied), :found(0, :unsatisfied), :struck]
+  }
+
+  :card(matter, acts[rng.below(3)])
+}
+
+test "in any hearing, groups leave the record as single entries and voids would" (seed: u32) {
+  var rng = random.new(seed), trial = small_trial()
+  _ = trial.add(listing(:plaintiff, "2"))
+  trial.proceed(:called("Ada", :plaintiff), noon())
+  var singly = copy trial
+  for _ in 0..40 {
+    // A ruling on one page makes the exhibits differ.
+    (id, page) = (rng.below(3) + 1, pp("{rng.below(6) + 1}"))
+    act = [Act.excluded, :admitted(none), :admitted("0"), :objected(:defense, "0")][rng.below(4)]
+    if trial.exhibits[id - 1].accepts(act, page) {
+      trial.record(id, act, page, noon())
+      singly.record(id, act, page, noon())
+    }
+
+    (typed, ids) = [("D1, P1-2", [1, 3, 2]), ("P1, P2, P1", [1, 3, 3])][rng.below(2)]
+    seen = prepare(trial, typed, any_motion(edit rng, trial))
+    for each in trial.exhibits {
+      mentions = Int(seen.drafts.any(draft => draft.id == each.id))
+        + seen.left_out.count(((mark, _)) => mark == each.mark)
+      expect mentions == Int(ids.has(each.id))
+    }
+
+    expect seen.drafts == seen.drafts.sorted_by(draft => draft.mark.sort_key())
+    first = trial.last_number + 1
+    confirm(edit trial, seen, noon())
+    for draft in seen.drafts { singly.record(draft.id, draft.act, draft.pages, noon()) }
+    if seen.drafts.size > 1 and rng.below(4) == 0 {
+      last = trial.last_number
+      trial.void_group(Group { first, last }, noon())
+      for number in first..=last { singly.void(number, noon()) }
+    }
+
+    expect documents(trial) == documents(singly) and trial.corrections == singly.corrections
+  }
+
+  expect backup.open(backup.write(trial))?.record == trial
 }
