@@ -38,10 +38,13 @@ These are proved for every record. [law.stet](site/src/rules/law.stet) states th
 - **Corrections are minuted.** Voiding an entry adds one line that names it. Changing the mark, description or page count of an exhibit that's in the minutes adds one, with the old and new details. A refused change, a Save that changes nothing, a second void of one entry and an edit to any other exhibit add none. Such a line is never voided, lost or changed, and no change to a case alters the mark that an entry was made under. Putting those into words is only tested.
 - **An untouched backup opens,** as the very record that was written, so its minutes and jury list are the same. Refusing a changed one is only tested.
 - **A tap keeps to its pages.** The pages worked out for the nine main buttons never go beyond those chosen. With none chosen, only pages on offer can be admitted.
+- **A group entry records exactly what was read back:** all of its lines or none, and nothing on any other exhibit. They're numbered in turn, with one time and witness. Drawing the read-back, and refusing one that's out of date, are only tested.
+- **No group entry admits a page that stands ruled against,** or has to do with a redacted copy. The record checks that on every call, and takes any other admission. In each exhibit, a button covers just what it would there alone, less those pages. Gathering the exhibits into a read-back is only tested.
+- **Voiding a group's lines together voids all that still stand, or none, and no other line.** It's refused only if a later entry answers one of them. Each gets one correction.
 
 The record also keeps the rules in [soundness.stet](site/src/rules/soundness.stet). They're proved of every change, and **checked at run time** as a backup or the saved record is read. One that breaks them isn't opened.
 
-- The minutes are numbered from 1, in order, with no gap or repeat. No two exhibits share a mark.
+- The minutes are numbered from 1, in order, with no gap or repeat. No two exhibits share a mark. A line's number is within those of its group.
 - An entry that isn't void names only pages that its exhibit has.
 - An answer, a finding or an order on a copy follows the objection, condition or tender that it's about. An objection or a copy has one at most, and copies are numbered in turn.
 - A page is struck only after an admission, and isn't offered, withdrawn, reserved or excluded between the two.
@@ -52,13 +55,14 @@ The rest is only tested:
 
 - when Print and Download CSV ask first, and the question about an older backup
 - which other entries the record takes, and that a card's buttons keep to the chosen pages
-- that a button records what it says, and that Undo and Void pass the right entry's number
+- that a button records what it says, and that Undo and Void pass the right entry's number, or the right group
 - writing the list, the loose ends and what to keep out on the screen, on paper and in CSV
+- which exhibits a group has, its cards, the reasons for leaving one out, and the order of its lines
 - reading typed pages and pasted lists, and refusing an older backup whose runs of pages overlap
 - which pages a run such as 2–4 has, which the proofs share with the code
 - the index by witness, who's on the stand, the minutes, saving, and two tabs at once
 
-The jury list is also compared with a plain model over random hearings. A trial of 500 exhibits and 3,000 entries was tried by hand: an entry took up to about a fifth of a second, and every row printed. The checks add under a tenth of a second to opening that trial, and half a second at 24,000 entries. On one exhibit of 9,999 pages and 300 entries, an entry took up to about three seconds.
+The jury list is also compared with a plain model over random hearings, and group entries with the same lines entered singly. A trial of 500 exhibits and 3,000 entries was tried by hand: an entry took up to about a fifth of a second, one for all 500 took a third, and every row printed. The checks add under a tenth of a second to opening that trial, and half a second at 24,000 entries. On one exhibit of 9,999 pages and 300 entries, an entry took up to about three seconds.
 
 ## Other rules that you'd notice
 
@@ -88,25 +92,20 @@ The jury list is also compared with a plain model over random hearings. A trial 
 
 ### Groups
 
-These must always hold:
-
-- A group entry records exactly what was read back: all of it or none, and nothing on any other exhibit.
-- No group entry admits a page that stands ruled against. To admit that page, open its exhibit alone.
-- Voiding a group's lines together voids all that still stand, or none, and no other line.
-
 Choosing:
 
-- A range is written "P-7 to P-11", "P-7 through P-11" or "P7-11". It runs upward between two listed, whole-numbered marks of one party, and takes only whole numbers. The page names any exhibit that it passes over, and any number with no exhibit.
+- A range is written "P-7 to P-11", "P-7 through P-11" or "P7-11". It runs upward between two different listed, whole-numbered marks of one party, and takes only whole numbers. The page names any exhibit that it passes over, and any number with no exhibit.
 - All that follows "except" is taken out, and has to have been chosen. While anything typed is wrong, a sentence says what, and nothing can be entered.
 - Ticking rewrites what's typed. So does the button that chooses what was identified with the witness on the stand, which replaces the group.
 - The group stays chosen until it's cleared or one exhibit is opened, but not through a reload. "All pages" is then turned off, as it is by Escape.
 
 Entering:
 
-- In each exhibit, a button covers what it would with no page chosen, or with every page if "All pages" is on. Admitted and On condition leave out the pages that were ruled against. Particular pages and redacted copies are done one exhibit at a time.
-- An offer is by the side of the group's first exhibit, unless the clerk says otherwise.
+- In each exhibit, a button covers what it would with no page chosen, or with every page if "All pages" is on. Admitted and On condition leave out the pages that were ruled against, which are admitted only with their exhibit open alone. Particular pages and redacted copies are done one exhibit at a time.
+- Unless the clerk says otherwise, an offer is by the side of the group's first exhibit. An objection is by the opponent of whoever offered the last of its exhibits that has an offer.
 - Open objections with the same side and grounds share a card, in whatever order the grounds were ticked. So do open conditions with the same terms. Each gets its own answer, but Struck makes one line for an exhibit, even if two of the card's conditions hold it. Other loose ends have no card for a group.
-- Confirming records nothing if the marks, pages, objections or conditions that it would cover have changed since the read-back. That includes a new exhibit inside a typed range.
+- A finding isn't an admission. So, as for one exhibit, Satisfied and Lifted release a page that's still in evidence after a sustained objection, and that stays a loose end.
+- Confirming records nothing if the marks, pages, objections or conditions that it would cover have changed since the read-back. That includes a new exhibit inside a typed range, if it would be covered.
 - The lines are numbered in turn, in the list's order, with one time and whoever is on the stand as the clerk confirms. The minutes, their CSV and an exhibit's history show which were entered together. A group entry of one line is an ordinary entry.
 - Undo voids the whole group entry. Later, a line can be voided alone, or with all of its group's lines that still stand. Each gets its own correction. If a later entry answers any of them, none is voided.
 
@@ -119,8 +118,9 @@ Entering:
 
 In site/src, rules/ has the record and all that's worked out from it, with no vars or views. court.stet saves the trial, desk.stet has what the clerk is looking at, and views/ draws them.
 
-It uses Stet's look, icons, data table, uploads, dialogs, toasts, tabs, menus, tooltips, shortcuts and combobox. It leaves three parts that might fit:
+It uses Stet's look, icons, data table, uploads, dialogs, toasts, tabs, menus, tooltips, shortcuts and combobox. It leaves these parts that might fit:
 
 - extra/panes, since the exhibit list has to become a strip on a phone.
-- MultiSelect, since an objection's grounds are quicker to tick than to type.
+- MultiSelect, since an objection's grounds are quicker to tick than to type, and its chips can't hold a group's ranges and exceptions.
+- The data table for a read-back, which is three short lists, or one long one that has to be drawn whole.
 - extra/undo, since a court record should keep its corrections, and not go back to an earlier copy.
