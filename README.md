@@ -122,5 +122,5 @@ It uses Stet's look, icons, data table, uploads, dialogs, toasts, tabs, menus, t
 
 - extra/panes, since the exhibit list has to become a strip on a phone.
 - MultiSelect, since an objection's grounds are quicker to tick than to type, and its chips can't hold a group's ranges and exceptions.
-- The data table for a read-back, which is three short lists, or one long one that has to be drawn whole.
+- The data table for a read-back, since that's a list to be read out whole, and never sorted, searched or paged.
 - extra/undo, since a court record should keep its corrections, and not go back to an earlier copy.
