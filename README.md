@@ -10,9 +10,10 @@ The first visit opens a made-up trial to practice on. **Start your own case**, a
 
 - **Courtroom.** Call a witness, open an exhibit, and tap what happens. To limit an entry to some pages, tap or type them first. Each button says which pages it would cover, or else its card does. An answer to an objection, or an order on a copy, isn't limited in that way. Press `?` for the keys.
 - **A group.** To enter one thing for many exhibits, tick them in the Courtroom, or type marks and ranges such as "P-7 to P-11, D-2 except P-9". The buttons then work on all of them, and each entry is read back before it's recorded.
+- **A limit.** If an exhibit comes in for one purpose only, give its admission a limit, from that entry's menu in the exhibit's history. The jury list carries it. Notes never reach the jury.
 - **Loose ends** lists what's unsettled, with a button for each way to settle it. A side's own are shown when it goes to rest.
 - **By witness** and **Jury list** can be printed, or downloaded as CSV. Beside the jury list, and never printed, is what to keep out of the room.
-- **Minutes** has every entry. A mistake is voided, and stays there crossed out. Each void has a line of its own, and so does each edit to an exhibit that's in the minutes.
+- **Minutes** has every entry. A mistake is voided, and stays there crossed out. Each void has a line of its own, and so does each change to a limit, and each edit to an exhibit that's in the minutes.
 
 The browser holds one case, of up to about 5 MB. Use **Case → Download a backup** each day, since clearing the browser's data erases it. If the saved record ever can't be read, the page says so, and its text can still be downloaded from **Case**.
 
@@ -80,7 +81,7 @@ The jury list is also compared with a plain model over random hearings, and grou
 - A redacted copy warns, on its form and while it awaits an order, of any page that the copy in force blacks out and it doesn't.
 - Restoring an original asks first, and names the pages that it would uncover. It's refused if another tab has changed those meanwhile. The replaced copy comes back only if that entry is voided, or it's tendered again under a new number.
 - The jury's sheet and its CSV say nothing of loose ends, since the jury may see them. Its Print and Download CSV ask first while any remains, other than "Identified, but never offered", and ask again if another tab adds one meanwhile. The question names each with its exhibit and pages, and is never printed. Neither answer records anything. The browser's own Print command doesn't ask.
-- If two tabs edit the same caption, exhibit or note, the later Save replaces every field of that form.
+- If two tabs edit the same caption, exhibit, note or limit, the later Save replaces every field of that form.
 - Pages in evidence can be struck, but not withdrawn or excluded.
 - An entry that another answers can't be voided until the answer is. Voiding can't be undone, but the entry can be made again.
 - A correction's line counts in "after N entries", but isn't a ruling, and changes neither who's on the stand nor who has rested. An exhibit is in the minutes once it has an entry, even a void one.
@@ -89,6 +90,16 @@ The jury list is also compared with a plain model over random hearings, and grou
 - A side may rest with loose ends, after a warning, since the clerk records the trial and doesn't run it. Its loose ends are those on its own exhibits, joint ones, and any that it offered or objected to. Resting empties the witness stand.
 - Numbers are typed without commas. "1,200" is refused where it could be one page or two, and so is a pasted line whose count could be a year or the end of such a number, until its description is in quotes. Any other number after a line's last comma is taken as its count.
 - A mark is P, D or J and up to eight digits, letters or dots. Redacted copies add -R1, -R2 and so on. An exhibit has up to 9,999 pages, and can be removed only until it's in the minutes.
+
+### Limits
+
+- A limit belongs to one admission, with or without a condition. Each of a group's lines has its own. It isn't a condition, and makes no loose end.
+- It's one line of up to 200 characters, without the spaces around it. An accent that's typed apart from its letter counts as another. The same menu rewords it, and saving it blank removes it.
+- Giving, rewording or removing a limit adds a line to the minutes, so two sheets that read differently never have the same "after N entries". A Save that changes nothing adds none.
+- The jury list gives each limit a line under its exhibit's description, in the order of their admissions. The CSV's last column joins them with "; ".
+- A limit is cited with just those of its admission's pages that are on the jury list, and isn't shown while none is. So it never names a page that's struck, or held by a condition.
+- A limit doesn't lapse if its pages are admitted again, even after a strike, or if a redacted copy is substituted.
+- A void admission's limit counts for nothing, even if another entry admits the same pages. A limit isn't saved if another tab has voided its admission meanwhile.
 
 ### Groups
 
