@@ -37,7 +37,7 @@ test "an untouched backup opens, and a damaged one never opens as another record
   }
 }
 
-// This has a line of each kind.
+// This has each kind of line that there was when checksums came in.
 fn corrected_trial() -> Trial {
   var trial = small_trial()
   trial.proceed(:called("Zoë", :plaintiff), noon())
@@ -48,7 +48,11 @@ fn corrected_trial() -> Trial {
 }
 
 test "any one wrong bit is refused, even in the checksum or a field's name" {
-  bytes = write(corrected_trial()).into_bytes()
+  var trial = corrected_trial()
+  trial.record(2, :admitted(none), pp("1"), noon())
+  trial.set_limit(5, "Only for notice", noon())
+  trial.set_limit(5, none, noon())
+  bytes = write(trial).into_bytes()
   for at in 0..bytes.size {
     var changed = copy bytes
     changed[at] ^= 1

@@ -1,8 +1,12 @@
 // What the clerk has put right. Each correction is a line of the minutes, and can't be voided.
 import json { Json }
 import ./exhibit { Exhibit, Listing, Mark }
+import ./limits { Limit }
 
-pub type Change = voided(line: Int) | amended(id: Int, was: Listing, now: Listing)
+pub type Change =
+  | voided(line: Int)
+  | amended(id: Int, was: Listing, now: Listing)
+  | limited(line: Int, limit: Limit?)
 
 pub data Correction { number: Int, at: Moment, change: Change }
 pub Correction is Json
@@ -16,4 +20,13 @@ pub fn mark_at(corrections: [Correction], exhibit: Exhibit, number: Int) -> Mark
   }
 
   exhibit.mark
+}
+
+// The limit on the admission with this number. It's kept only here, so it can't change unminuted.
+pub fn limit_of(corrections: [Correction], number: Int) -> Limit? {
+  for each in reverse corrections {
+    if each.change is :limited(line, limit) and line == number { return limit }
+  }
+
+  none
 }

@@ -2,6 +2,7 @@ import random
 import time
 import ./entry { Act, Entry }
 import ./exhibit { Draft, Exhibit, Listing, Mark, Number, Party }
+import ./limits { Limit }
 import ./pages { PageCount, Pages }
 import ./proceedings { Step }
 import ./trial { Caption, Refusal, Trial }
@@ -56,7 +57,7 @@ pub fn try_any_change(edit trial: Trial, edit rng: random.Rng) {
   acts: List<Act> = [:admitted(none), :struck, :tendered(1), :substituted(1), :copy_refused(1)]
   at = noon() + 1m * trial.last_number
   {
-    match rng.below(15) {
+    match rng.below(18) {
       0 => _ = trial.add(listed)
       1 => trial.remove(id)
       2 => trial.proceed(steps_to_try[rng.below(steps_to_try.size)], at)
@@ -67,6 +68,7 @@ pub fn try_any_change(edit trial: Trial, edit rng: random.Rng) {
       10 => if trial.exhibit(id)?.history.last()?.group is some(group) {
         trial.void_group(group, at)
       }
+      11..=13 => trial.set_limit(number, limits_to_try[rng.below(limits_to_try.size)], at)
       else => trial.record(id, acts[rng.below(acts.size)], pp("{rng.below(6) + 1}"), at)
     }
   } catch Refusal(_) {}
@@ -74,4 +76,10 @@ pub fn try_any_change(edit trial: Trial, edit rng: random.Rng) {
 
 const steps_to_try: List<Step> = [
   :called("Ada", :plaintiff), :stepped_down("Ada"), :rested(:defense),
+]
+
+pub const limits_to_try: List<Limit?> = [
+  none,
+  "Only for notice",
+  "Only for \"café\"; not its truth",
 ]

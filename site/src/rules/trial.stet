@@ -1,10 +1,11 @@
 // The record of one trial. Other files can read it, and can change it only by the methods here.
 import json { Json }
 import ./changes { carries_on, has_same_outline, is_counted, sends_the_same }
-import ./corrections { Correction, mark_at }
+import ./corrections { Correction, limit_of, mark_at }
 import ./entry { Act, Entry, Group, Side }
 import ./exhibit { Draft, Exhibit, Listing }
 import ./law
+import ./limits { Limit }
 import ./pages { Pages }
 import ./proceedings { Proceeding, Step }
 import ./soundness
@@ -43,6 +44,7 @@ pub table Refusal   | reason: Str {
   cover_changed     | "Nothing was recorded: another tab, or Undo, has just changed what it would cover."
   only_alone        | "That can be entered only with its exhibit open alone."
   group_answered    | "Nothing was voided: a later entry answers one of these. Void that first."
+  not_an_admission  | "The limit wasn't saved: that entry isn't an admission, or has been voided."
 }
 
 // Each method is proved to keep these claims, and a backup or a saved record that breaks one can't
@@ -501,6 +503,17 @@ pub fn Trial.annotate(edit self, number: Int, witness: Text?, note: Str) {
   edit annotated = @exhibits[owner].history[position]
   annotated.witness = witness
   annotated.note = note
+}
+
+// Gives, rewords or removes a limit. The jury's sheet shows it, so each change is minuted.
+pub fn Trial.set_limit(edit self, number: Int, limit: Limit?, at: Moment) {
+  (owner, position) = @find_entry(number)
+  made = @exhibits[owner].history[position]
+  if made.is_void or made.act is not :admitted(_) { fail Refusal.not_an_admission }
+  if limit_of(@corrections, number) == limit { return }
+
+  @last_number += 1
+  @corrections.push(Correction { number: @last_number, at, change: :limited(number, limit) })
 }
 
 pub fn Trial.respell_witness(edit self, wrong: Str, right: Str) {

@@ -143,3 +143,31 @@ test "voiding a group takes just its lines that stand, and none while one is ans
   expect minutes_of(trial).filter(line => line.is_void).map(line => line.number) == [1, 2, 3, 7]
   expect minutes_of(trial)[9..].map(line => line.said) == ["Entry 1 voided", "Entry 3 voided"]
 }
+
+test "giving, rewording and removing a limit are minuted, and saving the same one isn't" {
+  var trial = small_trial()
+  trial.record(1, :admitted(each(none, some("A custodian"))), pp("1-6"), noon())
+  saves: List<Limit?> = [none, "For notice", "For notice", "For motive", none, none]
+  for limit in saves {
+    trial.set_limit(1, limit, noon())
+    expect limit_of(trial.corrections, 1) == limit
+  }
+
+  expect minutes_of(trial)[1..].map(line => (line.number, line.said, line.can_be_voided)) == [
+    (2, "Entry 1 limited: For notice", false),
+    (3, "Entry 1 limited: For motive", false),
+    (4, "Limit on entry 1 removed", false),
+  ]
+}
+
+test "only an admission that stands takes a limit" {
+  var trial = small_trial()
+  trial.record(1, :offered(:plaintiff), pp("1"), noon())
+  trial.record(1, :admitted(none), pp("1"), noon())
+  trial.void(2, noon())
+  trial.proceed(:rested(:plaintiff), noon())
+  before = copy trial
+  expect trial.set_limit(each(1, 2), "For notice", noon()) fails Refusal.not_an_admission
+  expect trial.set_limit(each(3, 4, 5), "For notice", noon()) fails Refusal.no_such_entry
+  expect trial == before
+}

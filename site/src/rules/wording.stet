@@ -39,6 +39,8 @@ pub fn of_change(change: Change) -> Text {
   match change {
     :voided(line) => "Entry {line} voided"
     :amended(_, was, now) => "Corrected {differences(was, now).join("; ")}"
+    :limited(line, some(words)) => "Entry {line} limited: {words}"
+    :limited(line, none) => "Limit on entry {line} removed"
   }
 }
 
