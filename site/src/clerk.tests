@@ -61,6 +61,33 @@ pub fn edit_exhibit(tab: BrowserTab, mark: Str, changes: [(Str, Str)]) {
   tab.click("Save")
 }
 
+pub fn open_limit(tab: BrowserTab, mark: Str, number: Int) {
+  go_to(tab, "Courtroom")
+  click_each(tab, ["Open {mark}", "Change entry {number}"])
+  tab.click(
+    if tab.is_visible("Limit its purpose…") {
+      "Limit its purpose…"
+    } else {
+      "Reword or remove the limit…"
+    }
+  )
+}
+
+pub const limit_field = "The limit, in the judge's words"
+
+pub fn set_limit(tab: BrowserTab, mark: Str, number: Int, words: Str) {
+  open_limit(tab, mark, number)
+  tab.type(limit_field, words)
+  tab.click("Save")
+}
+
+pub fn add_note(tab: BrowserTab, mark: Str, number: Int, note: Str) {
+  go_to(tab, "Courtroom")
+  click_each(tab, ["Open {mark}", "Change entry {number}", "Add a note, or correct the witness…"])
+  tab.type("Note", note)
+  tab.click("Save")
+}
+
 pub fn call_witness(tab: BrowserTab, name: Str, side: Str) {
   click_each(tab, ["Call a witness", role(:radio, side)])
   tab.type("Name", name)

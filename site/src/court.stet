@@ -6,6 +6,7 @@ import widgets/dialog
 import widgets/toasts
 import ./rules/entry { Act, Group, original }
 import ./rules/exhibit { Exhibit, Listing }
+import ./rules/limits { Limit }
 import ./rules/loose_ends { loose_ends_of }
 import ./rules/minutes { minutes_of }
 import ./rules/pages { Pages }
@@ -150,6 +151,11 @@ pub fn proceed(step: Step) {
 
 pub fn annotate(number: Int, witness: Text?, note: Str) {
   _ = attempt(it => it.annotate(number, witness, note))
+}
+
+pub fn set_limit(number: Int, limit: Limit?) {
+  now = Clock.now()
+  _ = attempt(it => it.set_limit(number, limit, now))
 }
 
 pub fn respell_witness(wrong: Str, right: Str) {

@@ -30,6 +30,7 @@ pub type Prompt =
   | spelling
   | rest(Side)
   | annotation(Entry)
+  | limit(Entry)
   | listing(Exhibit?)
   | pasted_list
   | caption

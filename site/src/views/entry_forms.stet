@@ -1,8 +1,10 @@
 // The entries that take more than a tap.
 import ../court
 import ../desk
+import ../rules/corrections { limit_of }
 import ../rules/entry { Entry, Side }
 import ../rules/exhibit { Exhibit }
+import ../rules/limits
 import ../rules/pages { Pages }
 import ../rules/witness_index { witnesses }
 import ./form_dialog { FormDialog, SidePicker }
@@ -117,7 +119,7 @@ pub view AnnotationForm(entry: Entry) {
 
   <FormDialog title="Entry {entry.number}" accept="Save" on.accept={save()}>
     <label>
-      "Note" <input autofocus placeholder="For notice only. Transcript 214:6" value={edit @note}/>
+      "Note" <input autofocus placeholder="Transcript 214:6" value={edit @note}/>
     </label>
     <label>
       "Witness"
@@ -126,5 +128,38 @@ pub view AnnotationForm(entry: Entry) {
         for name in witnesses(court.record) { <option value={name}>{name}</option> }
       </select>
     </label>
+  </FormDialog>
+}
+
+pub view LimitForm(entry: Entry) {
+  var words: Text = limit_of(court.record.corrections, entry.number) else ""
+  live is_unfit = does_not_fit()
+
+  fn does_not_fit() -> Bool {
+    _ = limits.parse(@words) catch _ { return true }
+    false
+  }
+
+  fn save() {
+    court.set_limit(entry.number, limits.parse(@words) catch _ { return })
+    desk.dismiss()
+  }
+
+  <FormDialog
+    title="Limit on entry {entry.number}, {entry.pages.cite()}"
+    accept="Save"
+    is_ready={not @is_unfit}
+    on.accept={save()}
+  >
+    <label>
+      "The limit, in the judge's words"
+      <input autofocus placeholder="Only to show notice" value={edit @words}/>
+    </label>
+    if @is_unfit {
+      <p class="danger" role="alert">
+        "That's too long: a limit is one line of up to {limits.longest} characters."
+      </p>
+    }
+    <p class="muted">"This is printed on the jury list. To remove it, save it blank."</p>
   </FormDialog>
 }

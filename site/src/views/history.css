@@ -22,5 +22,6 @@ li::before {
   background: var(--muted-foreground);
 }
 
+.limit { font-weight: 600; }
 .note { font-style: italic; }
 .void p { color: var(--muted-foreground); text-decoration: line-through; }

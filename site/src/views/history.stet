@@ -4,7 +4,7 @@ import locale
 import widgets/menus
 import ../court
 import ../desk
-import ../rules/corrections { mark_at }
+import ../rules/corrections { limit_of, mark_at }
 import ../rules/entry { Entry }
 import ../rules/exhibit { Exhibit }
 import ../rules/pages { Pages }
@@ -19,6 +19,7 @@ pub view History(exhibit: Exhibit, only: Pages?) {
     <ol>
       for entry in exhibit.history.reversed() key entry.number {
         mark = mark_at(court.record.corrections, exhibit, entry.number)
+        limit = limit_of(court.record.corrections, entry.number)
         <li class.void={entry.is_void}>
           <div>
             <p class="said">
@@ -26,6 +27,7 @@ pub view History(exhibit: Exhibit, only: Pages?) {
                 " · {entry.pages.cite()}"
               </span>
             </p>
+            if limit is some(words) { <p class="limit">"Limit: {words}"</p> }
             if not entry.note.is_empty() { <p class="note">{entry.note}</p> }
             <small class="muted">
               {locale.date_time(entry.at)}
@@ -35,7 +37,7 @@ pub view History(exhibit: Exhibit, only: Pages?) {
             </small>
           </div>
           if not entry.is_void {
-            <EntryMenu exhibit={exhibit} entry={entry} only={only}/>
+            <EntryMenu exhibit={exhibit} entry={entry} has_limit={limit is not none} only={only}/>
           }
         </li>
       }
@@ -43,12 +45,17 @@ pub view History(exhibit: Exhibit, only: Pages?) {
   </section>
 }
 
-view EntryMenu(exhibit: Exhibit, entry: Entry, only: Pages?) {
+view EntryMenu(exhibit: Exhibit, entry: Entry, has_limit: Bool, only: Pages?) {
   <menus.Menu class="ghost icon small" aria-label="Change entry {entry.number}">
     view label() { <Icon name={icons.ellipsis}/> }
     <menus.MenuItem on.click={desk.ask(:annotation(entry))}>
       "Add a note, or correct the witness…"
     </menus.MenuItem>
+    if entry.act is :admitted(_) {
+      <menus.MenuItem on.click={desk.ask(:limit(entry))}>
+        if has_limit { "Reword or remove the limit…" } else { "Limit its purpose…" }
+      </menus.MenuItem>
+    }
     if entry.act is :found(condition, _) {
       cleared = Pages.matching(
         exhibit.page_count,

@@ -4,7 +4,7 @@ import ../commands
 import ../desk { Prompt }
 import ./case_file { BackupOpener, CaptionForm }
 import ./entry_forms {
-  AnnotationForm, ConditionForm, GroupConditionForm, GroupObjectionForm, ObjectionForm,
+  AnnotationForm, ConditionForm, GroupConditionForm, GroupObjectionForm, LimitForm, ObjectionForm,
 }
 import ./listing_forms { ExhibitForm, PasteForm }
 import ./read_back_dialog { ReadBackDialog }
@@ -26,6 +26,7 @@ pub view OpenPrompt(prompt: Prompt) {
     :listing(existing) => <ExhibitForm key={existing?.id} existing={existing}/>
     :pasted_list => <PasteForm/>
     :annotation(entry) => <AnnotationForm key={entry.number} entry={entry}/>
+    :limit(entry) => <LimitForm key={entry.number} entry={entry}/>
     :rest(side) => <RestCheck side={side}/>
     :witness => <WitnessForm/>
     :spelling => <SpellingForm/>
