@@ -96,7 +96,7 @@ The jury list is also compared with a plain model over random hearings, and grou
 - A limit belongs to one admission, with or without a condition. Each of a group's lines has its own. It isn't a condition, and makes no loose end.
 - It's one line of up to 200 characters, without the spaces around it. An accent that's typed apart from its letter counts as another. The same menu rewords it, and saving it blank removes it.
 - Giving, rewording or removing a limit adds a line to the minutes, so two sheets that read differently never have the same "after N entries". A Save that changes nothing adds none.
-- The jury list gives each limit a line under its exhibit's description, in the order of their admissions. The CSV's last column joins them with "; ".
+- The jury list gives each limit a line under its exhibit's description, in the order of their admissions. The CSV's last column joins them with "; ". As in any cell, a ' is added before a sign that a spreadsheet could take for a formula's, as in ", @voss".
 - A limit is cited with just those of its admission's pages that are on the jury list, and isn't shown while none is. So it never names a page that's struck, or held by a condition.
 - A limit doesn't lapse if its pages are admitted again, even after a strike, or if a redacted copy is substituted.
 - A void admission's limit counts for nothing, even if another entry admits the same pages. A limit isn't saved if another tab has voided its admission meanwhile.

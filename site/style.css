@@ -127,12 +127,17 @@ dl.shortcuts > * { break-inside: avoid; }
 .screen thead th { background: var(--card); }
 .strong { font-weight: 700; }
 
+/* On a phone a row is a card, and a third of its width is too little for a limit. */
+.paper td:has(.limit) { flex-basis: 100%; }
+
 @media print {
   body { background: none; }
   /* The widths that suit a screen would squeeze the descriptions on paper. */
   .paper table { table-layout: auto !important; min-width: 0 !important; }
   .paper :is(col, th) { width: auto !important; }
   .paper td { min-width: 5.5rem; }
+  /* A long limit would in turn squeeze the pages. */
+  .paper td:has(.limit) { width: 55%; }
   /* A question may name what the jury mustn't see, and the look would print it over the sheet. */
   .screen-only, .toasts, dialog.confirm { display: none !important; }
 }

@@ -1,13 +1,27 @@
 // The list for the jury room.
 import ./changes { have_same_rulings, is_counted, sends_same_pages }
+import ./corrections { Correction, limit_of }
 import ./entry { Entry, original }
 import ./exhibit { Exhibit, Mark }
 import ./law
+import ./limits { Limit }
 import ./pages { Pages }
 import ./trial { Trial }
 
 // `version` is the one copy of the exhibit from which `pages` are to be taken.
-pub data JuryLine { id: Int, mark: Mark, version: Int, title: Text, pages: Pages }
+pub data JuryLine {
+  id: Int,
+  mark: Mark,
+  version: Int,
+  title: Text,
+  pages: Pages,
+  limits: List<JuryLimit>,
+}
+
+// `pages` has only those that the jury gets, since it mustn't learn of the admission's others.
+pub data JuryLimit { admission: Int, pages: Pages, words: Limit }
+
+pub fn JuryLimit.text(self) -> Text { "{@pages.cite()}: {@words}" }
 
 spec fn is_line_for(line: JuryLine, exhibit: Exhibit) -> Bool {
   line.mark == exhibit.mark
@@ -44,23 +58,39 @@ pub fn jury_list(trial: Trial) -> List<JuryLine> {
 
   var lines = List<JuryLine>()
   for exhibit in trial.exhibits {
-    line = line_for(exhibit)
+    line = line_for(exhibit, trial.corrections)
     if not line.pages.is_empty() { lines.push(line) }
   }
 
   lines.sorted_by(line => line.mark.sort_key())
 }
 
-fn line_for(exhibit: Exhibit) -> JuryLine {
+fn line_for(exhibit: Exhibit, corrections: [Correction]) -> JuryLine {
   claim is_line_for(result, exhibit)
 
+  pages = exhibit.pages_that_are(:admitted)
   JuryLine {
     id: exhibit.id,
     mark: exhibit.mark,
     version: exhibit.version(),
     title: exhibit.title,
-    pages: exhibit.pages_that_are(:admitted),
+    pages,
+    limits: limits_on(pages, exhibit, corrections),
   }
+}
+
+fn limits_on(sent: Pages, exhibit: Exhibit, corrections: [Correction]) -> List<JuryLimit> {
+  var found = List<JuryLimit>()
+  for entry in exhibit.history {
+    if entry.is_void or entry.act is not :admitted(_) { continue }
+    words = limit_of(corrections, entry.number) else continue
+    pages = Pages.matching(exhibit.page_count, page => entry.pages.has(page) and sent.has(page))
+    if not pages.is_empty() {
+      found.push(JuryLimit { admission: entry.number, pages, words })
+    }
+  }
+
+  found
 }
 
 // These are the harms, as a party would put them on appeal.

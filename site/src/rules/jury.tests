@@ -2,7 +2,7 @@ import json
 import random
 import ./backup
 import ./entry { Act }
-import ./helpers { exhibit_with, listing, noon, pp, small_trial }
+import ./helpers { exhibit_with, limits_to_try, listing, noon, pp, small_trial }
 
 fn read_out(trial: Trial) -> List<Text> {
   jury_list(trial).map(line => "{line.mark.of_version(line.version)} {line.pages.cite()}")
@@ -45,6 +45,40 @@ test "the list is in filing order" {
   expect read_out(trial) == ["P-1 p. 1", "P-2 p. 1", "P-10 p. 1", "D-1 p. 1"]
 }
 
+fn limits_read_out(trial: Trial) -> List<Text> {
+  jury_list(trial).flat_map(line => line.limits.map(limit => "{line.mark.text()} {limit.text()}"))
+}
+
+test "a limit names only pages that the jury gets, and outlasts a strike or a substitution" {
+  var trial = small_trial()
+  trial.record(1, :admitted("a custodian"), pp("1-4"), noon())
+  trial.record(1, :admitted(none), pp("6"), noon())
+  trial.set_limit(1, "For notice", noon())
+  expect limits_read_out(trial) == []
+  steps: List<(Act, Str, List<Text>)> = [
+    (:found(0, :satisfied), "1-3", ["P-1 pp. 1–3: For notice"]),
+    (:struck, "2", ["P-1 pp. 1, 3: For notice"]),
+    (:struck, "1, 3", []),
+    (:admitted(none), "2, 5", ["P-1 p. 2: For notice"]),
+    (:tendered(1), "2", ["P-1 p. 2: For notice"]),
+    (:substituted(1), "1-6", ["P-1 p. 2: For notice"]),
+  ]
+  for (act, pages, shown) in steps {
+    trial.record(1, act, pp(pages), noon())
+    expect limits_read_out(trial) == shown
+  }
+}
+
+test "limits are in the order of their admissions, and a void one's doesn't count" {
+  var trial = small_trial()
+  for pages in ["5-6", "1-6"] { trial.record(1, :admitted(none), pp(pages), noon()) }
+  trial.set_limit(2, "For motive", noon())
+  trial.set_limit(1, "For notice", noon())
+  expect limits_read_out(trial) == ["P-1 pp. 5–6: For notice", "P-1 pp. 1–6: For motive"]
+  trial.void(1, noon())
+  expect limits_read_out(trial) == ["P-1 pp. 1–6: For motive"]
+}
+
 test "every copy but the one in force is kept out, unless its tender was a mistake" {
   steps: List<(Act, Str)> = [
     (:admitted(none), "1-6"), (:tendered(1), "1"), (:tendered(2), "1"), (:tendered(3), "1"),
@@ -66,8 +100,16 @@ test "a backup from the first release still opens" {
 }
 
 // The model is a clerk with a box for the jury room, who moves pages in and out as the judge
-// speaks. Each hold is a condition and a page that it keeps back.
-data JuryBox { admitted: Set<Int> = Set(), holds: Set<(Int, Int)> = Set(), version: Int = 0 }
+// speaks. Each hold is a condition and a page that it keeps back. Each admission has a slip, on
+// which a limit is written or rubbed out.
+data JuryBox {
+  admitted: Set<Int> = Set(),
+  holds: Set<(Int, Int)> = Set(),
+  version: Int = 0,
+  slips: List<Slip> = [],
+}
+
+data Slip { number: Int, pages: Pages, words: Text = "" }
 
 fn JuryBox.hear(edit self, act: Act, pages: Pages, position: Int) {
   for page in 1..=6 {
@@ -86,9 +128,23 @@ fn JuryBox.hear(edit self, act: Act, pages: Pages, position: Int) {
   }
 }
 
+fn JuryBox.has(self, page: Int) -> Bool {
+  @admitted.has(page) and not @holds.any(((_, held)) => held == page)
+}
+
+fn JuryBox.limits_read_out(self) -> List<Text> {
+  @slips.filter_map(slip => {
+    pages = Pages.matching(6, page => slip.pages.has(page) and @has(page))
+    if pages.is_empty() or slip.words.is_empty() {
+      none
+    } else {
+      "P-1 {pages.cite()}: {slip.words}"
+    }
+  })
+}
+
 fn JuryBox.read_out(self) -> List<Text> {
-  pages =
-    Pages.matching(6, page => @admitted.has(page) and not @holds.any(((_, held)) => held == page))
+  pages = Pages.matching(6, page => @has(page))
   suffix = if @version == 0 { "" } else { "-R{@version}" }
   if pages.is_empty() { [] } else { ["P-1{suffix} {pages.cite()}"] }
 }
@@ -125,11 +181,26 @@ test "the list agrees with a box, through any hearing and any of the clerk's cor
     pages = any_pages(edit rng, act, heard)
     trial.record(1, act, pages, noon()) catch :out_of_order { continue }
     made = trial.last_number
-    if rng.below(8) == 0 { trial.void(made, noon()) } else { box.hear(act, pages, heard.size) }
+    if rng.below(8) == 0 {
+      if act is :admitted(_) { trial.set_limit(made, "A mistake", noon()) }
+      trial.void(made, noon())
+    } else {
+      box.hear(act, pages, heard.size)
+      if act is :admitted(_) { box.slips.push(Slip { number: made, pages }) }
+    }
+
     heard.push(pages)
+    if not box.slips.is_empty() {
+      edit slip = box.slips[rng.below(box.slips.size)]
+      limit = limits_to_try[rng.below(limits_to_try.size)]
+      trial.set_limit(slip.number, limit, noon())
+      slip.words = limit else ""
+    }
+
     trial.annotate(made, "Adda", "A note")
     trial.respell_witness("Adda", "Ada")
     expect read_out(trial) == box.read_out()
+    expect limits_read_out(trial) == box.limits_read_out()
   }
 
   expect json.try_decode<Trial>(json.encode(trial)) == trial

@@ -9,7 +9,7 @@ import ./loose_end_cards { heading }
 import ./paper { Paper, Printer, download_csv }
 import ./parts { Standings, Sticker }
 
-data Row { mark: Text, title: Text, pages: Text, count: Int }
+data Row { mark: Text, title: Text, pages: Text, count: Int, limits: List<Text> }
 Row is fields.Fields
 
 fn row_for(line: JuryLine) -> Row {
@@ -18,6 +18,7 @@ fn row_for(line: JuryLine) -> Row {
     title: line.title,
     pages: line.pages.cite(),
     count: line.pages.count(),
+    limits: line.limits.map(limit => limit.text()),
   }
 }
 
@@ -38,7 +39,18 @@ pub view JuryRoom() {
 
   <Paper title="Exhibits for the Jury Room" on.print={print()} on.download={download()}>
     view aside() { <ClerksNotes/> }
-    <data_table.Table table={@table} label="Jury list" empty="No page may go to the jury yet."/>
+    <data_table.Table table={@table} label="Jury list" empty="No page may go to the jury yet.">
+      view cell(row, field) {
+        if field == "title" {
+          <div>
+            {row.title}
+            for index, limit in row.limits key index { <p class="limit">{limit}</p> }
+          </div>
+        } else {
+          {@table.cell_text(row, field)}
+        }
+      }
+    </data_table.Table>
     <p class="total">"{@page_total} in {@rows.size.with_noun("exhibit", "exhibits")}"</p>
     <div class="signatures">
       <span>"Clerk"</span>
@@ -60,12 +72,11 @@ action download() {
 
   if not await may_go_ahead("Download anyway") { return }
   rows = jury_list(court.record).map(row_for)
-  download_csv("jury-list.csv", ["Exhibit", "Description", "Pages", "Count"], rows.map(row => [
-    row.mark,
-    row.title,
-    row.pages,
-    "{row.count}",
-  ]))
+  download_csv(
+    "jury-list.csv",
+    ["Exhibit", "Description", "Pages", "Count", "Limit"],
+    rows.map(row => [row.mark, row.title, row.pages, "{row.count}", row.limits.join("; ")]),
+  )
 }
 
 task drop_question_for_another_case {

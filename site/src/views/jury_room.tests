@@ -1,5 +1,9 @@
-import test_tabs { BrowserTab, css, open_tab }
-import ../clerk { click_each, edit_exhibit, go_to, rows, sheet_totals, start_case, void_entry }
+import csv
+import test_tabs { BrowserTab, css, open_tab, wait }
+import ../clerk {
+  add_note, choose_group, click_each, confirm, open_backup, set_limit, edit_exhibit, go_to, rows,
+  sheet_totals, start_case, void_entry,
+}
 
 with test_tabs, Printer = FakePrinter {}
 
@@ -43,12 +47,12 @@ test "the download follows a strike, a finding and a substitution" {
   go_to(tab, "Jury list")
   click_each(tab, ["Download CSV", "Download anyway"])
   expect tab.downloads()[0].text().lines()[1..] == [
-    `P-1,"Will of Edith Marlowe, 2019",pp. 1–6,6`,
-    `P-3-R1,Letters from Edith to her sister Ruth,pp. 1–8,8`,
-    `P-4-R1,"Text messages, Edith and Julian Voss","pp. 1, 3–6",5`,
-    `P-5,Care home visitors' book,pp. 1–4,4`,
-    `D-1-R1,Letter from Edith to her doctor,pp. 1–2,2`,
-    `J-1,Agreed timeline,pp. 1–3,3`,
+    `P-1,"Will of Edith Marlowe, 2019",pp. 1–6,6,`,
+    `P-3-R1,Letters from Edith to her sister Ruth,pp. 1–8,8,`,
+    `P-4-R1,"Text messages, Edith and Julian Voss","pp. 1, 3–6",5,`,
+    `P-5,Care home visitors' book,pp. 1–4,4,`,
+    `D-1-R1,Letter from Edith to her doctor,pp. 1–2,2,`,
+    `J-1,Agreed timeline,pp. 1–3,3,`,
   ]
   expect tab.is_visible("All of the copy marked D-1")
 }
@@ -162,4 +166,141 @@ test "the question is dropped when another tab opens another case" {
   expect question(first) != []
   start_case(second)
   expect question(first) == []
+}
+
+// Each limit on the sheet, after the mark of its row.
+fn limits_shown(tab: BrowserTab) -> List<Text> {
+  go_to(tab, "Jury list")
+  var shown = List<Text>()
+  for index, mark in tab.texts(css(".paper tbody tr[aria-rowindex] > :first-child")) {
+    for limit in tab.texts(css(".paper tr[aria-rowindex='{index + 2}'] .limit")) {
+      shown.push("{mark} {limit}")
+    }
+  }
+
+  shown
+}
+
+fn csv_lines(tab: BrowserTab) -> List<Text> {
+  go_to(tab, "Jury list")
+  click_each(tab, ["Download CSV", "Download anyway"])
+  (tab.downloads().last() else panic("nothing was downloaded")).text()
+    .lines()
+    .map(line => Text(line))
+}
+
+test "a limit is under its exhibit's description, on the screen and on paper, and in the CSV" {
+  tab = open_tab("/")
+  set_limit(tab, "P-1", 5, "Only to show Edith's earlier intent")
+  expect csv_lines(tab) == [
+    `Exhibit,Description,Pages,Count,Limit`,
+    `P-1,"Will of Edith Marlowe, 2019",pp. 1–6,6,pp. 1–6: Only to show Edith's earlier intent`,
+    `P-2,"Disputed codicil, March 2025",pp. 1–2,2,`,
+    `P-3-R1,Letters from Edith to her sister Ruth,pp. 1–8,8,`,
+    `P-4-R1,"Text messages, Edith and Julian Voss",pp. 1–6,6,`,
+    `D-1,Letter from Edith to her doctor,pp. 1–2,2,`,
+    `J-1,Agreed timeline,pp. 1–3,3,`,
+  ]
+  expect sheet_totals(tab) == ("27 pages in 6 exhibits", "after 32 entries.")
+  expect tab.is_visible("4 loose ends could still change this list.")
+  expect limits_shown(tab) == ["P-1 pp. 1–6: Only to show Edith's earlier intent"]
+  tab.set_printing(true)
+  expect rows(tab, 4)[0]
+    == "P-1 | Will of Edith Marlowe, 2019 pp. 1–6: Only to show Edith's earlier intent | pp. 1–6 | 6"
+  expect tab.is_visible("pp. 1–6: Only to show Edith's earlier intent")
+}
+
+test "each of an exhibit's limits has a line, with its own admission's pages" {
+  set_time_limit(120s)
+  tab = open_tab("/")
+  set_limit(tab, "P-4", 29, "Not for its truth")
+  click_each(tab, ["Overruled: P-4, pp. 9–12", "Admitted"])
+  expect limits_shown(tab) == ["P-4-R1 pp. 1–6: Not for its truth"]
+  expect rows(tab, 4)[3].ends_with("| pp. 1–6, 9–12 | 10")
+  set_limit(tab, "P-4", 34, "Only against Julian Voss")
+  expect limits_shown(tab)
+    == ["P-4-R1 pp. 1–6: Not for its truth", "P-4-R1 pp. 9–12: Only against Julian Voss"]
+  expect csv.rows(csv_lines(tab)[4], ',')[0][3..]
+    == ["10", "pp. 1–6: Not for its truth; pp. 9–12: Only against Julian Voss"]
+  expect sheet_totals(tab).0 == "31 pages in 6 exhibits"
+}
+
+test "the sheet has a limit as it was last saved, and never a note" {
+  set_time_limit(120s)
+  tab = open_tab("/")
+  add_note(tab, "P-2", 21, "Transcript 214:6")
+  for (typed, shown) in [
+    ("  Only to show notice  ", "pp. 1–2: Only to show notice"),
+    ("Only to compare handwriting", "pp. 1–2: Only to compare handwriting"),
+    ("", ""),
+  ] {
+    set_limit(tab, "P-2", 21, typed)
+    expect tab.screen().contains("Transcript")
+    expect limits_shown(tab) == if shown.is_empty() { [] } else { ["P-2 {shown}"] }
+    expect csv_lines(tab)[2] == `P-2,"Disputed codicil, March 2025",pp. 1–2,2,` + shown
+    expect not tab.screen().contains("Transcript")
+  }
+}
+
+test "one of a group's lines is limited alone, and stays so through a reload and in a backup" {
+  set_time_limit(120s)
+  tab = open_tab("/")
+  choose_group(tab, "P-7 to P-9")
+  click_each(tab, ["All pages", "Admitted"])
+  confirm(tab, 3)
+  set_limit(tab, "P-8", 33, "Only to show her state of mind")
+  expected: (List<Text>, Text) =
+    (["P-8 pp. 1–3: Only to show her state of mind"], "40 pages in 9 exhibits")
+  expect (limits_shown(tab), sheet_totals(tab).0) == expected
+  tab.reload()
+  expect (limits_shown(tab), sheet_totals(tab).0) == expected
+  click_each(tab, ["Case", "Download a backup"])
+  other = open_tab("/", browser: "chambers")
+  open_backup(other, tab.downloads()[0].text())
+  expect (limits_shown(other), sheet_totals(other).0) == expected
+}
+
+test "a limit is shown once after its exhibit stays admitted" {
+  set_time_limit(120s)
+  tab = open_tab("/")
+  set_limit(tab, "D-1", 16, "Only to show notice")
+  click_each(tab, ["Objection", "Record objection", "Sustained: D-1, pp. 1–2"])
+  wait(1s)
+  tab.click("Stays admitted: D-1, pp. 1–2")
+  expect limits_shown(tab) == ["D-1 pp. 1–2: Only to show notice"]
+  expect sheet_totals(tab) == ("27 pages in 6 exhibits", "after 35 entries.")
+}
+
+test "all of the longest limit can be read on a phone and on paper" {
+  set_time_limit(120s)
+  words = each("W".repeat(200), "Only to show notice. ".repeat(10).first_bytes(200))
+  tab = open_tab("/")
+  tab.resize(360, 640)
+  set_limit(tab, "J-1", 1, words)
+  expect not tab.overflows_horizontally(css("html"))
+  for (width, is_printing) in [(360, false), (720, true)] {
+    expect limits_shown(tab) == ["J-1 pp. 1–3: {words}"]
+    expect not tab.overflows_horizontally(css("html"))
+    tab.resize(width, 640)
+    tab.set_printing(is_printing)
+    (limit, cell) = (tab.bounding_box(css(".limit")), tab.bounding_box(css("td:has(.limit)")))
+    expect limit.width > F64(width) / 2.0 and limit.x + limit.width <= cell.x + cell.width
+    expect limit.y >= cell.y and limit.y + limit.height <= cell.y + cell.height
+    table = tab.bounding_box(css(".paper table"))
+    expect table.x >= 0.0 and table.x + table.width <= F64(width)
+    expect not tab.overflows_horizontally(css(".limit"))
+  }
+}
+
+// The sample with a note on entry 21, as the page wrote it before it had limits.
+const noted_backup: [u8] = embed "noted_backup.json"
+
+test "an earlier backup opens unasked, and its note isn't a limit" {
+  tab = open_tab("/")
+  open_backup(tab, noted_backup.utf8_lossy())
+  expect tab.count(css("dialog")) == 0
+  tab.click("Open P-2")
+  expect tab.texts(css(".history :is(.note, .limit)")) == ["For notice only"]
+  expect limits_shown(tab) == [] and csv_lines(tab)[1..].all(line => line.ends_with(","))
+  expect sheet_totals(tab) == ("27 pages in 6 exhibits", "after 31 entries.")
 }
