@@ -127,6 +127,11 @@ pub spec fn times_voided(corrections: [Correction], line: Int) -> Int {
   corrections.count(each => each.change == :voided(line))
 }
 
+// None of the corrections that were added gives, rewords or removes a limit.
+pub spec fn keeps_limits(before: [Correction], after: [Correction]) -> Bool {
+  every at in before.size..after.size { after[at].change is not :limited(_, _) }
+}
+
 // Either the count of entries has risen, or all that a jury list is drawn from is as it was.
 pub spec fn is_counted(count: Int, before: [Exhibit], new_count: Int, after: [Exhibit]) -> Bool {
   new_count > count
@@ -179,7 +184,8 @@ pub spec fn sends_same_pages(was: [Entry], now: [Entry]) -> Bool {
 
 pub spec fn have_same_rulings(was: [Entry], now: [Entry]) -> Bool {
   now.size == was.size and every at in 0..was.size {
-    now[at].act == was[at].act
+    now[at].number == was[at].number
+      and now[at].act == was[at].act
       and now[at].pages == was[at].pages
       and now[at].is_void == was[at].is_void
   }

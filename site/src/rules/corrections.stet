@@ -1,6 +1,7 @@
 // What the clerk has put right. Each correction is a line of the minutes, and can't be voided.
 import json { Json }
 import ./exhibit { Exhibit, Listing, Mark }
+import ./law
 import ./limits { Limit }
 
 pub type Change =
@@ -24,6 +25,10 @@ pub fn mark_at(corrections: [Correction], exhibit: Exhibit, number: Int) -> Mark
 
 // The limit on the admission with this number. It's kept only here, so it can't change unminuted.
 pub fn limit_of(corrections: [Correction], number: Int) -> Limit? {
+  claim every words: Limit {
+    (result == words) == law.is_last_saved(corrections, number, words)
+  }
+
   for each in reverse corrections {
     if each.change is :limited(line, limit) and line == number { return limit }
   }

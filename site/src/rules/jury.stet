@@ -33,10 +33,57 @@ spec fn is_line_for(line: JuryLine, exhibit: Exhibit) -> Bool {
     }
 }
 
+// The limit is word for word what was last saved for this entry, and has just those of the pages
+// that it admits which the jury gets.
+spec fn is_limit_for(
+  limit: JuryLimit,
+  entry: Entry,
+  sent: Pages,
+  corrections: [Correction],
+) -> Bool {
+  limit.admission == entry.number
+    and law.is_last_saved(corrections, entry.number, limit.words)
+    and not limit.pages.is_empty()
+    and every page: Int {
+      limit.pages.has(page) == (law.admits(entry, page) and sent.has(page))
+    }
+}
+
+// These are the limits on the pages that are sent, each once, in the order of their admissions.
+spec fn are_limits_for(
+  limits: [JuryLimit],
+  history: [Entry],
+  sent: Pages,
+  corrections: [Correction],
+) -> Bool {
+  (every limit in limits {
+    any entry in history { is_limit_for(limit, entry, sent, corrections) }
+  })
+    and (every entry in history {
+      if limit_of(corrections, entry.number) is not none
+          and (any page: Int { law.admits(entry, page) and sent.has(page) }) {
+        any limit in limits { limit.admission == entry.number }
+      }
+    })
+    and every later in 0..limits.size {
+      every earlier in 0..later { limits[earlier].admission < limits[later].admission }
+    }
+}
+
+spec fn has_limits_of(line: JuryLine, exhibit: Exhibit, corrections: [Correction]) -> Bool {
+  line.mark == exhibit.mark
+    and are_limits_for(line.limits, exhibit.history, line.pages, corrections)
+}
+
 pub fn jury_list(trial: Trial) -> List<JuryLine> {
   // Each line has exactly the pages of its exhibit that may go, in the version last ordered.
   claim every line in result {
     any exhibit in trial.exhibits { is_line_for(line, exhibit) }
+  }
+
+  // And exactly that exhibit's limits.
+  claim every line in result {
+    any exhibit in trial.exhibits { has_limits_of(line, exhibit, trial.corrections) }
   }
 
   // An exhibit that's wholly kept out isn't so much as named.
@@ -58,6 +105,10 @@ pub fn jury_list(trial: Trial) -> List<JuryLine> {
 
   var lines = List<JuryLine>()
   for exhibit in trial.exhibits {
+    invariant every kept in lines {
+      any owner in trial.exhibits { has_limits_of(kept, owner, trial.corrections) }
+    }
+
     line = line_for(exhibit, trial.corrections)
     if not line.pages.is_empty() { lines.push(line) }
   }
@@ -65,8 +116,17 @@ pub fn jury_list(trial: Trial) -> List<JuryLine> {
   lines.sorted_by(line => line.mark.sort_key())
 }
 
+spec fn is_in_order(history: [Entry]) -> Bool {
+  every later in 0..history.size {
+    every earlier in 0..later { history[earlier].number < history[later].number }
+  }
+}
+
 fn line_for(exhibit: Exhibit, corrections: [Correction]) -> JuryLine {
   claim is_line_for(result, exhibit)
+  claim if is_in_order(exhibit.history) {
+    are_limits_for(result.limits, exhibit.history, result.pages, corrections)
+  }
 
   pages = exhibit.pages_that_are(:admitted)
   JuryLine {
@@ -80,8 +140,20 @@ fn line_for(exhibit: Exhibit, corrections: [Correction]) -> JuryLine {
 }
 
 fn limits_on(sent: Pages, exhibit: Exhibit, corrections: [Correction]) -> List<JuryLimit> {
+  proved require every page: Int {
+    if sent.has(page) { 1 <= page <= exhibit.page_count }
+  }
+
+  claim if is_in_order(exhibit.history) {
+    are_limits_for(result, exhibit.history, sent, corrections)
+  }
+
   var found = List<JuryLimit>()
-  for entry in exhibit.history {
+  for at, entry in exhibit.history {
+    invariant if is_in_order(exhibit.history) {
+      are_limits_for(found, exhibit.history[..at], sent, corrections)
+    }
+
     if entry.is_void or entry.act is not :admitted(_) { continue }
     words = limit_of(corrections, entry.number) else continue
     pages = Pages.matching(exhibit.page_count, page => entry.pages.has(page) and sent.has(page))
@@ -124,6 +196,29 @@ pub proof fn jury_is_never_tainted(trial: Trial, index: Size, page: Int) {
   }
 }
 
+// A limit never tells the jury of a page that it doesn't get.
+pub proof fn limits_give_nothing_away(trial: Trial, line: JuryLine, limit: JuryLimit, page: Int) {
+  require jury_list(trial).has(line), line.limits.has(limit), limit.pages.has(page)
+
+  claim line.pages.has(page)
+}
+
+// Nor does it get a page without the limit that came with it, whatever was ruled afterward.
+pub proof fn no_limit_is_dropped(
+  trial: Trial,
+  index: Size,
+  entry: Entry,
+  words: Limit,
+  line: JuryLine,
+  page: Int,
+) {
+  require index < trial.exhibits.size, trial.exhibits[index].history.has(entry)
+  require law.admits(entry, page), law.is_last_saved(trial.corrections, entry.number, words)
+  require jury_list(trial).has(line), line.mark == trial.exhibits[index].mark, line.pages.has(page)
+
+  claim any limit in line.limits { limit.words == words and limit.pages.has(page) }
+}
+
 // The jury is never sent to a copy that nobody tendered, or that the judge refused.
 pub proof fn jury_gets_a_real_copy(trial: Trial, index: Size, line: JuryLine) {
   require index < trial.exhibits.size
@@ -138,6 +233,7 @@ pub proof fn jury_gets_a_real_copy(trial: Trial, index: Size, line: JuryLine) {
 // Trial claims this of each change to it.
 spec fn leads_to(before: Trial, after: Trial) -> Bool {
   is_counted(before.last_number, before.exhibits, after.last_number, after.exhibits)
+    and (after.last_number > before.last_number or after.corrections == before.corrections)
 }
 
 // Counsel can tell which sheet they signed. Either of the two trials may be the earlier.
@@ -162,6 +258,39 @@ spec fn reads_the_same(line: JuryLine, twin: JuryLine) -> Bool {
     and twin.version == line.version
     and twin.title == line.title
     and every page: Int { twin.pages.has(page) == line.pages.has(page) }
+}
+
+// The two sheets have the same limits too. A note leaves the count as it was, so it changes none.
+pub proof fn one_count_has_the_same_limits(
+  one: Trial,
+  other: Trial,
+  line: JuryLine,
+  limit: JuryLimit,
+  page: Int,
+) {
+  require leads_to(one, other) or leads_to(other, one), one.last_number == other.last_number
+  require jury_list(one).has(line), line.limits.has(limit), limit.pages.has(page)
+
+  claim any twin in jury_list(other) {
+    twin.mark == line.mark and any same in twin.limits {
+      same.admission == limit.admission and same.words == limit.words and same.pages.has(page)
+    }
+  }
+
+  prove line.pages.has(page)
+
+  one_count_has_one_list(one, other, line, page)
+  prove any was in one.exhibits {
+    was.mark == line.mark
+      and any entry in was.history { is_limit_for(limit, entry, line.pages, one.corrections) }
+  }
+
+  prove any now in other.exhibits {
+    now.mark == line.mark
+      and any entry in now.history { entry.number == limit.admission and law.admits(entry, page) }
+  }
+
+  prove law.is_last_saved(other.corrections, limit.admission, limit.words)
 }
 
 // That holds across any number of changes.

@@ -1,6 +1,8 @@
 // The brief's rules, put as statements about what's in the record. Nothing here runs. The claims
 // hold the code to these, so they must stay apart from it.
+import ./corrections { Correction }
 import ./entry { Entry }
+import ./limits { Limit }
 
 pub spec fn admits(entry: Entry, page: Int) -> Bool {
   not entry.is_void and entry.act is :admitted(_) and entry.pages.has(page)
@@ -131,5 +133,17 @@ pub spec fn is_answered(history: [Entry], position: Int) -> Bool {
     answers(entry, position)
       or finds(entry, position)
       or (history[position].act is :tendered(version) and rules_on_copy(entry, version))
+  }
+}
+
+spec fn saves_limit(correction: Correction, number: Int) -> Bool {
+  correction.change is :limited(line, _) and line == number
+}
+
+// The clerk saved these very words for the entry with this number, and has saved none since.
+pub spec fn is_last_saved(corrections: [Correction], number: Int, words: Limit) -> Bool {
+  any at in 0..corrections.size {
+    corrections[at].change == :limited(number, words)
+      and every later in at + 1..corrections.size { not saves_limit(corrections[later], number) }
   }
 }

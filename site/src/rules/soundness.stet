@@ -55,6 +55,17 @@ pub spec fn are_corrections_numbered(
     }
 }
 
+// A limit is on an admission, though that may have been voided since.
+pub spec fn are_limits_on_admissions(corrections: [Correction], exhibits: [Exhibit]) -> Bool {
+  every each in corrections {
+    if each.change is :limited(line, _) {
+      any exhibit in exhibits {
+        any entry in exhibit.history { entry.number == line and entry.act is :admitted(_) }
+      }
+    }
+  }
+}
+
 // A line is one of those that it was entered with, so no later group can be taken for its own.
 pub spec fn are_groups_sound(history: [Entry]) -> Bool {
   every entry in history {

@@ -76,6 +76,8 @@ pub type Trial {
   claim soundness.is_no_number_shared(@exhibits, @proceedings)
   // allow(slow-guard): a trial has few corrections.
   claim soundness.are_corrections_numbered(@corrections, @exhibits, @proceedings, @last_number)
+  // allow(slow-guard): as above.
+  claim soundness.are_limits_on_admissions(@corrections, @exhibits)
   // allow(slow-guard): these look at one exhibit's entries at a time, and it has few.
   claim every exhibit in @exhibits { soundness.are_pages_within(exhibit) }
   claim every exhibit in @exhibits { soundness.are_answers_sound(exhibit.history) }
@@ -91,9 +93,12 @@ pub type Trial {
   // The count of entries never falls, and the jury list can't change unless it rises.
   claim every method {
     is_counted(old @last_number, old @exhibits, @last_number, @exhibits)
+      and (@last_number > old @last_number or @corrections == old @corrections)
   }
   // A correction is never lost or changed.
   claim every method { @corrections.starts_with(old @corrections) }
+  // Nothing else touches a limit: not a note, nor a later admission of the same pages.
+  claim every method except [set_limit] { changes.keeps_limits(old @corrections, @corrections) }
   // An entry keeps the mark that it was made under.
   claim every method {
     every before in old @exhibits {
@@ -507,6 +512,30 @@ pub fn Trial.annotate(edit self, number: Int, witness: Text?, note: Str) {
 
 // Gives, rewords or removes a limit. The jury's sheet shows it, so each change is minuted.
 pub fn Trial.set_limit(edit self, number: Int, limit: Limit?, at: Moment) {
+  claim succeeds == any each in old @exhibits {
+    any made in each.history {
+      made.number == number and not made.is_void and made.act is :admitted(_)
+    }
+  }
+
+  // That admission gets just these words, and every other keeps its own.
+  claim every line: Int {
+    limit_of(@corrections, line)
+      == if succeeds and line == number { limit } else { limit_of(old @corrections, line) }
+  }
+
+  claim if succeeds and limit != limit_of(old @corrections, number) {
+    @corrections
+      == old @corrections
+        + [Correction { number: @last_number, at, change: :limited(number, limit) }]
+  } else {
+    self == old self
+  }
+
+  // No page goes on the jury list or comes off it, and no loose end is made or settled.
+  claim identical(@exhibits, old @exhibits) and @proceedings == old @proceedings
+  claim sends_the_same(old @exhibits, @exhibits)
+
   (owner, position) = @find_entry(number)
   made = @exhibits[owner].history[position]
   if made.is_void or made.act is not :admitted(_) { fail Refusal.not_an_admission }

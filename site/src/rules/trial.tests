@@ -171,3 +171,15 @@ test "only an admission that stands takes a limit" {
   expect trial.set_limit(each(3, 4, 5), "For notice", noon()) fails Refusal.no_such_entry
   expect trial == before
 }
+
+test "a file that puts a limit on anything but an admission isn't read" {
+  var trial = small_trial()
+  trial.record(1, :offered(:plaintiff), pp("1"), noon())
+  trial.record(1, :admitted(none), pp("1"), noon())
+  trial.set_limit(2, "For notice", noon())
+  saved = json.encode(trial)
+  expect json.try_decode<Trial>(saved) == trial
+  expect json.try_decode<Trial>(
+    saved.replace(`"limited":[2,`, `"limited":[` + each("1,", "3,", "4,"))
+  ) is none
+}
