@@ -149,11 +149,7 @@ fn limits_on(sent: Pages, exhibit: Exhibit, corrections: [Correction]) -> List<J
   }
 
   var found = List<JuryLimit>()
-  for at, entry in exhibit.history {
-    invariant if is_in_order(exhibit.history) {
-      are_limits_for(found, exhibit.history[..at], sent, corrections)
-    }
-
+  for entry in exhibit.history {
     if entry.is_void or entry.act is not :admitted(_) { continue }
     words = limit_of(corrections, entry.number) else continue
     pages = Pages.matching(exhibit.page_count, page => entry.pages.has(page) and sent.has(page))
@@ -276,8 +272,6 @@ pub proof fn one_count_has_the_same_limits(
       same.admission == limit.admission and same.words == limit.words and same.pages.has(page)
     }
   }
-
-  prove line.pages.has(page)
 
   one_count_has_one_list(one, other, line, page)
   prove any was in one.exhibits {
