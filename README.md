@@ -31,11 +31,13 @@ These are proved for every record. [law.stet](site/src/rules/law.stet) states th
 - **The jury list is exact.** A page is on it if and only if an entry admits it, no later entry strikes or excludes it, and the judge's last finding on that page, for each of its conditions, is "satisfied" or "lifted". Void entries don't count. An exhibit with no such page isn't named.
 - **A replaced version is never beside its replacement.** Each exhibit is listed at most once, in the version that the judge last ordered. That's the original, or a copy that was tendered and not refused. An exhibit's copies to keep out are exactly the others.
 - **Nothing is admitted by silence.** Every page on the list has an entry that admits that very page, and one that clears it of each condition. Recording an entry adds that one and no other, and the record takes any admission, or any strike of pages in evidence. Calling a witness or resting changes no exhibit.
+- **A limit on the jury list is word for word what was last saved,** for an admission of that very exhibit that isn't void. It has just those of the admission's pages that the jury gets. Each limit with such a page is listed once, in the order of the admissions.
+- **A limit changes nothing else, and nothing else changes a limit.** Giving, rewording or removing one adds one line to the minutes, and changes no exhibit, so no page goes on the jury list or comes off it. It's refused only if its entry isn't an admission that stands. No other change to a case, such as a note or a later admission, gives, rewords or removes one. That no note is on the sheet or in its CSV is only tested.
 - **An exhibit's loose ends are exact.** Each of these is listed with just its own pages, and nothing else is: an unanswered objection, a copy that awaits an order, an open condition, a sustained objection to pages still in evidence, an offer with no ruling, a reserved ruling, and pages that were only identified. Which sides an exhibit concerns is proved too, and so is which loose ends to ask about before the jury list is printed or downloaded. Gathering them into that question, or the warning before a side rests, is only tested.
 - **A page that was kept out isn't admitted without a yes.** The pages to ask about are exactly those excluded, struck or under a sustained objection since they were last admitted. If such a page is out of evidence, no handler admits it outright, and "On condition" doesn't open its form, until the clerk confirms. That goes by the exhibit as the clerk saw it. Another tab's ruling in the meantime, the form itself, and asking about pages still in evidence are only tested.
 - **An order that restores an original isn't recorded without a yes.** The pages that the question names are only tested. Undo on a substitution isn't such an order, and doesn't ask.
 - **A correction touches only what it names.** Voiding marks the one entry with that number, and is refused only if there's none or another entry answers it. An edit is refused only for a mark that's taken, or too few pages for the exhibit's entries. It changes only that exhibit's details, and puts no page on the jury list and takes none off. Removing takes only that exhibit, and only if it has no entries. A note or a corrected name changes nothing else, so the jury gets the same pages. No change to a case erases or rewrites a ruling, or revives a void one.
-- **One count of entries has one jury list.** No change to a case lowers the count, and while it stands still the list keeps its marks, versions, descriptions and pages. That's as one case goes on: opening a backup goes back to its count, and the numbers after it are used again.
+- **One count of entries has one jury list.** No change to a case lowers the count, and while it stands still the list keeps its marks, versions, descriptions, pages and limits. That's as one case goes on: opening a backup goes back to its count, and the numbers after it are used again.
 - **Corrections are minuted.** Voiding an entry adds one line that names it. Changing the mark, description or page count of an exhibit that's in the minutes adds one, with the old and new details. A refused change, a Save that changes nothing, a second void of one entry and an edit to any other exhibit add none. Such a line is never voided, lost or changed, and no change to a case alters the mark that an entry was made under. Putting those into words is only tested.
 - **An untouched backup opens,** as the very record that was written, so its minutes and jury list are the same. Refusing a changed one is only tested.
 - **A tap keeps to its pages.** The pages worked out for the nine main buttons never go beyond those chosen. With none chosen, only pages on offer can be admitted.
@@ -48,22 +50,24 @@ The record also keeps the rules in [soundness.stet](site/src/rules/soundness.ste
 - The minutes are numbered from 1, in order, with no gap or repeat. No two exhibits share a mark. A line's number is within those of its group.
 - An entry that isn't void names only pages that its exhibit has.
 - An answer, a finding or an order on a copy follows the objection, condition or tender that it's about. An objection or a copy has one at most, and copies are numbered in turn.
+- A limit is on an admission, and is one line of up to 200 characters.
 - A page is struck only after an admission, and isn't offered, withdrawn, reserved or excluded between the two.
 
-For the saved record and an older backup, that's the only check, and damage that keeps those rules can change the jury list. The rules say nothing of times, the order of calls and rests, what a correction's line says, or that an offer came before a reserved ruling or a withdrawal.
+For the saved record and an older backup, that's the only check, and damage that keeps those rules can change the jury list. The rules say nothing of times, the order of calls and rests, what else a correction's line says, or that an offer came before a reserved ruling or a withdrawal.
 
 The rest is only tested:
 
 - when Print and Download CSV ask first, and the question about an older backup
 - which other entries the record takes, and that a card's buttons keep to the chosen pages
 - that a button records what it says, and that Undo and Void pass the right entry's number, or the right group
-- writing the list, the loose ends and what to keep out on the screen, on paper and in CSV
+- reading a typed limit, that its form saves it for the right entry, and showing it in the history
+- writing the list, its limits, the loose ends and what to keep out on the screen, on paper and in CSV
 - which exhibits a group has, its cards, the reasons for leaving one out, and the order of its lines
 - reading typed pages and pasted lists, and refusing an older backup whose runs of pages overlap
 - which pages a run such as 2–4 has, which the proofs share with the code
 - the index by witness, who's on the stand, the minutes, saving, and two tabs at once
 
-The jury list is also compared with a plain model over random hearings, and group entries with the same lines entered singly. A trial of 500 exhibits and 3,000 entries was tried by hand: an entry took up to about a fifth of a second, one for all 500 took a third, and every row printed. The checks add under a tenth of a second to opening that trial, and half a second at 24,000 entries. On one exhibit of 9,999 pages and 300 entries, an entry took up to about three seconds.
+The jury list and its limits are also compared with a plain model over random hearings, and group entries with the same lines entered singly. A trial of 500 exhibits and 3,000 entries was tried by hand: an entry took up to about a fifth of a second, one for all 500 took a third, and every row printed. With a limit of 200 characters on each exhibit, saving one took a quarter of a second, and every limit printed. The checks add under a tenth of a second to opening that trial, and half a second at 24,000 entries. On one exhibit of 9,999 pages and 300 entries, an entry took about three seconds, and Undo up to five.
 
 ## Other rules that you'd notice
 
