@@ -26,24 +26,40 @@ A backup from before there were checksums opens after a yes to a question that s
 
 ## The rules, and what's proved
 
-These are proved for every record. [law.stet](site/src/rules/law.stet) states the rules, and claims hold the code to them.
+These rules are proved of every record, and of the lists that are worked out from it. Reading what you tap or type, and putting those lists on the screen, on paper and in CSV, are [only tested](#whats-only-tested). Where a rule says that something is never lost or changed, that lasts until you replace the case with a backup or a new one. [law.stet](site/src/rules/law.stet) states the rules for the prover.
 
-- **The jury list is exact.** A page is on it if and only if an entry admits it, no later entry strikes or excludes it, and the judge's last finding on that page, for each of its conditions, is "satisfied" or "lifted". Void entries don't count. An exhibit with no such page isn't named.
-- **A replaced version is never beside its replacement.** Each exhibit is listed at most once, in the version that the judge last ordered. That's the original, or a copy that was tendered and not refused. An exhibit's copies to keep out are exactly the others.
-- **Nothing is admitted by silence.** Every page on the list has an entry that admits that very page, and one that clears it of each condition. Recording an entry adds that one and no other, and the record takes any admission, or any strike of pages in evidence. Calling a witness or resting changes no exhibit.
-- **A limit on the jury list is word for word what was last saved,** for an admission of that very exhibit that isn't void. It has just those of the admission's pages that the jury gets. Each limit with such a page is listed once, in the order of the admissions.
-- **A limit changes nothing else, and nothing else changes a limit.** Giving, rewording or removing one adds one line to the minutes, and changes no exhibit, so no page goes on the jury list or comes off it. It's refused only if its entry isn't an admission that stands. No other change to a case, such as a note or a later admission, gives, rewords or removes one. That no note is on the sheet or in its CSV is only tested.
-- **An exhibit's loose ends are exact.** Each of these is listed with just its own pages, and nothing else is: an unanswered objection, a copy that awaits an order, an open condition, a sustained objection to pages still in evidence, an offer with no ruling, a reserved ruling, and pages that were only identified. Which sides an exhibit concerns is proved too, and so is which loose ends to ask about before the jury list is printed or downloaded. Gathering them into that question, or the warning before a side rests, is only tested.
-- **A page that was kept out isn't admitted without a yes.** The pages to ask about are exactly those excluded, struck or under a sustained objection since they were last admitted. If such a page is out of evidence, no handler admits it outright, and "On condition" doesn't open its form, until the clerk confirms. That goes by the exhibit as the clerk saw it. Another tab's ruling in the meantime, the form itself, and asking about pages still in evidence are only tested.
-- **An order that restores an original isn't recorded without a yes.** The pages that the question names are only tested. Undo on a substitution isn't such an order, and doesn't ask.
-- **A correction touches only what it names.** Voiding marks the one entry with that number, and is refused only if there's none or another entry answers it. An edit is refused only for a mark that's taken, or too few pages for the exhibit's entries. It changes only that exhibit's details, and puts no page on the jury list and takes none off. Removing takes only that exhibit, and only if it has no entries. A note or a corrected name changes nothing else, so the jury gets the same pages. No change to a case erases or rewrites a ruling, or revives a void one.
-- **One count of entries has one jury list.** No change to a case lowers the count, and while it stands still the list keeps its marks, versions, descriptions, pages and limits. That's as one case goes on: opening a backup goes back to its count, and the numbers after it are used again.
-- **Corrections are minuted.** Voiding an entry adds one line that names it. Changing the mark, description or page count of an exhibit that's in the minutes adds one, with the old and new details. A refused change, a Save that changes nothing, a second void of one entry and an edit to any other exhibit add none. Such a line is never voided, lost or changed, and no change to a case alters the mark that an entry was made under. Putting those into words is only tested.
-- **An untouched backup opens,** as the very record that was written, so its minutes and jury list are the same. Refusing a changed one is only tested.
-- **A tap keeps to its pages.** The pages worked out for the nine main buttons never go beyond those chosen. With none chosen, only pages on offer can be admitted.
-- **A group entry records exactly what was read back:** all of its lines or none, and nothing on any other exhibit. They're numbered in turn, with one time and witness. Drawing the read-back, and refusing one that's out of date, are only tested.
-- **No group entry admits a page that stands ruled against,** or has to do with a redacted copy. The record checks that on every call, and takes any other admission. In each exhibit, a button covers just what it would there alone, less those pages. Gathering the exhibits into a read-back is only tested.
-- **Voiding a group's lines together voids all that still stand, or none, and no other line.** It's refused only if a later entry answers one of them. Each gets one correction.
+### The jury list
+
+- **The jury list is exact.** A page is on it if and only if it was admitted, it hasn't been struck or excluded since, and the judge last found each of its conditions "satisfied" or "lifted" for that page. Void entries don't count. An exhibit with no such page isn't named.
+- **A replaced version is never beside its replacement.** Each exhibit is listed at most once, in the version that the judge last ordered: the original, or a copy that was tendered and not refused. The copies to keep out are exactly the others. A copy that you list as a new exhibit isn't known to be a replacement, so you have to strike the old one.
+- **Nothing is admitted by silence.** Each page on the list has an entry that admits it, and one that clears each of its conditions. Recording an entry adds no other, and calling a witness or resting changes no exhibit. The record takes any admission, and any strike of pages in evidence.
+- **A limit is word for word what was last saved, and is beside its own exhibit.** It cites just those of its admission's pages that the jury gets. Each limit with such a page is listed once, in the order of the admissions. Voiding an admission takes its limit off the list, even if another entry still admits those pages.
+- **Saving a limit moves no page, and nothing else changes its words.** So no note or later admission gives, rewords or removes one. The record takes a limit on any admission that isn't void, and on no other entry.
+- **One count of entries has one jury list.** The count in "after N entries" never falls. Until it rises, the list keeps its marks, versions, descriptions, pages and limits, though the caption can change. Opening a backup goes back to its count, so the numbers after it are used again.
+
+### Warnings and questions
+
+- **An exhibit's loose ends are exact.** Each of these is listed with just its own pages, and nothing else is: an unanswered objection, a copy that awaits an order, an open condition, a sustained objection to pages still in evidence, an offer with no ruling, a reserved ruling, and pages that were only identified. Which sides an exhibit concerns is proved too, and so is which of its loose ends to ask about before the jury list is printed or downloaded.
+- **A page that was kept out isn't admitted without a yes.** That's a page that's out of evidence, and was excluded, struck or under a sustained objection since it was last admitted. "Admitted" doesn't record it, and "On condition" doesn't open its form, until you confirm. The proof goes by the exhibit as it was when you tapped.
+- **An order that restores an original isn't recorded without a yes.**
+
+Undo and Void don't ask those two questions, though taking back a strike or a substitution can put a page or an original back on the jury list.
+
+### Taps and groups
+
+- **A tap keeps to its pages.** None of the nine main buttons covers a page beyond those chosen. With none chosen, they admit only pages on offer.
+- **A group entry records exactly what was read back:** all of its lines or none, and nothing on any other exhibit. They're numbered in turn, with one time and witness.
+- **A group entry never admits a page that stands ruled against,** and never tenders or rules on a redacted copy. The record checks that on every call, and takes any other admission. In each exhibit, a button covers just what it would there alone, except that an admission leaves out those pages.
+
+### Corrections and backups
+
+- **No ruling is erased or rewritten,** and a void one is never revived.
+- **A void touches only what it names.** That's one entry, or all of a group's lines that still stand. It's refused, whole, only if there's no such entry or a later entry answers one of them.
+- **An edit, a note or a corrected name moves no page on or off the jury list,** and changes nothing but what it names. An edit is refused only for a mark that's taken, or too few pages for the exhibit's entries. Removing an exhibit takes only that one, and only if it has no entries.
+- **Corrections are minuted.** Each voided entry gets one line, and so does each change to a limit. So does an edit to an exhibit that's in the minutes, with the old and new details. A refused change, a Save that changes nothing, a second void and an edit to any other exhibit get none. Such a line is never voided, lost or changed, and an entry always keeps the mark that it was made under.
+- **An untouched backup opens** as the very record that was written, so its minutes and jury list are the same.
+
+### What's checked when a record is opened
 
 The record also keeps the rules in [soundness.stet](site/src/rules/soundness.stet). They're proved of every change, and **checked at run time** as a backup or the saved record is read. One that breaks them isn't opened.
 
@@ -55,17 +71,16 @@ The record also keeps the rules in [soundness.stet](site/src/rules/soundness.ste
 
 For the saved record and an older backup, that's the only check, and damage that keeps those rules can change the jury list. The rules say nothing of times, the order of calls and rests, what else a correction's line says, or that an offer came before a reserved ruling or a withdrawal.
 
-The rest is only tested:
+### What's only tested
 
-- when Print and Download CSV ask first, and the question about an older backup
-- which other entries the record takes, and that a card's buttons keep to the chosen pages
-- that a button records what it says, and that Undo and Void pass the right entry's number, or the right group
-- reading a typed limit, that its form saves it for the right entry, and showing it in the history
-- writing the list, its limits, the loose ends and what to keep out on the screen, on paper and in CSV
-- which exhibits a group has, its cards, the reasons for leaving one out, and the order of its lines
-- reading typed pages and pasted lists, and refusing an older backup whose runs of pages overlap
-- which pages a run such as 2–4 has, which the proofs share with the code
-- the index by witness, who's on the stand, the minutes, saving, and two tabs at once
+- **Showing and printing:** the jury list, its limits, the loose ends, what to keep out, an exhibit's history, the minutes and the index by witness. That includes page counts and totals, and that no note is on the jury's sheet or in its CSV.
+- **Reading what's typed:** pages, limits, pasted lists, and a group's marks and ranges. The proofs also take on trust which pages a run such as 2–4 has.
+- **Buttons and forms:** that each records what it says, for the right entry or group, and covers all the pages that it should. Also that a card's buttons keep to the chosen pages, and which entries the record takes besides admissions and strikes.
+- **Questions:** their words, and the pages that they name. Also the warning before a side rests, and asking before Print, Download CSV, opening an older backup, or admitting again a page that's still in evidence.
+- **Groups:** gathering their exhibits into a read-back, refusing one that's out of date, their cards, the reasons for leaving an exhibit out, and the order of their lines.
+- **Keeping the record:** saving, downloading and choosing a backup, and refusing one that has changed, or an older one whose runs of pages overlap.
+- **Two tabs at once,** as when one records a ruling while the other has a question or a form open.
+- **Who's on the stand.**
 
 The jury list and its limits are also compared with a plain model over random hearings, and group entries with the same lines entered singly. A trial of 500 exhibits and 3,000 entries was tried by hand: an entry took up to about a fifth of a second, one for all 500 took a third, and every row printed. With a limit of 200 characters on each exhibit, saving one took a quarter of a second, and every limit printed. The checks add under a tenth of a second to opening that trial, and half a second at 24,000 entries. On one exhibit of 9,999 pages and 300 entries, an entry took about three seconds, and Undo up to five.
 
@@ -99,8 +114,8 @@ The jury list and its limits are also compared with a plain model over random he
 
 - A limit belongs to one admission, with or without a condition. Each of a group's lines has its own. It isn't a condition, and makes no loose end.
 - It's one line of up to 200 characters, without the spaces around it. An accent that's typed apart from its letter counts as another. The same menu rewords it, and saving it blank removes it.
-- Giving, rewording or removing a limit adds a line to the minutes, so two sheets that read differently never have the same "after N entries". A Save that changes nothing adds none.
-- The jury list gives each limit a line under its exhibit's description, in the order of their admissions. The CSV's last column joins them with "; ". As in any cell, a ' is added before a sign that a spreadsheet could take for a formula's, as in ", @voss".
+- Giving, rewording or removing a limit adds a line to the minutes, so it raises the count in "after N entries". A Save that changes nothing adds none.
+- The jury list gives each limit a line under its exhibit's description, in the order of their admissions. The CSV's last column joins them with "; ". As in any cell, a ' is added before a sign that a spreadsheet could take for a formula's, as in "Texts,@voss".
 - A limit is cited with just those of its admission's pages that are on the jury list, and isn't shown while none is. So it never names a page that's struck, or held by a condition.
 - A limit doesn't lapse if its pages are admitted again, even after a strike, or if a redacted copy is substituted.
 - A void admission's limit counts for nothing, even if another entry admits the same pages. A limit isn't saved if another tab has voided its admission meanwhile.
