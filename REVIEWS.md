@@ -41,3 +41,49 @@ README.md gives all but the first and last of these as rules or known gaps. Each
 11. **A pasted line with no count can get one from its description.** "P-6, Photos 1, 2, 3" became "Photos 1, 2", with 3 pages.
 12. **A limit in the CSV isn't always word for word.** "Texts,@voss" is written as "Texts,'@voss".
 13. **After a failed save, two tabs can hold different records.** I filled the store, made two entries, freed it, and made an entry in a second tab. The first tab didn't save its next entry either, and its warning stayed up. The second tab never got those entries, and had no warning. With one tab, saving resumed and nothing was lost.
+
+## 2027-01-08, at 0758b83
+
+One more bug was found, and it's also in printing. Nothing that was tried made the screen or the CSV files disagree with the record.
+
+I drove the built page in Chromium, where the review above hadn't. I tried:
+
+- about 22,000 random clicks and inputs, with emoji, Hebrew and markup in the fields. After every 250, I reloaded, reopened a backup, and compared the CSV of the jury list and of the index with a model of my own. They always agreed.
+- keys typed with no pause, or with a menu or dialog open, and Find and the palette
+- double clicks on 30 buttons at eight window sizes, where a ruling's button may lie under a dialog's. None made an extra entry.
+- killing the browser just after an entry, going Back to the page, a frozen tab, blocked storage, and a 3 MB saved record that can't be read
+- printing across page breaks, from a phone's width, in dark mode, and with 150 runs of pages in a row
+- an exhibit of 5,000 pages with 250 entries and 51 conditions. Nothing took over about 2 seconds.
+
+### Bug: a page break parts a limit from its exhibit, and prints it over the next one
+
+**Input.** Start a case named "Ames v. Bell", with the rest of its caption blank. Paste 30 lines, from "P-1, Letter 1, 4" to "P-30, Letter 30, 4". Admit "P-1 to P-30" with All pages on. Give P-20's admission (entry 20) this limit, and print the jury list to a PDF, on Letter paper with Chromium's default settings.
+
+    Only to show that the defendant had notice of the complaint, and not for the truth of anything that it says
+
+**Right answer.** The limit is under "Letter 20", beside P-20. TICKET.md says that it's shown "under the exhibit's description, on the screen and on paper", and that it must be "beside its own exhibit".
+
+**What it did.** The first sheet ends with P-20's row, which looks whole and has no limit. The second begins with the limit, which has no mark and sits directly above P-21:
+
+    P-20   Letter 20                                            pp. 1–4   4
+    ----------------------------- next sheet ------------------------------
+           pp. 1–4: Only to show that the defendant had notice of the
+           complaint, and not for the truth of anything that it says
+    P-21   Letter 21                                            pp. 1–4   4
+
+So a juror who looks up P-20 finds it admitted for every purpose, and may take the limit for P-21's. Nothing warns of it.
+
+Which row it hits depends on the fonts and the paper, but it isn't rare. With that limit on every third of 200 exhibits, 3 of the 10 page breaks did it on Letter, and 2 of 10 on A4. A long list of pages is split too, with no mark on its second part.
+
+### For the owner to decide
+
+Each was tried, and could hurt someone. The first five follow from rules or known gaps in README.md.
+
+1. **A corrected page count leaves pages out, with no loose end.** A new exhibit's count starts at 1. Add one, offer it, admit it, and then correct its count to 12. The jury gets p. 1, and the question before Download CSV doesn't name it. The other pages appear only as "Not shown". A count that's too high can't be lowered until every entry that names the extra pages is voided, even if they're struck.
+2. **A void can send pages to the jury without saying so.** Object to P-5, sustain, tap "Stays admitted", and void entry 13, its conditional admission. The jury gets pp. 1–4, and the loose end is gone. Voiding entry 23 likewise gives it P-3's struck p. 9. Neither question mentions the jury list.
+3. **"All pages" admits a withdrawn exhibit with its group.** Offer and withdraw P-8, and admit "P-7 to P-9" with All pages on. The read-back lists P-8 like the others, and doesn't say that it was withdrawn.
+4. **The index can change under the same "after N entries".** Move entry 21 to Ruth Marlowe. The index then has P-2 admitted during her testimony, still "after 31 entries", and the minutes get no line.
+5. **A replacement that's listed as a new exhibit goes to the jury beside the old one.** I admitted P-1A, with the same description as P-1. Both were listed, with no loose end.
+6. **The minutes' times follow the computer's time zone, and don't name it.** One entry read 11:40 AM in New York and 8:40 AM in Los Angeles.
+7. **A limit's line in the minutes names no exhibit.** After I limited P-1, a search for "P-1" found its admission, and not its limit.
+8. **One long list of pages pushes the minutes' Entry column out of sight.** With 20 runs in one entry, on a screen 1,366 pixels wide, every row's Entry, Witness and Void were off the right edge.
