@@ -105,3 +105,8 @@ pub fn open_backup(tab: BrowserTab, text: Str) {
   click_each(tab, ["Case", "Open a backup…"])
   tab.drop_files(css(".drop-zone"), ["backup.json"])
 }
+
+// Whether a table has to be scrolled sideways, or one of its cells is cut off.
+pub fn is_anything_out_of_sight(tab: BrowserTab) -> Bool {
+  tab.overflows_horizontally(css("html, .screen, .data-table, th, td"))
+}

@@ -2,7 +2,7 @@ import csv
 import test_tabs { BrowserTab, css, open_tab, wait }
 import ../clerk {
   add_note, choose_group, click_each, confirm, open_backup, set_limit, edit_exhibit, go_to, rows,
-  sheet_totals, start_case, void_entry,
+  is_anything_out_of_sight, sheet_totals, start_case, void_entry,
 }
 
 with test_tabs, Printer = FakePrinter {}
@@ -303,4 +303,19 @@ test "an earlier backup opens unasked, and its note isn't a limit" {
   expect tab.texts(css(".history :is(.note, .limit)")) == ["For notice only"]
   expect limits_shown(tab) == [] and csv_lines(tab)[1..].all(line => line.ends_with(","))
   expect sheet_totals(tab) == ("27 pages in 6 exhibits", "after 31 entries.")
+}
+
+test "one long word in a description is all on the screen, and so is every column" {
+  set_time_limit(120s)
+  file_name = "Email_from_Voss_to_accountant_20250309_RE_FW_codicil_draft_v2_FINAL_BATES_VOSS000123_VOSS000140_native_reviewed_by_counsel_and_produced_again.pdf"
+  title = file_name.first_bytes(each(file_name.size, 100, 130))
+  tab = open_tab("/")
+  tab.resize(1366, 768)
+  edit_exhibit(tab, "P-1", [("Description", title)])
+  for screen in ["Minutes", "By witness", "Jury list"] {
+    go_to(tab, screen)
+    expect tab.has_text(css("main"), title) and not is_anything_out_of_sight(tab)
+  }
+
+  expect rows(tab, 4)[0] == "P-1 | {title} | pp. 1–6 | 6"
 }

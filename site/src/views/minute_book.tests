@@ -2,7 +2,7 @@ import csv
 import test_tabs { BrowserTab, css, open_tab }
 import ../clerk {
   choose_group, click_each, edit_exhibit, go_to, history, open_backup, read_back, rows,
-  sheet_totals, standings, void_entry,
+  is_anything_out_of_sight, paste_list, sheet_totals, standings, void_entry,
 }
 
 with test_tabs
@@ -251,4 +251,16 @@ test "a group isn't voided without a yes, and the question goes if another tab c
   expect first.is_visible("Void all that stand of entries 32 to 33?")
   if each(true, false) { first.click("Cancel") } else { second.click("Steps down") }
   expect first.count(css("dialog")) == 0 and first.count(css(".void")) == 0
+}
+
+test "a long list of pages pushes no column off a laptop's screen" {
+  set_time_limit(120s)
+  runs = List.filled_by(20, at => "{101 + 10 * at}–{103 + 10 * at}").join(", ")
+  tab = open_tab("/")
+  tab.resize(1366, 768)
+  paste_list(tab, ["P-12, Ledger, 400"])
+  tab.paste("Only these pages", runs)
+  tab.click("Offered")
+  expect latest(tab, 1) == ["32 | P-12 | pp. {runs} | Offered by Plaintiff"]
+  expect not is_anything_out_of_sight(tab)
 }
