@@ -12,7 +12,7 @@ async function expectPrinted(page, screen, expected, words = []) {
   await page.click(screen);
   for (const paper in papers) {
     const { rows, sheets } = readPdf(await page.print(paper));
-    const body = rows.filter((row) => row.cells[0] !== "Exhibit");
+    const body = rows.filter((row) => !row.cells[0].startsWith("Exhibit"));
     assert.deepEqual(
       body.map((row) => row.cells),
       expected.map((cells) => cells.map(squeezed)),
@@ -57,4 +57,76 @@ for (const title of [fileName, fileName.slice(0, 100), fileName.slice(0, 130)]) 
         ["J-1", "Agreed timeline", "—", "—", "pp. 1–3", "pp. 1–3"],
       ]);
     }));
+}
+
+// Opens a case in which one witness identifies each exhibit, which is then offered and admitted.
+// An exhibit has a number, a title, runs of pages, and perhaps a redacted copy and a limit.
+async function openCase(page, witness, exhibits) {
+  const at = "2027-01-08T12:00:00.000Z";
+  const proceedings = [{ number: 1, at, step: { called: [witness, "plaintiff"] } }];
+  const corrections = [];
+  let last = 1;
+  const listed = exhibits.map(({ number, title, runs, hasCopy, limit }, index) => {
+    const copy = hasCopy ? [{ tendered: 1 }, { substituted: 1 }] : [];
+    const history = ["identified", { offered: "plaintiff" }, ...copy, { admitted: null }]
+      .map((act) => ({ number: ++last, at, witness, act, pages: { runs } }));
+    if (limit) corrections.push({ at, change: { limited: [last, limit] }, number: ++last });
+    const mark = { party: "plaintiff", number };
+    return { id: index + 1, mark, title, page_count: runs.at(-1).last, history };
+  });
+
+  await page.click("Case", "Open a backup…");
+  await page.chooseFile(JSON.stringify({
+    caption: { title: "Ames v. Bell" },
+    exhibits: listed,
+    proceedings,
+    corrections,
+    last_number: last,
+    last_id: listed.length,
+  }));
+  await page.click("Open it anyway");
+}
+
+async function expectCasePrinted(witness, exhibits) {
+  const [juryList, index] = [[], []];
+  for (const { number, title, runs, hasCopy, limit } of exhibits) {
+    const [mark, copy] = [`P-${number}`, `P-${number}-R1`];
+    const pages = `pp. ${runs.map((run) => `${run.first}–${run.last}`).join(", ")}`;
+    const count = runs.reduce((sum, run) => sum + run.last - run.first + 1, 0);
+    const description = limit ? `${title} ${pages}: ${limit}` : title;
+    juryList.push([hasCopy ? copy : mark, description, pages, `${count}`]);
+    index.push([mark, title, pages, pages, pages, hasCopy ? `${pages} of ${copy}` : pages]);
+  }
+
+  await withPage(async (page) => {
+    await openCase(page, witness, exhibits);
+    await expectPrinted(page, "Jury list", juryList, [`in ${exhibits.length} exhibits`]);
+    await expectPrinted(page, "By witness", index, [witness]);
+  });
+}
+
+// Whatever a clerk can type is drawn at any length, in one word or in many.
+for (let seed = 1; seed <= 6; seed++) {
+  let state = seed;
+  const below = (bound) => (state = (state * 48271) % 2147483647) % bound;
+  const pick = (...choices) => choices[below(choices.length)];
+  const anyText = (longest) =>
+    pick("W", "scan_0042", "Re: the will, ").repeat(longest).slice(0, below(longest) + 1).trim();
+
+  test(`every row is printed whole, however long its text (seed ${seed})`, () => {
+    const exhibits = Array.from({ length: 30 }, (_, index) => {
+      const from = pick(1, 101, 9001);
+      return {
+        number: `${10 + index}${pick("", "A", "WWWWWW")}`,
+        title: anyText(pick(30, 300)),
+        runs: Array.from({ length: pick(1, 3, 20) }, (_, at) => ({
+          first: from + 10 * at,
+          last: from + 10 * at + 2,
+        })),
+        hasCopy: pick(true, false),
+        limit: pick(null, anyText(200)),
+      };
+    });
+    return expectCasePrinted(anyText(200), exhibits);
+  });
 }

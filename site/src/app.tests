@@ -1,5 +1,11 @@
+import random
 import test_tabs { css, open_tab }
-import ./clerk { go_to }
+import ./clerk { go_to, is_anything_out_of_sight, open_trial }
+import ./rules/entry { Act }
+import ./rules/exhibit { Listing, Party }
+import ./rules/helpers { drafts_for, mark, noon }
+import ./rules/limits
+import ./rules/trial { Caption }
 
 with test_tabs
 
@@ -39,6 +45,55 @@ test "every screen fits a phone" {
   for screen in ["Loose ends", "By witness", "Jury list", "Minutes", "Courtroom"] {
     go_to(tab, screen)
     expect not tab.overflows_horizontally(css("html"))
+  }
+}
+
+// Up to 200 characters, in one word or in many.
+fn any_text(edit rng: random.Rng) -> Text {
+  ["W", "scan_0042", "Re: the will, "][rng.below(3)].repeat(200).first_bytes(rng.below(200) + 1)
+}
+
+// Whatever a clerk can type is drawn at any length.
+fn wordy_trial(edit rng: random.Rng) -> Trial {
+  var wordy = Trial(Caption { title: any_text(edit rng), court: any_text(edit rng) })
+  for party in [Party.plaintiff, :defense] {
+    wordy.proceed(:called(any_text(edit rng), :plaintiff), noon())
+    listing = Listing {
+      mark: mark(party, "W".repeat(rng.below(8) + 1)),
+      title: any_text(edit rng),
+      page_count: 9999,
+    }
+
+    id = wordy.add(listing)
+    first = [1, 9000][rng.below(2)]
+    last = first + [3, 30, 300][rng.below(3)]
+    pages = Pages.matching(9999, page => first <= page <= last and page % 5 != 0)
+    acts: List<Act> = [
+      :identified, :offered(:plaintiff), :objected(:defense, any_text(edit rng)), :tendered(1),
+      :substituted(1), :admitted(none),
+    ]
+    for act in acts {
+      wordy.record(id, act, pages, noon(), note: any_text(edit rng))
+    }
+
+    wordy.set_limit(wordy.last_number, limits.parse(any_text(edit rng)), noon())
+  }
+
+  wordy.record_group(drafts_for(wordy, [1, 2], :identified, "1"), noon())
+  wordy
+}
+
+test "on a laptop, every cell of every table is in sight, however long its text" {
+  set_time_limit(120s)
+  var rng = random.new(each(0..4))
+  tab = open_trial(wordy_trial(edit rng))
+  for screen in ["Jury list", "By witness", "Minutes"] {
+    go_to(tab, screen)
+    expect tab.count(css("tr[aria-rowindex] td")) >= 8
+    for width in [1024, 1280, 1366, 1920] {
+      tab.resize(width, 768)
+      expect not is_anything_out_of_sight(tab)
+    }
   }
 }
 

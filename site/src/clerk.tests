@@ -1,5 +1,7 @@
 // What the page tests share.
-import test_tabs { BrowserTab, css, role }
+import json
+import test_tabs { BrowserTab, css, open_tab, role }
+import ./rules/trial { Trial }
 
 pub fn standings(tab: BrowserTab) -> List<Text> { tab.texts(css("#exhibit .standing")) }
 
@@ -109,4 +111,11 @@ pub fn open_backup(tab: BrowserTab, text: Str) {
 // Whether a table has to be scrolled sideways, or one of its cells is cut off.
 pub fn is_anything_out_of_sight(tab: BrowserTab) -> Bool {
   tab.overflows_horizontally(css("html, .screen, .data-table, th, td"))
+}
+
+// Opens the page with this as the record that the browser has saved.
+pub fn open_trial(trial: Trial) -> BrowserTab {
+  tab = open_tab("/")
+  tab.store(:unsent, "trial", "\{\"trial\":{json.encode(trial)},\"is_sample\":false}")
+  tab
 }

@@ -94,6 +94,16 @@ class Page {
     return this.run(useControl, label, text);
   }
 
+  chooseFile(text) {
+    return this.run((contents) => {
+      const transfer = new DataTransfer();
+      transfer.items.add(new File([contents], "backup.json", { type: "application/json" }));
+      const input = document.querySelector("input[type=file]");
+      input.files = transfer.files;
+      input.dispatchEvent(new Event("change", { bubbles: true }));
+    }, text);
+  }
+
   async print(paper) {
     const [paperWidth, paperHeight] = papers[paper];
     const options = { paperWidth, paperHeight, generateTaggedPDF: true };
@@ -108,7 +118,7 @@ async function useControl(label, text) {
     each.role === "tab" ? nameOf(each).startsWith(label) : nameOf(each) === label;
 
   for (let tries = 0; tries < 400; tries++) {
-    const within = document.querySelector("dialog[open]") ?? document;
+    const within = [...document.querySelectorAll("dialog[open]")].at(-1) ?? document;
     const controls = within.querySelectorAll("button, input, textarea, [role=menuitem]");
     const control = [...controls].find((each) => isWanted(each) && each.checkVisibility());
     if (control && text === null) return control.click();
