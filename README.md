@@ -73,7 +73,7 @@ For the saved record and an older backup, that's the only check, and damage that
 
 ### What's only tested
 
-- **Showing and printing:** the jury list, its limits, the loose ends, what to keep out, an exhibit's history, the minutes and the index by witness. That includes page counts and totals, and that no note is on the jury's sheet or in its CSV.
+- **Showing and printing:** the jury list, its limits, the loose ends, what to keep out, an exhibit's history, the minutes and the index by witness. That includes page counts and totals, and that no note is on the jury's sheet or in its CSV. Paper is tested by reading back Chromium's PDFs, with its default settings.
 - **Reading what's typed:** pages, limits, pasted lists, and a group's marks and ranges. The proofs also take on trust which pages a run such as 2–4 has.
 - **Buttons and forms:** that each records what it says, for the right entry or group, and covers all the pages that it should. Also that a card's buttons keep to the chosen pages, and which entries the record takes besides admissions and strikes.
 - **Questions:** their words, and the pages that they name. Also the warning before a side rests, and asking before Print, Download CSV, opening an older backup, or admitting again a page that's still in evidence.
@@ -109,6 +109,10 @@ The jury list and its limits are also compared with a plain model over random he
 - A side may rest with loose ends, after a warning, since the clerk records the trial and doesn't run it. Its loose ends are those on its own exhibits, joint ones, and any that it offered or objected to. Resting empties the witness stand.
 - Numbers are typed without commas. "1,200" is refused where it could be one page or two, and so is a pasted line whose count could be a year or the end of such a number, until its description is in quotes. Any other number after a line's last comma is taken as its count.
 - A mark is P, D or J and up to eight digits, letters or dots. Redacted copies add -R1, -R2 and so on. An exhibit has up to 9,999 pages, and can be removed only until it's in the minutes.
+
+### On paper and on the screen
+
+- Long text wraps, within a word if it has to. The jury list and the index print all of every cell, on Letter and A4. On a screen from 1,024 pixels wide, they and the minutes keep every column in sight.
 
 ### Limits
 
@@ -146,7 +150,7 @@ Entering:
     stet test --thorough --scripts  # some tests need Chromium
     stet release                    # writes the site to site/dist
 
-In site/src, rules/ has the record and all that's worked out from it, with no vars or views. court.stet saves the trial, desk.stet has what the clerk is looking at, and views/ draws them.
+In site/src, rules/ has the record and all that's worked out from it, with no vars or views. court.stet saves the trial, desk.stet has what the clerk is looking at, and views/ draws them. test/paper.mjs prints the built page, since a page test has no sheets of paper.
 
 It uses Stet's look, icons, data table, uploads, dialogs, toasts, tabs, menus, tooltips, shortcuts and combobox. It leaves these parts that might fit:
 

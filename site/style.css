@@ -127,17 +127,23 @@ dl.shortcuts > * { break-inside: avoid; }
 .screen thead th { background: var(--card); }
 .strong { font-weight: 700; }
 
+/* A long word is broken, or it would push the other columns out of sight and off the paper. */
+.paper, .screen .wrap { overflow-wrap: anywhere; }
+
 /* On a phone a row is a card, and a third of its width is too little for a limit. */
 .paper td:has(.limit) { flex-basis: 100%; }
 
-@media print {
-  body { background: none; }
-  /* The widths that suit a screen would squeeze the descriptions on paper. */
+/* The widths that suit a wide screen would squeeze the descriptions on paper or a small laptop. */
+@media print, (62rem <= width < 75rem) {
   .paper table { table-layout: auto !important; min-width: 0 !important; }
   .paper :is(col, th) { width: auto !important; }
-  .paper td { min-width: 5.5rem; }
+  .paper td { min-width: 5.25rem; }
   /* A long limit would in turn squeeze the pages. */
   .paper td:has(.limit) { width: 55%; }
+}
+
+@media print {
+  body { background: none; }
   /* A question may name what the jury mustn't see, and the look would print it over the sheet. */
   .screen-only, .toasts, dialog.confirm { display: none !important; }
 }

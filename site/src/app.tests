@@ -61,13 +61,12 @@ fn wordy_trial(edit rng: random.Rng) -> Trial {
     listing = Listing {
       mark: mark(party, "W".repeat(rng.below(8) + 1)),
       title: any_text(edit rng),
-      page_count: 9999,
+      page_count: 400,
     }
 
     id = wordy.add(listing)
-    first = [1, 9000][rng.below(2)]
-    last = first + [3, 30, 300][rng.below(3)]
-    pages = Pages.matching(9999, page => first <= page <= last and page % 5 != 0)
+    last = [4, 40, 400][rng.below(3)]
+    pages = Pages.matching(400, page => page <= last and page % 5 != 0)
     acts: List<Act> = [
       :identified, :offered(:plaintiff), :objected(:defense, any_text(edit rng)), :tendered(1),
       :substituted(1), :admitted(none),

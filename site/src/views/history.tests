@@ -25,7 +25,7 @@ test "a limit is given, reworded and removed, apart from its admission's note" {
   set_limit(tab, "P-2", 21, " ")
   expect latest_entry(tab) == ["Admitted · pp. 1–2", "Transcript 214:6"]
   go_to(tab, "Minutes")
-  expect tab.texts(css("tbody .wrap"))[..3] == [
+  expect tab.texts(css("tbody td:nth-child(5)"))[..3] == [
     "Limit on entry 21 removed",
     "Entry 21 limited: Only to compare handwriting",
     "Entry 21 limited: Only to show notice",

@@ -1,4 +1,4 @@
-.limit { margin-top: .2rem; font-style: italic; white-space: pre-wrap; overflow-wrap: anywhere; }
+.limit { margin-top: .2rem; font-style: italic; white-space: pre-wrap; }
 .total { font: 700 1.1rem var(--font-heading); text-align: end; }
 
 .signatures {

@@ -12,3 +12,8 @@
 h2 { font-size: 1.7rem; }
 .void { color: var(--muted-foreground); text-decoration: line-through; }
 .together { margin-inline-start: .6rem; }
+
+/* At their usual least width, the three columns that wrap wouldn't fit a small laptop. */
+@media (width < 75rem) {
+  .minute-book :global(.wrap) { min-width: 6.5rem; }
+}

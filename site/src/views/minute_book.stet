@@ -44,9 +44,9 @@ pub view MinuteBook() {
       data_table.column("number", "No."),
       data_table.column("time", "Time", sortable: false),
       data_table.column("mark", "Exhibit", filter: true, cell_class: "strong"),
-      data_table.column("pages", "Pages", sortable: false),
+      data_table.column("pages", "Pages", sortable: false, cell_class: "wrap"),
       data_table.column("said", "Entry", sortable: false, cell_class: "wrap"),
-      data_table.column("witness", "Witness", filter: true),
+      data_table.column("witness", "Witness", filter: true, cell_class: "wrap"),
       data_table.column("together", "Entered together", sortable: false),
       data_table.actions_column("Void"),
     ],

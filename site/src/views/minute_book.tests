@@ -32,7 +32,7 @@ test "the minutes run latest first, and keep an entry that's voided" {
   tab.click("Void entry 29")
   expect tab.has_text(css("dialog"), "P-4, pp. 1–6. Admitted")
   tab.click("Void it")
-  expect tab.texts(css("tbody .wrap"))[..5] == [
+  expect tab.texts(css("tbody td:nth-child(5)"))[..5] == [
     "Entry 29 voided",
     "Dr. Imani Okafor stepped down",
     "Objection by Defense: Hearsay",

@@ -12,7 +12,6 @@ header {
   padding-bottom: 1rem;
   border-bottom: 4px double var(--foreground);
   text-align: center;
-  overflow-wrap: anywhere;
 }
 
 .case { margin: .35rem 0 .15rem; font: italic 1.3rem var(--font-heading); }
