@@ -130,3 +130,29 @@ for (let seed = 1; seed <= 6; seed++) {
     return expectCasePrinted(anyText(200), exhibits);
   });
 }
+
+const notice =
+  "Only to show that the defendant had notice of the complaint, and not for the truth of anything that it says";
+
+test("a limit is on one sheet with its exhibit", () =>
+  withPage(async (page) => {
+    const numbers = Array.from({ length: 30 }, (_, at) => at + 1);
+    await page.click("Start your own case");
+    await page.type("Case name", "Ames v. Bell");
+    await page.click("Start", "Add", "Paste a list…");
+    await page.type("Exhibit list", numbers.map((n) => `P-${n}, Letter ${n}, 4`).join("\n"));
+    await page.click("Add 30 exhibits");
+    await page.type("Choose a group", "P-1 to P-30");
+    await page.click("All pages", "Admitted", "Record 30 lines");
+    await page.click("Open P-20", "Change entry 20", "Limit its purpose…");
+    await page.type("The limit, in the judge's words", notice);
+    await page.click("Save");
+
+    const limit = (n) => (n === 20 ? `pp. 1–4: ${notice}` : "");
+    const expected = numbers.map((n) => [`P-${n}`, `Letter ${n} ${limit(n)}`, "pp. 1–4", "4"]);
+    await expectPrinted(page, "Jury list", expected, ["120 pages in 30 exhibits"]);
+    for (const paper in papers) {
+      const { rows } = readPdf(await page.print(paper));
+      assert.equal(rows.find((row) => row.cells[0] === "P-20").sheets.length, 1);
+    }
+  }));
