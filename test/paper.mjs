@@ -7,7 +7,10 @@ import { readPdf } from "./support/pdf.mjs";
 
 const squeezed = (text) => text.replace(/\s/g, "");
 
-// Each row has to be printed once, in its turn, with all of every cell.
+// In inches: a sheet's margins, the column headings that it repeats, and the space around a row.
+const sheetsOwnHeight = 1.5;
+
+// Each row has to be printed once, in its turn, with all of every cell, and on one sheet if it fits.
 async function expectPrinted(page, screen, expected, words = []) {
   await page.click(screen);
   for (const paper in papers) {
@@ -17,6 +20,11 @@ async function expectPrinted(page, screen, expected, words = []) {
       body.map((row) => row.cells),
       expected.map((cells) => cells.map(squeezed)),
     );
+    for (const { cells, heights } of body) {
+      const fits = heights.reduce((sum, each) => sum + each) <= papers[paper][1] - sheetsOwnHeight;
+      assert.ok(heights.length === 1 || !fits, `${cells[0]} is split on ${paper}, in ${screen}`);
+    }
+
     for (const text of words) assert.ok(sheets.join("").includes(squeezed(text)), text);
   }
 }
@@ -151,8 +159,19 @@ test("a limit is on one sheet with its exhibit", () =>
     const limit = (n) => (n === 20 ? `pp. 1–4: ${notice}` : "");
     const expected = numbers.map((n) => [`P-${n}`, `Letter ${n} ${limit(n)}`, "pp. 1–4", "4"]);
     await expectPrinted(page, "Jury list", expected, ["120 pages in 30 exhibits"]);
-    for (const paper in papers) {
-      const { rows } = readPdf(await page.print(paper));
-      assert.equal(rows.find((row) => row.cells[0] === "P-20").sheets.length, 1);
-    }
   }));
+
+function letter(at, title, limit) {
+  return { number: `${at + 1}`, title, runs: [{ first: 1, last: 4 }], limit };
+}
+
+test("none of 200 rows is split, with a limit on every third", () => {
+  const letterAt = (_, at) => letter(at, `Letter ${at + 1}`, at % 3 === 2 ? notice : null);
+  return expectCasePrinted("Ada", Array.from({ length: 200 }, letterAt));
+});
+
+test("only a row that's taller than a sheet is split, and none of it is lost", () => {
+  const titles = [110, 40, 60, 80, 100, 120, 130, 140, 150, 160, 200, 500]
+    .map((times) => "Re: the will, and its codicil. ".repeat(times).trim());
+  return expectCasePrinted("Ada", titles.map((title, at) => letter(at, title, notice)));
+});

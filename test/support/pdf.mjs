@@ -1,8 +1,8 @@
 // Reads a tagged PDF as Chromium writes one, and keeps only the letters that get onto the paper.
 import { inflateSync } from "node:zlib";
 
-// Gives the text of each sheet, and each table row's cells with the sheets that the row is on.
-// Spaces are left out, since a line may wrap anywhere.
+// Gives the text of each sheet, and the cells of each table row. Spaces are left out, since a line
+// may wrap anywhere. A row also has the height of its text on each sheet that it's on, in inches.
 export function readPdf(bytes) {
   const objects = new Map();
   for (const [, id, body] of bytes.toString("latin1").matchAll(/^(\d+) 0 obj\n(.*?)\nendobj/gms)) {
@@ -10,29 +10,37 @@ export function readPdf(bytes) {
   }
 
   const pageIds = [...objects.keys()].filter((id) => /\/Type \/Page\n/.test(objects.get(id)));
-  const marked = new Map(pageIds.map((id) => [id, readSheet(objects, objects.get(id))]));
+  const marked = new Map(pageIds.map((id) => [id, readSheet(objects, id)]));
   const kidsOf = (id) => objects.get(id).match(/\/K (\[.*?\]|<<.*?>>|\d+(?: 0 R)?)/s)?.[1] ?? "";
 
   // A kid is another element, or else some marked text on this element's sheet or on another.
-  function piecesOf(id) {
+  function lettersOf(id) {
     const kids = kidsOf(id).matchAll(/\/Pg (\d+) 0 R\s+\/MCID (\d+)|(\d+) 0 R|(\d+)/g);
     return [...kids].flatMap(([, otherPage, otherMark, element, mark]) => {
-      if (element) return piecesOf(element);
+      if (element) return lettersOf(element);
       const page = otherPage ?? reference(objects.get(id), "Pg");
-      const text = marked.get(page).get(otherMark ?? mark);
-      return text ? [{ text, sheet: pageIds.indexOf(page) + 1 }] : [];
+      return marked.get(page).filter((letter) => letter.mark === (otherMark ?? mark));
     });
   }
 
   const rows = [...objects.keys()]
     .filter((id) => /\/S \/TR\n/.test(objects.get(id)))
-    .map((id) => [...kidsOf(id).matchAll(/(\d+) 0 R/g)].map(([, cell]) => piecesOf(cell)))
+    .map((id) => [...kidsOf(id).matchAll(/(\d+) 0 R/g)].map(([, cell]) => lettersOf(cell)))
     .map((cells) => ({
-      cells: cells.map((pieces) => pieces.map((piece) => piece.text).join("")),
-      sheets: [...new Set(cells.flat().map((piece) => piece.sheet))],
+      cells: cells.map(textOf),
+      heights: [...Map.groupBy(cells.flat(), (letter) => letter.pageId).values()].map(heightOf),
     }));
 
-  return { rows, sheets: [...marked.values()].map((texts) => [...texts.values()].join("")) };
+  return { rows, sheets: [...marked.values()].map(textOf) };
+}
+
+function textOf(letters) {
+  return letters.map((letter) => letter.text).join("");
+}
+
+function heightOf(letters) {
+  const levels = letters.map((letter) => letter.y);
+  return (Math.max(...levels) - Math.min(...levels)) / 72;
 }
 
 function reference(body, key) {
@@ -44,9 +52,10 @@ function streamOf(body) {
   return inflateSync(Buffer.from(packed, "latin1")).toString("latin1");
 }
 
-// The text under each of a sheet's marks. Chromium scales and moves it, but doesn't turn it.
-function readSheet(objects, page) {
-  const texts = new Map();
+// A sheet's letters, each with the mark of its element. Chromium scales them, but doesn't turn them.
+function readSheet(objects, pageId) {
+  const page = objects.get(pageId);
+  const letters = [];
   const saved = [];
   let state = { scale: [1, 1], shift: [0, 0], clips: [] };
   let [mark, font, size, line, box] = [];
@@ -81,13 +90,14 @@ function readSheet(objects, page) {
     for (const code of step.match(/<(\w+)> Tj/)?.[1].match(/..../g) ?? []) {
       const glyph = parseInt(code, 16);
       const width = (size * (font.widths.get(glyph) ?? font.usualWidth)) / 1000;
-      const letters = isShown([x + width / 2, line[1] - size / 3]) ? font.letters.get(glyph) : "";
-      texts.set(mark, (texts.get(mark) ?? "") + letters.normalize("NFKC").trim());
+      const text = font.letters.get(glyph).normalize("NFKC").trim();
+      const middle = [x + width / 2, line[1] - size / 3];
+      if (text && isShown(middle)) letters.push({ text, mark, pageId, y: onPaper(middle)[1] });
       x += width;
     }
   }
 
-  return texts;
+  return letters;
 }
 
 function readFont(objects, font) {
