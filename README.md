@@ -113,6 +113,7 @@ The jury list and its limits are also compared with a plain model over random he
 ### On paper and on the screen
 
 - Long text wraps, within a word if it has to. The jury list and the index print all of every cell, on Letter and A4. On a screen from 1,024 pixels wide, they and the minutes keep every column in sight.
+- Each row of the jury list and of the index stays on one sheet. **A row that's taller than a whole sheet is split,** and its mark is on only one of the parts. A sheet holds about 50 lines, under its column headings.
 
 ### Limits
 

@@ -144,6 +144,8 @@ dl.shortcuts > * { break-inside: avoid; }
 
 @media print {
   body { background: none; }
+  /* The part of a row that ran over to the next sheet would have no mark. */
+  .paper tr { break-inside: avoid; }
   /* A question may name what the jury mustn't see, and the look would print it over the sheet. */
   .screen-only, .toasts, dialog.confirm { display: none !important; }
 }
