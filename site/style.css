@@ -146,6 +146,8 @@ dl.shortcuts > * { break-inside: avoid; }
   body { background: none; }
   /* The part of a row that ran over to the next sheet would have no mark. */
   .paper tr { break-inside: avoid; }
+  /* Long lists of pages would leave a description so little room that ordinary words were broken. */
+  .paper td:nth-child(2) { min-width: 9rem; }
   /* A question may name what the jury mustn't see, and the look would print it over the sheet. */
   .screen-only, .toasts, dialog.confirm { display: none !important; }
 }
