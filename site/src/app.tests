@@ -1,6 +1,6 @@
 import random
 import test_tabs { css, open_tab }
-import ./clerk { go_to, is_anything_out_of_sight, open_trial }
+import ./clerk { go_to, is_anything_out_of_sight, store_trial }
 import ./rules/entry { Act }
 import ./rules/exhibit { Listing, Party }
 import ./rules/helpers { drafts_for, mark, noon }
@@ -85,7 +85,8 @@ fn wordy_trial(edit rng: random.Rng) -> Trial {
 test "on a laptop, every cell of every table is in sight, however long its text" {
   set_time_limit(120s)
   var rng = random.new(each(0..4))
-  tab = open_trial(wordy_trial(edit rng))
+  tab = open_tab("/")
+  store_trial(tab, wordy_trial(edit rng))
   for screen in ["Jury list", "By witness", "Minutes"] {
     go_to(tab, screen)
     expect tab.count(css("tr[aria-rowindex] td")) >= 8

@@ -1,6 +1,6 @@
 // What the page tests share.
 import json
-import test_tabs { BrowserTab, css, open_tab, role }
+import test_tabs { BrowserTab, css, role }
 import ./rules/trial { Trial }
 
 pub fn standings(tab: BrowserTab) -> List<Text> { tab.texts(css("#exhibit .standing")) }
@@ -113,9 +113,8 @@ pub fn is_anything_out_of_sight(tab: BrowserTab) -> Bool {
   tab.overflows_horizontally(css("html, .screen, .data-table, th, td"))
 }
 
-// Opens the page with this as the record that the browser has saved.
-pub fn open_trial(trial: Trial) -> BrowserTab {
-  tab = open_tab("/")
-  tab.store(:unsent, "trial", "\{\"trial\":{json.encode(trial)},\"is_sample\":false}")
-  tab
+// Makes this the browser's saved record, as another tab might.
+pub fn store_trial(tab: BrowserTab, trial: Trial, is_heard: Bool = true) {
+  saved = "\{\"trial\":{json.encode(trial)},\"is_sample\":false}"
+  tab.store(:unsent, "trial", saved, is_heard: is_heard)
 }

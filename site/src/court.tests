@@ -1,16 +1,22 @@
+import random
 import test_tabs { BrowserTab, css, open_tab, wait }
-import ./clerk { choose_group, click_each, confirm, go_to, sheet_totals }
+import ./clerk { choose_group, click_each, confirm, go_to, store_trial, sheet_totals }
+import ./rules/helpers { any_act, any_pages, drafts_for, limits_to_try, noon, small_trial }
+import ./rules/jury { jury_list }
 
 with test_tabs
 
 const unchanged = "The jury list wouldn't change."
+const refused = "The jury list wouldn't change, since a later entry has to be voided first."
 
 fn changed(sentences: [Text]) -> Text { "The jury list would change: {sentences.join(" ")}" }
 
+fn question(tab: BrowserTab) -> Text { tab.texts(css("dialog p"))[0] }
+
 // Whether the question says just this of the jury list, before it quotes what would be voided.
-fn warns(tab: BrowserTab, expected: Str) -> Bool {
-  rest = tab.texts(css("dialog p"))[0].strip_prefix("{expected} ").map(text => Text(text))
-  rest is some(quotation) and (quotation.starts_with("“") or quotation.starts_with("These lines"))
+fn warns(asked: Str, expected: Str) -> Bool {
+  asked.strip_prefix("{expected} ") is some(quotation)
+    and (quotation.starts_with("“") or quotation.starts_with("These lines"))
 }
 
 fn ask_about(tab: BrowserTab, mark: Str, number: Int) {
@@ -39,7 +45,7 @@ test "the question before a void says how the jury list would change" {
   )
   tab = open_tab("/")
   ask_about(tab, mark, number)
-  expect warns(tab, warning)
+  expect warns(question(tab), warning)
   tab.click("Cancel")
   expect sheet_totals(tab) == ("27 pages in 6 exhibits", "after 31 entries.")
   ask_about(tab, mark, number)
@@ -53,14 +59,17 @@ test "the question names a limit that would go, and pages that a condition would
   clerk.set_limit(tab, "D-1", 16, "Only to show notice")
   keep_after_objection(tab, "D-1", "pp. 1–2")
   ask_about(tab, "D-1", 16)
-  expect warns(tab, changed([
-    "Entry 16's limit, “Only to show notice”, would go, while pp. 1–2 of D-1 would stay.",
-  ]))
+  expect warns(
+    question(tab),
+    changed([
+      "Entry 16's limit, “Only to show notice”, would go, while pp. 1–2 of D-1 would stay.",
+    ]),
+  )
   tab.click("Cancel")
 
   keep_after_objection(tab, "P-5", "pp. 1–4")
   ask_about(tab, "P-5", 13)
-  expect warns(tab, changed(["pp. 1–4 of P-5 would be added."]))
+  expect warns(question(tab), changed(["pp. 1–4 of P-5 would be added."]))
   tab.click("Void it")
   expect sheet_totals(tab).0 == "31 pages in 7 exhibits"
 }
@@ -80,9 +89,122 @@ test "the question for one of a group's lines is about it alone, and that for al
     "pp. 1–2 of P-9 would be added.",
   ]
   tab.click("Void entry 35")
-  expect warns(tab, changed(added[..1]))
+  expect warns(question(tab), changed(added[..1]))
   click_each(tab, ["Cancel", "Void all that were entered with entry 35"])
-  expect warns(tab, changed(added))
+  expect warns(question(tab), changed(added))
   tab.click("Void 3 lines")
   expect sheet_totals(tab) == ("40 pages in 9 exhibits", "after 40 entries.")
+}
+
+// Any rulings on two exhibits, some of them entered together, and many with limits.
+fn any_hearing(edit rng: random.Rng) -> Trial {
+  var heard = small_trial()
+  for _ in 0..80 {
+    index = rng.below(2)
+    earlier = heard.exhibits[index].history.map(entry => entry.pages)
+    act = if rng.below(8) == 0 { :admitted(none) } else { any_act(edit rng, earlier.size) }
+    pages = any_pages(edit rng, act, earlier)
+    {
+      if rng.below(4) == 0 {
+        heard.record_group(drafts_for(heard, [1, 2], act, pages.numbers()), noon())
+      } else {
+        heard.record(index + 1, act, pages, noon())
+      }
+
+      heard.set_limit(heard.last_number, limits_to_try[rng.below(limits_to_try.size)], noon())
+    } catch Refusal(_) {}
+  }
+
+  heard
+}
+
+// The model is a clerk who lays the old jury list beside the new one, and reads out what differs.
+fn differences(before: Trial, after: Trial) -> List<Text> {
+  var said = List<Text>()
+  for exhibit in before.in_order() {
+    (was, now) = (
+      jury_list(before).first_where(line => line.id == exhibit.id),
+      jury_list(after).first_where(line => line.id == exhibit.id),
+    )
+    (had, has) = (was?.pages else Pages.empty(), now?.pages else Pages.empty())
+    (old_version, new_version) = (was?.version else 0, now?.version else 0)
+    (old_mark, new_mark) =
+      (exhibit.mark.of_version(old_version), exhibit.mark.of_version(new_version))
+
+    added = Pages.matching(6, page => has.has(page) and not had.has(page))
+    if not added.is_empty() { said.push("{added.cite()} of {new_mark} would be added.") }
+    lost = Pages.matching(6, page => had.has(page) and not has.has(page))
+    if not lost.is_empty() { said.push("{lost.cite()} of {old_mark} would be taken off.") }
+    (some(old_line), some(new_line)) = (was, now) else continue
+
+    if old_mark != new_mark {
+      (hid, hides) = (
+        exhibit.tender_of(old_version)?.pages else Pages.empty(),
+        exhibit.tender_of(new_version)?.pages else Pages.empty(),
+      )
+      bare = Pages.matching(6, page => has.has(page) and hid.has(page) and not hides.has(page))
+      uncovering = if bare.is_empty() { "" } else { ", uncovering {bare.cite()}" }
+      said.push("{new_mark} would take {old_mark}'s place{uncovering}.")
+    }
+
+    for limit in old_line.limits {
+      left = Pages.matching(6, page => limit.pages.has(page) and has.has(page))
+      if left.is_empty() or new_line.limits.any(it => it.admission == limit.admission) { continue }
+      said.push(
+        "Entry {limit.admission}'s limit, “{limit.words}”, would go, while {left.cite()} of {new_mark} would stay."
+      )
+    }
+  }
+
+  said
+}
+
+fn saved_trial(tab: BrowserTab) -> Trial {
+  json.decode<Saved>(tab.stored(:unsent, "trial") else panic("it was saved")).trial
+}
+
+test "in any hearing, the question names exactly what its void then changes on the jury list" {
+  set_time_limit(180s)
+  var rng = random.new(26), all_said = ""
+  tab = open_tab("/")
+  for _ in 0..8 {
+    store_trial(tab, any_hearing(edit rng))
+    for _ in 0..12 {
+      before = saved_trial(tab)
+      exhibit = before.exhibits[rng.below(2)]
+      standing = exhibit.history.filter(
+        entry => not entry.is_void
+          and (entry.act is :admitted(_) | :struck | :found(_, _) | :substituted(_)
+            or rng.below(8) == 0)
+      )
+      if standing.is_empty() { continue }
+      entry = standing[rng.below(standing.size)]
+      is_whole = entry.group is not none and rng.below(2) == 0
+      click_each(tab, ["Open {exhibit.mark.text()}", "Change entry {entry.number}"])
+      tab.click(if is_whole { "Void all that were entered with it…" } else { "Void as a mistake…" })
+      asked = question(tab)
+      tab.click(css("dialog button", showing: "Void"))
+
+      after = saved_trial(tab)
+      said = differences(before, after)
+      expect said.is_empty() == (jury_list(before) == jury_list(after))
+      expect warns(
+        asked,
+        if after == before { refused } else if said.is_empty() { unchanged } else { changed(said) },
+      )
+      all_said.add(asked)
+    }
+  }
+
+  kinds = [
+    "added.",
+    "taken off.",
+    "place.",
+    "uncovering",
+    "would go",
+    unchanged,
+    refused,
+    "These lines",
+  ]
+  expect kinds.filter(kind => not all_said.contains(kind)) == []
 }

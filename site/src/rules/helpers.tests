@@ -83,3 +83,25 @@ pub const limits_to_try: List<Limit?> = [
   "Only for notice",
   "Only for \"café\"; not its truth",
 ]
+
+pub fn any_act(edit rng: random.Rng, history_size: Size) -> Act {
+  (position, version) = (rng.below(history_size + 1), rng.below(4))
+  acts: List<Act> = [
+    :identified, :offered(:plaintiff), :withdrawn, :objected(:defense, ""), :excluded, :reserved,
+    :answered(position, :overruled), :answered(position, :sustained), :struck,
+    :admitted(none), :admitted("terms"), :found(position, :satisfied), :found(position, :lifted),
+    :found(position, :unsatisfied), :tendered(version), :substituted(version),
+    :copy_refused(version),
+  ]
+  acts[rng.below(acts.size)]
+}
+
+pub fn any_pages(edit rng: random.Rng, act: Act, heard: [Pages]) -> Pages {
+  if act is :answered(objection, _) and objection < heard.size { return heard[objection] }
+  if act is :found(condition, _) and condition < heard.size and rng.below(4) > 0 {
+    skipped = rng.below(6) + 1
+    return Pages.matching(6, page => heard[condition].has(page) and page != skipped)
+  }
+
+  pp("{rng.below(6) + 1}, {rng.below(6) + 1}")
+}

@@ -2,7 +2,7 @@ import json
 import random
 import ./backup
 import ./entry { Act }
-import ./helpers { exhibit_with, limits_to_try, listing, noon, pp, small_trial }
+import ./helpers { any_act, any_pages, exhibit_with, limits_to_try, listing, noon, pp, small_trial }
 
 fn read_out(trial: Trial) -> List<Text> {
   jury_list(trial).map(line => "{line.mark.of_version(line.version)} {line.pages.cite()}")
@@ -147,28 +147,6 @@ fn JuryBox.read_out(self) -> List<Text> {
   pages = Pages.matching(6, page => @has(page))
   suffix = if @version == 0 { "" } else { "-R{@version}" }
   if pages.is_empty() { [] } else { ["P-1{suffix} {pages.cite()}"] }
-}
-
-fn any_act(edit rng: random.Rng, history_size: Size) -> Act {
-  (position, version) = (rng.below(history_size + 1), rng.below(4))
-  acts: List<Act> = [
-    :identified, :offered(:plaintiff), :withdrawn, :objected(:defense, ""), :excluded, :reserved,
-    :answered(position, :overruled), :answered(position, :sustained), :struck,
-    :admitted(none), :admitted("terms"), :found(position, :satisfied), :found(position, :lifted),
-    :found(position, :unsatisfied), :tendered(version), :substituted(version),
-    :copy_refused(version),
-  ]
-  acts[rng.below(acts.size)]
-}
-
-fn any_pages(edit rng: random.Rng, act: Act, heard: [Pages]) -> Pages {
-  if act is :answered(objection, _) and objection < heard.size { return heard[objection] }
-  if act is :found(condition, _) and condition < heard.size and rng.below(4) > 0 {
-    skipped = rng.below(6) + 1
-    return Pages.matching(6, page => heard[condition].has(page) and page != skipped)
-  }
-
-  pp("{rng.below(6) + 1}, {rng.below(6) + 1}")
 }
 
 test "the list agrees with a box, through any hearing and any of the clerk's corrections" (
