@@ -13,7 +13,7 @@ The first visit opens a made-up trial to practice on. **Start your own case**, a
 - **A limit.** If an exhibit comes in for one purpose only, give its admission a limit, from that entry's menu in the exhibit's history. The jury list carries it. Notes never reach the jury.
 - **Loose ends** lists what's unsettled, with a button for each way to settle it. A side's own are shown when it goes to rest.
 - **By witness** and **Jury list** can be printed, or downloaded as CSV. Beside the jury list, and never printed, is what to keep out of the room.
-- **Minutes** has every entry. A mistake is voided, and stays there crossed out. Each void has a line of its own, and so does each change to a limit, and each edit to an exhibit that's in the minutes.
+- **Minutes** has every entry. A mistake is voided, after a question that says how the jury list would change, and stays there crossed out. Each void has a line of its own, and so does each change to a limit, and each edit to an exhibit that's in the minutes.
 
 The browser holds one case, of up to about 5 MB. Use **Case → Download a backup** each day, since clearing the browser's data erases it. If the saved record ever can't be read, the page says so, and its text can still be downloaded from **Case**.
 
@@ -43,7 +43,7 @@ These rules are proved of every record, and of the lists that are worked out fro
 - **A page that was kept out isn't admitted without a yes.** That's a page that's out of evidence, and was excluded, struck or under a sustained objection since it was last admitted. "Admitted" doesn't record it, and "On condition" doesn't open its form, until you confirm. The proof goes by the exhibit as it was when you tapped.
 - **An order that restores an original isn't recorded without a yes.**
 
-Undo and Void don't ask those two questions, though taking back a strike or a substitution can put a page or an original back on the jury list.
+Undo and Void don't ask those two questions. Void has [its own](#voids), and Undo asks nothing, though taking back a strike or a substitution can put a page or an original back on the jury list.
 
 ### Taps and groups
 
@@ -109,6 +109,13 @@ The jury list and its limits are also compared with a plain model over random he
 - A side may rest with loose ends, after a warning, since the clerk records the trial and doesn't run it. Its loose ends are those on its own exhibits, joint ones, and any that it offered or objected to. Resting empties the witness stand.
 - Numbers are typed without commas. "1,200" is refused where it could be one page or two, and so is a pasted line whose count could be a year or the end of such a number, until its description is in quotes. Any other number after a line's last comma is taken as its count.
 - A mark is P, D or J and up to eight digits, letters or dots. Redacted copies add -R1, -R2 and so on. An exhibit has up to 9,999 pages, and can be removed only until it's in the minutes.
+
+### Voids
+
+- The question before a void, of one entry or a group, begins with how the jury list would change, or says that it wouldn't. For each exhibit, it names the pages that would be added or taken off, the copy that would take another's place with any pages that this would uncover, and the words of any limit that would go while some of its pages stay.
+- It speaks only of what the jury gets. So it doesn't name a copy of an exhibit that's off the list, or an uncovered page that's kept out. Nor does it name a limit that would come or go along with its pages.
+- If a later entry answers the one that's to be voided, the question says so, and a yes is refused.
+- Nothing is voided if another tab, or Undo, has meanwhile changed what the void would do to the jury list.
 
 ### On paper and on the screen
 

@@ -127,8 +127,8 @@ dl.shortcuts > * { break-inside: avoid; }
 .screen thead th { background: var(--card); }
 .strong { font-weight: 700; }
 
-/* A long word is broken, or it would push the other columns out of sight and off the paper. */
-.paper, .screen .wrap { overflow-wrap: anywhere; }
+/* A long word is broken, or it would push what follows out of sight and off the paper. */
+.paper, .screen .wrap, dialog.confirm p { overflow-wrap: anywhere; }
 
 /* On a phone a row is a card, and a third of its width is too little for a limit. */
 .paper td:has(.limit) { flex-basis: 100%; }

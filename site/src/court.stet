@@ -14,6 +14,8 @@ import ./rules/proceedings { Step }
 import ./rules/read_back { ReadBack }
 import ./rules/taps { is_overtaken }
 import ./rules/trial { Caption, Refusal, Trial }
+import ./rules/voiding { Lines }
+import ./rules/wording
 import ./sample
 
 const storage_key = "trial"
@@ -21,10 +23,6 @@ const storage_key = "trial"
 // `opening` is new each time that a case is opened, which tells that apart from a change to one.
 data Saved { trial: Trial, is_sample: Bool, opening: Text = "" }
 Saved is Json
-
-// What Undo or Void is about: one line, or all that still stand of those that were entered
-// together.
-type Lines = one(Int) | all(Group)
 
 var opened_at = Clock.now()
 
@@ -165,42 +163,51 @@ pub fn respell_witness(wrong: Str, right: Str) {
 pub action ask_to_void(number: Int) {
   skip if running
 
-  is_sure = await dialog.confirm(
+  await void_if_sure(
+    :one(number),
     "Void entry {number}?",
-    detail: "“{summary_of(:one(number))}” will count for nothing, as if it had never been said. If the judge changed a ruling, record the new one instead.",
-    accept: "Void it",
-    is_destructive: true,
+    "“{summary_of(:one(number))}” will count for nothing, as if it had never been said. If the judge changed a ruling, record the new one instead.",
+    "Void it",
   )
-  if is_sure { void(:one(number)) }
 }
 
 pub action ask_to_void_group(group: Group) {
   skip if running
 
   standing = minutes_of(@record).filter(line => line.group == group and not line.is_void)
-  is_sure = await dialog.confirm(
+  await void_if_sure(
+    :all(group),
     "Void all that stand of entries {group.text()}?",
-    detail: "These will count for nothing, as if they had never been said. If the judge changed a ruling, record the new one instead.\n\n"
+    "These lines will count for nothing, as if they had never been said. If the judge changed a ruling, record the new one instead.\n\n"
       + standing.map(line => "{line.number}. {line.summary()}").join("\n"),
-    accept: "Void {standing.size.with_noun("line", "lines")}",
+    "Void {standing.size.with_noun("line", "lines")}",
+  )
+}
+
+// The jury list comes first, since a long quotation would push it out of sight.
+fn void_if_sure(lines: Lines, title: Text, quotation: Text, accept: Text) {
+  foreseen = voiding.foresee(@record, lines, Clock.now())
+  is_sure = await dialog.confirm(
+    title,
+    detail: "{wording.of_void(foreseen)}\n\n{quotation}",
+    accept: accept,
     is_destructive: true,
   )
-  if is_sure { void(:all(group)) }
+  if not is_sure { return }
+  now = Clock.now()
+  _ = attempt(it => voiding.confirm(edit it, lines, foreseen else [], now))
 }
 
 // Tells the clerk what was entered. Only the latest has Undo, so that it's clear what would go.
 action announce(lines: Lines) {
   restart if running
 
-  if await toasts.show_with_button(summary_of(lines), "Undo") { void(lines) }
+  if await toasts.show_with_button(summary_of(lines), "Undo") { undo(lines) }
 }
 
-fn void(lines: Lines) {
+fn undo(lines: Lines) {
   now = Clock.now()
-  _ = attempt(it => match lines {
-    :one(number) => it.void(number, now)
-    :all(group) => it.void_group(group, now)
-  })
+  _ = attempt(it => voiding.void(edit it, lines, now))
 }
 
 // An offer to void an entry knows it by number, which may mean another once the record has changed.

@@ -1,7 +1,7 @@
 import random
 import test_tabs { BrowserTab, css, open_tab, wait }
 import ./clerk { choose_group, click_each, confirm, go_to, store_trial, sheet_totals }
-import ./rules/helpers { any_act, any_pages, drafts_for, limits_to_try, noon, small_trial }
+import ./rules/helpers { any_act, any_pages, drafts_for, limits_to_try, noon, pp, small_trial }
 import ./rules/jury { jury_list }
 
 with test_tabs
@@ -111,6 +111,10 @@ fn any_hearing(edit rng: random.Rng) -> Trial {
         heard.record(index + 1, act, pages, noon())
       }
 
+      if act is :tendered(version) {
+        heard.record(index + 1, :substituted(version), pages, noon())
+      }
+
       heard.set_limit(heard.last_number, limits_to_try[rng.below(limits_to_try.size)], noon())
     } catch Refusal(_) {}
   }
@@ -207,4 +211,31 @@ test "in any hearing, the question names exactly what its void then changes on t
     "These lines",
   ]
   expect kinds.filter(kind => not all_said.contains(kind)) == []
+}
+
+test "nothing is voided if it would no longer do what the question said" {
+  var heard = small_trial()
+  for _ in 0..2 { heard.record(1, :admitted(none), pp("1-6"), noon()) }
+  tab = open_tab("/")
+  store_trial(tab, heard)
+  ask_about(tab, "P-1", 1)
+  expect warns(question(tab), unchanged)
+
+  // A tab that was frozen doesn't hear of another's entry, and so keeps its question.
+  heard.void(2, noon())
+  store_trial(tab, heard, is_heard: false)
+  tab.click("Void it")
+  expect tab.is_visible(Refusal.effect_changed.reason) and saved_trial(tab) == heard
+}
+
+test "the longest limit fits the question, on a phone" {
+  var heard = small_trial()
+  for _ in 0..2 { heard.record(1, :admitted(none), pp("1-6"), noon()) }
+  heard.set_limit(1, limits.parse("W".repeat(200)), noon())
+  tab = open_tab("/")
+  tab.resize(360, 640)
+  store_trial(tab, heard)
+  ask_about(tab, "P-1", 1)
+  expect question(tab).contains("W".repeat(200))
+  expect not tab.overflows_horizontally(css("dialog, dialog p"))
 }

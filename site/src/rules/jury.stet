@@ -139,7 +139,7 @@ fn line_for(exhibit: Exhibit, corrections: [Correction]) -> JuryLine {
   }
 }
 
-fn limits_on(sent: Pages, exhibit: Exhibit, corrections: [Correction]) -> List<JuryLimit> {
+pub fn limits_on(sent: Pages, exhibit: Exhibit, corrections: [Correction]) -> List<JuryLimit> {
   proved require every page: Int {
     if sent.has(page) { 1 <= page <= exhibit.page_count }
   }

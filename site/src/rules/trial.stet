@@ -44,6 +44,7 @@ pub table Refusal   | reason: Str {
   cover_changed     | "Nothing was recorded: another tab, or Undo, has just changed what it would cover."
   only_alone        | "That can be entered only with its exhibit open alone."
   group_answered    | "Nothing was voided: a later entry answers one of these. Void that first."
+  effect_changed    | "Nothing was voided: another tab, or Undo, has just changed what that would do to the jury list."
   not_an_admission  | "The limit wasn't saved: that entry isn't an admission, or has been voided."
 }
 
