@@ -1,6 +1,6 @@
 import random
 import test_tabs { css, open_tab }
-import ./clerk { go_to, is_anything_out_of_sight, store_trial }
+import ./clerk { click_each, go_to, is_anything_out_of_sight, store_trial }
 import ./rules/entry { Act }
 import ./rules/exhibit { Listing, Party }
 import ./rules/helpers { drafts_for, mark, noon }
@@ -106,4 +106,23 @@ test "an exhibit's bar is shared out as its pages are" {
   bars = open_tab("/").bounding_boxes(css(".exhibit-row[aria-current] .meter span"))
   whole = bars.sum(bar => bar.width)
   expect bars.map(bar => (12.0 * bar.width / whole).round()) == [4.0, 6.0, 2.0]
+}
+
+test "each CSV file is marked as UTF-8, once, and a backup isn't" {
+  set_time_limit(120s)
+  tab = open_tab("/")
+  downloads: List<(Str, List<Str>, Str)> = [
+    ("Jury list", ["Download CSV", "Download anyway"], "Exhibit,"),
+    ("By witness", ["Download CSV"], "Witness,"),
+    ("Minutes", ["Download all"], "No.,"),
+  ]
+  for index, (screen, buttons, heading) in downloads {
+    go_to(tab, screen)
+    click_each(tab, buttons)
+    bytes = tab.downloads()[index].body
+    expect bytes[..3] == [0xEF, 0xBB, 0xBF] and bytes[3..].starts_with(heading)
+  }
+
+  click_each(tab, ["Case", "Download a backup"])
+  expect tab.downloads()[3].body.starts_with("\{")
 }
