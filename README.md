@@ -117,10 +117,11 @@ The jury list and its limits are also compared with a plain model over random he
 - If a later entry answers the one that's to be voided, the question says so, and a yes is refused.
 - Nothing is voided if another tab, or Undo, has meanwhile changed what the void would do to the jury list.
 
-### On paper and on the screen
+### On the screen, on paper and in CSV
 
 - Long text wraps, within a word if it has to. The jury list and the index print all of every cell, on Letter and A4. On a screen from 1,024 pixels wide, they and the minutes keep every column in sight.
 - Each row of the jury list and of the index stays on one sheet. **A row that's taller than a whole sheet is split,** and its mark is on only one of the parts. A sheet holds about 50 lines, under its column headings.
+- Each CSV file begins with a byte order mark, so that Excel reads it as UTF-8. A backup doesn't.
 
 ### Limits
 

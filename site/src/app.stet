@@ -1,3 +1,4 @@
+import csv
 import widgets/dialog
 import widgets/shortcuts
 import widgets/toasts
@@ -37,6 +38,9 @@ claim before court.enter(_, act, _, _) {
 
 // A group is recorded only from a read-back that's checked against the newest record.
 claim never uses Trial.record_group except [read_back.confirm]
+
+// Every CSV file is written in the one place that marks it as UTF-8.
+claim never uses csv.Writer.take_text except [paper.download_csv]
 
 spec fn brings_back(about: Exhibit, pages: Pages) -> Bool {
   any page in 1..=about.page_count {

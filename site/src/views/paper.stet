@@ -50,5 +50,7 @@ pub fn download_csv(name: Str, headings: List<Text>, rows: List<List<Text>>) {
   var writer = csv.Writer.for_people(',')
   writer.write_row(headings)
   for row in rows { writer.write_row(row) }
-  Files.download(File([writer.take_text()], name))
+
+  // Excel reads a file as UTF-8 only if it begins with a byte order mark.
+  Files.download(File(["\u{feff}{writer.take_text()}"], name))
 }
