@@ -1,5 +1,8 @@
 import test_tabs { css, open_tab }
-import ../clerk { click_each, standings }
+import ../clerk {
+  choose_group, click_each, edit_exhibit, go_to, members, open_backup, paste_list, rows,
+  sheet_totals, standings,
+}
 
 with test_tabs
 
@@ -40,4 +43,65 @@ test "a pasted list is added whole or not at all" {
   tab.type("Exhibit list", "D-10, Receipt, 1\nD-4, Memo, 2")
   tab.click("Add 2 exhibits")
   expect tab.texts(css(".exhibit-row .sticker"))[13..] == ["D-3", "D-4", "D-10", "J-1"]
+}
+
+test "a mark that differs from a listed one only by leading zeros is taken" {
+  tab = open_tab("/")
+  click_each(tab, ["Add", "Paste a list…"])
+  tab.type("Exhibit list", "P-01, Extra, 2")
+  expect tab.is_visible("Line 1: P-01 is already listed, as P-1.")
+  expect tab.is_disabled("Add 0 exhibits")
+  click_each(tab, ["Cancel", "Open P-6", "More for this exhibit", "Edit…"])
+  tab.type("Number", "001")
+  expect tab.is_visible("P-001 is already listed, as P-1.") and tab.is_disabled("Save")
+  tab.type("Number", "006")
+  tab.click("Save")
+  expect tab.texts(css("#exhibit .sticker")) == ["P-006"]
+}
+
+test "a mark is shown as it was entered, and either spelling chooses it or finds it" {
+  tab = open_tab("/")
+  paste_list(tab, ["P-012, Extra, 2", "D-07, Extra, 2", "P-120, Another, 2"])
+  for (typed, chosen) in [("P-12", "P-012"), ("P-012", "P-012"), ("D-7, P-07", "P-7 D-07")] {
+    choose_group(tab, typed)
+    expect members(tab) == chosen
+  }
+
+  tab.type("Find an exhibit", each("P-12", "12", "p0012"))
+  tab.press("enter")
+  expect tab.texts(css("#exhibit .sticker")) == ["P-012"]
+}
+
+test "a copy's mark chooses nothing, and the clerk is told what to type" {
+  tab = open_tab("/")
+  choose_group(tab, "P-4-R1")
+  expect members(tab) == ""
+  expect tab.is_visible("P-4-R1 is a copy's mark. To choose the exhibit, type P-4.")
+}
+
+// The sample with P-01 admitted beside P-1, as the page wrote it when those were two marks.
+const twin_marks_backup: [u8] = embed "twin_marks_backup.json"
+
+test "an earlier backup with two spellings of a mark keeps both exhibits apart" {
+  set_time_limit(120s)
+  tab = open_tab("/")
+  open_backup(tab, twin_marks_backup.utf8_lossy())
+  expect sheet_totals(tab) == ("29 pages in 7 exhibits", "after 32 entries.")
+  edit_exhibit(tab, "P-1", [("Description", "Will")])
+  edit_exhibit(tab, "P-01", [("Description", "Envelope")])
+  tab.reload()
+  go_to(tab, "Jury list")
+  expect rows(tab, 4)[..2] == ["P-1 | Will | pp. 1–6 | 6", "P-01 | Envelope | pp. 1–2 | 2"]
+  for (typed, chosen) in [
+    ("P-1", "P-1"), ("P-01", "P-01"), ("P-001", ""), ("P-1 to P-3", "P-1 P-01 P-2 P-3"),
+  ] {
+    choose_group(tab, typed)
+    expect members(tab) == chosen
+  }
+
+  for mark in ["P-01", "P-1"] {
+    tab.type("Find an exhibit", mark)
+    tab.press("enter")
+    expect tab.texts(css("#exhibit .sticker")) == [mark]
+  }
 }
