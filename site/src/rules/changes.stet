@@ -127,6 +127,14 @@ pub spec fn times_voided(corrections: [Correction], line: Int) -> Int {
   corrections.count(each => each.change == :voided(line))
 }
 
+// Each exhibit has the mark that it had, or else one that no other has in any spelling.
+pub spec fn takes_no_mark(before: [Exhibit], after: [Exhibit]) -> Bool {
+  every now in after {
+    (any was in before { was.id == now.id and was.mark == now.mark })
+      or every other in after { other.id == now.id or not other.mark.is_same_as(now.mark) }
+  }
+}
+
 // None of the corrections that were added gives, rewords or removes a limit.
 pub spec fn keeps_limits(before: [Correction], after: [Correction]) -> Bool {
   every at in before.size..after.size { after[at].change is not :limited(_, _) }

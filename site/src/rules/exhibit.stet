@@ -24,6 +24,16 @@ pub fn Mark.of_version(self, version: Int) -> Text {
   if version == original { @text() } else { "{@text()}-R{version}" }
 }
 
+// In court P-01 is P-1, though each is shown as it was entered. `==` compares just the spellings.
+pub fn Mark.is_same_as(self, other: Mark) -> Bool { @unpadded() == other.unpadded() }
+
+// Only a whole number loses its leading zeros.
+pub fn Mark.unpadded(self) -> Mark {
+  if @number[0] != '0' { return self }
+  whole = @number.parse_digits(10) else return self
+  Mark { ..self, number: Number.of("{whole}") else panic("it has only lost some zeros") }
+}
+
 // Puts P-2 before P-2A and P-10, and lettered exhibits after numbered ones.
 pub fn Mark.sort_key(self) -> (Int, List<(Int, Int, Text)>) {
   (Int(@party), @number.split('.').list().map(part_key))

@@ -57,3 +57,16 @@ test "a line is read as it was meant or else reported, and quotes or tabs always
   expect read_back("P-1\t{title}\t{count}") == meant
   if count < 1000 { expect read_back("P-1, {title}, {count}") == meant }
 }
+
+test "a second line is refused just if it has the first's party and number, whatever the zeros" (
+  numbers: (u8, u8),
+  widths: (u8, u8),
+) {
+  (first, second) = (numbers.0 % 12 * 10, numbers.1 % 12 * 10)
+  (party, suffix) = (each("P", "D"), each("", "A", ".1"))
+  (one, other) = (first.zero_pad(widths.0 % 7), second.zero_pad(widths.1 % 7))
+  pasted = parse_list("P-{one}{suffix}, Letter, 1\n{party}-{other}{suffix}, Again, 1", [])
+  is_same = party == "P" and if suffix.is_empty() { first == second } else { one == other }
+  expect pasted.listings.size == if is_same { 1 } else { 2 }
+  expect pasted.listings[0].mark.text() == "P-{one}{suffix}"
+}

@@ -75,3 +75,27 @@ test "whatever is ticked reads back as it's written" (ticks: u16) {
 }
 
 expect write(Set.of([0, 1, 2, 4, 5]), listed("P1 P2 P3 P4 P5 P6")) == "P-1 to P-3, P-5, P-6"
+
+test "leading zeros, listed or typed, never change what's chosen" (widths: [u8; 8]) {
+  spelled = List.filled_by(8, at => "P-{[0, 7, 8, 10][at % 4].zero_pad(widths[at] % 9)}")
+  (marks, typed) = (spelled[..4], spelled[4..])
+  chosen = reading("{typed[0]}, {typed[1]} to {typed[3]} except {typed[2]}", marks: marks.join(" "))
+  expect chosen.starts_with("{marks[0]} {marks[1]} {marks[3]} There's no")
+}
+
+test "wherever a copy's mark is typed, the sentence gives its exhibit's" (version: u8) {
+  (own, listed_as) =
+    each(("P-8", "P-8"), ("p8", "P-8"), ("P-008", "P-8"), ("P-7A", "P-7A"), ("D-TO", "D-TO"))
+  (before, after) = each(
+    ("", ""),
+    ("D-2, ", ", P-9"),
+    ("", " to P-11"),
+    ("P-7 through ", ""),
+    ("P-7–", ""),
+    ("", "-P-11"),
+    ("P7-11 except ", ""),
+  )
+  suffix = "-R{Int(version) + 1}"
+  expect reading("{before}{own}{suffix}{after}")
+    == "{listed_as}{suffix} is a copy's mark. To choose the exhibit, type {listed_as}."
+}

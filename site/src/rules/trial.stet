@@ -91,6 +91,8 @@ pub type Trial {
       before.history.is_empty() or any after in @exhibits { carries_on(before, after) }
     }
   }
+  // An older record may have both P-1 and P-01, but no change makes such a pair.
+  claim every method { changes.takes_no_mark(old @exhibits, @exhibits) }
   // The count of entries never falls, and the jury list can't change unless it rises.
   claim every method {
     is_counted(old @last_number, old @exhibits, @last_number, @exhibits)
