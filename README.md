@@ -56,6 +56,7 @@ Undo and Void don't ask those two questions. Void has [its own](#voids), and Und
 - **No ruling is erased or rewritten,** and a void one is never revived.
 - **A void touches only what it names.** That's one entry, or all of a group's lines that still stand. It's refused, whole, only if there's no such entry or a later entry answers one of them.
 - **An edit, a note or a corrected name moves no page on or off the jury list,** and changes nothing but what it names. An edit is refused only for a mark that's taken, or too few pages for the exhibit's entries. Removing an exhibit takes only that one, and only if it has no entries.
+- **No change gives an exhibit another's mark,** even with other leading zeros. Adding one is refused only for that. An exhibit can always keep the mark that it has. Which spellings are one mark is only tested.
 - **Corrections are minuted.** Each voided entry gets one line, and so does each change to a limit. So does an edit to an exhibit that's in the minutes, with the old and new details. A refused change, a Save that changes nothing, a second void and an edit to any other exhibit get none. Such a line is never voided, lost or changed, and an entry always keeps the mark that it was made under.
 - **An untouched backup opens** as the very record that was written, so its minutes and jury list are the same.
 
@@ -63,7 +64,7 @@ Undo and Void don't ask those two questions. Void has [its own](#voids), and Und
 
 The record also keeps the rules in [soundness.stet](site/src/rules/soundness.stet). They're proved of every change, and **checked at run time** as a backup or the saved record is read. One that breaks them isn't opened.
 
-- The minutes are numbered from 1, in order, with no gap or repeat. No two exhibits share a mark. A line's number is within those of its group.
+- The minutes are numbered from 1, in order, with no gap or repeat. No two exhibits have marks that are spelled alike. A line's number is within those of its group.
 - An entry that isn't void names only pages that its exhibit has.
 - An answer, a finding or an order on a copy follows the objection, condition or tender that it's about. An objection or a copy has one at most, and copies are numbered in turn.
 - A limit is on an admission, and is one line of up to 200 characters.
@@ -109,6 +110,8 @@ The jury list and its limits are also compared with a plain model over random he
 - A side may rest with loose ends, after a warning, since the clerk records the trial and doesn't run it. Its loose ends are those on its own exhibits, joint ones, and any that it offered or objected to. Resting empties the witness stand.
 - Numbers are typed without commas. "1,200" is refused where it could be one page or two, and so is a pasted line whose count could be a year or the end of such a number, until its description is in quotes. Any other number after a line's last comma is taken as its count.
 - A mark is P, D or J and up to eight digits, letters or dots. Redacted copies add -R1, -R2 and so on. An exhibit has up to 9,999 pages, and can be removed only until it's in the minutes.
+- One party's whole-numbered marks that differ only by leading zeros are the same mark, so P-01 is taken if P-1 is listed. P-01A and P-1A are two. A mark is shown as it was entered, and either spelling chooses it in a group, or finds it.
+- An older record may have both P-1 and P-01. Each is then chosen by its own spelling, and can be edited. A third spelling chooses neither, and neither can be given one.
 
 ### Voids
 
@@ -139,6 +142,7 @@ Choosing:
 
 - A range is written "P-7 to P-11", "P-7 through P-11" or "P7-11". It runs upward between two different listed, whole-numbered marks of one party, and takes only whole numbers. The page names any exhibit that it passes over, and any number with no exhibit.
 - All that follows "except" is taken out, and has to have been chosen. While anything typed is wrong, a sentence says what, and nothing can be entered.
+- A copy's mark, such as P-4-R1, chooses nothing, and the sentence gives the exhibit's own mark to type.
 - Ticking rewrites what's typed. So does the button that chooses what was identified with the witness on the stand, which replaces the group.
 - The group stays chosen until it's cleared or one exhibit is opened, but not through a reload. "All pages" is then turned off, as it is by Escape.
 

@@ -62,6 +62,20 @@ pub data Exhibit {
 
 pub Exhibit is Json
 
+// The listed mark that keeps this one from the exhibit with that id, or from a new one. An exhibit
+// can always keep its own, since an older record may have both P-1 and P-01.
+pub fn clash_with(mark: Mark, exhibits: [Exhibit], id: Int? = none) -> Mark? {
+  if exhibits.any(each => each.id == id and each.mark == mark) { return none }
+  exhibits.first_where(each => each.id != id and each.mark.is_same_as(mark))?.mark
+}
+
+// Where the exhibit that a mark names is. If two have that mark, only the spelling can tell.
+pub fn find_marked(mark: Mark, exhibits: [Exhibit]) -> Size? {
+  if exhibits.find_where(each => each.mark == mark) is some(position) { return position }
+  if exhibits.count(each => each.mark.is_same_as(mark)) > 1 { return none }
+  exhibits.find_where(each => each.mark.is_same_as(mark))
+}
+
 pub fn Exhibit.standing(self, page: Int) -> Standing { standing_of(@history, page) }
 
 pub fn Exhibit.pages_that_are(self, wanted: Standing) -> Pages {

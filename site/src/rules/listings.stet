@@ -25,11 +25,15 @@ pub fn next_number(exhibits: [Exhibit], party: Party) -> Int {
   (own.max() else 0) + 1
 }
 
+pub fn already_listed(wanted: Mark, listed: Mark) -> Text {
+  "{wanted.text()} is already listed{if listed == wanted { "" } else { ", as {listed.text()}" }}."
+}
+
 pub data Pasted { listings: List<Listing> = [], problems: List<Text> = [] }
 
 // Each line has a mark, a description and a number of pages, with tabs or commas between them.
 pub fn parse_list(text: Str, existing: [Exhibit]) -> Pasted {
-  var pasted = Pasted {}, taken = Set.of(existing.map(each => each.mark))
+  var pasted = Pasted {}, taken = Map.of(existing, each => (each.mark.unpadded(), each.mark))
   for index, line in text.lines() {
     if line.is_blank() { continue }
     match parse_line(line) {
@@ -39,10 +43,10 @@ pub fn parse_list(text: Str, existing: [Exhibit]) -> Pasted {
       some(listing) if is_count_in_doubt(line, listing) => pasted.problems.push(
         "Line {index + 1}: if {listing.page_count} is really its number of pages, put its description in quotes. If not, end the line with that number, written without a comma."
       )
-      some(listing) if taken.has(listing.mark) =>
-        pasted.problems.push("Line {index + 1}: {listing.mark.text()} is already listed.")
+      some(listing) if taken.get(listing.mark.unpadded()) is some(listed) =>
+        pasted.problems.push("Line {index + 1}: {already_listed(listing.mark, listed)}")
       some(listing) => {
-        taken.add(listing.mark)
+        taken[listing.mark.unpadded()] = listing.mark
         pasted.listings.push(listing)
       }
     }

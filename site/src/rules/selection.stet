@@ -1,6 +1,6 @@
 // Reads and writes a group of exhibits as counsel speak of one: "P-7 to P-11, D-2 except P-9".
 // `listed` is always the whole list, in its order.
-import ./exhibit { Exhibit, Mark }
+import ./exhibit { Exhibit, Mark, find_marked }
 import ./listings { parse_mark, parse_number }
 
 // The remarks name what a range passed over. While there's a problem, nothing is chosen.
@@ -86,11 +86,31 @@ fn read_items(words: [Text], listed: [Exhibit]) -> Named {
 fn Named.add_item(edit self, words: [Text], listed: [Exhibit]) {
   item = words.join(" ")
   if range_in(words) is some((from, to)) { return @add_range(from, to, listed) }
+  if copy_in(item) is some((named, suffix)) {
+    own = listed[position_of(named, listed)].mark.text()
+    fail Slip { sentence: "{own}-{suffix} is a copy's mark. To choose the exhibit, type {own}." }
+  }
+
   mark = parse_mark(item) else fail Slip {
     sentence: "“{item}” isn't a mark such as P-7, or a range such as P-7 to P-11. Put commas between them.",
   }
 
   @ids.add(listed[position_of(mark, listed)].id)
+}
+
+// The first mark that has a suffix such as R1 after it, alone or at either end of a range.
+fn copy_in(item: Str) -> (Mark, Text)? {
+  parts: List<Text> = item.replace("-", " ").words().list().map(part => Text(part))
+  for at in 1..parts.size {
+    if parts[at].strip_prefix("R")?.parse_digits(10) is none { continue }
+
+    // The mark may have a hyphen of its own.
+    for start in max(at - 2, 0)..at {
+      if parse_mark(parts[start..at].join("-")) is some(mark) { return (mark, parts[at]) }
+    }
+  }
+
+  none
 }
 
 fn range_in(words: [Text]) -> (Mark, Mark)? {
@@ -144,8 +164,7 @@ fn Named.add_range(edit self, from: Mark, to: Mark, listed: [Exhibit]) {
 }
 
 fn position_of(mark: Mark, listed: [Exhibit]) -> Size {
-  listed.find_where(each => each.mark == mark)
-    else fail Slip { sentence: "{mark.text()} isn't on the list." }
+  find_marked(mark, listed) else fail Slip { sentence: "{mark.text()} isn't on the list." }
 }
 
 fn whole_number(mark: Mark) -> Int? { mark.number.parse_digits(10) }

@@ -59,7 +59,7 @@ test "a slip chooses nothing, and gets a sentence" {
 
 test "what's neither a mark nor a range isn't guessed at" {
   typed =
-    each("8", "P-7 P-8", "P-7 TO", "P7-", "P7-9-11", "P-7 TO P-9 TO P-11", "P-7-R1", "P-7 AND P-8")
+    each("8", "P-7 P-8", "P-7 TO", "P7-", "P7-9-11", "P-7 TO P-9 TO P-11", "P-7-R", "P-7 AND P-8")
   expect reading("D-2, {typed}").starts_with("“{typed}” isn't a mark")
 }
 

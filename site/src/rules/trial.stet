@@ -3,7 +3,7 @@ import json { Json }
 import ./changes { carries_on, has_same_outline, is_counted, sends_the_same }
 import ./corrections { Correction, limit_of, mark_at }
 import ./entry { Act, Entry, Group, Side }
-import ./exhibit { Draft, Exhibit, Listing }
+import ./exhibit { Draft, Exhibit, Listing, clash_with }
 import ./law
 import ./limits { Limit }
 import ./pages { Pages }
@@ -137,14 +137,14 @@ pub fn Trial.add(edit self, listing: Listing) -> Int {
       and @exhibits[@exhibits.size - 1].history.is_empty()
   }
 
-  claim succeeds == every each in old @exhibits { each.mark != listing.mark }
+  claim succeeds == every each in old @exhibits { not each.mark.is_same_as(listing.mark) }
   claim if succeeds {
     @exhibits.last() is some(added) and added.id == result and changes.is_listed_as(added, listing)
   }
 
   claim if fails { identical(self, old self) }
 
-  if @exhibits.any(each => each.mark == listing.mark) { fail Refusal.mark_taken }
+  if clash_with(listing.mark, @exhibits) is not none { fail Refusal.mark_taken }
   @last_id += 1
   @exhibits.push(Exhibit {
     id: @last_id,
@@ -158,9 +158,13 @@ pub fn Trial.add(edit self, listing: Listing) -> Int {
 
 // Rulings name their pages, so a page that's added here isn't covered by any earlier one.
 pub fn Trial.amend(edit self, id: Int, listing: Listing, at: Moment) {
-  claim succeeds
-    == ((every each in old @exhibits { each.id == id or each.mark != listing.mark })
-      and any each in old @exhibits { each.id == id and each.can_end_at(listing.page_count) })
+  spec is_free = every each in old @exhibits {
+    each.id == id or not each.mark.is_same_as(listing.mark)
+  }
+
+  claim succeeds == any each in old @exhibits {
+    each.id == id and (each.mark == listing.mark or is_free) and each.can_end_at(listing.page_count)
+  }
 
   claim if fails { identical(self, old self) }
   claim @exhibits.map(each => each.history) == (old @exhibits).map(each => each.history)
@@ -196,7 +200,7 @@ pub fn Trial.amend(edit self, id: Int, listing: Listing, at: Moment) {
   }
 
   position = @position_of(id)
-  if @exhibits.any(each => each.id != id and each.mark == listing.mark) { fail Refusal.mark_taken }
+  if clash_with(listing.mark, @exhibits, id: id) is not none { fail Refusal.mark_taken }
   edit amended = @exhibits[position]
   if not amended.can_end_at(listing.page_count) { fail Refusal.pages_in_use }
 

@@ -10,6 +10,19 @@ test "two exhibits can't share a mark, even in a file that was edited by hand" {
   expect json.try_decode<Trial>(saved.replace("defense", "plaintiff")) is none
 }
 
+test "a mark is taken in any spelling, though an older record may keep two of them" {
+  var trial = small_trial()
+  expect trial.add(listing(:plaintiff, "01")) fails Refusal.mark_taken
+  expect trial.amend(2, listing(:plaintiff, "001"), noon()) fails Refusal.mark_taken
+  trial.amend(1, listing(:plaintiff, "01"), noon())
+
+  var older = json.decode<Trial>(json.encode(trial).replace("defense", "plaintiff"))
+  older.amend(1, listing(:plaintiff, "01", page_count: 7), noon())
+  expect older.amend(1, listing(:plaintiff, "001"), noon()) fails Refusal.mark_taken
+  older.amend(1, listing(:plaintiff, "2"), noon())
+  expect older.amend(1, listing(:plaintiff, "01"), noon()) fails Refusal.mark_taken
+}
+
 test "pages that are added to an admitted exhibit aren't admitted" {
   var trial = small_trial()
   trial.record(1, :admitted(none), pp("1-6"), noon())

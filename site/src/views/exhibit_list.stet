@@ -3,7 +3,7 @@ import text_search
 import widgets/menus
 import ../court
 import ../desk
-import ../rules/exhibit { Exhibit, Mark }
+import ../rules/exhibit { Exhibit, Mark, Party, find_marked }
 import ../rules/listings { parse_mark, parse_number }
 import ../rules/loose_ends { loose_ends_of }
 import ../rules/standing { Standing }
@@ -12,11 +12,13 @@ import ./parts { Sticker }
 
 pub view ExhibitList() {
   var search = ""
-  live matches = court.exhibits.filter(each => is_match(each, @search.trim()))
+  live named = ids_named(@search)
+  live matches =
+    court.exhibits.filter(each => @named.has(each.id) or is_match(each, @search.trim()))
 
   fn open_first() {
     if @search.is_blank() { return }
-    first = @matches.min_by(each => not is_named(each.mark, @search)) else return
+    first = @matches.min_by(each => not @named.has(each.id)) else return
     desk.open(first.id)
     @search = ""
     Window.focus("exhibit")
@@ -94,8 +96,10 @@ fn is_match(exhibit: Exhibit, search: Str) -> Bool {
 }
 
 // Enter after "2" opens P-2, though P-1's description may have a 2 in it.
-fn is_named(mark: Mark, search: Str) -> Bool {
-  parse_mark(search) == mark or parse_number(search) == mark.number
+fn ids_named(search: Str) -> List<Int> {
+  numbered = Party.all.filter_map(party => Mark { party, number: try parse_number(search) })
+  marks = if parse_mark(search) is some(mark) { numbered + [mark] } else { numbered }
+  marks.filter_map(mark => court.exhibits[try find_marked(mark, court.exhibits)].id)
 }
 
 view Row(exhibit: Exhibit) {

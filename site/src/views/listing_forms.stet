@@ -1,8 +1,8 @@
 // Adding exhibits to the list, and correcting it.
 import ../court
 import ../desk
-import ../rules/exhibit { Exhibit, Listing, Mark, Party }
-import ../rules/listings { next_number, parse_list, parse_number }
+import ../rules/exhibit { Exhibit, Listing, Mark, Party, clash_with }
+import ../rules/listings { already_listed, next_number, parse_list, parse_number }
 import ../rules/pages { parse_count }
 import ./form_dialog { FormDialog }
 
@@ -22,8 +22,8 @@ pub view ExhibitForm(existing: Exhibit?) {
   fn find_problem() -> Text? {
     wanted = @mark else return "A number has up to eight digits, letters or dots."
     pages = @page_count else return "An exhibit has from 1 to 9,999 pages."
-    if court.exhibits.any(other => other.mark == wanted and other.id != existing?.id) {
-      return "{wanted.text()} is already listed."
+    if clash_with(wanted, court.exhibits, id: existing?.id) is some(listed) {
+      return already_listed(wanted, listed)
     }
 
     if existing is some(exhibit) and not exhibit.can_end_at(pages) {
