@@ -42,6 +42,8 @@ These rules are proved of every record, and of the lists that are worked out fro
 - **An exhibit's loose ends are exact.** Each of these is listed with just its own pages, and nothing else is: an unanswered objection, a copy that awaits an order, an open condition, a sustained objection to pages still in evidence, an offer with no ruling, a reserved ruling, and pages that were only identified. Which sides an exhibit concerns is proved too, and so is which of its loose ends to ask about before the jury list is printed or downloaded.
 - **A page that was kept out isn't admitted without a yes.** That's a page that's out of evidence, and was excluded, struck or under a sustained objection since it was last admitted. "Admitted" doesn't record it, and "On condition" doesn't open its form, until you confirm. The proof goes by the exhibit as it was when you tapped.
 - **An order that restores an original isn't recorded without a yes.**
+- **Nothing is voided without a yes, except by Undo.**
+- **What a void would change on the jury list is worked out exactly:** the pages added and taken off, a copy that takes another's place, the pages that it uncovers, and each limit that goes while some of its pages stay. No exhibit that changes is left out. After the yes, the void is made only if it does just that, which is checked on every call. Putting it in words, and looking up which pages a copy blacks out, are only tested.
 
 Undo and Void don't ask those two questions. Void has [its own](#voids), and Undo asks nothing, though taking back a strike or a substitution can put a page or an original back on the jury list.
 
@@ -83,7 +85,7 @@ For the saved record and an older backup, that's the only check, and damage that
 - **Two tabs at once,** as when one records a ruling while the other has a question or a form open.
 - **Who's on the stand.**
 
-The jury list and its limits are also compared with a plain model over random hearings, and group entries with the same lines entered singly. A trial of 500 exhibits and 3,000 entries was tried by hand: an entry took up to about a fifth of a second, one for all 500 took a third, and every row printed. With a limit of 200 characters on each exhibit, saving one took a quarter of a second, and every limit printed. The checks add under a tenth of a second to opening that trial, and half a second at 24,000 entries. On one exhibit of 9,999 pages and 300 entries, an entry took about three seconds, and Undo up to five.
+The jury list and its limits are also compared with a plain model over random hearings, group entries with the same lines entered singly, and the question before a void with the jury lists from before and after it. A trial of 500 exhibits and 3,000 entries was tried by hand: an entry took up to about a fifth of a second, one for all 500 took a third, and every row printed. With a limit of 200 characters on each exhibit, saving one took a quarter of a second, and every limit printed. The checks add under a tenth of a second to opening that trial, and half a second at 24,000 entries. On one exhibit of 9,999 pages and 300 entries, an entry took about three seconds, and Undo up to five.
 
 ## Other rules that you'd notice
 

@@ -12,6 +12,7 @@ import ./rules/law
 import ./rules/pages { Pages }
 import ./rules/read_back
 import ./rules/trial { Trial }
+import ./rules/voiding
 import ./views/case_file { Notices }
 import ./views/masthead { Masthead }
 import ./views/paper { BrowserPrinter, Printer }
@@ -38,6 +39,10 @@ claim before court.enter(_, act, _, _) {
 
 // A group is recorded only from a read-back that's checked against the newest record.
 claim never uses Trial.record_group except [read_back.confirm]
+
+// Only Undo voids anything without a question that's checked against the newest record.
+claim never uses Trial.void except [voiding.confirm, voiding.foresee, court.undo]
+claim before voiding.confirm(_, _, _, _) { dialog.confirm returned true }
 
 // Every CSV file is written in the one place that marks it as UTF-8.
 claim never uses csv.Writer.take_text except [paper.download_csv]

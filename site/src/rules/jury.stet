@@ -116,7 +116,7 @@ pub fn jury_list(trial: Trial) -> List<JuryLine> {
   lines.sorted_by(line => line.mark.sort_key())
 }
 
-spec fn is_in_order(history: [Entry]) -> Bool {
+pub spec fn is_in_order(history: [Entry]) -> Bool {
   every later in 0..history.size {
     every earlier in 0..later { history[earlier].number < history[later].number }
   }

@@ -38,6 +38,14 @@ pub fn Pages.has(self, page: Int) -> Bool { @runs.any(run => run.first <= page <
 
 pub fn Pages.is_empty(self) -> Bool { @runs.is_empty() }
 
+pub proof fn has_a_page(pages: Pages) {
+  require not pages.is_empty()
+
+  claim any page: Int { pages.has(page) }
+
+  prove pages.has(pages.runs[0].first)
+}
+
 pub fn Pages.count(self) -> Int { @runs.sum(run => run.last - run.first + 1) }
 
 pub fn Pages.fits(self, count: Int) -> Bool { @runs.all(run => run.last <= count) }
