@@ -28,10 +28,9 @@ pub fn Mark.of_version(self, version: Int) -> Text {
 pub fn Mark.is_same_as(self, other: Mark) -> Bool { @unpadded() == other.unpadded() }
 
 // Only a whole number loses its leading zeros.
-pub fn Mark.unpadded(self) -> Mark {
-  if @number[0] != '0' { return self }
-  whole = @number.parse_digits(10) else return self
-  Mark { ..self, number: Number.of("{whole}") else panic("it has only lost some zeros") }
+pub fn Mark.unpadded(self) -> (Party, Text) {
+  if @number[0] == '0' and @number.parse_digits(10) is some(whole) { return (@party, "{whole}") }
+  (@party, @number)
 }
 
 // Puts P-2 before P-2A and P-10, and lettered exhibits after numbered ones.

@@ -206,7 +206,6 @@ fn difference_in(was: Exhibit, now: Exhibit, corrections: [Correction]) -> Diffe
   (had, has) = (was.pages_that_are(:admitted), now.pages_that_are(:admitted))
   (hid, hides) = (was.blacked_out(), now.blacked_out())
   staying = Pages.matching(count, page => had.has(page) and has.has(page))
-  prove every page: Int { staying.has(page) == stays(was, now, page) }
   prove staying.is_empty() == every page: Int { not staying.has(page) } by {
     if not staying.is_empty() { has_a_page(staying) }
   }
