@@ -26,7 +26,10 @@ export async function withPage(use) {
     ["--headless", "--no-sandbox", "--remote-debugging-pipe", `--user-data-dir=${profile}`],
     { stdio: ["ignore", "ignore", "ignore", "pipe", "pipe"], timeout: 300_000 },
   );
-  const send = connect(browser);
+  const exited = once(browser, "exit");
+  const stopped = exited.then(() => Promise.reject(new Error("Chromium has stopped.")));
+  const ask = connect(browser);
+  const send = (...message) => Promise.race([ask(...message), stopped]);
   try {
     const { targetId } = await send("Target.createTarget", { url: "about:blank" });
     const { sessionId } = await send("Target.attachToTarget", { targetId, flatten: true });
@@ -36,8 +39,9 @@ export async function withPage(use) {
     await page.click("Courtroom");
     await use(page);
   } finally {
-    await Promise.all([once(browser, "exit"), send("Browser.close")]);
     server.close();
+    browser.kill();
+    await exited;
     rmSync(profile, { recursive: true, force: true, maxRetries: 10 });
   }
 }
