@@ -58,7 +58,7 @@ Undo and Void don't ask those two questions. Void has [its own](#voids), and Und
 - **No ruling is erased or rewritten,** and a void one is never revived.
 - **A void touches only what it names.** That's one entry, or all of a group's lines that still stand. It's refused, whole, only if there's no such entry or a later entry answers one of them.
 - **An edit, a note or a corrected name moves no page on or off the jury list,** and changes nothing but what it names. An edit is refused only for a mark that's taken, or too few pages for the exhibit's entries. Removing an exhibit takes only that one, and only if it has no entries.
-- **No change gives an exhibit another's mark,** even with other leading zeros. Adding one is refused only for that. An exhibit can always keep the mark that it has. Which spellings are one mark is only tested.
+- **No change gives an exhibit another's mark,** even with other leading zeros. Adding one is refused only for that. An exhibit can always keep the mark that it has. Which spellings are one mark, and choosing an exhibit by either, are only tested.
 - **Corrections are minuted.** Each voided entry gets one line, and so does each change to a limit. So does an edit to an exhibit that's in the minutes, with the old and new details. A refused change, a Save that changes nothing, a second void and an edit to any other exhibit get none. Such a line is never voided, lost or changed, and an entry always keeps the mark that it was made under.
 - **An untouched backup opens** as the very record that was written, so its minutes and jury list are the same.
 
@@ -79,13 +79,13 @@ For the saved record and an older backup, that's the only check, and damage that
 - **Showing and printing:** the jury list, its limits, the loose ends, what to keep out, an exhibit's history, the minutes and the index by witness. That includes page counts and totals, and that no note is on the jury's sheet or in its CSV. Paper is tested by reading back Chromium's PDFs, with its default settings.
 - **Reading what's typed:** pages, limits, pasted lists, and a group's marks and ranges. The proofs also take on trust which pages a run such as 2–4 has.
 - **Buttons and forms:** that each records what it says, for the right entry or group, and covers all the pages that it should. Also that a card's buttons keep to the chosen pages, and which entries the record takes besides admissions and strikes.
-- **Questions:** their words, and the pages that they name. Also the warning before a side rests, and asking before Print, Download CSV, opening an older backup, or admitting again a page that's still in evidence.
+- **Questions:** their words, and the pages that any but a void's name. Also the warning before a side rests, and asking before Print, Download CSV, opening an older backup, or admitting again a page that's still in evidence.
 - **Groups:** gathering their exhibits into a read-back, refusing one that's out of date, their cards, the reasons for leaving an exhibit out, and the order of their lines.
 - **Keeping the record:** saving, downloading and choosing a backup, and refusing one that has changed, or an older one whose runs of pages overlap.
 - **Two tabs at once,** as when one records a ruling while the other has a question or a form open.
 - **Who's on the stand.**
 
-The jury list and its limits are also compared with a plain model over random hearings, group entries with the same lines entered singly, and the question before a void with the jury lists from before and after it. A trial of 500 exhibits and 3,000 entries was tried by hand: an entry took up to about a fifth of a second, one for all 500 took a third, and every row printed. With a limit of 200 characters on each exhibit, saving one took a quarter of a second, and every limit printed. The checks add under a tenth of a second to opening that trial, and half a second at 24,000 entries. On one exhibit of 9,999 pages and 300 entries, an entry took about three seconds, and Undo up to five.
+The jury list and its limits are also compared with a plain model over random hearings, group entries with the same lines entered singly, and the question before a void with the jury lists from before and after it. A trial of 500 exhibits and 3,000 entries was tried by hand: an entry took up to about a fifth of a second, one for all 500 took a third, and every row printed. With a limit of 200 characters on each exhibit, saving one took a quarter of a second, and every limit printed. The checks add under a tenth of a second to opening that trial, and half a second at 24,000 entries. On one exhibit of 9,999 pages and 300 entries, an entry took about three seconds, and Undo up to five. With 2,000 exhibits, the question before voiding an admission of them all took a sixth of a second, and no printed row was split.
 
 ## Other rules that you'd notice
 
