@@ -24,10 +24,13 @@ export async function withPage(use) {
   const browser = spawn(
     process.env.CHROME_PATH ?? process.env.CHROME ?? "chromium",
     ["--headless", "--no-sandbox", "--remote-debugging-pipe", `--user-data-dir=${profile}`],
-    { stdio: ["ignore", "ignore", "ignore", "pipe", "pipe"], timeout: 300_000 },
+    { stdio: ["ignore", "ignore", "pipe", "pipe", "pipe"], timeout: 300_000 },
   );
-  const exited = once(browser, "exit");
-  const stopped = exited.then(() => Promise.reject(new Error("Chromium has stopped.")));
+
+  // Its helpers write to the profile too, and standard error stays open until the last has gone.
+  browser.stderr.resume();
+  const closed = once(browser, "close");
+  const stopped = closed.then(() => Promise.reject(new Error("Chromium has stopped.")));
   const ask = connect(browser);
   const send = (...message) => Promise.race([ask(...message), stopped]);
   try {
@@ -40,9 +43,9 @@ export async function withPage(use) {
     await use(page);
   } finally {
     server.close();
-    browser.kill();
-    await exited;
-    rmSync(profile, { recursive: true, force: true, maxRetries: 10 });
+    ask("Browser.close");
+    await closed;
+    rmSync(profile, { recursive: true });
   }
 }
 
