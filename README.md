@@ -158,6 +158,16 @@ Entering:
 - The lines are numbered in turn, in the list's order, with one time and whoever is on the stand as the clerk confirms. The minutes, their CSV and an exhibit's history show which were entered together. A group entry of one line is an ordinary entry.
 - Undo voids the whole group entry. Later, a line can be voided alone, or with all of its group's lines that still stand. Each gets its own correction. If a later entry answers any of them, none is voided.
 
+## Known limits
+
+- A new exhibit's page count starts at 1. Raising it later admits no more pages, and makes no loose end.
+- "All pages" admits a withdrawn exhibit with its group, and the read-back doesn't say that it was withdrawn.
+- After a failed save, two tabs can hold different records, and only the one that failed warns.
+- Correcting an entry's witness changes the index under the same count of entries.
+- The minutes' times are in the computer's time zone, which isn't named.
+- A void's or a limit's line in the minutes has no mark.
+- A run of pages can wrap after its dash.
+
 ## The code
 
     stet run --watch                # serves the page
