@@ -1,6 +1,7 @@
 // What the page tests share.
+import csv
 import json
-import test_tabs { BrowserTab, css, role }
+import test_tabs { BrowserTab, css, role, wait }
 import ./rules/trial { Trial }
 
 pub fn standings(tab: BrowserTab) -> List<Text> { tab.texts(css("#exhibit .standing")) }
@@ -48,6 +49,41 @@ pub fn sheet_totals(tab: BrowserTab) -> (Text, Text) {
   go_to(tab, "Jury list")
   as_of = tab.texts(css(".as-of"))[0].replace("As the record stands ", "")
   (tab.texts(css(".total"))[0], as_of)
+}
+
+pub fn last_download(tab: BrowserTab) -> Text {
+  (tab.downloads().last() else panic("nothing was downloaded")).text()
+}
+
+// Downloads the jury list in spite of its loose ends, and returns the file's lines.
+pub fn jury_csv(tab: BrowserTab) -> List<Text> {
+  go_to(tab, "Jury list")
+  click_each(tab, ["Download CSV", "Download anyway"])
+  last_download(tab).lines().map(line => Text(line))
+}
+
+// Downloads the minutes, and returns each row's cells. The headings are row 0.
+pub fn minutes_csv(tab: BrowserTab) -> List<List<Text>> {
+  go_to(tab, "Minutes")
+  tab.click("Download all")
+  csv.rows(last_download(tab), ',')
+}
+
+pub data Question { title: Text, detail: Text }
+
+pub fn is_asking(tab: BrowserTab) -> Bool { tab.count(css("dialog")) > 0 }
+
+// The question that's waiting for a yes or a no.
+pub fn question(tab: BrowserTab) -> Question {
+  [title, detail] = tab.texts(css("dialog :is(h2, p)")) else panic("no question is open")
+  Question { title, detail }
+}
+
+// An objection to pages in evidence is sustained, and the judge then lets them stay.
+pub fn keep_after_objection(tab: BrowserTab, mark: Str, pages: Str) {
+  click_each(tab, ["Open {mark}", "Objection", "Record objection", "Sustained: {mark}, {pages}"])
+  wait(1s)
+  tab.click("Stays admitted: {mark}, {pages}")
 }
 
 pub fn void_entry(tab: BrowserTab, number: Int) {

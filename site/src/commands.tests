@@ -1,5 +1,5 @@
 import test_tabs { css, open_tab }
-import ./clerk { history, standings }
+import ./clerk { click_each, history, standings }
 
 with test_tabs
 
@@ -33,7 +33,7 @@ test "the palette opens an exhibit from any screen" {
 
 test "the keys still work after a click has turned off the button that had the focus" {
   tab = open_tab("/")
-  for label in ["Open P-8", "Offered"] { tab.click(label) }
+  click_each(tab, ["Open P-8", "Offered"])
   tab.press("a")
   expect standings(tab) == ["Admitted pp. 1–3"]
 }

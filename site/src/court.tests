@@ -1,6 +1,9 @@
 import random
-import test_tabs { BrowserTab, css, open_tab, wait }
-import ./clerk { choose_group, click_each, confirm, go_to, store_trial, sheet_totals }
+import test_tabs { BrowserTab, css, open_tab }
+import ./clerk {
+  choose_group, click_each, confirm, go_to, keep_after_objection, question, sheet_totals,
+  store_trial,
+}
 import ./rules/helpers { any_act, any_pages, drafts_for, limits_to_try, noon, pp, small_trial }
 import ./rules/jury { jury_list }
 
@@ -11,8 +14,6 @@ const refused = "The jury list wouldn't change, since a later entry has to be vo
 
 fn changed(sentences: [Text]) -> Text { "The jury list would change: {sentences.join(" ")}" }
 
-fn question(tab: BrowserTab) -> Text { tab.texts(css("dialog p"))[0] }
-
 // Whether the question says just this of the jury list, before it quotes what would be voided.
 fn warns(asked: Str, expected: Str) -> Bool {
   asked.strip_prefix("{expected} ") is some(quotation)
@@ -22,12 +23,6 @@ fn warns(asked: Str, expected: Str) -> Bool {
 fn ask_about(tab: BrowserTab, mark: Str, number: Int) {
   go_to(tab, "Courtroom")
   click_each(tab, ["Open {mark}", "Change entry {number}", "Void as a mistake…"])
-}
-
-fn keep_after_objection(tab: BrowserTab, mark: Str, pages: Str) {
-  click_each(tab, ["Open {mark}", "Objection", "Record objection", "Sustained: {mark}, {pages}"])
-  wait(1s)
-  tab.click("Stays admitted: {mark}, {pages}")
 }
 
 test "the question before a void says how the jury list would change" {
@@ -45,7 +40,7 @@ test "the question before a void says how the jury list would change" {
   )
   tab = open_tab("/")
   ask_about(tab, mark, number)
-  expect warns(question(tab), warning)
+  expect warns(question(tab).detail, warning)
   tab.click("Cancel")
   expect sheet_totals(tab) == ("27 pages in 6 exhibits", "after 31 entries.")
   ask_about(tab, mark, number)
@@ -59,17 +54,14 @@ test "the question names a limit that would go, and pages that a condition would
   clerk.set_limit(tab, "D-1", 16, "Only to show notice")
   keep_after_objection(tab, "D-1", "pp. 1–2")
   ask_about(tab, "D-1", 16)
-  expect warns(
-    question(tab),
-    changed([
-      "Entry 16's limit, “Only to show notice”, would go, while pp. 1–2 of D-1 would stay.",
-    ]),
-  )
+  expect warns(question(tab).detail, changed([
+    "Entry 16's limit, “Only to show notice”, would go, while pp. 1–2 of D-1 would stay.",
+  ]))
   tab.click("Cancel")
 
   keep_after_objection(tab, "P-5", "pp. 1–4")
   ask_about(tab, "P-5", 13)
-  expect warns(question(tab), changed(["pp. 1–4 of P-5 would be added."]))
+  expect warns(question(tab).detail, changed(["pp. 1–4 of P-5 would be added."]))
   tab.click("Void it")
   expect sheet_totals(tab).0 == "31 pages in 7 exhibits"
 }
@@ -89,9 +81,9 @@ test "the question for one of a group's lines is about it alone, and that for al
     "pp. 1–2 of P-9 would be added.",
   ]
   tab.click("Void entry 35")
-  expect warns(question(tab), changed(added[..1]))
+  expect warns(question(tab).detail, changed(added[..1]))
   click_each(tab, ["Cancel", "Void all that were entered with entry 35"])
-  expect warns(question(tab), changed(added))
+  expect warns(question(tab).detail, changed(added))
   tab.click("Void 3 lines")
   expect sheet_totals(tab) == ("40 pages in 9 exhibits", "after 40 entries.")
 }
@@ -186,7 +178,7 @@ test "in any hearing, the question names exactly what its void then changes on t
       is_whole = entry.group is not none and rng.below(2) == 0
       click_each(tab, ["Open {exhibit.mark.text()}", "Change entry {entry.number}"])
       tab.click(if is_whole { "Void all that were entered with it…" } else { "Void as a mistake…" })
-      asked = question(tab)
+      asked = question(tab).detail
       tab.click(css("dialog button", showing: "Void"))
 
       after = saved_trial(tab)
@@ -219,7 +211,7 @@ test "nothing is voided if it would no longer do what the question said" {
   tab = open_tab("/")
   store_trial(tab, heard)
   ask_about(tab, "P-1", 1)
-  expect warns(question(tab), unchanged)
+  expect warns(question(tab).detail, unchanged)
 
   // A tab that was frozen doesn't hear of another's entry, and so keeps its question.
   heard.void(2, noon())
@@ -236,6 +228,6 @@ test "the longest limit fits the question, on a phone" {
   tab.resize(360, 640)
   store_trial(tab, heard)
   ask_about(tab, "P-1", 1)
-  expect question(tab).contains("W".repeat(200))
+  expect question(tab).detail.contains("W".repeat(200))
   expect not tab.overflows_horizontally(css("dialog, dialog p"))
 }

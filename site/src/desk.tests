@@ -7,9 +7,9 @@ test "an exhibit is identified, offered and admitted in part, and that outlasts 
   tab = open_tab("/")
   tab.click("Open P-8")
   expect tab.is_disabled("Admitted")
-  for label in ["Identified", "Offered", "Page 1", "Page 3"] { tab.click(label) }
+  click_each(tab, ["Identified", "Offered", "Page 1", "Page 3"])
   expect tab.texts(css("#reach-admit")) == ["pp. 1, 3"]
-  for label in ["Admitted", "Clear", "Excluded"] { tab.click(label) }
+  click_each(tab, ["Admitted", "Clear", "Excluded"])
   tab.reload()
   expect tab.texts(css(".stamp")) == ["Admitted", "Excluded", "Admitted"]
   expect history(tab) == [
@@ -39,11 +39,11 @@ test "nothing can be entered while the pages are mistyped, and a choice stays wi
 
 test "admitting pages that were kept out has to be confirmed" {
   tab = open_tab("/")
-  for label in ["All pages", "Admitted"] { tab.click(label) }
+  click_each(tab, ["All pages", "Admitted"])
   expect tab.is_visible("The judge ruled against pp. 7–8 of P-4")
   tab.click("Cancel")
   expect standings(tab) == ["Offered pp. 9–12", "Admitted pp. 1–6", "Excluded pp. 7–8"]
-  for label in ["Admitted", "Admit pp. 7–12"] { tab.click(label) }
+  click_each(tab, ["Admitted", "Admit pp. 7–12"])
   expect standings(tab) == ["Admitted pp. 1–12"]
 }
 
@@ -95,18 +95,8 @@ test "a yes leads on to the condition" {
 
 test "an offer is the exhibit's own side's, unless the clerk says otherwise" {
   tab = open_tab("/")
-  for label in [
-    "Open D-2",
-    "Offered",
-    "Withdrawn",
-    "Plaintiff is offering",
-    "Page 2",
-    "Offered",
-    "Reserved",
-  ] {
-    tab.click(label)
-  }
-
+  click_each(tab, ["Open D-2", "Offered", "Withdrawn"])
+  click_each(tab, ["Plaintiff is offering", "Page 2", "Offered", "Reserved"])
   expect history(tab) == [
     "Ruling reserved · p. 2",
     "Offered by Plaintiff · p. 2",
@@ -117,7 +107,7 @@ test "an offer is the exhibit's own side's, unless the clerk says otherwise" {
 
 test "Undo voids the latest entry, which stays in the history" {
   tab = open_tab("/")
-  for label in ["Admitted", "Struck"] { tab.click(label) }
+  click_each(tab, ["Admitted", "Struck"])
   expect tab.is_visible("P-4, pp. 1–6, 9–12. Struck")
   tab.click("Undo")
   expect standings(tab) == ["Admitted pp. 1–6, 9–12", "Excluded pp. 7–8"]

@@ -1,5 +1,7 @@
 import test_tabs { css, open_tab }
-import ../clerk { click_each, go_to, open_backup, sheet_totals, standings, start_case, void_entry }
+import ../clerk {
+  click_each, go_to, last_download, open_backup, sheet_totals, standings, start_case, void_entry,
+}
 
 with test_tabs
 
@@ -100,7 +102,7 @@ test "a backup with a wrong page or a misspelt field is refused, and the case st
   void_entry(tab, 29)
   click_each(tab, ["Case", "Download a backup"])
   saved = tab.stored(:unsent, "trial")
-  open_backup(tab, tab.downloads()[0].text().replace(sound, damaged))
+  open_backup(tab, last_download(tab).replace(sound, damaged))
   expect tab.is_visible("That isn't a backup from this page, or it's damaged. Nothing has changed.")
   tab.click("Close")
   expect tab.stored(:unsent, "trial") == saved
@@ -164,7 +166,7 @@ test "a backup that the page couldn't have written is refused" {
 
   // The older backup has no checksum, so only the record's rules can refuse it.
   older = unchecked_backup.utf8_lossy().replace(`"is_void":true`, `"is_void":false`)
-  for text in [tab.downloads()[0].text(), older] {
+  for text in [last_download(tab), older] {
     open_backup(tab, text.replace(sound, forged))
     expect tab.has_text(css("dialog"), "Nothing has changed.")
     expect tab.stored(:unsent, "trial") is none
@@ -192,7 +194,7 @@ test "what's half done is dropped when another tab opens another case" {
     ["Change entry 31", "Void as a mistake…"],
     ["More for this exhibit", "The judge restored the original"],
   ]
-  for label in begun[each(0..begun.size)] { first.click(label) }
+  click_each(first, begun[each(0..begun.size)])
   expect first.count(css("dialog")) == 1
   start_case(second)
   expect first.count(css("dialog")) == 0 and first.is_visible("No exhibits yet")
@@ -210,7 +212,7 @@ test "a saved record that can't be read can still be taken away" {
   tab.store(:unsent, "trial", "torn")
   tab.reload()
   tab.click("Download what was saved")
-  expect tab.downloads()[0].text() == "torn"
+  expect last_download(tab) == "torn"
 }
 
 test "a stray key doesn't put a record that can't be read out of reach" {
@@ -219,7 +221,7 @@ test "a stray key doesn't put a record that can't be read out of reach" {
   tab.reload()
   tab.press("i")
   click_each(tab, ["Case", "Download the record that couldn't be read"])
-  expect tab.downloads()[0].text() == "torn"
+  expect last_download(tab) == "torn"
 }
 
 test "a record that can't be read doesn't hide that the next one isn't being saved" {
@@ -246,7 +248,7 @@ test "whatever comes next, an unreadable record can be downloaded and a failed s
   expect tab.is_visible("Download a backup now") == (is_full and not labels.is_empty())
   for _ in 0..2 {
     click_each(tab, ["Case", "Download the record that couldn't be read"])
-    expect tab.downloads().last()?.text() == "torn"
+    expect last_download(tab) == "torn"
     tab.reload()
   }
 }

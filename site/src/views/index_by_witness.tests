@@ -1,5 +1,5 @@
 import test_tabs { css, open_tab }
-import ../clerk { call_witness, click_each, go_to, rows }
+import ../clerk { call_witness, click_each, go_to, last_download, rows }
 
 with test_tabs
 
@@ -23,7 +23,7 @@ test "the sample's index tells what was done with each witness from what the jur
     "J-1 | Agreed timeline | — | — | pp. 1–3 | pp. 1–3",
   ]
   tab.click("Download CSV")
-  expect tab.downloads()[0].text().lines()[8]
+  expect last_download(tab).lines()[8]
     == "Dr. Imani Okafor,P-6,Unsigned letter to the bank,p. 1,—,—,—"
 }
 

@@ -1,8 +1,9 @@
 import csv
-import test_tabs { BrowserTab, css, open_tab, wait }
+import test_tabs { BrowserTab, css, open_tab }
 import ../clerk {
-  add_note, choose_group, click_each, confirm, open_backup, set_limit, edit_exhibit, go_to, rows,
-  is_anything_out_of_sight, sheet_totals, start_case, void_entry,
+  Question, add_note, choose_group, click_each, confirm, edit_exhibit, go_to,
+  is_anything_out_of_sight, is_asking, jury_csv, keep_after_objection, last_download, open_backup,
+  question, rows, set_limit, sheet_totals, start_case, void_entry,
 }
 
 with test_tabs, Printer = FakePrinter {}
@@ -44,9 +45,7 @@ test "the download follows a strike, a finding and a substitution" {
     "Mark as D-1-R1",
     "Substituted: D-1, p. 1",
   ])
-  go_to(tab, "Jury list")
-  click_each(tab, ["Download CSV", "Download anyway"])
-  expect tab.downloads()[0].text().lines()[1..] == [
+  expect jury_csv(tab)[1..] == [
     `P-1,"Will of Edith Marlowe, 2019",pp. 1–6,6,`,
     `P-3-R1,Letters from Edith to her sister Ruth,pp. 1–8,8,`,
     `P-4-R1,"Text messages, Edith and Julian Voss","pp. 1, 3–6",5,`,
@@ -82,8 +81,6 @@ test "a sheet that an edit has changed gives another count of entries" {
   expect rows(tab, 4)[3] == "P-20 | Codicil | pp. 1–2 | 2"
 }
 
-fn question(tab: BrowserTab) -> List<Text> { tab.texts(css("dialog :is(h2, p)")) }
-
 test "Print and Download CSV ask first, and name each loose end but an exhibit that was only shown" {
   set_time_limit(120s)
   (button, yes) = each(("Print", "Print anyway"), ("Download CSV", "Download anyway"))
@@ -94,17 +91,18 @@ test "Print and Download CSV ask first, and name each loose end but an exhibit t
   for answer in ["Cancel", yes] {
     expect tab.downloads().is_empty() and Printer.printouts == 0
     tab.click(button)
-    expect question(tab) == [
-      "Go ahead with 4 loose ends?",
-      [
+    expect question(tab) == Question {
+      title: "Go ahead with 4 loose ends?",
+      detail: [
         "P-1, p. 2. Redacted copy P-1-R1 awaits an order",
         "P-4, pp. 9–12. Objection by Defense: Hearsay",
         "P-4, pp. 9–12. Offered, with no ruling on the offer",
         "P-5, pp. 1–4. Condition still open: The home's manager must authenticate it",
       ].join(" "),
-    ]
+    }
+
     tab.click(answer)
-    expect question(tab) == [] and tab.stored(:unsent, "trial") == saved
+    expect not is_asking(tab) and tab.stored(:unsent, "trial") == saved
   }
 
   expect sheet_totals(tab) == ("27 pages in 6 exhibits", "after 32 entries.")
@@ -131,7 +129,7 @@ test "nothing is asked once the only loose end is an exhibit that was never offe
   expect tab.is_visible("1 loose end could still change this list.")
   for button in ["Print", "Download CSV"] {
     tab.click(button)
-    expect question(tab) == []
+    expect not is_asking(tab)
   }
 
   expect tab.downloads().size == 1 and Printer.printouts == 1
@@ -142,7 +140,7 @@ test "the index by witness is printed and downloaded unasked" {
   go_to(tab, "By witness")
   for button in ["Print", "Download CSV"] {
     tab.click(button)
-    expect question(tab) == []
+    expect not is_asking(tab)
   }
 
   expect tab.downloads().size == 1 and Printer.printouts == 1
@@ -163,9 +161,9 @@ test "the question is dropped when another tab opens another case" {
   (first, second) = (open_tab("/"), open_tab("/"))
   go_to(first, "Jury list")
   first.click(each("Print", "Download CSV"))
-  expect question(first) != []
+  expect question(first).title == "Go ahead with 3 loose ends?"
   start_case(second)
-  expect question(first) == []
+  expect not is_asking(first)
 }
 
 // Each limit on the sheet, after the mark of its row.
@@ -181,18 +179,10 @@ fn limits_shown(tab: BrowserTab) -> List<Text> {
   shown
 }
 
-fn csv_lines(tab: BrowserTab) -> List<Text> {
-  go_to(tab, "Jury list")
-  click_each(tab, ["Download CSV", "Download anyway"])
-  (tab.downloads().last() else panic("nothing was downloaded")).text()
-    .lines()
-    .map(line => Text(line))
-}
-
 test "a limit is under its exhibit's description, on the screen and on paper, and in the CSV" {
   tab = open_tab("/")
   set_limit(tab, "P-1", 5, "Only to show Edith's earlier intent")
-  expect csv_lines(tab) == [
+  expect jury_csv(tab) == [
     `Exhibit,Description,Pages,Count,Limit`,
     `P-1,"Will of Edith Marlowe, 2019",pp. 1–6,6,pp. 1–6: Only to show Edith's earlier intent`,
     `P-2,"Disputed codicil, March 2025",pp. 1–2,2,`,
@@ -220,7 +210,7 @@ test "each of an exhibit's limits has a line, with its own admission's pages" {
   set_limit(tab, "P-4", 34, "Only against Julian Voss")
   expect limits_shown(tab)
     == ["P-4-R1 pp. 1–6: Not for its truth", "P-4-R1 pp. 9–12: Only against Julian Voss"]
-  expect csv.rows(csv_lines(tab)[4], ',')[0][3..]
+  expect csv.rows(jury_csv(tab)[4], ',')[0][3..]
     == ["10", "pp. 1–6: Not for its truth; pp. 9–12: Only against Julian Voss"]
   expect sheet_totals(tab).0 == "31 pages in 6 exhibits"
 }
@@ -237,7 +227,7 @@ test "the sheet has a limit as it was last saved, and never a note" {
     set_limit(tab, "P-2", 21, typed)
     expect tab.screen().contains("Transcript")
     expect limits_shown(tab) == if shown.is_empty() { [] } else { ["P-2 {shown}"] }
-    expect csv_lines(tab)[2] == `P-2,"Disputed codicil, March 2025",pp. 1–2,2,` + shown
+    expect jury_csv(tab)[2] == `P-2,"Disputed codicil, March 2025",pp. 1–2,2,` + shown
     expect not tab.screen().contains("Transcript")
   }
 }
@@ -256,7 +246,7 @@ test "one of a group's lines is limited alone, and stays so through a reload and
   expect (limits_shown(tab), sheet_totals(tab).0) == expected
   click_each(tab, ["Case", "Download a backup"])
   other = open_tab("/", browser: "chambers")
-  open_backup(other, tab.downloads()[0].text())
+  open_backup(other, last_download(tab))
   expect (limits_shown(other), sheet_totals(other).0) == expected
 }
 
@@ -264,9 +254,7 @@ test "a limit is shown once after its exhibit stays admitted" {
   set_time_limit(120s)
   tab = open_tab("/")
   set_limit(tab, "D-1", 16, "Only to show notice")
-  click_each(tab, ["Objection", "Record objection", "Sustained: D-1, pp. 1–2"])
-  wait(1s)
-  tab.click("Stays admitted: D-1, pp. 1–2")
+  keep_after_objection(tab, "D-1", "pp. 1–2")
   expect limits_shown(tab) == ["D-1 pp. 1–2: Only to show notice"]
   expect sheet_totals(tab) == ("27 pages in 6 exhibits", "after 35 entries.")
 }
@@ -301,7 +289,7 @@ test "an earlier backup opens unasked, and its note isn't a limit" {
   expect tab.count(css("dialog")) == 0
   tab.click("Open P-2")
   expect tab.texts(css(".history :is(.note, .limit)")) == ["For notice only"]
-  expect limits_shown(tab) == [] and csv_lines(tab)[1..].all(line => line.ends_with(","))
+  expect limits_shown(tab) == [] and jury_csv(tab)[1..].all(line => line.ends_with(","))
   expect sheet_totals(tab) == ("27 pages in 6 exhibits", "after 31 entries.")
 }
 

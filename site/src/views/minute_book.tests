@@ -1,8 +1,8 @@
-import csv
 import test_tabs { BrowserTab, css, open_tab }
 import ../clerk {
-  choose_group, click_each, edit_exhibit, go_to, history, open_backup, read_back, rows,
-  is_anything_out_of_sight, paste_list, sheet_totals, standings, void_entry,
+  choose_group, click_each, edit_exhibit, go_to, history, is_anything_out_of_sight, last_download,
+  minutes_csv, open_backup, paste_list, question, read_back, rows, sheet_totals, standings,
+  void_entry,
 }
 
 with test_tabs
@@ -14,12 +14,7 @@ fn latest(tab: BrowserTab, count: Size) -> List<Text> {
 }
 
 // The lines of the CSV in the same form, each at its own number.
-fn downloaded(tab: BrowserTab) -> List<Text> {
-  go_to(tab, "Minutes")
-  tab.click("Download all")
-  file = tab.downloads().last() else panic("it was just downloaded")
-  csv.rows(file.text(), ',').map(cells => without_time(cells))
-}
+fn downloaded(tab: BrowserTab) -> List<Text> { minutes_csv(tab).map(cells => without_time(cells)) }
 
 fn without_time(cells: [Text]) -> Text {
   (cells[..1] + cells[2..5]).filter(cell => not cell.is_empty()).join(" | ")
@@ -41,7 +36,7 @@ test "the minutes run latest first, and keep an entry that's voided" {
   ]
   expect tab.is_visible("21 pages")
   tab.click("Download all")
-  lines = tab.downloads()[0].text().lines().map(line => Text(line))
+  lines = last_download(tab).lines().map(line => Text(line))
   expect lines.size == 34 and lines[29].ends_with(",P-4,pp. 1–6,Void: Admitted,Dr. Imani Okafor,")
 }
 
@@ -133,7 +128,7 @@ test "an edit has one line, which outlasts a reload and goes into a backup" {
   edit_exhibit(tab, "P-7", [("Description", "Emails")])
   click_each(tab, ["Case", "Download a backup"])
   other = open_tab("/", browser: "chambers")
-  open_backup(other, tab.downloads()[0].text())
+  open_backup(other, last_download(tab))
   tab.reload()
 
   line = "32 | P-20 | Corrected mark from P-2 to P-20; description from “Disputed codicil, March 2025” to “Codicil”"
@@ -182,9 +177,7 @@ test "if two tabs edit one exhibit, each line starts from what the record then h
 fn entered_together(tab: BrowserTab, count: Size) -> List<Text> {
   go_to(tab, "Minutes")
   shown = tab.texts(css("tbody tr span")).chunks(7).map(cells => cells[6])[..count].reversed()
-  tab.click("Download all")
-  file = tab.downloads().last() else panic("it was just downloaded")
-  written = csv.rows(file.text(), ',').map(cells => cells[6])
+  written = minutes_csv(tab).map(cells => cells[6])
   expect written[0] == "Entered together" and written[written.size - count..] == shown
   shown
 }
@@ -205,14 +198,14 @@ test "a group's lines are undone together, or voided alone or together, even fro
   expect sheet_totals(tab) == ("37 pages in 8 exhibits", "after 41 entries.")
   click_each(tab, ["Case", "Download a backup"])
   other = open_tab("/", browser: "chambers")
-  open_backup(other, tab.downloads()[0].text())
+  open_backup(other, last_download(tab))
   tab.reload()
 
   (undone, again) = (List.filled(3, Text("32 to 34")), List.filled(3, Text("38 to 40")))
   for reader in [tab, other] {
     expect entered_together(reader, 11) == [""] + undone + ["", "", ""] + again + [""]
     reader.click("Void all that were entered with entry 40")
-    expect reader.texts(css("dialog p"))[0]
+    expect question(reader).detail
       .ends_with("instead. 38. P-7, pp. 1–8. Admitted 40. P-9, pp. 1–2. Admitted")
     reader.click("Void 2 lines")
     expect latest(reader, 2) == ["43 | Entry 40 voided", "42 | Entry 38 voided"]
