@@ -1,6 +1,9 @@
 import random
 import test_tabs { css, open_tab }
-import ./clerk { click_each, go_to, is_anything_out_of_sight, store_trial }
+import ./clerk {
+  click_each, go_to, is_anything_out_of_sight, is_asking, last_download, rows, sheet_totals,
+  store_trial,
+}
 import ./rules/entry { Act }
 import ./rules/exhibit { Listing, Party }
 import ./rules/helpers { drafts_for, mark, noon }
@@ -18,6 +21,39 @@ test "a first visit opens the sample at the exhibit that was last spoken of" {
     == ["Offered pp. 9–12", "Admitted pp. 1–6", "Excluded pp. 7–8"]
   expect tab.texts(css(".exhibit-row[aria-current] small"))
     == ["4 offered · 6 admitted · 2 excluded"]
+}
+
+// This is README.md's example.
+test "a new case is taken from counsel's list to the jury's" {
+  set_time_limit(120s)
+  tab = open_tab("/")
+  tab.click("Start your own case")
+  tab.type("Case name", "Ames v. Bell")
+  click_each(tab, ["Start", "Paste a list"])
+  tab.paste("Exhibit list", "P-1, Lease, 4\nP-2, Text messages, 6")
+  click_each(tab, ["Add 2 exhibits", "Call a witness"])
+  tab.type("Name", "Ann Ames")
+  click_each(tab, ["Takes the stand", "Open P-1", "Identified", "Offered", "Admitted"])
+  click_each(tab, ["Open P-2", "Identified", "Offered"])
+  tab.type("Only these pages", "1-4")
+  click_each(tab, ["Admitted", "Plaintiff rests…"])
+  expect tab.texts(css("dialog :is(.verdict, .sticker, .matter)")) == [
+    "The Plaintiff has 1 loose end. Resting settles nothing.",
+    "P-2",
+    "Offered, with no ruling on the offer · pp. 5–6",
+  ]
+  click_each(tab, ["Excluded: P-2, pp. 5–6", "Plaintiff rests"])
+
+  expect sheet_totals(tab) == ("8 pages in 2 exhibits", "after 9 entries.")
+  expect rows(tab, 4) == ["P-1 | Lease | pp. 1–4 | 4", "P-2 | Text messages | pp. 1–4 | 4"]
+  expect tab.texts(css(".withheld :is(.sticker, .standing)")) == ["P-2", "Excluded pp. 5–6"]
+  tab.click("Download CSV")
+  expect not is_asking(tab)
+  expect last_download(tab).lines() == [
+    "Exhibit,Description,Pages,Count,Limit",
+    "P-1,Lease,pp. 1–4,4,",
+    "P-2,Text messages,pp. 1–4,4,",
+  ]
 }
 
 test "an exhibit is found by its words or its mark" {

@@ -69,6 +69,21 @@ pub fn minutes_csv(tab: BrowserTab) -> List<List<Text>> {
   csv.rows(last_download(tab), ',')
 }
 
+// The latest lines on the screen, without their times or witnesses.
+pub fn latest_minutes(tab: BrowserTab, count: Size) -> List<Text> {
+  go_to(tab, "Minutes")
+  tab.texts(css("tbody tr span")).chunks(7).map(cells => without_time(cells))[..count]
+}
+
+// The lines of the CSV in the same form, each at its own number.
+pub fn downloaded_minutes(tab: BrowserTab) -> List<Text> {
+  minutes_csv(tab).map(cells => without_time(cells))
+}
+
+fn without_time(cells: [Text]) -> Text {
+  (cells[..1] + cells[2..5]).filter(cell => not cell.is_empty()).join(" | ")
+}
+
 pub data Question { title: Text, detail: Text }
 
 pub fn is_asking(tab: BrowserTab) -> Bool { tab.count(css("dialog")) > 0 }

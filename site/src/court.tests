@@ -1,8 +1,8 @@
 import random
 import test_tabs { BrowserTab, css, open_tab }
 import ./clerk {
-  choose_group, click_each, confirm, go_to, keep_after_objection, question, sheet_totals,
-  store_trial,
+  choose_group, click_each, confirm, go_to, keep_after_objection, matters, question, rows,
+  sheet_totals, store_trial,
 }
 import ./rules/helpers { any_act, any_pages, drafts_for, limits_to_try, noon, pp, small_trial }
 import ./rules/jury { jury_list }
@@ -64,6 +64,30 @@ test "the question names a limit that would go, and pages that a condition would
   expect warns(question(tab).detail, changed(["pp. 1–4 of P-5 would be added."]))
   tab.click("Void it")
   expect sheet_totals(tab).0 == "31 pages in 7 exhibits"
+}
+
+test "the question names an uncovered page only if the jury gets it" {
+  tab = open_tab("/")
+  click_each(tab, ["Page 5", "Struck"])
+  ask_about(tab, "P-4", 27)
+  expect warns(question(tab).detail, changed(["P-4 would take P-4-R1's place, uncovering p. 2."]))
+  tab.click("Void it")
+  expect matters(tab).has("Redacted copy P-4-R1 awaits an order · pp. 2, 5")
+  expect sheet_totals(tab) == ("26 pages in 6 exhibits", "after 33 entries.")
+  expect rows(tab, 4)[3] == "P-4 | Text messages, Edith and Julian Voss | pp. 1–4, 6 | 5"
+}
+
+test "voiding a call empties the stand, and leaves the jury list and the index's heading" {
+  tab = open_tab("/")
+  go_to(tab, "Minutes")
+  tab.click("Void entry 18")
+  expect warns(question(tab).detail, unchanged)
+  tab.click("Void it")
+  expect tab.texts(css(".witness")) == ["Nobody"]
+  go_to(tab, "By witness")
+  expect tab.texts(css(".paper section:nth-of-type(2) :is(h3, tbody tr > :first-child)"))
+    == ["Dr. Imani Okafor", "P-2", "P-3", "P-4", "P-6"]
+  expect sheet_totals(tab) == ("27 pages in 6 exhibits", "after 32 entries.")
 }
 
 test "the question for one of a group's lines is about it alone, and that for all is about each" {
@@ -218,6 +242,25 @@ test "nothing is voided if it would no longer do what the question said" {
   store_trial(tab, heard, is_heard: false)
   tab.click("Void it")
   expect tab.is_visible(Refusal.effect_changed.reason) and saved_trial(tab) == heard
+}
+
+test "a void that was to be refused is made once its answer is gone, if the list stays as it is" {
+  // Without a second condition, voiding the first would send p. 1 to the jury.
+  (second, is_made) = each((Act.admitted("A translation"), true), (Act.admitted(none), false))
+  var heard = small_trial()
+  heard.record(1, :admitted("A custodian"), pp("1-6"), noon())
+  heard.record(1, :found(0, :unsatisfied), pp("1-6"), noon())
+  heard.record(1, second, pp("1"), noon())
+  tab = open_tab("/")
+  store_trial(tab, heard)
+  ask_about(tab, "P-1", 1)
+  expect warns(question(tab).detail, refused)
+
+  heard.void(2, noon())
+  store_trial(tab, heard, is_heard: false)
+  tab.click("Void it")
+  expect saved_trial(tab).exhibits[0].history[0].is_void == is_made
+  expect tab.is_visible(Refusal.effect_changed.reason) == not is_made
 }
 
 test "the longest limit fits the question, on a phone" {

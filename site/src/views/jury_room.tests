@@ -2,8 +2,8 @@ import csv
 import test_tabs { BrowserTab, css, open_tab }
 import ../clerk {
   Question, add_note, choose_group, click_each, confirm, edit_exhibit, go_to,
-  is_anything_out_of_sight, is_asking, jury_csv, keep_after_objection, last_download, open_backup,
-  question, rows, set_limit, sheet_totals, start_case, void_entry,
+  is_anything_out_of_sight, is_asking, jury_csv, keep_after_objection, last_download,
+  latest_minutes, open_backup, question, rows, set_limit, sheet_totals, start_case, void_entry,
 }
 
 with test_tabs, Printer = FakePrinter {}
@@ -198,6 +198,15 @@ test "a limit is under its exhibit's description, on the screen and on paper, an
   expect rows(tab, 4)[0]
     == "P-1 | Will of Edith Marlowe, 2019 pp. 1–6: Only to show Edith's earlier intent | pp. 1–6 | 6"
   expect tab.is_visible("pp. 1–6: Only to show Edith's earlier intent")
+}
+
+test "a limit that could pass for a formula is marked in the CSV, and its line has no exhibit" {
+  set_time_limit(120s)
+  tab = open_tab("/")
+  set_limit(tab, "P-1", 5, "Texts,@voss")
+  expect limits_shown(tab) == ["P-1 pp. 1–6: Texts,@voss"]
+  expect csv.rows(jury_csv(tab)[1], ',')[0][4] == "pp. 1–6: Texts,'@voss"
+  expect latest_minutes(tab, 1) == ["32 | Entry 5 limited: Texts,@voss"]
 }
 
 test "each of an exhibit's limits has a line, with its own admission's pages" {

@@ -1,7 +1,7 @@
 import test_tabs { css, open_tab }
 import ../clerk {
-  choose_group, click_each, edit_exhibit, go_to, members, open_backup, paste_list, rows,
-  sheet_totals, standings,
+  choose_group, click_each, edit_exhibit, go_to, latest_minutes, members, open_backup, paste_list,
+  rows, sheet_totals, standings,
 }
 
 with test_tabs
@@ -33,6 +33,20 @@ test "an edit can't take another's number, or drop pages that were ruled on" {
   tab.click("Save")
   expect tab.texts(css("#exhibit .sticker")) == ["P-1A"]
   expect standings(tab) == ["Not shown p. 7", "Admitted pp. 1–6"]
+}
+
+test "a new exhibit has one page, and raising its count admits no more and makes no loose end" {
+  set_time_limit(120s)
+  tab = open_tab("/")
+  click_each(tab, ["Add", "One exhibit…"])
+  tab.type("Description", "Bank statement")
+  click_each(tab, ["Save", "Offered", "Admitted"])
+  edit_exhibit(tab, "P-12", [("Page count", "12")])
+  expect sheet_totals(tab) == ("28 pages in 7 exhibits", "after 34 entries.")
+  expect rows(tab, 4)[4] == "P-12 | Bank statement | p. 1 | 1"
+  expect tab.has_text(css(".withheld-row", showing: "P-12"), "Not shown pp. 2–12")
+  expect tab.is_visible("4 loose ends could still change this list.")
+  expect latest_minutes(tab, 1) == ["34 | P-12 | Corrected page count from 1 to 12"]
 }
 
 test "a pasted list is added whole or not at all" {

@@ -1,24 +1,11 @@
 import test_tabs { BrowserTab, css, open_tab }
 import ../clerk {
-  choose_group, click_each, edit_exhibit, go_to, history, is_anything_out_of_sight, last_download,
-  minutes_csv, open_backup, paste_list, question, read_back, rows, sheet_totals, standings,
-  void_entry,
+  choose_group, click_each, downloaded_minutes, edit_exhibit, go_to, history,
+  is_anything_out_of_sight, last_download, latest_minutes, minutes_csv, open_backup, paste_list,
+  question, read_back, rows, sheet_totals, standings, void_entry,
 }
 
 with test_tabs
-
-// The latest lines on the screen, without their times or witnesses.
-fn latest(tab: BrowserTab, count: Size) -> List<Text> {
-  go_to(tab, "Minutes")
-  tab.texts(css("tbody tr span")).chunks(7).map(cells => without_time(cells))[..count]
-}
-
-// The lines of the CSV in the same form, each at its own number.
-fn downloaded(tab: BrowserTab) -> List<Text> { minutes_csv(tab).map(cells => without_time(cells)) }
-
-fn without_time(cells: [Text]) -> Text {
-  (cells[..1] + cells[2..5]).filter(cell => not cell.is_empty()).join(" | ")
-}
 
 test "the minutes run latest first, and keep an entry that's voided" {
   tab = open_tab("/")
@@ -85,12 +72,12 @@ test "an entry isn't voided without a yes" {
 test "a void has a line of its own, and a refused one has none" {
   tab = open_tab("/")
   void_entry(tab, 23)
-  expect latest(tab, 1) == ["32 | Entry 23 voided"]
+  expect latest_minutes(tab, 1) == ["32 | Entry 23 voided"]
   expect tab.is_visible("Void entry 31") and not tab.is_visible("Void entry 32")
   expect tab.texts(css(".witness")) == ["Dr. Imani Okafor"]
   void_entry(tab, 9)
   expect tab.is_visible("A later entry answers this one. Void that first.")
-  expect downloaded(tab)[32..] == ["32 | Entry 23 voided"]
+  expect downloaded_minutes(tab)[32..] == ["32 | Entry 23 voided"]
   expect sheet_totals(tab) == ("28 pages in 6 exhibits", "after 32 entries.")
 }
 
@@ -98,14 +85,14 @@ test "Undo has a line of its own" {
   tab = open_tab("/")
   click_each(tab, ["Open P-7", "Offered", "Admitted", "Undo"])
   expect standings(tab) == ["Offered pp. 1–8"]
-  expect latest(tab, 2) == ["34 | Entry 33 voided", "33 | P-7 | pp. 1–8 | Void: Admitted"]
+  expect latest_minutes(tab, 2) == ["34 | Entry 33 voided", "33 | P-7 | pp. 1–8 | Void: Admitted"]
   expect sheet_totals(tab) == ("27 pages in 6 exhibits", "after 34 entries.")
 }
 
 test "Undo adds no line for an entry that the clerk has voided meanwhile" {
   tab = open_tab("/")
   click_each(tab, ["Admitted", "Change entry 32", "Void as a mistake…", "Void it", "Undo"])
-  expect latest(tab, 1) == ["33 | Entry 32 voided"]
+  expect latest_minutes(tab, 1) == ["33 | Entry 32 voided"]
 }
 
 test "earlier lines keep the mark that they were made under" {
@@ -116,8 +103,8 @@ test "earlier lines keep the mark that they were made under" {
     "20 | P-2 | pp. 1–2 | Offered by Plaintiff",
     "21 | P-2 | pp. 1–2 | Admitted",
   ]
-  expect downloaded(tab)[19..22] == as_made
-  expect latest(tab, 14)[11..].reversed() == as_made
+  expect downloaded_minutes(tab)[19..22] == as_made
+  expect latest_minutes(tab, 14)[11..].reversed() == as_made
 }
 
 test "an edit has one line, which outlasts a reload and goes into a backup" {
@@ -133,14 +120,14 @@ test "an edit has one line, which outlasts a reload and goes into a backup" {
 
   line = "32 | P-20 | Corrected mark from P-2 to P-20; description from “Disputed codicil, March 2025” to “Codicil”"
   for reader in [tab, other] {
-    expect latest(reader, 1) == [line] and not reader.is_visible("Void entry 32")
-    lines = downloaded(reader)
+    expect latest_minutes(reader, 1) == [line] and not reader.is_visible("Void entry 32")
+    lines = downloaded_minutes(reader)
     expect lines[32..] == [line] and lines[21] == "21 | P-2 | pp. 1–2 | Admitted"
     expect sheet_totals(reader) == ("27 pages in 6 exhibits", "after 32 entries.")
     expect rows(reader, 4)[3] == "P-20 | Codicil | pp. 1–2 | 2"
   }
 
-  expect downloaded(other) == downloaded(tab)
+  expect downloaded_minutes(other) == downloaded_minutes(tab)
 }
 
 test "an exhibit's history keeps the marks of its copies, and the index has the present mark" {
@@ -158,7 +145,7 @@ test "a Save that changes nothing adds no line, even if a pasted description has
   tab.type("Exhibit list", `D-4, " Receipt ", 1`)
   click_each(tab, ["Add 1 exhibit", "Identified"])
   edit_exhibit(tab, "D-4", [])
-  expect latest(tab, 1) == ["32 | D-4 | p. 1 | Identified"]
+  expect latest_minutes(tab, 1) == ["32 | D-4 | p. 1 | Identified"]
 }
 
 test "if two tabs edit one exhibit, each line starts from what the record then had" {
@@ -167,7 +154,7 @@ test "if two tabs edit one exhibit, each line starts from what the record then h
   first.type("Page count", "3")
   edit_exhibit(second, "P-2", [("Number", "20")])
   first.click("Save")
-  expect latest(second, 2) == [
+  expect latest_minutes(second, 2) == [
     "33 | P-2 | Corrected mark from P-20 to P-2; page count from 2 to 3",
     "32 | P-20 | Corrected mark from P-2 to P-20",
   ]
@@ -189,7 +176,8 @@ test "a group's lines are undone together, or voided alone or together, even fro
   click_each(tab, ["All pages", "Admitted", "Record 3 lines"])
   expect sheet_totals(tab) == ("40 pages in 9 exhibits", "after 34 entries.")
   tab.click("Undo")
-  expect latest(tab, 3) == ["37 | Entry 34 voided", "36 | Entry 33 voided", "35 | Entry 32 voided"]
+  expect latest_minutes(tab, 3)
+    == ["37 | Entry 34 voided", "36 | Entry 33 voided", "35 | Entry 32 voided"]
   expect sheet_totals(tab) == ("27 pages in 6 exhibits", "after 37 entries.")
 
   go_to(tab, "Courtroom")
@@ -208,7 +196,7 @@ test "a group's lines are undone together, or voided alone or together, even fro
     expect question(reader).detail
       .ends_with("instead. 38. P-7, pp. 1–8. Admitted 40. P-9, pp. 1–2. Admitted")
     reader.click("Void 2 lines")
-    expect latest(reader, 2) == ["43 | Entry 40 voided", "42 | Entry 38 voided"]
+    expect latest_minutes(reader, 2) == ["43 | Entry 40 voided", "42 | Entry 38 voided"]
     expect sheet_totals(reader) == ("27 pages in 6 exhibits", "after 43 entries.")
   }
 }
@@ -221,7 +209,7 @@ test "a group's lines aren't voided together while a later entry answers one" {
   expect tab.has_text(css(".history"), "One of entries 35 to 37")
   click_each(tab, ["Change entry 36", "Void all that were entered with it…", "Void 3 lines"])
   expect tab.is_visible("Nothing was voided: a later entry answers one of these. Void that first.")
-  expect latest(tab, 4) == [
+  expect latest_minutes(tab, 4) == [
     "38 | P-8 | pp. 1–3 | Objection sustained",
     "37 | P-9 | pp. 1–2 | Objection by Defense",
     "36 | P-8 | pp. 1–3 | Objection by Defense",
@@ -254,6 +242,6 @@ test "a long list of pages pushes no column off a laptop's screen" {
   paste_list(tab, ["P-12, Ledger, 400"])
   tab.paste("Only these pages", runs)
   tab.click("Offered")
-  expect latest(tab, 1) == ["32 | P-12 | pp. {runs} | Offered by Plaintiff"]
+  expect latest_minutes(tab, 1) == ["32 | P-12 | pp. {runs} | Offered by Plaintiff"]
   expect not is_anything_out_of_sight(tab)
 }

@@ -81,6 +81,32 @@ test "a side, or All pages, doesn't pass between a group and an exhibit" {
   expect not tab.is_checked("All pages") and members(tab) == "D-1"
 }
 
+test "a group's objection is by the opponent of whoever offered the last of its exhibits" {
+  tab = open_tab("/")
+  click_each(tab, ["Open P-7", "Offered", "Open D-2", "Offered"])
+  for (typed, said, second_line) in [
+    ("D-2, P-7", "Objection by Plaintiff", "D-2 pp. 1–7"),
+    ("P-7, D-3", "Objection by Defense", "D-3 pp. 1–11"),
+  ] {
+    choose_group(tab, typed)
+    click_each(tab, ["Objection", "Read it back"])
+    expect tab.texts(css("dialog .said")) == [said]
+    expect read_back(tab, "covered") == ["P-7 pp. 1–8", second_line]
+    tab.click("Cancel")
+  }
+}
+
+test "All pages admits a withdrawn exhibit with its group" {
+  tab = open_tab("/")
+  click_each(tab, ["Open P-8", "Offered", "Withdrawn"])
+  choose_group(tab, "P-7 to P-9")
+  click_each(tab, ["All pages", "Admitted"])
+  expect read_back(tab, "covered") == ["P-7 pp. 1–8", "P-8 pp. 1–3", "P-9 pp. 1–2"]
+  expect read_back(tab, "left-out") == [] and read_back(tab, "barred") == []
+  confirm(tab, 3)
+  expect sheet_totals(tab) == ("40 pages in 9 exhibits", "after 36 entries.")
+}
+
 test "Undo voids the whole entry, whether it has one line or several" {
   (typed, lines, total) = each(("P-7", 1, "35 pages"), ("P-7 to P-9", 3, "40 pages"))
   tab = open_tab("/")

@@ -52,3 +52,22 @@ test "both sides are warned of a joint exhibit's loose ends" {
   expect tab.texts(css("dialog .sticker")).last() == "J-1"
   expect tab.texts(css("dialog .matter")).last() == "Identified, but never offered · pp. 1–3"
 }
+
+test "once the plaintiff rests, a joint exhibit, a new one and a witness start as the defense's" {
+  tab = open_tab("/")
+  click_each(tab, ["Open J-1", "Plaintiff rests…"])
+  expect tab.texts(css(".segmented [aria-pressed=true]")) == ["Plaintiff"]
+  tab.click("Plaintiff rests anyway")
+  expect tab.texts(css(".segmented [aria-pressed=true]")) == ["Defense"]
+  tab.click("Open P-7")
+  expect tab.texts(css(".segmented [aria-pressed=true]")) == ["Plaintiff"]
+
+  click_each(tab, ["Add", "One exhibit…"])
+  expect (tab.value("Party"), tab.value("Number"), tab.value("Page count")) == ("defense", "4", "1")
+  click_each(tab, ["Cancel", "Call a witness"])
+  tab.type("Name", "Julian Voss")
+  tab.press("enter")
+  go_to(tab, "By witness")
+  expect tab.texts(css(".paper h3"))[2] == "Julian Voss called by Defense"
+  expect tab.has_text(css(".paper section:nth-of-type(3)"), "No exhibit came up.")
+}
