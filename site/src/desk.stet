@@ -170,12 +170,14 @@ pub fn group_reach(tap: Tap) -> List<(Mark, Pages)> {
 
 fn press_for_group(tap: Tap) {
   if group_reach(tap).is_empty() { return }
-  match tap {
-    :object => ask(:group_objection)
-    :condition => ask(:group_condition)
-    else => propose(:tap(tap, @has_all_pages, @offering_side, ""))
+  match tap.outcome(@offering_side) {
+    :records(act) => propose_tap(tap, act)
+    :needs_grounds => ask(:group_objection)
+    :needs_terms => ask(:group_condition)
   }
 }
+
+pub fn propose_tap(tap: Tap, act: Act) { propose(:tap(tap, act, @has_all_pages)) }
 
 // Reads a group entry back. Another tab may have left it nothing to cover while its form was open.
 pub fn propose(motion: Motion) {
@@ -195,16 +197,10 @@ pub action press(tap: Tap) {
   keep_open()
   if tap is :admit | :condition and not await may_admit(about, pages) { return }
 
-  match tap {
-    :identify => court.enter(about, :identified, pages)
-    :offer => court.enter(about, :offered(@offering_side), pages)
-    :withdraw => court.enter(about, :withdrawn, pages)
-    :admit => court.enter(about, :admitted(none), pages)
-    :reserve => court.enter(about, :reserved, pages)
-    :exclude => court.enter(about, :excluded, pages)
-    :strike => court.enter(about, :struck, pages)
-    :object => ask(:objection(about, pages))
-    :condition => ask_for_terms(about, pages)
+  match tap.outcome(@offering_side) {
+    :records(act) => court.enter(about, act, pages)
+    :needs_grounds => ask(:objection(about, pages))
+    :needs_terms => ask_for_terms(about, pages)
   }
 }
 

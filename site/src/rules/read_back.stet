@@ -11,8 +11,8 @@ import ./trial { Refusal, Trial }
 import ./wording
 
 pub type Motion =
-  // `words` are an objection's grounds, or a condition's terms.
-  | tap(tap: Tap, is_whole: Bool, by: Side, words: Text)
+  // The act is what this button or its form records, on the pages that the button covers.
+  | tap(tap: Tap, act: Act, is_whole: Bool)
   // The act answers this matter, and is repeated for each that's like it.
   | card(matter: Matter, act: Act)
 
@@ -60,12 +60,8 @@ pub fn prepare(trial: Trial, typed: Str, motion: Motion) -> ReadBack {
   for exhibit in listed {
     if not ids.has(exhibit.id) { continue }
     match motion {
-      :tap(tap, is_whole, by, words) => found.add_tap(
-        exhibit,
-        tap,
-        act_of(tap, by, words),
-        cover_of(tap, exhibit, is_whole, trial.witness()),
-      )
+      :tap(tap, act, is_whole) =>
+        found.add_tap(exhibit, tap, act, cover_of(tap, exhibit, is_whole, trial.witness()))
       :card(matter, act) => found.add_answers(exhibit, matter, act)
     }
   }
@@ -151,7 +147,7 @@ pub fn Card.can_take(self, act: Act) -> Bool {
 }
 
 pub fn cards_of(group: [Exhibit]) -> List<Card> {
-  var cards = Map<Matter, Card>()
+  var cards = Map<Topic, Card>()
   for exhibit in group {
     for end in loose_ends_of(exhibit) {
       topic = topic_of(end.matter) else continue
@@ -167,27 +163,17 @@ fn takes(exhibit: Exhibit, end: LooseEnd, act: Act) -> Bool {
   exhibit.accepts(turned_to(end.matter, act), end.pages)
 }
 
-// What matters that are alike have in common. Grounds are written in the order that they were
-// ticked, which means nothing.
-fn topic_of(matter: Matter) -> Matter? {
+// What matters that are alike have in common.
+type Topic = objection(by: Side, grounds: List<Text>) | condition(terms: Text)
+
+// Grounds are written in the order that they were ticked, which means nothing.
+fn topic_of(matter: Matter) -> Topic? {
   match matter {
     :objection(_, by, grounds) =>
-      :objection(0, by, grounds.split_text(", ").list().sorted().join(", "))
-    :condition(_, terms) => :condition(0, terms)
+      :objection(by, grounds.split_text(", ").list().map(ground => Text(ground)).sorted())
+    :condition(_, terms) => :condition(terms)
     else => none
   }
-}
-
-table act_of(tap: Tap, by: Side, words: Str) -> Act {
-  :identify  | _ | _ => :identified
-  :offer     | _ | _ => :offered(by)
-  :object    | _ | _ => :objected(by, words)
-  :withdraw  | _ | _ => :withdrawn
-  :admit     | _ | _ => :admitted(none)
-  :condition | _ | _ => :admitted(words)
-  :reserve   | _ | _ => :reserved
-  :exclude   | _ | _ => :excluded
-  :strike    | _ | _ => :struck
 }
 
 fn why_not_reached(tap: Tap, exhibit: Exhibit) -> Text {

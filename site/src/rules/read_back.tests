@@ -6,8 +6,19 @@ import ./helpers { listing, noon, pp, small_trial }
 import ./jury { JuryLine, jury_list }
 import ./witness_index { lines_for }
 
+// Presses a button, and fills in its form if it has one.
+fn pressed(tap: Tap, is_whole: Bool, side: Side, words: Str) -> Motion {
+  act: Act = match tap.outcome(side) {
+    :records(recorded) => recorded
+    :needs_grounds => :objected(side, words)
+    :needs_terms => :admitted(words)
+  }
+
+  :tap(tap, act, is_whole)
+}
+
 fn tapped(trial: Trial, typed: Str, tap: Tap, is_whole: Bool = false) -> ReadBack {
-  prepare(trial, typed, :tap(tap, is_whole, :plaintiff, "Words"))
+  prepare(trial, typed, pressed(tap, is_whole, :plaintiff, "Words"))
 }
 
 fn covered(seen: ReadBack) -> Text {
@@ -168,7 +179,12 @@ fn documents(trial: Trial) -> (List<JuryLine>, List<List<LooseEnd>>, List<List<P
 fn any_motion(edit rng: random.Rng, trial: Trial) -> Motion {
   open = cards_of(trial.exhibits)
   if open.is_empty() or rng.below(3) > 0 {
-    return :tap(Tap.all[rng.below(9)], rng.below(2) == 0, Side.all[rng.below(2)], "{rng.below(2)}")
+    return pressed(
+      Tap.all[rng.below(9)],
+      rng.below(2) == 0,
+      Side.all[rng.below(2)],
+      "{rng.below(2)}",
+    )
   }
 
   matter = open[rng.below(open.size)].matter

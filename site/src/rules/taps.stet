@@ -1,4 +1,5 @@
-// The clerk's buttons, and which pages each one would be about.
+// The clerk's buttons: what each one records, and which pages it would be about.
+import ./entry { Act, Side }
 import ./exhibit { Exhibit, applies_to }
 import ./law
 import ./pages { Pages }
@@ -14,6 +15,23 @@ pub table Tap | label: Str     | shortcut: Str | is_ruling: Bool {
   reserve     | "Reserved"     | "r"           | true
   exclude     | "Excluded"     | "e"           | true
   strike      | "Struck"       | "s"           | true
+}
+
+// An objection or a condition can't be recorded until its form has been filled in.
+pub type Outcome = records(Act) | needs_grounds | needs_terms
+
+pub fn Tap.outcome(self, offering_side: Side) -> Outcome {
+  match self {
+    :identify => :records(:identified)
+    :offer => :records(:offered(offering_side))
+    :object => :needs_grounds
+    :withdraw => :records(:withdrawn)
+    :admit => :records(:admitted(none))
+    :condition => :needs_terms
+    :reserve => :records(:reserved)
+    :exclude => :records(:excluded)
+    :strike => :records(:struck)
+  }
 }
 
 // A button that reaches no pages is turned off, which is what makes a second tap harmless.
@@ -47,14 +65,12 @@ fn usual_pages(tap: Tap, exhibit: Exhibit) -> Pages {
   }
 }
 
-table suits(tap: Tap, standing: Standing) -> Bool {
-  :offer    | _ => applies_to(:offered(:plaintiff), standing)
-  :withdraw | _ => applies_to(:withdrawn, standing)
-  :admit    | _ => not standing.is_in_evidence()
-  :reserve  | _ => applies_to(:reserved, standing)
-  :exclude  | _ => applies_to(:excluded, standing)
-  :strike   | _ => applies_to(:struck, standing)
-  _         | _ => true
+fn suits(tap: Tap, standing: Standing) -> Bool {
+  if tap == :admit { return not standing.is_in_evidence() }
+
+  // The answer is the same whichever side is offering.
+  :records(act) = tap.outcome(:plaintiff) else return true
+  applies_to(act, standing)
 }
 
 fn was_just_shown(exhibit: Exhibit, pages: Pages, witness: Text?) -> Bool {

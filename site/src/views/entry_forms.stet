@@ -33,7 +33,7 @@ pub view GroupObjectionForm() {
     title="Objection to the group"
     accept="Read it back"
     offered_by={desk.group.filter_map(each => each.last_offered_by()).last()}
-    on.save={desk.propose(:tap(:object, desk.has_all_pages, value.0, value.1))}
+    on.save={desk.propose_tap(:object, :objected(value.0, value.1))}
   />
 }
 
@@ -85,7 +85,7 @@ pub view GroupConditionForm() {
   <TermsForm
     title="Admit the group on a condition"
     accept="Read it back"
-    on.save={desk.propose(:tap(:condition, desk.has_all_pages, desk.offering_side, value))}
+    on.save={desk.propose_tap(:condition, :admitted(value))}
   />
 }
 
