@@ -140,22 +140,6 @@ pub spec fn keeps_limits(before: [Correction], after: [Correction]) -> Bool {
   every at in before.size..after.size { after[at].change is not :limited(_, _) }
 }
 
-// Either the count of entries has risen, or all that a jury list is drawn from is as it was.
-pub spec fn is_counted(count: Int, before: [Exhibit], new_count: Int, after: [Exhibit]) -> Bool {
-  new_count > count
-    or (new_count == count and are_all_among(before, after) and are_all_among(after, before))
-}
-
-// Each of these that's in the minutes is one of those, with the same details and rulings.
-spec fn are_all_among(these: [Exhibit], those: [Exhibit]) -> Bool {
-  every this in these {
-    this.history.is_empty() or any that in those {
-      that == Exhibit { ..this, history: that.history }
-        and have_same_rulings(this.history, that.history)
-    }
-  }
-}
-
 // An entry or a proceeding has this number, and isn't void.
 pub spec fn stands(trial: Trial, number: Int) -> Bool {
   (any each in trial.proceedings { each.number == number and not each.is_void })
@@ -170,39 +154,4 @@ pub spec fn is_listed_as(exhibit: Exhibit, listing: Listing) -> Bool {
 
 pub spec fn respelled(was: Entry, wrong: Str, right: Str) -> Entry {
   if was.witness == wrong { Entry { ..was, witness: right } } else { was }
-}
-
-// The jury is owed the same pages of each exhibit, in the same version.
-pub spec fn sends_the_same(before: [Exhibit], after: [Exhibit]) -> Bool {
-  after.size == before.size and every index in 0..before.size {
-    sends_same_pages(before[index].history, after[index].history)
-  }
-}
-
-pub spec fn sends_same_pages(was: [Entry], now: [Entry]) -> Bool {
-  opaque
-
-  (every page: Int {
-    law.may_go_to_jury(now, page) == law.may_go_to_jury(was, page)
-  })
-    and every version: Int {
-      law.is_last_ordered(now, version) == law.is_last_ordered(was, version)
-    }
-}
-
-pub spec fn have_same_rulings(was: [Entry], now: [Entry]) -> Bool {
-  now.size == was.size and every at in 0..was.size {
-    now[at].number == was[at].number
-      and now[at].act == was[at].act
-      and now[at].pages == was[at].pages
-      and now[at].is_void == was[at].is_void
-  }
-}
-
-pub proof fn only_rulings_count(was: [Entry], now: [Entry]) {
-  about sends_same_pages(was, now)
-
-  require have_same_rulings(was, now)
-
-  claim sends_same_pages(was, now)
 }

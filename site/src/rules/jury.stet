@@ -1,5 +1,4 @@
 // The list for the jury room.
-import ./changes { have_same_rulings, is_counted, sends_same_pages }
 import ./corrections { Correction, limit_of }
 import ./entry { Entry, original }
 import ./exhibit { Exhibit, Mark }
@@ -23,7 +22,7 @@ pub data JuryLimit { admission: Int, pages: Pages, words: Limit }
 
 pub fn JuryLimit.text(self) -> Text { "{@pages.cite()}: {@words}" }
 
-spec fn is_line_for(line: JuryLine, exhibit: Exhibit) -> Bool {
+pub spec fn is_line_for(line: JuryLine, exhibit: Exhibit) -> Bool {
   line.mark == exhibit.mark
     and line.title == exhibit.title
     and law.is_last_ordered(exhibit.history, line.version)
@@ -35,7 +34,7 @@ spec fn is_line_for(line: JuryLine, exhibit: Exhibit) -> Bool {
 
 // The limit is word for word what was last saved for this entry, and has just those of the pages
 // that it admits which the jury gets.
-spec fn is_limit_for(
+pub spec fn is_limit_for(
   limit: JuryLimit,
   entry: Entry,
   sent: Pages,
@@ -224,100 +223,4 @@ pub proof fn jury_gets_a_real_copy(trial: Trial, index: Size, line: JuryLine) {
   spec history = trial.exhibits[index].history
   claim any entry in history { not entry.is_void and entry.act == :tendered(line.version) }
   claim every entry in history { entry.is_void or entry.act != :copy_refused(line.version) }
-}
-
-// Trial claims this of each change to it.
-spec fn leads_to(before: Trial, after: Trial) -> Bool {
-  is_counted(before.last_number, before.exhibits, after.last_number, after.exhibits)
-    and (after.last_number > before.last_number or after.corrections == before.corrections)
-}
-
-// Counsel can tell which sheet they signed. Either of the two trials may be the earlier.
-pub proof fn one_count_has_one_list(one: Trial, other: Trial, line: JuryLine, page: Int) {
-  require leads_to(one, other) or leads_to(other, one), one.last_number == other.last_number
-  require jury_list(one).has(line), line.pages.has(page)
-
-  claim any twin in jury_list(other) { reads_the_same(line, twin) }
-
-  prove any was in one.exhibits {
-    is_line_for(line, was) and any now in other.exhibits {
-      now == Exhibit { ..was, history: now.history } and sends_same_pages(was.history, now.history)
-    }
-  }
-
-  prove any now in other.exhibits { is_line_for(line, now) }
-  prove any twin in jury_list(other) { twin.mark == line.mark }
-}
-
-spec fn reads_the_same(line: JuryLine, twin: JuryLine) -> Bool {
-  twin.mark == line.mark
-    and twin.version == line.version
-    and twin.title == line.title
-    and every page: Int { twin.pages.has(page) == line.pages.has(page) }
-}
-
-// The two sheets have the same limits too. A note leaves the count as it was, so it changes none.
-pub proof fn one_count_has_the_same_limits(
-  one: Trial,
-  other: Trial,
-  line: JuryLine,
-  limit: JuryLimit,
-  page: Int,
-) {
-  require leads_to(one, other) or leads_to(other, one), one.last_number == other.last_number
-  require jury_list(one).has(line), line.limits.has(limit), limit.pages.has(page)
-
-  claim any twin in jury_list(other) {
-    twin.mark == line.mark and any same in twin.limits {
-      same.admission == limit.admission and same.words == limit.words and same.pages.has(page)
-    }
-  }
-
-  one_count_has_one_list(one, other, line, page)
-  prove any was in one.exhibits {
-    was.mark == line.mark
-      and any entry in was.history { is_limit_for(limit, entry, line.pages, one.corrections) }
-  }
-
-  prove any now in other.exhibits {
-    now.mark == line.mark
-      and any entry in now.history { entry.number == limit.admission and law.admits(entry, page) }
-  }
-
-  prove law.is_last_saved(other.corrections, limit.admission, limit.words)
-}
-
-// That holds across any number of changes.
-pub proof fn changes_add_up(first: Trial, next: Trial, last: Trial) {
-  require leads_to(first, next), leads_to(next, last)
-
-  claim leads_to(first, last)
-}
-
-spec fn exists(history: [Entry], version: Int) -> Bool {
-  version == original or any entry in history {
-    not entry.is_void and entry.act is :tendered(tendered) and tendered == version
-  }
-}
-
-// The copies that exist but aren't in force: replaced, refused or not yet ruled on.
-pub fn other_versions(exhibit: Exhibit) -> List<Int> {
-  claim every version: Int {
-    result.has(version)
-      == (not law.is_last_ordered(exhibit.history, version) and exists(exhibit.history, version))
-  }
-
-  var versions: List<Int> = [original]
-  for at, entry in exhibit.history {
-    invariant every known: Int { versions.has(known) == exists(exhibit.history[..at], known) }
-
-    if not entry.is_void and entry.act is :tendered(version) { versions.push(version) }
-  }
-
-  versions.filter(version => version != exhibit.version())
-}
-
-pub fn has_anything_withheld(exhibit: Exhibit) -> Bool {
-  exhibit.pages_that_are(:admitted).count() < exhibit.page_count
-    or not other_versions(exhibit).is_empty()
 }

@@ -2,7 +2,7 @@ import json
 import random
 import ./backup
 import ./entry { Act }
-import ./helpers { any_act, any_pages, exhibit_with, limits_to_try, listing, noon, pp, small_trial }
+import ./helpers { any_act, any_pages, limits_to_try, listing, noon, pp, small_trial }
 
 fn read_out(trial: Trial) -> List<Text> {
   jury_list(trial).map(line => "{line.mark.of_version(line.version)} {line.pages.cite()}")
@@ -77,17 +77,6 @@ test "limits are in the order of their admissions, and a void one's doesn't coun
   expect limits_read_out(trial) == ["P-1 pp. 5–6: For notice", "P-1 pp. 1–6: For motive"]
   trial.void(1, noon())
   expect limits_read_out(trial) == ["P-1 pp. 1–6: For motive"]
-}
-
-test "every copy but the one in force is kept out, unless its tender was a mistake" {
-  steps: List<(Act, Str)> = [
-    (:admitted(none), "1-6"), (:tendered(1), "1"), (:tendered(2), "1"), (:tendered(3), "1"),
-    (:copy_refused(1), "1-6"), (:substituted(2), "1-6"),
-  ]
-  expect other_versions(exhibit_with(steps)) == [0, 1, 3]
-  expect has_anything_withheld(exhibit_with(steps[..2]))
-  expect not has_anything_withheld(exhibit_with(steps[..2], void: [1]))
-  expect has_anything_withheld(exhibit_with([(:admitted(none), "1-5")]))
 }
 
 // The first release wrote this, before a record was checked as it's read. The clerk voided a strike

@@ -1,6 +1,6 @@
 // The record of one trial. Other files can read it, and can change it only by the methods here.
 import json { Json }
-import ./changes { carries_on, has_same_outline, is_counted, sends_the_same }
+import ./changes { carries_on, has_same_outline }
 import ./corrections { Correction, limit_of, mark_at }
 import ./entry { Act, Entry, Group, Side }
 import ./exhibit { Draft, Exhibit, Listing, clash_with }
@@ -8,6 +8,7 @@ import ./law
 import ./limits { Limit }
 import ./pages { Pages }
 import ./proceedings { Proceeding, Step }
+import ./same_list { is_counted, sends_the_same }
 import ./soundness
 import ./taps { ruled_against }
 

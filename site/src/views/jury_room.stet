@@ -5,6 +5,7 @@ import ../court
 import ../rules/exhibit { Exhibit }
 import ../rules/jury { JuryLine, jury_list }
 import ../rules/loose_ends { pressing_ends_of }
+import ../rules/withheld { has_anything_withheld, other_versions }
 import ./loose_end_cards { heading }
 import ./paper { Paper, Printer, download_csv }
 import ./parts { Standings, Sticker }
@@ -107,7 +108,7 @@ fn may_go_ahead(accept: Str) -> Bool {
 
 // The jury mustn't learn what was kept from it, so none of this is on the sheet.
 view ClerksNotes() {
-  live withheld = court.exhibits.filter(jury.has_anything_withheld)
+  live withheld = court.exhibits.filter(has_anything_withheld)
 
   if court.loose_count > 0 {
     <p class="alert warning">
@@ -132,7 +133,7 @@ view Withheld(exhibit: Exhibit) {
     <Sticker mark={exhibit.mark} version={exhibit.version()}/>
     <div>
       <Standings exhibit={exhibit} leaving_out={:admitted}/>
-      for version in jury.other_versions(exhibit) {
+      for version in other_versions(exhibit) {
         <small>"All of the copy marked {exhibit.mark.of_version(version)}"</small>
       }
     </div>
