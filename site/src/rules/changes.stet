@@ -1,7 +1,8 @@
-// Words for comparing the record before and after a change. Nothing here runs.
+// Words for comparing the record before and after a change. Nothing here runs. First come those for
+// what all changes keep, then those for corrections, and last those for a group entry.
 import ./corrections { Correction }
-import ./entry { Entry, Group }
-import ./exhibit { Draft, Exhibit, Listing }
+import ./entry { Entry }
+import ./exhibit { Draft, Exhibit }
 import ./law
 import ./trial { Trial }
 
@@ -20,6 +21,19 @@ pub spec fn carries_on(before: Exhibit, after: Exhibit) -> Bool {
     }
 }
 
+// Each exhibit has the mark that it had, or else one that no other has in any spelling.
+pub spec fn takes_no_mark(before: [Exhibit], after: [Exhibit]) -> Bool {
+  every now in after {
+    (any was in before { was.id == now.id and was.mark == now.mark })
+      or every other in after { other.id == now.id or not other.mark.is_same_as(now.mark) }
+  }
+}
+
+// None of the corrections that were added gives, rewords or removes a limit.
+pub spec fn keeps_limits(before: [Correction], after: [Correction]) -> Bool {
+  every at in before.size..after.size { after[at].change is not :limited(_, _) }
+}
+
 // The same exhibits are listed, with as many entries each, and there are as many proceedings.
 pub spec fn has_same_outline(before: Trial, after: Trial) -> Bool {
   after.caption == before.caption
@@ -29,6 +43,11 @@ pub spec fn has_same_outline(before: Trial, after: Trial) -> Bool {
       (was, now) = (before.exhibits[index], after.exhibits[index])
       now == Exhibit { ..was, history: now.history } and now.history.size == was.history.size
     }
+}
+
+// What correcting a witness's name makes of an entry.
+pub spec fn respelled(was: Entry, wrong: Str, right: Str) -> Entry {
+  if was.witness == wrong { Entry { ..was, witness: right } } else { was }
 }
 
 // The first `count` drafts are the next lines of the minutes, and nothing else has changed.
@@ -101,57 +120,4 @@ pub spec fn springs_no_surprise(before: [Exhibit], after: [Exhibit]) -> Bool {
         }
     }
   }
-}
-
-pub spec fn is_plain_admission(draft: Draft, exhibit: Exhibit) -> Bool {
-  draft.id == exhibit.id
-    and draft.mark == exhibit.mark
-    and draft.act is :admitted(_)
-    and not draft.pages.is_empty()
-    and draft.pages.fits(exhibit.page_count)
-    and every page: Int {
-      not (draft.pages.has(page) and law.is_ruled_against(exhibit.history, page))
-    }
-}
-
-// A line of this group isn't void, and has this number.
-pub spec fn stands_in(exhibits: [Exhibit], group: Group, number: Int) -> Bool {
-  any each in exhibits {
-    any made in each.history {
-      made.number == number and made.group == group and not made.is_void
-    }
-  }
-}
-
-pub spec fn times_voided(corrections: [Correction], line: Int) -> Int {
-  corrections.count(each => each.change == :voided(line))
-}
-
-// Each exhibit has the mark that it had, or else one that no other has in any spelling.
-pub spec fn takes_no_mark(before: [Exhibit], after: [Exhibit]) -> Bool {
-  every now in after {
-    (any was in before { was.id == now.id and was.mark == now.mark })
-      or every other in after { other.id == now.id or not other.mark.is_same_as(now.mark) }
-  }
-}
-
-// None of the corrections that were added gives, rewords or removes a limit.
-pub spec fn keeps_limits(before: [Correction], after: [Correction]) -> Bool {
-  every at in before.size..after.size { after[at].change is not :limited(_, _) }
-}
-
-// An entry or a proceeding has this number, and isn't void.
-pub spec fn stands(trial: Trial, number: Int) -> Bool {
-  (any each in trial.proceedings { each.number == number and not each.is_void })
-    or any each in trial.exhibits {
-      any made in each.history { made.number == number and not made.is_void }
-    }
-}
-
-pub spec fn is_listed_as(exhibit: Exhibit, listing: Listing) -> Bool {
-  listing == Listing { mark: exhibit.mark, title: exhibit.title, page_count: exhibit.page_count }
-}
-
-pub spec fn respelled(was: Entry, wrong: Str, right: Str) -> Entry {
-  if was.witness == wrong { Entry { ..was, witness: right } } else { was }
 }

@@ -5,6 +5,7 @@ import ./exhibit { Exhibit, Mark }
 import ./law
 import ./limits { Limit }
 import ./pages { Pages }
+import ./soundness { is_in_order }
 import ./trial { Trial }
 
 // `version` is the one copy of the exhibit from which `pages` are to be taken.
@@ -113,12 +114,6 @@ pub fn jury_list(trial: Trial) -> List<JuryLine> {
   }
 
   lines.sorted_by(line => line.mark.sort_key())
-}
-
-pub spec fn is_in_order(history: [Entry]) -> Bool {
-  every later in 0..history.size {
-    every earlier in 0..later { history[earlier].number < history[later].number }
-  }
 }
 
 fn line_for(exhibit: Exhibit, corrections: [Correction]) -> JuryLine {

@@ -1,8 +1,10 @@
-// The brief's rules, put as statements about what's in the record. Nothing here runs. The claims
+// The brief's rules, and the other words for what's in one record. Nothing here runs. The claims
 // hold the code to these, so they must stay apart from it.
 import ./corrections { Correction }
-import ./entry { Entry }
+import ./entry { Entry, Group }
+import ./exhibit { Draft, Exhibit, Listing }
 import ./limits { Limit }
+import ./trial { Trial }
 
 pub spec fn admits(entry: Entry, page: Int) -> Bool {
   not entry.is_void and entry.act is :admitted(_) and entry.pages.has(page)
@@ -146,4 +148,41 @@ pub spec fn is_last_saved(corrections: [Correction], number: Int, words: Limit) 
     corrections[at].change == :limited(number, words)
       and every later in at + 1..corrections.size { not saves_limit(corrections[later], number) }
   }
+}
+
+// An entry or a proceeding has this number, and isn't void.
+pub spec fn stands(trial: Trial, number: Int) -> Bool {
+  (any each in trial.proceedings { each.number == number and not each.is_void })
+    or any each in trial.exhibits {
+      any made in each.history { made.number == number and not made.is_void }
+    }
+}
+
+// A line of this group isn't void, and has this number.
+pub spec fn stands_in(exhibits: [Exhibit], group: Group, number: Int) -> Bool {
+  any each in exhibits {
+    any made in each.history {
+      made.number == number and made.group == group and not made.is_void
+    }
+  }
+}
+
+pub spec fn times_voided(corrections: [Correction], line: Int) -> Int {
+  corrections.count(each => each.change == :voided(line))
+}
+
+pub spec fn is_listed_as(exhibit: Exhibit, listing: Listing) -> Bool {
+  listing == Listing { mark: exhibit.mark, title: exhibit.title, page_count: exhibit.page_count }
+}
+
+// The draft admits some of this exhibit's pages, and the judge has ruled against none of them.
+pub spec fn is_plain_admission(draft: Draft, exhibit: Exhibit) -> Bool {
+  draft.id == exhibit.id
+    and draft.mark == exhibit.mark
+    and draft.act is :admitted(_)
+    and not draft.pages.is_empty()
+    and draft.pages.fits(exhibit.page_count)
+    and every page: Int {
+      not (draft.pages.has(page) and is_ruled_against(exhibit.history, page))
+    }
 }

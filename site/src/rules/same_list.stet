@@ -116,6 +116,11 @@ pub proof fn one_count_has_the_same_limits(
   }
 
   prove law.is_last_saved(other.corrections, limit.admission, limit.words)
+  prove any twin in jury_list(other) {
+    twin.mark == line.mark
+      and twin.pages.has(page)
+      and any same in twin.limits { same.admission == limit.admission }
+  }
 }
 
 // That holds across any number of changes.

@@ -15,14 +15,13 @@ pub spec fn are_numbers_within(exhibits: [Exhibit], steps: [Proceeding], last_nu
 pub spec fn are_numbers_rising(exhibits: [Exhibit], steps: [Proceeding]) -> Bool {
   (every later in 0..steps.size {
     every earlier in 0..later { steps[earlier].number < steps[later].number }
-  })
-    and every exhibit in exhibits {
-      every later in 0..exhibit.history.size {
-        every earlier in 0..later {
-          exhibit.history[earlier].number < exhibit.history[later].number
-        }
-      }
-    }
+  }) and every exhibit in exhibits { is_in_order(exhibit.history) }
+}
+
+pub spec fn is_in_order(history: [Entry]) -> Bool {
+  every later in 0..history.size {
+    every earlier in 0..later { history[earlier].number < history[later].number }
+  }
 }
 
 // Comparing two exhibits at a time keeps their entries in the processor's cache.

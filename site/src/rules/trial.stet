@@ -140,7 +140,7 @@ pub fn Trial.add(edit self, listing: Listing) -> Int {
 
   claim succeeds == every each in old @exhibits { not each.mark.is_same_as(listing.mark) }
   claim if succeeds {
-    @exhibits.last() is some(added) and added.id == result and changes.is_listed_as(added, listing)
+    @exhibits.last() is some(added) and added.id == result and law.is_listed_as(added, listing)
   }
 
   claim if fails { identical(self, old self) }
@@ -172,7 +172,7 @@ pub fn Trial.amend(edit self, id: Int, listing: Listing, at: Moment) {
   claim every index in 0..@exhibits.size {
     (before, after) = ((old @exhibits)[index], @exhibits[index])
     if succeeds and before.id == id {
-      after.id == id and changes.is_listed_as(after, listing)
+      after.id == id and law.is_listed_as(after, listing)
     } else {
       after == before
     }
@@ -253,30 +253,19 @@ pub fn Trial.record(edit self, id: Int, act: Act, pages: Pages, at: Moment, note
     }
   }
 
+  // That exhibit gets one new entry, and nothing else changes. The entry has the latest number, by
+  // which Undo finds it, and names whoever is on the stand.
+  claim @proceedings == old @proceedings and @corrections == old @corrections
   claim @exhibits.size == old @exhibits.size
   claim every index in 0..@exhibits.size {
-    before = (old @exhibits)[index]
-    after = @exhibits[index]
+    (before, after) = ((old @exhibits)[index], @exhibits[index])
     if succeeds and before.id == id {
-      after.history.size == before.history.size + 1
-        and after.history[..before.history.size] == before.history
-        and after.history[before.history.size].act == act
-        and after.history[before.history.size].pages == pages
-        and not after.history[before.history.size].is_void
+      made = Entry { number: @last_number, at, witness: old @witness(), act, pages, note }
+      after == Exhibit { ..before, history: after.history }
+        and after.history == before.history + [made]
+        and mark_at(@corrections, after, @last_number) == after.mark
     } else {
       after == before
-    }
-  }
-
-  // The new entry has the latest number, by which Undo finds it, and names whoever is on the stand.
-  claim @proceedings == old @proceedings and @corrections == old @corrections
-  claim every index in 0..@exhibits.size {
-    after = @exhibits[index]
-    if succeeds and after.id == id {
-      after == Exhibit { ..(old @exhibits)[index], history: after.history }
-        and after.history.last()
-          == Entry { number: @last_number, at, witness: old @witness(), act, pages, note }
-        and mark_at(@corrections, after, @last_number) == after.mark
     }
   }
 
@@ -297,7 +286,7 @@ pub fn Trial.record_group(edit self, drafts: [Draft], at: Moment) {
 
   // The judge can admit any pages at once, unless one stands ruled against.
   spec are_plain = every draft in drafts {
-    any each in old @exhibits { changes.is_plain_admission(draft, each) }
+    any each in old @exhibits { law.is_plain_admission(draft, each) }
   }
 
   claim if are_plain { succeeds }
@@ -313,7 +302,7 @@ pub fn Trial.record_group(edit self, drafts: [Draft], at: Moment) {
     invariant changes.has_entered(self, next, drafts, turn, at)
 
     position = @position_of(draft.id)
-    prove if are_plain { changes.is_plain_admission(draft, @exhibits[position]) }
+    prove if are_plain { law.is_plain_admission(draft, @exhibits[position]) }
     if @exhibits[position].mark != draft.mark { fail Refusal.cover_changed }
     if needs_own_entry(draft, @exhibits[position]) { fail Refusal.only_alone }
     next.append(position, draft.act, draft.pages, at, "", group)
@@ -324,7 +313,7 @@ pub fn Trial.record_group(edit self, drafts: [Draft], at: Moment) {
 
 // These are asked about first, one exhibit at a time.
 fn needs_own_entry(draft: Draft, exhibit: Exhibit) -> Bool {
-  claim not (result and changes.is_plain_admission(draft, exhibit))
+  claim not (result and law.is_plain_admission(draft, exhibit))
 
   draft.act.is_about_a_copy()
     or (draft.act is :admitted(_) and not ruled_against(exhibit, draft.pages).is_empty())
@@ -382,7 +371,7 @@ pub fn Trial.void(edit self, number: Int, now: Moment) {
   claim if fails { identical(self, old self) }
 
   // A line is voided just once, so a second try adds nothing.
-  claim if succeeds and changes.stands(old self, number) {
+  claim if succeeds and law.stands(old self, number) {
     @corrections
       == old @corrections + [Correction { number: @last_number, at: now, change: :voided(number) }]
   } else {
@@ -425,7 +414,7 @@ pub fn Trial.void(edit self, number: Int, now: Moment) {
 // The numbers of a group's lines that aren't void, in order.
 fn Trial.standing_in(self, group: Group) -> List<Int> {
   claim every number: Int {
-    result.has(number) == changes.stands_in(@exhibits, group, number)
+    result.has(number) == law.stands_in(@exhibits, group, number)
   }
 
   @exhibits
@@ -460,8 +449,8 @@ pub fn Trial.void_group(edit self, group: Group, now: Moment) {
   // Each gets one correction, and nothing else does.
   claim if succeeds {
     every line: Int {
-      changes.times_voided(@corrections, line) - changes.times_voided(old @corrections, line)
-        == if changes.stands_in(old @exhibits, group, line) { 1 } else { 0 }
+      law.times_voided(@corrections, line) - law.times_voided(old @corrections, line)
+        == if law.stands_in(old @exhibits, group, line) { 1 } else { 0 }
     }
   }
 
@@ -485,11 +474,11 @@ pub fn Trial.void_group(edit self, group: Group, now: Moment) {
     }
 
     invariant every line: Int {
-      changes.times_voided(@corrections, line) - changes.times_voided(old @corrections, line)
+      law.times_voided(@corrections, line) - law.times_voided(old @corrections, line)
         == if numbers[..done].has(line) { 1 } else { 0 }
     }
 
-    prove changes.stands(self, number) == not numbers[..done].has(number)
+    prove law.stands(self, number) == not numbers[..done].has(number)
     @void(number, now)
   }
 }
@@ -542,7 +531,6 @@ pub fn Trial.set_limit(edit self, number: Int, limit: Limit?, at: Moment) {
 
   // No page goes on the jury list or comes off it, and no loose end is made or settled.
   claim identical(@exhibits, old @exhibits) and @proceedings == old @proceedings
-  claim sends_the_same(old @exhibits, @exhibits)
 
   (owner, position) = @find_entry(number)
   made = @exhibits[owner].history[position]

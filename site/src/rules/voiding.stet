@@ -7,6 +7,7 @@ import ./jury { JuryLimit, JuryLine, jury_list, limits_on }
 import ./law
 import ./limits { Limit }
 import ./pages { Pages, has_a_page }
+import ./soundness { is_in_order }
 import ./trial { Refusal, Trial }
 
 // What Undo or Void is about: one line, or all that still stand of those that were entered
@@ -197,7 +198,7 @@ fn differences(before: Trial, after: Trial) -> List<Difference> {
 }
 
 fn difference_in(was: Exhibit, now: Exhibit, corrections: [Correction]) -> Difference {
-  proved require only_voids(was, now) and jury.is_in_order(was.history)
+  proved require only_voids(was, now) and is_in_order(was.history)
 
   claim describes(result, was, now, corrections)
   claim if result.is_empty() { is_unchanged(was, now, corrections) }
@@ -231,7 +232,7 @@ fn limits_lost(
   now: Exhibit,
   corrections: [Correction],
 ) -> List<JuryLimit> {
-  proved require only_voids(was, now) and jury.is_in_order(was.history)
+  proved require only_voids(was, now) and is_in_order(was.history)
   proved require every page: Int { staying.has(page) == stays(was, now, page) }
 
   claim names_lost_limits(result, was, now, corrections)
