@@ -178,8 +178,7 @@ pub fn Exhibit.accepts(self, act: Act, pages: Pages) -> Bool {
 
 // The pages are all under that condition, and the finding isn't already the last on each of them.
 fn Exhibit.is_new_finding(self, condition: Int, finding: Finding, pages: Pages) -> Bool {
-  unbound =
-    Pages.matching(@page_count, page => pages.has(page) and not @history[condition].covers(page))
+  unbound = pages.without(@history[condition].pages)
   changed = Pages.matching(
     @page_count,
     page => pages.has(page) and latest_finding(@history, condition, page) != finding,

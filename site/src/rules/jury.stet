@@ -134,10 +134,6 @@ fn line_for(exhibit: Exhibit, corrections: [Correction]) -> JuryLine {
 }
 
 pub fn limits_on(sent: Pages, exhibit: Exhibit, corrections: [Correction]) -> List<JuryLimit> {
-  proved require every page: Int {
-    if sent.has(page) { 1 <= page <= exhibit.page_count }
-  }
-
   claim if is_in_order(exhibit.history) {
     are_limits_for(result, exhibit.history, sent, corrections)
   }
@@ -146,7 +142,7 @@ pub fn limits_on(sent: Pages, exhibit: Exhibit, corrections: [Correction]) -> Li
   for entry in exhibit.history {
     if entry.is_void or entry.act is not :admitted(_) { continue }
     words = limit_of(corrections, entry.number) else continue
-    pages = Pages.matching(exhibit.page_count, page => entry.pages.has(page) and sent.has(page))
+    pages = entry.pages.intersection(sent)
     if not pages.is_empty() {
       found.push(JuryLimit { admission: entry.number, pages, words })
     }

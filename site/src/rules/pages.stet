@@ -24,6 +24,34 @@ pub fn Pages.matching(count: PageCount, passes: pure fn(Int) -> Bool) -> Pages {
   found
 }
 
+// The pages that are in both.
+pub fn Pages.intersection(self, other: Pages) -> Pages {
+  claim every page: Int { result.has(page) == (@has(page) and other.has(page)) }
+
+  Pages.matching(@bound(), page => @has(page) and other.has(page))
+}
+
+// The pages that are in either.
+pub fn Pages.union(self, other: Pages) -> Pages {
+  claim every page: Int { result.has(page) == (@has(page) or other.has(page)) }
+
+  Pages.matching(max(@bound(), other.bound()), page => @has(page) or other.has(page))
+}
+
+// The pages that are in this, but not in the other.
+pub fn Pages.without(self, other: Pages) -> Pages {
+  claim every page: Int { result.has(page) == (@has(page) and not other.has(page)) }
+
+  Pages.matching(@bound(), page => @has(page) and not other.has(page))
+}
+
+// No page is later than this. Runs that were read from a file may be in any order.
+fn Pages.bound(self) -> PageCount {
+  var bound: PageCount = 1
+  for run in @runs { bound = max(bound, run.last) }
+  bound
+}
+
 fn Pages.append(edit self, page: PageCount) {
   claim every other: Int { @has(other) == (other == page or old @has(other)) }
 

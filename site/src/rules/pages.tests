@@ -16,6 +16,16 @@ test "any set of pages is counted, and reads back as it's written" (chosen: List
   expect pages.are_runs_apart()
 }
 
+test "what's in both sets, in either, or in just one is cited in tidy runs" {
+  unordered = Pages { runs: [Run { first: 5, last: 8 }, Run { first: 2, last: 6 }] }
+  other = Pages { runs: [Run { first: 1, last: 3 }, Run { first: 9, last: 12 }] }
+  expect unordered.intersection(other).numbers() == "2–3"
+  expect unordered.union(other).numbers() == "1–12"
+  expect unordered.without(other).numbers() == "4–8"
+  expect other.without(unordered).numbers() == "1, 9–12"
+  expect other.without(other) == Pages.empty() and Pages.empty().union(other) == other
+}
+
 // Every claim about pages is put in terms of `has`, so no proof would see a slip in it.
 test "a set has the pages of its runs, and no others" {
   pages = Pages { runs: [Run { first: 2, last: 4 }, Run { first: 6, last: 6 }] }

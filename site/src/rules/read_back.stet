@@ -49,8 +49,7 @@ pub fn cover_of(tap: Tap, exhibit: Exhibit, is_whole: Bool, witness: Text?) -> C
   reached = reach(tap, exhibit, chosen, witness)
   if tap is not :admit | :condition { return Cover { pages: reached, barred: Pages.empty() } }
   barred = ruled_against(exhibit, reached)
-  pages = Pages.matching(exhibit.page_count, page => reached.has(page) and not barred.has(page))
-  Cover { pages, barred }
+  Cover { pages: reached.without(barred), barred }
 }
 
 pub fn prepare(trial: Trial, typed: Str, motion: Motion) -> ReadBack {

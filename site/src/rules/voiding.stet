@@ -203,10 +203,8 @@ fn difference_in(was: Exhibit, now: Exhibit, corrections: [Correction]) -> Diffe
   claim describes(result, was, now, corrections)
   claim if result.is_empty() { is_unchanged(was, now, corrections) }
 
-  count = was.page_count
   (had, has) = (was.pages_that_are(:admitted), now.pages_that_are(:admitted))
-  (hid, hides) = (was.blacked_out(), now.blacked_out())
-  staying = Pages.matching(count, page => had.has(page) and has.has(page))
+  staying = had.intersection(has)
   prove staying.is_empty() == every page: Int { not staying.has(page) } by {
     if not staying.is_empty() { has_a_page(staying) }
   }
@@ -215,13 +213,10 @@ fn difference_in(was: Exhibit, now: Exhibit, corrections: [Correction]) -> Diffe
     mark: was.mark,
     old_version: was.version(),
     new_version: now.version(),
-    added: Pages.matching(count, page => has.has(page) and not had.has(page)),
-    taken_off: Pages.matching(count, page => had.has(page) and not has.has(page)),
+    added: has.without(had),
+    taken_off: had.without(has),
     is_replaced: now.version() != was.version() and not staying.is_empty(),
-    uncovered: Pages.matching(
-      count,
-      page => staying.has(page) and hid.has(page) and not hides.has(page),
-    ),
+    uncovered: was.blacked_out().without(now.blacked_out()).intersection(staying),
     lost_limits: limits_lost(staying, was, now, corrections),
   }
 }

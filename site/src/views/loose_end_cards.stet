@@ -27,7 +27,7 @@ pub view LooseEndCards(exhibit: Exhibit, only: Pages? = none) {
 view Answers(exhibit: Exhibit, end: LooseEnd, only: Pages?) {
   <div class="answers">
     for (label, act) in answers_to(end.matter) key label {
-      named = pages_named(act, end, exhibit, only)
+      named = pages_named(act, end, only)
       // A copy replaces the whole exhibit, and not just the pages that are blacked out.
       pages = if end.matter is :pending_copy(_) {
         Pages.all(exhibit.page_count)
@@ -94,10 +94,10 @@ view GroupCard(card: Card) {
 }
 
 // An objection or a copy is answered as a whole, whatever is chosen.
-fn pages_named(act: Act, end: LooseEnd, exhibit: Exhibit, only: Pages?) -> Pages {
+fn pages_named(act: Act, end: LooseEnd, only: Pages?) -> Pages {
   chosen = only else return end.pages
   if act is :answered(_, _) | :substituted(_) | :copy_refused(_) { return end.pages }
-  Pages.matching(exhibit.page_count, page => end.pages.has(page) and chosen.has(page))
+  end.pages.intersection(chosen)
 }
 
 pub fn heading(end: LooseEnd, exhibit: Exhibit) -> Text {

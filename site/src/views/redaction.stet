@@ -6,7 +6,7 @@ import ../rules/pages { Pages }
 import ./form_dialog { FormDialog }
 
 pub view RedactionForm(exhibit: Exhibit) {
-  var typed = likely_pages(exhibit, desk.chosen else Pages.empty()).numbers()
+  var typed = exhibit.blacked_out().union(desk.chosen else Pages.empty()).numbers()
   var note = ""
   live pages = Pages.parse(@typed, exhibit.page_count) else Pages.empty()
   live copy_mark = exhibit.mark.of_version(exhibit.next_version())
@@ -40,16 +40,9 @@ pub view RedactionForm(exhibit: Exhibit) {
   </FormDialog>
 }
 
-fn likely_pages(exhibit: Exhibit, chosen: Pages) -> Pages {
-  covered = exhibit.blacked_out()
-  Pages.matching(exhibit.page_count, page => covered.has(page) or chosen.has(page))
-}
-
 // Warns if a copy with these pages blacked out would show what the one in force hides.
 pub view Uncovered(exhibit: Exhibit, blacked_out: Pages) {
-  covered = exhibit.blacked_out()
-  uncovered =
-    Pages.matching(exhibit.page_count, page => covered.has(page) and not blacked_out.has(page))
+  uncovered = exhibit.blacked_out().without(blacked_out)
 
   if uncovered.is_empty() { return }
 
