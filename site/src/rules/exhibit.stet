@@ -85,6 +85,14 @@ pub fn Exhibit.pages_that_are(self, wanted: Standing) -> Pages {
   Pages.matching(@page_count, page => @standing(page) == wanted)
 }
 
+pub fn Exhibit.pages_for_jury(self) -> Pages {
+  claim every page: Int {
+    result.has(page) == (1 <= page <= @page_count and law.may_go_to_jury(@history, page))
+  }
+
+  @pages_that_are(:admitted)
+}
+
 pub fn Exhibit.version(self) -> Int { current_version(@history) }
 
 pub fn Exhibit.current_mark(self) -> Text { @mark.of_version(@version()) }

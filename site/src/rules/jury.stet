@@ -122,7 +122,7 @@ fn line_for(exhibit: Exhibit, corrections: [Correction]) -> JuryLine {
     are_limits_for(result.limits, exhibit.history, result.pages, corrections)
   }
 
-  pages = exhibit.pages_that_are(:admitted)
+  pages = exhibit.pages_for_jury()
   JuryLine {
     id: exhibit.id,
     mark: exhibit.mark,

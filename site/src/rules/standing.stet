@@ -2,6 +2,7 @@
 import ./entry { Act, Entry, Finding, original }
 import ./law { are_conditions_satisfied, is_admitted_and_not_struck, is_last_ordered, is_satisfied }
 
+// A page in evidence is `conditional` while a condition holds it, and otherwise `admitted`.
 pub table Standing | label: Str {
   unused           | "Not shown"
   identified       | "Identified"
@@ -18,17 +19,20 @@ pub fn Standing.awaits_ruling(self) -> Bool { self is :offered | :reserved }
 
 pub fn Standing.is_in_evidence(self) -> Bool { self is :admitted | :conditional }
 
+// Where a page stands, leaving conditions aside.
+type Stage = unused | identified | offered | reserved | in_evidence | withdrawn | excluded | struck
+
 // An objection moves nothing, and nor does its answer. "Overruled" isn't "admitted".
-table next_stage(stage: Standing, act: Act) -> Standing {
-  _         | :admitted(_) => :admitted
-  _         | :struck      => :struck
-  _         | :excluded    => :excluded
-  :admitted | _            => :admitted
-  _         | :offered(_)  => :offered
-  _         | :reserved    => :reserved
-  _         | :withdrawn   => :withdrawn
-  :unused   | :identified  => :identified
-  _         | _            => stage
+table next_stage(stage: Stage, act: Act) -> Stage {
+  _            | :admitted(_) => :in_evidence
+  _            | :struck      => :struck
+  _            | :excluded    => :excluded
+  :in_evidence | _            => :in_evidence
+  _            | :offered(_)  => :offered
+  _            | :reserved    => :reserved
+  _            | :withdrawn   => :withdrawn
+  :unused      | :identified  => :identified
+  _            | _            => stage
 }
 
 pub fn standing_of(history: [Entry], page: Int) -> Standing {
@@ -40,19 +44,25 @@ pub fn standing_of(history: [Entry], page: Int) -> Standing {
     (result == :admitted) == are_conditions_satisfied(history, page)
   }
 
-  stage = stage_of(history, page)
-  if stage == :admitted and is_held(history, page) { :conditional } else { stage }
+  match stage_of(history, page) {
+    :unused => :unused
+    :identified => :identified
+    :offered => :offered
+    :reserved => :reserved
+    :in_evidence => if is_held(history, page) { :conditional } else { :admitted }
+    :withdrawn => :withdrawn
+    :excluded => :excluded
+    :struck => :struck
+  }
 }
 
-// Where a page stands, leaving conditions aside.
-fn stage_of(history: [Entry], page: Int) -> Standing {
+fn stage_of(history: [Entry], page: Int) -> Stage {
   claim (result == :identified) == law.is_only_identified(history, page)
   claim (result == :offered) == law.is_on_offer(history, page)
   claim (result == :reserved) == law.is_reserved(history, page)
-  claim (result == :admitted) == is_admitted_and_not_struck(history, page)
-  claim result != :conditional
+  claim (result == :in_evidence) == is_admitted_and_not_struck(history, page)
 
-  var stage = Standing.unused
+  var stage = Stage.unused
   for at, entry in history {
     invariant (stage is :unused | :identified)
       == every seen in 0..at { not law.moves(history[seen], page) }

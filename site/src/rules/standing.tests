@@ -11,6 +11,11 @@ test "a ruling reaches only the pages that it names" {
     == [:admitted, :struck, :excluded, :offered, :identified, :unused]
 }
 
+test "an offer may be reserved, or withdrawn" {
+  expect after([:offered(:plaintiff), :reserved]) == :reserved
+  expect after([:offered(:plaintiff), :withdrawn]) == :withdrawn
+}
+
 test "no answer to an objection is a ruling on the offer" {
   answer = each(Act.answered(1, :overruled), :answered(1, :sustained), :answered(1, :withdrawn))
   expect after([:offered(:plaintiff), :objected(:defense, "Hearsay"), answer]) == :offered

@@ -195,8 +195,8 @@ pub fn Trial.amend(edit self, id: Int, listing: Listing, at: Moment) {
   // The jury gets no page more or less for it, even if the page count has changed.
   claim every index in 0..@exhibits.size {
     every page: Int {
-      @exhibits[index].pages_that_are(:admitted).has(page)
-        == (old @exhibits)[index].pages_that_are(:admitted).has(page)
+      @exhibits[index].pages_for_jury().has(page)
+        == (old @exhibits)[index].pages_for_jury().has(page)
     }
   }
 

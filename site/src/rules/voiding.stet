@@ -203,7 +203,7 @@ fn difference_in(was: Exhibit, now: Exhibit, corrections: [Correction]) -> Diffe
   claim describes(result, was, now, corrections)
   claim if result.is_empty() { is_unchanged(was, now, corrections) }
 
-  (had, has) = (was.pages_that_are(:admitted), now.pages_that_are(:admitted))
+  (had, has) = (was.pages_for_jury(), now.pages_for_jury())
   staying = had.intersection(has)
   prove staying.is_empty() == every page: Int { not staying.has(page) } by {
     if not staying.is_empty() { has_a_page(staying) }

@@ -27,6 +27,5 @@ pub fn other_versions(exhibit: Exhibit) -> List<Int> {
 }
 
 pub fn has_anything_withheld(exhibit: Exhibit) -> Bool {
-  exhibit.pages_that_are(:admitted).count() < exhibit.page_count
-    or not other_versions(exhibit).is_empty()
+  exhibit.pages_for_jury().count() < exhibit.page_count or not other_versions(exhibit).is_empty()
 }

@@ -35,7 +35,7 @@ view OpenExhibit(exhibit: Exhibit) {
     desk.chosen else Pages.empty()
   }
 
-  live for_jury = exhibit.pages_that_are(:admitted)
+  live for_jury = exhibit.pages_for_jury()
 
   <article id="exhibit" tabindex="-1">
     <header>

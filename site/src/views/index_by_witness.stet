@@ -47,7 +47,7 @@ fn row_for(line: IndexLine) -> Row {
 }
 
 fn what_jury_gets(exhibit: Exhibit) -> Text {
-  pages = exhibit.pages_that_are(:admitted)
+  pages = exhibit.pages_for_jury()
   if pages.is_empty() or exhibit.version() == original { return cite(pages) }
   "{pages.cite()} of {exhibit.current_mark()}"
 }
