@@ -8,14 +8,14 @@ import ./rules/entry { Act, Group, original }
 import ./rules/exhibit { Exhibit, Listing }
 import ./rules/limits { Limit }
 import ./rules/loose_ends { loose_ends_of }
-import ./rules/minutes { minutes_of }
+import ./rules/minutes { summary_of }
 import ./rules/pages { Pages }
 import ./rules/proceedings { Step }
 import ./rules/read_back { ReadBack }
 import ./rules/taps { is_overtaken }
 import ./rules/trial { Caption, Refusal, Trial }
+import ./rules/void_question { question_for }
 import ./rules/voiding { Lines }
-import ./rules/wording
 import ./sample
 
 const storage_key = "trial"
@@ -160,49 +160,27 @@ pub fn respell_witness(wrong: Str, right: Str) {
   _ = attempt(it => it.respell_witness(wrong, right))
 }
 
-pub action ask_to_void(number: Int) {
+pub action ask_to_void(lines: Lines) {
   skip if running
 
-  await void_if_sure(
-    :one(number),
-    "Void entry {number}?",
-    "“{summary_of(:one(number))}” will count for nothing, as if it had never been said. If the judge changed a ruling, record the new one instead.",
-    "Void it",
-  )
-}
-
-pub action ask_to_void_group(group: Group) {
-  skip if running
-
-  standing = minutes_of(@record).filter(line => line.group == group and not line.is_void)
-  await void_if_sure(
-    :all(group),
-    "Void all that stand of entries {group.text()}?",
-    "These lines will count for nothing, as if they had never been said. If the judge changed a ruling, record the new one instead.\n\n"
-      + standing.map(line => "{line.number}. {line.summary()}").join("\n"),
-    "Void {standing.size.with_noun("line", "lines")}",
-  )
-}
-
-// The jury list comes first, since a long quotation would push it out of sight.
-fn void_if_sure(lines: Lines, title: Text, quotation: Text, accept: Text) {
-  foreseen = voiding.foresee(@record, lines, Clock.now())
+  forecast = voiding.foresee(@record, lines, Clock.now())
+  asked = question_for(@record, lines, forecast)
   is_sure = await dialog.confirm(
-    title,
-    detail: "{wording.of_void(foreseen)}\n\n{quotation}",
-    accept: accept,
+    asked.title,
+    detail: asked.detail,
+    accept: asked.accept,
     is_destructive: true,
   )
   if not is_sure { return }
   now = Clock.now()
-  _ = attempt(it => voiding.confirm(edit it, lines, foreseen else [], now))
+  _ = attempt(it => voiding.confirm(edit it, lines, forecast, now))
 }
 
 // Tells the clerk what was entered. Only the latest has Undo, so that it's clear what would go.
 action announce(lines: Lines) {
   restart if running
 
-  if await toasts.show_with_button(summary_of(lines), "Undo") { undo(lines) }
+  if await toasts.show_with_button(summary_of(@record, lines), "Undo") { undo(lines) }
 }
 
 fn undo(lines: Lines) {
@@ -214,15 +192,6 @@ fn undo(lines: Lines) {
 fn withdraw_offers() {
   announce.stop()
   ask_to_void.stop()
-  ask_to_void_group.stop()
-}
-
-fn summary_of(lines: Lines) -> Text {
-  minutes = minutes_of(@record)
-  match lines {
-    :one(number) => minutes.first_where(line => line.number == number)?.summary() else ""
-    :all(group) => "Entries {group.text()}. {minutes.first_where(line => line.number == group.last)?.said else ""}"
-  }
 }
 
 // Changes the newest saved record, or else tells the clerk why not and returns false.

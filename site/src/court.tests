@@ -192,13 +192,13 @@ test "in any hearing, the question names exactly what its void then changes on t
     for _ in 0..12 {
       before = saved_trial(tab)
       exhibit = before.exhibits[rng.below(2)]
-      standing = exhibit.history.filter(
+      unvoided = exhibit.history.filter(
         entry => not entry.is_void
           and (entry.act is :admitted(_) | :struck | :found(_, _) | :substituted(_)
             or rng.below(8) == 0)
       )
-      if standing.is_empty() { continue }
-      entry = standing[rng.below(standing.size)]
+      if unvoided.is_empty() { continue }
+      entry = unvoided[rng.below(unvoided.size)]
       is_whole = entry.group is not none and rng.below(2) == 0
       click_each(tab, ["Open {exhibit.mark.text()}", "Change entry {entry.number}"])
       tab.click(if is_whole { "Void all that were entered with it…" } else { "Void as a mistake…" })

@@ -151,7 +151,7 @@ pub spec fn is_last_saved(corrections: [Correction], number: Int, words: Limit) 
 }
 
 // An entry or a proceeding has this number, and isn't void.
-pub spec fn stands(trial: Trial, number: Int) -> Bool {
+pub spec fn is_unvoided(trial: Trial, number: Int) -> Bool {
   (any each in trial.proceedings { each.number == number and not each.is_void })
     or any each in trial.exhibits {
       any made in each.history { made.number == number and not made.is_void }
@@ -159,7 +159,7 @@ pub spec fn stands(trial: Trial, number: Int) -> Bool {
 }
 
 // A line of this group isn't void, and has this number.
-pub spec fn stands_in(exhibits: [Exhibit], group: Group, number: Int) -> Bool {
+pub spec fn is_unvoided_in(exhibits: [Exhibit], group: Group, number: Int) -> Bool {
   any each in exhibits {
     any made in each.history {
       made.number == number and made.group == group and not made.is_void

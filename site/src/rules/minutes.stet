@@ -2,6 +2,7 @@
 import ./corrections { mark_at }
 import ./entry { Group }
 import ./trial { Trial }
+import ./voiding { Lines }
 import ./wording
 
 pub data Line {
@@ -59,4 +60,13 @@ pub fn minutes_of(trial: Trial) -> List<Line> {
   }
 
   lines.sorted_by(line => line.number)
+}
+
+// What one line says, or what all of a group's lines do.
+pub fn summary_of(trial: Trial, lines: Lines) -> Text {
+  minutes = minutes_of(trial)
+  match lines {
+    :one(number) => minutes.first_where(line => line.number == number)?.summary() else ""
+    :all(group) => "Entries {group.text()}. {minutes.first_where(line => line.number == group.last)?.said else ""}"
+  }
 }

@@ -371,7 +371,7 @@ pub fn Trial.void(edit self, number: Int, now: Moment) {
   claim if fails { identical(self, old self) }
 
   // A line is voided just once, so a second try adds nothing.
-  claim if succeeds and law.stands(old self, number) {
+  claim if succeeds and law.is_unvoided(old self, number) {
     @corrections
       == old @corrections + [Correction { number: @last_number, at: now, change: :voided(number) }]
   } else {
@@ -412,9 +412,9 @@ pub fn Trial.void(edit self, number: Int, now: Moment) {
 }
 
 // The numbers of a group's lines that aren't void, in order.
-fn Trial.standing_in(self, group: Group) -> List<Int> {
+fn Trial.unvoided_in(self, group: Group) -> List<Int> {
   claim every number: Int {
-    result.has(number) == law.stands_in(@exhibits, group, number)
+    result.has(number) == law.is_unvoided_in(@exhibits, group, number)
   }
 
   @exhibits
@@ -423,7 +423,7 @@ fn Trial.standing_in(self, group: Group) -> List<Int> {
     .sorted()
 }
 
-// Voids all of a group's lines that still stand, or else none of them.
+// Voids all of a group's lines that aren't void yet, or else none of them.
 pub fn Trial.void_group(edit self, group: Group, now: Moment) {
   claim fails == any each in old @exhibits {
     any at in 0..each.history.size {
@@ -450,7 +450,7 @@ pub fn Trial.void_group(edit self, group: Group, now: Moment) {
   claim if succeeds {
     every line: Int {
       law.times_voided(@corrections, line) - law.times_voided(old @corrections, line)
-        == if law.stands_in(old @exhibits, group, line) { 1 } else { 0 }
+        == if law.is_unvoided_in(old @exhibits, group, line) { 1 } else { 0 }
     }
   }
 
@@ -462,7 +462,7 @@ pub fn Trial.void_group(edit self, group: Group, now: Moment) {
     }
   }
 
-  numbers = @standing_in(group)
+  numbers = @unvoided_in(group)
   for done, number in numbers {
     invariant has_same_outline(old self, self) and @proceedings == old @proceedings
     invariant every index in 0..@exhibits.size {
@@ -478,7 +478,7 @@ pub fn Trial.void_group(edit self, group: Group, now: Moment) {
         == if numbers[..done].has(line) { 1 } else { 0 }
     }
 
-    prove law.stands(self, number) == not numbers[..done].has(number)
+    prove law.is_unvoided(self, number) == not numbers[..done].has(number)
     @void(number, now)
   }
 }

@@ -10,8 +10,7 @@ import ./pages { Pages, has_a_page }
 import ./soundness { is_in_order }
 import ./trial { Refusal, Trial }
 
-// What Undo or Void is about: one line, or all that still stand of those that were entered
-// together.
+// What Undo or Void is about: one line, or all that were entered together and aren't void yet.
 pub type Lines = one(Int) | all(Group)
 
 // How one exhibit's place on the jury list differs. Each lost limit has just its pages that stay.
@@ -28,6 +27,17 @@ pub data Difference {
 
 fn Difference.is_empty(self) -> Bool {
   @added.is_empty() and @taken_off.is_empty() and not @is_replaced and @lost_limits.is_empty()
+}
+
+pub type Forecast = refused | allowed(List<Difference>)
+
+// Of a void that would be refused, the clerk is told that the jury list wouldn't change. So if what
+// stood in its way is voided before the yes, it's made only if it does leave the list as it is.
+fn Forecast.told(self) -> List<Difference> {
+  match self {
+    :refused => []
+    :allowed(told) => told
+  }
 }
 
 spec fn is_sent(exhibit: Exhibit, page: Int) -> Bool {
@@ -136,21 +146,20 @@ pub fn void(edit trial: Trial, lines: Lines, now: Moment) {
   }
 }
 
-// This is none if the void would be refused.
-pub fn foresee(trial: Trial, lines: Lines, now: Moment) -> List<Difference>? {
+pub fn foresee(trial: Trial, lines: Lines, now: Moment) -> Forecast {
   var next = copy trial
-  void(edit next, lines, now) catch _ { return none }
-  differences(trial, next)
+  void(edit next, lines, now) catch _ { return :refused }
+  :allowed(differences(trial, next))
 }
 
 // Voids the lines, unless that would now do anything but what the clerk was told.
-pub fn confirm(edit trial: Trial, lines: Lines, told: [Difference], now: Moment) {
-  claim if fails { identical(trial, old trial) } else { tells_exactly(told, old trial, trial) }
+pub fn confirm(edit trial: Trial, lines: Lines, forecast: Forecast, now: Moment) {
+  claim if fails { identical(trial, old trial) } else { tells_exactly(forecast.told(), old trial, trial) }
   claim changes.has_same_outline(old trial, trial)
 
   var next = copy trial
   void(edit next, lines, now)
-  if differences(trial, next) != told { fail Refusal.effect_changed }
+  if differences(trial, next) != forecast.told() { fail Refusal.effect_changed }
   trial = next
 }
 

@@ -4,7 +4,6 @@ import ./entry { Act, Answer, Finding, original }
 import ./exhibit { Exhibit, Listing, Mark }
 import ./proceedings { Step }
 import ./trial { Caption }
-import ./voiding { Difference }
 
 // `mark` is the one that the exhibit had at the time.
 pub fn of_act(act: Act, exhibit: Exhibit, mark: Mark, caption: Caption) -> Text {
@@ -56,38 +55,6 @@ fn differences(was: Listing, now: Listing) -> List<Text> {
   } else {
     "{name} from {from} to {to}"
   })
-}
-
-// What a void would do to the jury list. Pass none if it would be refused.
-pub fn of_void(foreseen: List<Difference>?) -> Text {
-  match foreseen {
-    none => "The jury list wouldn't change, since a later entry has to be voided first."
-    some([]) => "The jury list wouldn't change."
-    some(changes) => "The jury list would change:\n{changes.flat_map(of_difference).join("\n")}"
-  }
-}
-
-fn of_difference(change: Difference) -> List<Text> {
-  was = change.mark.of_version(change.old_version)
-  now = change.mark.of_version(change.new_version)
-  var said = List<Text>()
-  if not change.added.is_empty() { said.push("{change.added.cite()} of {now} would be added.") }
-  if not change.taken_off.is_empty() {
-    said.push("{change.taken_off.cite()} of {was} would be taken off.")
-  }
-
-  if change.is_replaced {
-    bare = if change.uncovered.is_empty() { "" } else { ", uncovering {change.uncovered.cite()}" }
-    said.push("{now} would take {was}'s place{bare}.")
-  }
-
-  for limit in change.lost_limits {
-    said.push(
-      "Entry {limit.admission}'s limit, “{limit.words}”, would go, while {limit.pages.cite()} of {now} would stay."
-    )
-  }
-
-  said
 }
 
 fn of_answer(answer: Answer) -> Text { "Objection {answer.name.replace("_", " ")}" }

@@ -3,6 +3,7 @@ import icons { Icon }
 import locale
 import extra/data_table
 import ../court
+import ../rules/entry { Group }
 import ../rules/minutes { Line, minutes_of }
 import ./paper { download_csv }
 
@@ -14,6 +15,7 @@ data Row {
   said: Text,
   witness: Text,
   together: Text,
+  group: Group?,
   is_void: Bool,
   can_be_voided: Bool,
 }
@@ -29,14 +31,14 @@ fn row_for(line: Line) -> Row {
     said: if line.is_void { "Void: {line.said}" } else { line.said },
     witness: line.witness,
     together: line.group?.text() else "",
+    group: line.group,
     is_void: line.is_void,
     can_be_voided: line.can_be_voided,
   }
 }
 
 pub view MinuteBook() {
-  live lines = minutes_of(court.record)
-  live rows = @lines.map(row_for)
+  live rows = minutes_of(court.record).map(row_for)
   live table = data_table.table(
     @rows,
     row => "{row.number}",
@@ -81,14 +83,11 @@ pub view MinuteBook() {
       view cell(row, field) {
         if field != "actions" {
           <span class.void={row.is_void}>{@table.cell_text(row, field)}</span>
-          // The minutes are numbered from 1, with no gap.
-          if field == "together"
-              and row.can_be_voided
-              and @lines.get(row.number - 1)?.group is some(group) {
+          if field == "together" and row.can_be_voided and row.group is some(group) {
             <button
               class="small together"
               aria-label="Void all that were entered with entry {row.number}"
-              on.click={court.ask_to_void_group(group)}
+              on.click={court.ask_to_void(:all(group))}
             >
               "Void all"
             </button>
@@ -98,7 +97,7 @@ pub view MinuteBook() {
             class="ghost icon small"
             aria-label="Void entry {row.number}"
             data-tip="Void as a mistake"
-            on.click={court.ask_to_void(row.number)}
+            on.click={court.ask_to_void(:one(row.number))}
           >
             <Icon name={icons.eraser}/>
           </button>
