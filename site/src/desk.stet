@@ -73,7 +73,7 @@ fn likely_side() -> Side {
   party = if @has_group { @group.first()?.mark.party } else { @exhibit?.mark.party }
   match party {
     some(:defense) => :defense
-    some(:joint) if court.record.has_rested(:plaintiff) => :defense
+    some(:joint) => court.record.presenting_side()
     else => :plaintiff
   }
 }

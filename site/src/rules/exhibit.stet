@@ -11,6 +11,10 @@ pub table Party | letter: Str {
   joint         | "J"
 }
 
+pub fn Party.of_side(side: Side) -> Party {
+  if side == :plaintiff { :plaintiff } else { :defense }
+}
+
 // A number has no hyphen, so no exhibit's mark can be taken for that of a redacted copy.
 pub type Number = Text
   where 1 <= it.size <= 8 and it.bytes.all(byte => byte is '0'..='9' | 'A'..='Z' | '.')
@@ -24,12 +28,15 @@ pub fn Mark.of_version(self, version: Int) -> Text {
   if version == original { @text() } else { "{@text()}-R{version}" }
 }
 
+// This is 7 for P-7 or P-07, and none for P-7A or P-7.1.
+pub fn Mark.whole_number(self) -> Int? { @number.parse_digits(10) }
+
 // In court P-01 is P-1, though each is shown as it was entered. `==` compares just the spellings.
 pub fn Mark.is_same_as(self, other: Mark) -> Bool { @unpadded() == other.unpadded() }
 
 // Only a whole number loses its leading zeros.
 pub fn Mark.unpadded(self) -> (Party, Text) {
-  if @number[0] == '0' and @number.parse_digits(10) is some(whole) { return (@party, "{whole}") }
+  if @number[0] == '0' and @whole_number() is some(whole) { return (@party, "{whole}") }
   (@party, @number)
 }
 

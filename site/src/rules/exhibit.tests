@@ -7,6 +7,11 @@ test "marks sort as a clerk would file them" {
   expect mark(:plaintiff, "9").sort_key() < mark(:defense, "1").sort_key()
 }
 
+test "only a mark that's all digits has a whole number" {
+  expect mark(:joint, each("7", "007")).whole_number() == 7
+  expect mark(:joint, each("7A", "7.1", "7.", "A", "1E3", "0X1F")).whole_number() is none
+}
+
 test "only pages in evidence can be struck, and they can't be offered, withdrawn or excluded" {
   exhibit = exhibit_with([(:admitted(none), "1-2")])
   expect exhibit.accepts(:struck, pp("2"))

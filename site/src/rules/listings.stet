@@ -17,7 +17,7 @@ pub fn parse_mark(text: Str) -> Mark? {
 
 pub fn next_number(exhibits: [Exhibit], party: Party) -> Int {
   own = exhibits.filter_map(each => if each.mark.party == party {
-    each.mark.number.to_int()
+    each.mark.whole_number()
   } else {
     none
   })

@@ -143,7 +143,7 @@ fn Named.add_range(edit self, from: Mark, to: Mark, listed: [Exhibit]) {
     fail Slip { sentence: "{range} isn't within one party's exhibits." }
   }
 
-  if whole_number(from) is none or whole_number(to) is none {
+  if from.whole_number() is none or to.whole_number() is none {
     fail Slip { sentence: "{range} has to begin and end at whole numbers." }
   }
 
@@ -152,7 +152,7 @@ fn Named.add_range(edit self, from: Mark, to: Mark, listed: [Exhibit]) {
 
   var previous = copy from
   for each in listed[first..last + 1] {
-    if whole_number(each.mark) is none {
+    if each.mark.whole_number() is none {
       @passed.add(each.id)
       continue
     }
@@ -167,11 +167,9 @@ fn position_of(mark: Mark, listed: [Exhibit]) -> Size {
   find_marked(mark, listed) else fail Slip { sentence: "{mark.text()} isn't on the list." }
 }
 
-fn whole_number(mark: Mark) -> Int? { mark.number.parse_digits(10) }
-
 // The numbers between two whole-numbered marks, with as many leading zeros as the lower has.
 fn gap_between(lower: Mark, upper: Mark) -> Text? {
-  (first, last) = (try whole_number(lower) + 1, try whole_number(upper) - 1)
+  (first, last) = (try lower.whole_number() + 1, try upper.whole_number() - 1)
   if first > last { return none }
   ends = [first, last].map(number => "{lower.party.letter}-{number.zero_pad(lower.number.size)}")
   if first == last { ends[0] } else { ends.join(" to ") }
@@ -196,6 +194,6 @@ pub fn write(ids: Set<Int>, listed: [Exhibit]) -> Text {
 
 fn is_next(before: Mark, after: Mark) -> Bool {
   before.party == after.party
-    and whole_number(before) is some(number)
-    and whole_number(after) == number + 1
+    and before.whole_number() is some(number)
+    and after.whole_number() == number + 1
 }

@@ -127,6 +127,11 @@ pub fn Trial.witness(self) -> Text? { proceedings.witness_on_stand(@proceedings)
 
 pub fn Trial.has_rested(self, side: Side) -> Bool { proceedings.has_rested(@proceedings, side) }
 
+// Whose case is being heard.
+pub fn Trial.presenting_side(self) -> Side {
+  if @has_rested(:plaintiff) { :defense } else { :plaintiff }
+}
+
 fn Trial.position_of(self, id: Int) -> Size {
   @exhibits.find_where(each => each.id == id) else fail Refusal.no_such_exhibit
 }

@@ -2,7 +2,10 @@
 import ./corrections { Change }
 import ./entry { Act, Answer, Finding, original }
 import ./exhibit { Exhibit, Listing, Mark }
+import ./loose_ends { LooseEnd }
+import ./pages { Pages }
 import ./proceedings { Step }
+import ./standing { latest_finding }
 import ./trial { Caption }
 
 // `mark` is the one that the exhibit had at the time.
@@ -55,6 +58,38 @@ fn differences(was: Listing, now: Listing) -> List<Text> {
   } else {
     "{name} from {from} to {to}"
   })
+}
+
+pub fn of_loose_end(end: LooseEnd, exhibit: Exhibit, caption: Caption) -> Text {
+  match end.matter {
+    :objection(_, by, grounds) => of_act(:objected(by, grounds), exhibit, exhibit.mark, caption)
+    :condition(position, terms) => "{state_of_condition(position, end.pages, exhibit)}: {terms}"
+    :pending_copy(version) => "Redacted copy {exhibit.mark.of_version(version)} awaits an order"
+    :sustained_but_admitted => "Objection sustained, but still in evidence"
+    :no_ruling => "Offered, with no ruling on the offer"
+    :reserved => "Ruling reserved"
+    :never_offered => "Identified, but never offered"
+  }
+}
+
+// One heading for loose ends that are alike, each of which comes with its exhibit.
+pub fn of_alike(ends: [(Exhibit, LooseEnd)], caption: Caption) -> Text {
+  headings = ends.map(((exhibit, end)) => of_loose_end(end, exhibit, caption))
+  if Set.of(headings).size > 1 and ends[0].1.matter is :condition(_, terms) {
+    return "Condition failed for some pages, and still open for the rest: {terms}"
+  }
+
+  headings.first() else ""
+}
+
+fn state_of_condition(position: Int, held: Pages, exhibit: Exhibit) -> Text {
+  failed = Pages.matching(
+    exhibit.page_count,
+    page => held.has(page) and latest_finding(exhibit.history, position, page) == :unsatisfied,
+  )
+  if failed.is_empty() { return "Condition still open" }
+  if failed == held { return "Condition failed, but nothing was struck" }
+  "Condition failed for {failed.cite()}, and still open for the rest"
 }
 
 fn of_answer(answer: Answer) -> Text { "Objection {answer.name.replace("_", " ")}" }

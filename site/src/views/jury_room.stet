@@ -6,7 +6,7 @@ import ../rules/exhibit { Exhibit }
 import ../rules/jury { JuryLine, jury_list }
 import ../rules/loose_ends { pressing_ends_of }
 import ../rules/withheld { has_anything_withheld, other_versions }
-import ./loose_end_cards { heading }
+import ../rules/wording
 import ./paper { Paper, Printer, download_csv }
 import ./parts { Standings, Sticker }
 
@@ -92,8 +92,10 @@ fn may_go_ahead(accept: Str) -> Bool {
   var named = List<Text>()
   loop {
     open = court.exhibits.flat_map(
-      exhibit => pressing_ends_of(exhibit)
-        .map(end => "{exhibit.mark.text()}, {end.pages.cite()}. {heading(end, exhibit)}")
+      exhibit => pressing_ends_of(exhibit).map(end => {
+        heading = wording.of_loose_end(end, exhibit, court.caption)
+        "{exhibit.mark.text()}, {end.pages.cite()}. {heading}"
+      })
     )
     if open.all(line => named.has(line)) { return true }
     is_sure = await dialog.confirm(

@@ -4,11 +4,11 @@ import ../desk
 import ../rules/exhibit { Exhibit, Listing, Mark, Party, clash_with }
 import ../rules/listings { already_listed, next_number, parse_list, parse_number }
 import ../rules/pages { parse_count }
+import ../rules/trial { Refusal }
 import ./form_dialog { FormDialog }
 
 pub view ExhibitForm(existing: Exhibit?) {
-  var party: Party = existing?.mark.party
-    else if court.record.has_rested(:plaintiff) { :defense } else { :plaintiff }
+  var party = existing?.mark.party else Party.of_side(court.record.presenting_side())
   var typed_number: Text? = existing?.mark.number
   var title = existing?.title else ""
   var count = "{existing?.page_count else 1}"
@@ -27,7 +27,7 @@ pub view ExhibitForm(existing: Exhibit?) {
     }
 
     if existing is some(exhibit) and not exhibit.can_end_at(pages) {
-      return "The record already refers to a later page than that."
+      return Refusal.pages_in_use.reason
     }
 
     none

@@ -7,7 +7,6 @@ import ../rules/loose_ends { LooseEnd, Matter, loose_ends_of }
 import ../rules/pages { Pages }
 import ../rules/read_back { Card, cards_of }
 import ../rules/selection
-import ../rules/standing { latest_finding }
 import ../rules/wording
 import ./redaction { Uncovered }
 
@@ -16,7 +15,9 @@ pub view LooseEndCards(exhibit: Exhibit, only: Pages? = none) {
   <ul class="loose-ends" tabindex="-1">
     for end in loose_ends_of(exhibit) key end.matter {
       <li>
-        <p class="matter"><b>{heading(end, exhibit)}</b> " · {end.pages.cite()}"</p>
+        <p class="matter">
+          <b>{wording.of_loose_end(end, exhibit, court.caption)}</b> " · {end.pages.cite()}"
+        </p>
         if end.matter is :pending_copy(_) { <Uncovered exhibit={exhibit} blacked_out={end.pages}/> }
         <Answers exhibit={exhibit} end={end} only={only}/>
       </li>
@@ -64,19 +65,9 @@ pub view GroupCards() {
 view GroupCard(card: Card) {
   live marks =
     selection.write(Set.of(card.members.map(((exhibit, _)) => exhibit.id)), court.exhibits)
-  live headings = card.members.map(((exhibit, end)) => heading(end, exhibit))
 
   <li>
-    <p class="matter">
-      <b>
-        if card.matter is :condition(_, terms) and Set.of(@headings).size > 1 {
-          "Condition failed for some pages, and still open for the rest: {terms}"
-        } else {
-          {@headings.first() else ""}
-        }
-      </b>
-      " · {@marks}"
-    </p>
+    <p class="matter"><b>{wording.of_alike(card.members, court.caption)}</b> " · {@marks}"</p>
     <div class="answers">
       for (label, act) in answers_to(card.matter) key label {
         <button
@@ -98,29 +89,6 @@ fn pages_named(act: Act, end: LooseEnd, only: Pages?) -> Pages {
   chosen = only else return end.pages
   if act is :answered(_, _) | :substituted(_) | :copy_refused(_) { return end.pages }
   end.pages.intersection(chosen)
-}
-
-pub fn heading(end: LooseEnd, exhibit: Exhibit) -> Text {
-  match end.matter {
-    :objection(_, by, grounds) =>
-      wording.of_act(:objected(by, grounds), exhibit, exhibit.mark, court.caption)
-    :condition(position, terms) => "{state_of_condition(position, end.pages, exhibit)}: {terms}"
-    :pending_copy(version) => "Redacted copy {exhibit.mark.of_version(version)} awaits an order"
-    :sustained_but_admitted => "Objection sustained, but still in evidence"
-    :no_ruling => "Offered, with no ruling on the offer"
-    :reserved => "Ruling reserved"
-    :never_offered => "Identified, but never offered"
-  }
-}
-
-fn state_of_condition(position: Int, held: Pages, exhibit: Exhibit) -> Text {
-  failed = Pages.matching(
-    exhibit.page_count,
-    page => held.has(page) and latest_finding(exhibit.history, position, page) == :unsatisfied,
-  )
-  if failed.is_empty() { return "Condition still open" }
-  if failed == held { return "Condition failed, but nothing was struck" }
-  "Condition failed for {failed.cite()}, and still open for the rest"
 }
 
 fn answers_to(matter: Matter) -> List<(Text, Act)> {

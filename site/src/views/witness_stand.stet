@@ -4,7 +4,6 @@ import widgets/combobox
 import widgets/dialog
 import ../court
 import ../desk
-import ../rules/entry { Side }
 import ../rules/witness_index { known_spelling, witnesses }
 import ./form_dialog { FormDialog, SidePicker }
 
@@ -27,7 +26,7 @@ pub view WitnessStand() {
 
 pub view WitnessForm() {
   var typed = ""
-  var by: Side = if court.record.has_rested(:plaintiff) { :defense } else { :plaintiff }
+  var by = court.record.presenting_side()
   live name = known_spelling(witnesses(court.record), @typed)
   live is_on_stand = court.record.witness() == @name
   live earlier = witnesses(court.record).filter(known => text_search.contains(known, @typed))
