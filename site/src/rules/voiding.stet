@@ -154,7 +154,12 @@ pub fn foresee(trial: Trial, lines: Lines, now: Moment) -> Forecast {
 
 // Voids the lines, unless that would now do anything but what the clerk was told.
 pub fn confirm(edit trial: Trial, lines: Lines, forecast: Forecast, now: Moment) {
-  claim if fails { identical(trial, old trial) } else { tells_exactly(forecast.told(), old trial, trial) }
+  claim if fails {
+    identical(trial, old trial)
+  } else {
+    tells_exactly(forecast.told(), old trial, trial)
+  }
+
   claim changes.has_same_outline(old trial, trial)
 
   var next = copy trial

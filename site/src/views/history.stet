@@ -70,7 +70,9 @@ view EntryMenu(exhibit: Exhibit, entry: Entry, has_limit: Bool, only: Pages?) {
         </menus.MenuItem>
       }
     }
-    <menus.MenuItem on.click={court.ask_to_void(:one(entry.number))}>"Void as a mistake…"</menus.MenuItem>
+    <menus.MenuItem on.click={court.ask_to_void(:one(entry.number))}>
+      "Void as a mistake…"
+    </menus.MenuItem>
     if entry.group is some(group) {
       <menus.MenuItem on.click={court.ask_to_void(:all(group))}>
         "Void all that were entered with it…"

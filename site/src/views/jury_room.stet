@@ -91,12 +91,11 @@ task drop_question_for_another_case {
 fn may_go_ahead(accept: Str) -> Bool {
   var named = List<Text>()
   loop {
-    open = court.exhibits.flat_map(
-      exhibit => pressing_ends_of(exhibit).map(end => {
-        heading = wording.of_loose_end(end, exhibit, court.caption)
-        "{exhibit.mark.text()}, {end.pages.cite()}. {heading}"
-      })
-    )
+    open = court.exhibits.flat_map(exhibit => pressing_ends_of(exhibit).map(end => {
+      heading = wording.of_loose_end(end, exhibit, court.caption)
+      "{exhibit.mark.text()}, {end.pages.cite()}. {heading}"
+    }))
+
     if open.all(line => named.has(line)) { return true }
     is_sure = await dialog.confirm(
       "Go ahead with {open.size.with_noun("loose end", "loose ends")}?",
