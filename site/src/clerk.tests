@@ -51,6 +51,19 @@ pub fn sheet_totals(tab: BrowserTab) -> (Text, Text) {
   (tab.texts(css(".total"))[0], as_of)
 }
 
+// Each limit on the sheet, after the mark of its row.
+pub fn limits_shown(tab: BrowserTab) -> List<Text> {
+  go_to(tab, "Jury list")
+  var shown = List<Text>()
+  for index, mark in tab.texts(css(".paper tbody tr[aria-rowindex] > :first-child")) {
+    for limit in tab.texts(css(".paper tr[aria-rowindex='{index + 2}'] .limit")) {
+      shown.push("{mark} {limit}")
+    }
+  }
+
+  shown
+}
+
 pub fn last_download(tab: BrowserTab) -> Text {
   (tab.downloads().last() else panic("nothing was downloaded")).text()
 }

@@ -1,6 +1,5 @@
 import random
-import ./exhibit { Listing }
-import ./helpers { listing, noon, pp, small_trial, try_any_change }
+import ./helpers { corrected_trial, noon, pp, small_trial, try_any_change }
 
 fn any_trial(edit rng: random.Rng) -> Trial {
   var trial = small_trial()
@@ -37,16 +36,6 @@ test "an untouched backup opens, and a damaged one never opens as another record
   }
 }
 
-// This has each kind of line that there was when checksums came in.
-fn corrected_trial() -> Trial {
-  var trial = small_trial()
-  trial.proceed(:called("Zoë", :plaintiff), noon())
-  trial.record(1, :admitted("A custodian"), pp("1-2, 4"), noon())
-  trial.void(2, noon())
-  trial.amend(1, Listing { ..listing(:joint, "2"), title: "“Café” \"note\"" }, noon())
-  trial
-}
-
 test "any one wrong bit is refused, even in the checksum or a field's name" {
   var trial = corrected_trial()
   trial.record(2, :admitted(none), pp("1"), noon())
@@ -58,14 +47,4 @@ test "any one wrong bit is refused, even in the checksum or a field's name" {
     changed[at] ^= 1
     expect open(changed.utf8_lossy()) is none
   }
-}
-
-// The first release that had checksums wrote this. It fails if the record is ever written
-// otherwise.
-const checked_backup: [u8] = embed "checked_backup.json"
-
-test "a backup from an earlier day opens, however it's spaced" {
-  text = checked_backup.utf8_lossy()
-  expect open(each(text, json.pretty(text).replace("\n", "\r\n")))
-    == Opened { record: corrected_trial(), is_checked: true }
 }

@@ -2,6 +2,7 @@ import random
 import time
 import ./entry { Act, Entry }
 import ./exhibit { Draft, Exhibit, Listing, Mark, Number, Party }
+import ./jury { jury_list }
 import ./limits { Limit }
 import ./pages { PageCount, Pages }
 import ./proceedings { Step }
@@ -38,6 +39,21 @@ pub fn small_trial() -> Trial {
   _ = trial.add(listing(:plaintiff, "1"))
   _ = trial.add(listing(:defense, "1"))
   trial
+}
+
+// This has each kind of line that there was when checksums came in.
+pub fn corrected_trial() -> Trial {
+  var trial = small_trial()
+  trial.proceed(:called("Zoë", :plaintiff), noon())
+  trial.record(1, :admitted("A custodian"), pp("1-2, 4"), noon())
+  trial.void(2, noon())
+  trial.amend(1, Listing { ..listing(:joint, "2"), title: "“Café” \"note\"" }, noon())
+  trial
+}
+
+// Each line of the jury list, with just its copy's mark and its pages.
+pub fn read_out(trial: Trial) -> List<Text> {
+  jury_list(trial).map(line => "{line.mark.of_version(line.version)} {line.pages.cite()}")
 }
 
 // The same entry for each of the exhibits with these ids.

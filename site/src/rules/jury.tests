@@ -2,11 +2,7 @@ import json
 import random
 import ./backup
 import ./entry { Act }
-import ./helpers { any_act, any_pages, limits_to_try, listing, noon, pp, small_trial }
-
-fn read_out(trial: Trial) -> List<Text> {
-  jury_list(trial).map(line => "{line.mark.of_version(line.version)} {line.pages.cite()}")
-}
+import ./helpers { any_act, any_pages, limits_to_try, listing, noon, pp, read_out, small_trial }
 
 test "an offer that nobody opposed is still out when both sides have rested" {
   var trial = small_trial()
@@ -77,15 +73,6 @@ test "limits are in the order of their admissions, and a void one's doesn't coun
   expect limits_read_out(trial) == ["P-1 pp. 5–6: For notice", "P-1 pp. 1–6: For motive"]
   trial.void(1, noon())
   expect limits_read_out(trial) == ["P-1 pp. 1–6: For motive"]
-}
-
-// The first release wrote this, before a record was checked as it's read. The clerk voided a strike
-// and a tender after later entries had followed them.
-const first_backup: [u8] = embed "first_backup.json"
-
-test "a backup from the first release still opens" {
-  opened = backup.open(first_backup.utf8_lossy()) else panic("it was refused")
-  expect read_out(opened.record) == ["P-1-R2 pp. 1–2, 4"]
 }
 
 // The model is a clerk with a box for the jury room, who moves pages in and out as the judge

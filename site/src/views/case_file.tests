@@ -2,6 +2,7 @@ import test_tabs { css, open_tab }
 import ../clerk {
   click_each, go_to, last_download, open_backup, sheet_totals, standings, start_case, void_entry,
 }
+import ../old_backups/files { before_checksums }
 
 with test_tabs
 
@@ -109,43 +110,21 @@ test "a backup with a wrong page or a misspelt field is refused, and the case st
   expect sheet_totals(tab) == ("21 pages in 5 exhibits", "after 32 entries.")
 }
 
-// The sample with entry 23 void, as the page wrote it before it had checksums or minuted a void.
-const unchecked_backup: [u8] = embed "unchecked_backup.json"
-
-test "an older backup opens only after a yes, with its own count of entries" {
-  tab = open_tab("/")
-  open_backup(tab, unchecked_backup.utf8_lossy())
-  expect tab.is_visible("Open a backup that can't be checked?")
-  click_each(tab, ["Cancel", "Close"])
-  expect tab.stored(:unsent, "trial") is none
-  expect sheet_totals(tab) == ("27 pages in 6 exhibits", "after 31 entries.")
-  open_backup(tab, unchecked_backup.utf8_lossy())
-  tab.click("Open it anyway")
-  expect sheet_totals(tab) == ("28 pages in 6 exhibits", "after 31 entries.")
-}
-
 test "a yes to an older backup isn't a yes to replacing a real case" {
   tab = open_tab("/")
   start_case(tab)
-  open_backup(tab, unchecked_backup.utf8_lossy())
+  open_backup(tab, before_checksums.utf8_lossy())
   click_each(tab, ["Open it anyway", "Keep it"])
   expect tab.texts(css("h1")) == ["State v. Bell"]
 }
 
 test "a yes to an older backup doesn't erase what another tab has saved meanwhile" {
   (first, second) = (open_tab("/"), open_tab("/"))
-  open_backup(first, unchecked_backup.utf8_lossy())
+  open_backup(first, before_checksums.utf8_lossy())
   second.click("Admitted")
   first.click("Open it anyway")
   expect first.is_visible("Nothing was replaced: another tab has just changed the record.")
   expect sheet_totals(second) == ("31 pages in 6 exhibits", "after 32 entries.")
-}
-
-test "an older saved record opens unasked, with its own count of entries" {
-  tab = open_tab("/")
-  tab.store(:unsent, "trial", `{"is_sample":false,"trial":` + unchecked_backup.utf8_lossy() + `}`)
-  tab.reload()
-  expect sheet_totals(tab) == ("28 pages in 6 exhibits", "after 31 entries.")
 }
 
 // Each is a piece of the sample's text, and something that the page couldn't have put in its place.
@@ -165,7 +144,7 @@ test "a backup that the page couldn't have written is refused" {
   click_each(tab, ["Case", "Download a backup"])
 
   // The older backup has no checksum, so only the record's rules can refuse it.
-  older = unchecked_backup.utf8_lossy().replace(`"is_void":true`, `"is_void":false`)
+  older = before_checksums.utf8_lossy().replace(`"is_void":true`, `"is_void":false`)
   for text in [last_download(tab), older] {
     open_backup(tab, text.replace(sound, forged))
     expect tab.has_text(css("dialog"), "Nothing has changed.")

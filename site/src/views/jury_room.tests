@@ -3,7 +3,8 @@ import test_tabs { BrowserTab, css, open_tab }
 import ../clerk {
   Question, add_note, choose_group, click_each, confirm, edit_exhibit, go_to,
   is_anything_out_of_sight, is_asking, jury_csv, keep_after_objection, last_download,
-  latest_minutes, open_backup, question, rows, set_limit, sheet_totals, start_case, void_entry,
+  latest_minutes, limits_shown, open_backup, question, rows, set_limit, sheet_totals, start_case,
+  void_entry,
 }
 
 with test_tabs, Printer = FakePrinter {}
@@ -166,19 +167,6 @@ test "the question is dropped when another tab opens another case" {
   expect not is_asking(first)
 }
 
-// Each limit on the sheet, after the mark of its row.
-fn limits_shown(tab: BrowserTab) -> List<Text> {
-  go_to(tab, "Jury list")
-  var shown = List<Text>()
-  for index, mark in tab.texts(css(".paper tbody tr[aria-rowindex] > :first-child")) {
-    for limit in tab.texts(css(".paper tr[aria-rowindex='{index + 2}'] .limit")) {
-      shown.push("{mark} {limit}")
-    }
-  }
-
-  shown
-}
-
 test "a limit is under its exhibit's description, on the screen and on paper, and in the CSV" {
   tab = open_tab("/")
   set_limit(tab, "P-1", 5, "Only to show Edith's earlier intent")
@@ -287,19 +275,6 @@ test "all of the longest limit can be read on a phone and on paper" {
     expect table.x >= 0.0 and table.x + table.width <= F64(width)
     expect not tab.overflows_horizontally(css(".limit"))
   }
-}
-
-// The sample with a note on entry 21, as the page wrote it before it had limits.
-const noted_backup: [u8] = embed "noted_backup.json"
-
-test "an earlier backup opens unasked, and its note isn't a limit" {
-  tab = open_tab("/")
-  open_backup(tab, noted_backup.utf8_lossy())
-  expect tab.count(css("dialog")) == 0
-  tab.click("Open P-2")
-  expect tab.texts(css(".history :is(.note, .limit)")) == ["For notice only"]
-  expect limits_shown(tab) == [] and jury_csv(tab)[1..].all(line => line.ends_with(","))
-  expect sheet_totals(tab) == ("27 pages in 6 exhibits", "after 31 entries.")
 }
 
 test "one long word in a description is all on the screen, and so is every column" {

@@ -1,7 +1,7 @@
 import test_tabs { css, open_tab }
 import ../clerk {
-  choose_group, click_each, edit_exhibit, go_to, latest_minutes, members, open_backup, paste_list,
-  rows, sheet_totals, standings,
+  choose_group, click_each, edit_exhibit, latest_minutes, members, paste_list, rows, sheet_totals,
+  standings,
 }
 
 with test_tabs
@@ -91,31 +91,4 @@ test "a copy's mark chooses nothing, and the clerk is told what to type" {
   choose_group(tab, "P-4-R1")
   expect members(tab) == ""
   expect tab.is_visible("P-4-R1 is a copy's mark. To choose the exhibit, type P-4.")
-}
-
-// The sample with P-01 admitted beside P-1, as the page wrote it when those were two marks.
-const twin_marks_backup: [u8] = embed "twin_marks_backup.json"
-
-test "an earlier backup with two spellings of a mark keeps both exhibits apart" {
-  set_time_limit(120s)
-  tab = open_tab("/")
-  open_backup(tab, twin_marks_backup.utf8_lossy())
-  expect sheet_totals(tab) == ("29 pages in 7 exhibits", "after 32 entries.")
-  edit_exhibit(tab, "P-1", [("Description", "Will")])
-  edit_exhibit(tab, "P-01", [("Description", "Envelope")])
-  tab.reload()
-  go_to(tab, "Jury list")
-  expect rows(tab, 4)[..2] == ["P-1 | Will | pp. 1–6 | 6", "P-01 | Envelope | pp. 1–2 | 2"]
-  for (typed, chosen) in [
-    ("P-1", "P-1"), ("P-01", "P-01"), ("P-001", ""), ("P-1 to P-3", "P-1 P-01 P-2 P-3"),
-  ] {
-    choose_group(tab, typed)
-    expect members(tab) == chosen
-  }
-
-  for mark in ["P-01", "P-1"] {
-    tab.type("Find an exhibit", mark)
-    tab.press("enter")
-    expect tab.texts(css("#exhibit .sticker")) == [mark]
-  }
 }

@@ -1,7 +1,7 @@
 import test_tabs { BrowserTab, css, open_tab }
 import ../clerk {
-  choose_group, click_each, confirm, go_to, history, matters, members, open_backup, paste_list,
-  read_back, sheet_totals, start_case,
+  choose_group, click_each, confirm, go_to, history, matters, members, paste_list, read_back,
+  sheet_totals, start_case,
 }
 
 with test_tabs
@@ -175,9 +175,6 @@ test "a read-back is dropped when another tab opens another case" {
   expect first.count(css("dialog")) == 0
 }
 
-// The page wrote this before it had groups.
-const checked_backup: [u8] = embed "../rules/checked_backup.json"
-
 test "300 exhibits are read back whole, admitted and undone, on a laptop or a phone" {
   set_time_limit(300s)
   (width, height) = each((1366, 768), (360, 640))
@@ -202,11 +199,6 @@ test "300 exhibits are read back whole, admitted and undone, on a laptop or a ph
   expect sheet_totals(tab) == ("600 pages in 300 exhibits", "after 300 entries.")
   tab.click("Undo")
   expect sheet_totals(tab) == ("0 pages in 0 exhibits", "after 600 entries.")
-
-  open_backup(tab, checked_backup.utf8_lossy())
-  expect tab.texts(css("dialog.confirm h2")) == ["Replace the record of State v. Bell?"]
-  tab.click("Replace it")
-  expect tab.texts(css("h1")) == ["Ames v. Bell"]
 }
 
 // Whether one element is wholly between the top and the bottom of another, to the nearest pixel.
