@@ -45,8 +45,12 @@ pub fn Pages.without(self, other: Pages) -> Pages {
   Pages.matching(@bound(), page => @has(page) and not other.has(page))
 }
 
-// No page is later than this. Runs that were read from a file may be in any order.
+// Runs that were read from a file may be in any order, so the last run won't tell.
 fn Pages.bound(self) -> PageCount {
+  claim every page: Int {
+    if @has(page) { 1 <= page <= result }
+  }
+
   var bound: PageCount = 1
   for run in @runs { bound = max(bound, run.last) }
   bound
